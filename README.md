@@ -1,0 +1,3 @@
+# Fish Toward the Rim
+
+Repeats a motif across a hyperbolic disk, shrinking it toward the edge. See SPEC.md.
