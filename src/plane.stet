@@ -1,0 +1,28 @@
+// Points of the ordinary plane, which double as complex numbers. As in SVG, y points down.
+
+pub data Point { x: F64, y: F64 }
+pub Point is vector
+
+pub const origin = Point { x: 0.0, y: 0.0 }
+
+pub fn point(x: F64, y: F64) -> Point { Point { x, y } }
+
+// Returns the point at distance 1 from the origin, at an angle in radians from the x axis.
+pub fn direction(angle: F64) -> Point { point(angle.cos_full_range(), angle.sin_full_range()) }
+
+// The complex product, which is what `*` means between two points.
+pub fn Point.times(self, other: Point) -> Point {
+  point(@x * other.x - @y * other.y, @x * other.y + @y * other.x)
+}
+
+// The complex quotient, which is what `/` means between two points.
+pub fn Point.over(self, other: Point) -> Point { self * other.conjugate() / other.dot(other) }
+
+pub fn Point.conjugate(self) -> Point { point(@x, -@y) }
+pub fn Point.dot(self, other: Point) -> F64 { @x * other.x + @y * other.y }
+pub fn Point.length(self) -> F64 { @dot(self).sqrt() }
+pub fn Point.distance_to(self, other: Point) -> F64 { (other - self).length() }
+pub fn Point.angle(self) -> F64 { @y.atan2(@x) }
+
+expect point(1.0, 2.0) * point(3.0, 4.0) == point(-5.0, 10.0)
+expect point(-5.0, 10.0) / point(3.0, 4.0) == point(1.0, 2.0)
