@@ -79,3 +79,9 @@ pub fn CentralTile.size_after(self, motion: Motion) -> F64 {
   radius = radius_on_page(@inradius)
   radius / (motion.a.dot(motion.a) - radius * radius * motion.b.dot(motion.b))
 }
+
+// Returns where the motion takes the tile's center, on a chart that doesn't crowd toward the rim:
+// the hyperboloid model, seen from above. Its unit puts any two tiles' centers at least 1 apart.
+pub fn CentralTile.position_after(self, motion: Motion) -> Point {
+  motion.a * motion.b / @inradius.sinh()
+}
