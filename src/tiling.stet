@@ -1,5 +1,6 @@
 // Grows a tiling outward from the central tile, by reflecting each tile across its sides.
 import ./atlas { Atlas, Cell, Tile }
+import ./corners { Join }
 import ./disk { CentralTile, Motion }
 import ./pattern { Pattern }
 
@@ -14,14 +15,21 @@ pub type Tiling {
   pub readonly pattern: Pattern,
   pub readonly central: CentralTile,
   pub readonly atlas: Atlas,
+  pub readonly joins: List<List<Join>>,  // This has a list for each tile.
 }
+  // `new` checks this on every run, since it rests on floating-point geometry.
+  claim corners.are_exact(@pattern, @joins)
 
 // Finds every tile whose size is at least `smallest`, which is a share of the disk's width.
 pub fn Tiling.new(pattern: Pattern, smallest: F64) -> Tiling {
   require smallest >= 1.0 / max_shrinkage
 
   central = CentralTile(pattern)
-  Tiling { pattern, central, atlas: grow(central, smallest) }
+  atlas = grow(central, smallest)
+  joins = atlas.tiles.map(tile => joins_of(tile, central, atlas, smallest))
+  if not corners.are_exact(pattern, joins) { panic("a corner has the wrong number of tiles") }
+
+  Tiling { pattern, central, atlas, joins }
 }
 
 // Every tile but the central one has a larger neighbor, so stopping at small tiles hides no large
@@ -44,6 +52,19 @@ fn grow(central: CentralTile, smallest: F64) -> Atlas {
 
 // Orders tiles from large to small, and those of one size by their numbers.
 fn is_sooner(a: (F64, Size), b: (F64, Size)) -> Bool { a.0 > b.0 or (a.0 == b.0 and a.1 < b.1) }
+
+fn joins_of(tile: Tile, central: CentralTile, atlas: Atlas, smallest: F64) -> List<Join> {
+  var joins = List<Join>()
+  for side, mirror in central.reflections {
+    // A neighbor of just the smallest size may come out a little under it by this route.
+    across = tile_after(central, tile.motion.after(mirror), smallest * 0.99) else continue
+    neighbor = atlas.find(across.cell) else continue
+    clockwise = if tile.motion.is_mirrored { central.reflections.size - 1 - side } else { side }
+    joins.push(Join { side: clockwise, neighbor })
+  }
+
+  joins
+}
 
 // Returns the tile that the motion makes, or none if it's too small.
 fn tile_after(central: CentralTile, motion: Motion, smallest: F64) -> Tile? {

@@ -1,4 +1,5 @@
 import math { pi, tau }
+import ./pattern { Count }
 import ./plane { Point, direction, origin }
 
 fn some_pattern() -> Pattern {
@@ -73,6 +74,46 @@ test "going on to smaller tiles doesn't turn the large ones around" {
   coarse = Tiling(pattern, 0.02).atlas.tiles
   fine = Tiling(pattern, 0.004).atlas.tiles.filter(tile => tile.size >= 0.02)
   expect coarse == fine
+}
+
+test "the central tile's corners are all completed" {
+  pattern = some_pattern()
+  joins = Tiling(pattern, 0.001).joins
+  expect joins[0].size == pattern.sides
+  for join in joins[0] {
+    expect corners.walk_around(pattern, joins, 0, join) == :completed(pattern.meet)
+  }
+}
+
+// These are the growth series of the tilings, which come from counting and not from geometry.
+test "the known number of tiles is at each number of steps from the center" {
+  (sides, meet, expected) = each(
+    (7, 3, [1, 7, 21, 56, 147]),
+    (3, 7, [1, 3, 6, 12, 18]),
+    (4, 5, [1, 4, 12, 28, 64]),
+    (5, 4, [1, 5, 15, 40, 105]),
+    (6, 4, [1, 6, 24, 90, 336]),
+  )
+  joins = Tiling(Pattern(sides, meet), 0.0005).joins
+  var within_reach = Set.of<Size>([0]), counted = 0
+  for count in expected {
+    counted += count
+    expect within_reach.size == counted
+    for tile in within_reach.keys() { within_reach.extend(joins[tile].map(join => join.neighbor)) }
+  }
+}
+
+// In this test and the next, `Tiling.new` panics if it gets a corner wrong.
+test "corners come out right for any counts" (sides: Count, meet: Count) {
+  pattern = Pattern(sides, meet) catch _ { return }
+  expect not Tiling(pattern, 0.01).joins.is_empty()
+}
+
+test "corners come out right when the tiling stops at exactly some tiles' size" {
+  pattern = some_pattern()
+  for tile in Tiling(pattern, 0.01).atlas.tiles {
+    expect Tiling(pattern, tile.size).atlas.tiles.has(tile)
+  }
 }
 
 expect Tiling(Pattern(6, 4), 0.9).atlas.tiles.is_empty()
