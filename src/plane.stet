@@ -20,6 +20,7 @@ pub fn Point.over(self, other: Point) -> Point { self * other.conjugate() / othe
 
 pub fn Point.conjugate(self) -> Point { point(@x, -@y) }
 pub fn Point.dot(self, other: Point) -> F64 { @x * other.x + @y * other.y }
+pub fn Point.cross(self, other: Point) -> F64 { @x * other.y - @y * other.x }
 pub fn Point.length(self) -> F64 { @dot(self).sqrt() }
 pub fn Point.distance_to(self, other: Point) -> F64 { (other - self).length() }
 pub fn Point.angle(self) -> F64 { @y.atan2(@x) }

@@ -1,0 +1,67 @@
+// Outlines as lists of points: following a circular arc, and dropping points that wouldn't show.
+import ./plane { Point, direction }
+
+// A closed outline. Its last point is joined to its first.
+pub type Ring = List<Point>
+
+// Adds points along the circular arc from `start` through `middle` to `end`, so that straight lines
+// between them stay within `tolerance` of it. It adds `start`, and leaves `end` for the next arc.
+pub fn add_arc(edit ring: Ring, start: Point, middle: Point, end: Point, tolerance: F64) {
+  ring.push(start)
+
+  // So short an arc can't show, and its shape would be mostly rounding error.
+  chord = end - start
+  if chord.length() < tolerance * 1e-4 { return }
+
+  // Wherever `middle` is, the path turns there by half of the arc's angle.
+  before = middle - start
+  after = end - middle
+  quarter_tangent = before.cross(after) / (before.length() * after.length() + before.dot(after))
+  bulge = chord.length() / 2.0 * quarter_tangent.abs()
+  if not bulge > tolerance { return }
+
+  // Cutting an arc in n leaves each piece at most 1.25 / n² of the bulge for a half circle, and
+  // 2.5 / n² for a whole one.
+  pieces = (2.5 * bulge / tolerance).sqrt().ceil().to_int() else panic("an arc stays on the page")
+  half_angle = 2.0 * quarter_tangent.atan()
+  for piece in 1..pieces {
+    angle = half_angle * F64(piece) / F64(pieces)
+    ring.push(start + chord * direction(angle - half_angle) * (angle.sin() / half_angle.sin()))
+  }
+}
+
+// Returns some of the ring's points, such that the others are within `tolerance` of the new ring.
+// This is the Douglas-Peucker method.
+pub fn simplify(ring: [Point], tolerance: F64) -> Ring {
+  var kept = Ring()
+  if ring.is_empty() { return kept }
+
+  var spans: List<(Int, Int)> = [(0, ring.size)]
+  while spans.pop() is some((from, to)) {
+    var farthest = from, distance = tolerance
+    for at in from + 1..to {
+      gap = distance_to_segment(ring[at], ring[from], ring[to % ring.size])
+      if gap > distance {
+        farthest = at
+        distance = gap
+      }
+    }
+
+    if farthest == from {
+      kept.push(ring[from])
+    } else {
+      spans.push((farthest, to))
+      spans.push((from, farthest))
+    }
+  }
+
+  kept
+}
+
+fn distance_to_segment(z: Point, start: Point, end: Point) -> F64 {
+  along = end - start
+  progress = (z - start).dot(along)
+  if progress <= 0.0 { return z.distance_to(start) }
+  if progress >= along.dot(along) { return z.distance_to(end) }
+  (z - start).cross(along).abs() / along.length()
+}
