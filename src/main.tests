@@ -1,5 +1,5 @@
 // These tests run the real main on a simulated machine.
-import server/scenarios { CommandResult, run_command }
+import server/scenarios { CommandResult, check_all_or_nothing, read_file, run_command }
 
 fn with_tool(scene: fn()) { scenarios.run(main, autostart: false, scene) }
 
@@ -14,6 +14,35 @@ test "counts that aren't hyperbolic are refused, with the reason" with scenarios
     expect run_command("--sides 5 --meet 3").stderr.contains("sphere")
     expect run_command("--sides 2").stderr.contains("at least 3 sides")
     expect run_command("--meet 1001").stderr.contains("above 1,000")
-    expect run_command("--sides 7 --meet 3").exit_code == 0
+    expect run_command("--sides 7 --meet 3 --smallest 20").exit_code == 0
+  })
+}
+
+test "sizes that leave nothing to draw, or too much, are refused" with scenarios {
+  with_tool(() => {
+    expect run_command("--smallest 299")
+      == refusal(2, "even the central tile is narrower than --smallest")
+    expect run_command("--smallest 0.0001")
+      == refusal(2, "--width can be at most 1,000,000 times --smallest")
+    for size in ["0", "-3", "nan", "inf", "wide"] {
+      expect run_command("--width {size}").exit_code == 2
+    }
+  })
+}
+
+test "the design is as wide as was asked, and is printed or saved" with scenarios {
+  with_tool(() => {
+    printed = run_command("--width 120.5 --smallest 10").stdout
+    expect printed.contains(`width="120.5mm" height="120.5mm"`) and printed.ends_with("</svg>\n")
+    expect run_command("--width 120.5 --smallest 10 -o disk.svg") == CommandResult {}
+    expect read_file("disk.svg") == printed
+    expect run_command("--smallest 10 -o missing/disk.svg").exit_code == 3
+  })
+}
+
+test "whatever fails, the saved design is the old one or the new one" with scenarios {
+  with_tool(() => {
+    expect run_command("--smallest 100 -o disk.svg").exit_code == 0
+    check_all_or_nothing("--smallest 30 -o disk.svg")
   })
 }

@@ -1,0 +1,31 @@
+// Colors the tiles so that neighbors differ.
+import colors { Color }
+import ./tiling { Tiling }
+
+// Returns a shade for each tile, numbered from 0, which none of its neighbors has. When an even
+// number of tiles meet at a corner, they alternate between two shades. Large tiles choose first, so
+// they keep their shades wherever the tiling stops.
+pub fn shades(tiling: Tiling) -> List<Size> {
+  tiles = tiling.atlas.tiles
+  var chosen = List<Size?>.filled(tiles.size, none)
+  for tile in List.filled_by(tiles.size, i => i).sorted_by(i => -tiles[i].size) {
+    var shade = 0
+    while tiling.joins[tile].any(join => chosen[join.neighbor] == shade) { shade += 1 }
+    chosen[tile] = shade
+  }
+
+  chosen.map(shade => shade else panic("every tile had a turn"))
+}
+
+pub type Colors = List<Color> where not it.is_empty()
+
+// The colors of the tiles' backgrounds.
+pub data Palette { grounds: Colors }
+
+pub fn Palette.ground(self, shade: Size) -> Color { @grounds[shade % @grounds.size] }
+
+fn hex(text: Str) -> Color { colors.parse(text) else panic("the color is misspelled") }
+
+pub const deep_water = Palette {
+  grounds: [hex("#10263f"), hex("#175066"), hex("#1d3a5f"), hex("#0f3d47")],
+}
