@@ -1,5 +1,5 @@
 // Outlines as lists of points: following a circular arc, and dropping points that wouldn't show.
-import ./plane { Point, direction }
+import ./plane { Point }
 
 // A closed outline. Its last point is joined to its first.
 pub type Ring = List<Point>
@@ -25,8 +25,7 @@ pub fn add_arc(edit ring: Ring, start: Point, middle: Point, end: Point, toleran
   pieces = (2.5 * bulge / tolerance).sqrt().ceil().to_int() else panic("an arc stays on the page")
   half_angle = 2.0 * quarter_tangent.atan()
   for piece in 1..pieces {
-    angle = half_angle * F64(piece) / F64(pieces)
-    ring.push(start + chord * direction(angle - half_angle) * (angle.sin() / half_angle.sin()))
+    ring.push(start + plane.along_arc(chord, half_angle, F64(piece) / F64(pieces)))
   }
 }
 

@@ -1,4 +1,4 @@
-import ./plane { point }
+import ./plane { direction, point }
 
 type Degrees = Int where -350 <= it <= 350 and it != 0
 type Tenths = Int where 1 <= it <= 9

@@ -25,5 +25,12 @@ pub fn Point.length(self) -> F64 { @dot(self).sqrt() }
 pub fn Point.distance_to(self, other: Point) -> F64 { (other - self).length() }
 pub fn Point.angle(self) -> F64 { @y.atan2(@x) }
 
+// Returns the point that's some share of the way along a circular arc from the origin to `end`. The
+// arc turns through twice `half_angle`, which is positive if it turns clockwise.
+pub fn along_arc(end: Point, half_angle: F64, share: F64) -> Point {
+  angle = half_angle * share
+  end * direction(angle - half_angle) * (angle.sin_full_range() / half_angle.sin_full_range())
+}
+
 expect point(1.0, 2.0) * point(3.0, 4.0) == point(-5.0, 10.0)
 expect point(-5.0, 10.0) / point(3.0, 4.0) == point(1.0, 2.0)
