@@ -57,7 +57,22 @@ pub fn simplify(ring: [Point], tolerance: F64) -> Ring {
   kept
 }
 
-fn distance_to_segment(z: Point, start: Point, end: Point) -> F64 {
+// Returns how many times the rings go around the point, with the two directions canceling out.
+pub fn winding(rings: [Ring], z: Point) -> Int {
+  var turns = 0
+  for ring in rings {
+    for i, start in ring {
+      end = ring[(i + 1) % ring.size]
+      side = (end - start).cross(z - start)
+      if start.y <= z.y < end.y and side > 0.0 { turns += 1 }
+      if end.y <= z.y < start.y and side < 0.0 { turns -= 1 }
+    }
+  }
+
+  turns
+}
+
+pub fn distance_to_segment(z: Point, start: Point, end: Point) -> F64 {
   along = end - start
   progress = (z - start).dot(along)
   if progress <= 0.0 { return z.distance_to(start) }
