@@ -1,0 +1,87 @@
+// Reads a motif's shapes from an SVG file. What can't be drawn faithfully is refused, not dropped.
+import html { Tag }
+import ./elements
+import ./numbers { Unreadable }
+import ./path_data { Subpath }
+import ./style { Style }
+import ../motif { Shape }
+
+// An element whose end tag is still to come. It has no style if nothing in it is drawn.
+data Open { name: Text, style: Style? }
+
+// Returns the shapes from back to front, in the file's own coordinates.
+pub fn read(text: Str) -> List<Shape> {
+  var shapes = List<Shape>(), open = List<Open>(), has_root = false
+  var tokens = html.tokenizer(text), offset = 0
+  while tokens.next() is some(token) {
+    match token {
+      :start(tag) => {
+        if open.is_empty() and (has_root or tag.name != "svg") { fail not_svg() }
+        has_root = true
+        own = enter(tag, open.last(), edit shapes) catch e {
+          line = text.bytes[..offset].count(byte => byte == '\n') + 1
+          fail Unreadable { message: "line {line}: <{tag.name}>: {e.message}" }
+        }
+
+        if not tag.is_self_closing { open.push(Open { name: tag.name, style: own }) }
+      }
+      :end(name) => if open.pop()?.name != name { fail not_svg() }
+      :text(_) | :comment(_) => {}
+    }
+
+    offset = tokens.position
+  }
+
+  if not has_root or not open.is_empty() { fail not_svg() }
+  shapes
+}
+
+fn not_svg() -> Unreadable { Unreadable { message: "this isn't a complete SVG file" } }
+
+// Adds the element's own shapes, and returns the style for its children.
+fn enter(tag: Tag, parent: read Open?, edit shapes: List<Shape>) -> Style? {
+  // A style sheet has its effect wherever it is.
+  if tag.name == "style" {
+    fail Unreadable { message: "style sheets aren't supported, so export with inline styles" }
+  }
+
+  inherited = if parent is some(outer) { try outer.style } else { Style {} }
+  properties = style.properties(tag)
+  if is_never_drawn(tag.name) or properties.get("display") == "none" { return none }
+
+  own = inherited.with_properties(properties)
+  if parent is none or tag.name is "g" | "a" { return own }
+
+  subpaths = elements.subpaths(tag)
+    else fail Unreadable { message: "this isn't supported, so convert it to plain paths" }
+  shapes += painted(subpaths, own)
+  own
+}
+
+// A name with a prefix, such as sodipodi:namedview, holds an editor's own notes.
+fn is_never_drawn(name: Str) -> Bool {
+  name.has(':')
+    or name is "clippath" | "defs" | "desc" | "filter" | "lineargradient" | "marker" | "mask"
+    or name is "metadata" | "pattern" | "radialgradient" | "symbol" | "title"
+}
+
+fn painted(subpaths: [Subpath], own: Style) -> List<Shape> {
+  var shapes = List<Shape>()
+  if own.fill is some(paint) {
+    rings = subpaths.filter(each => each.points.size > 2).map(each => copy each.points)
+    shapes.push(Shape { rings, paint, opacity: own.fill_opacity, is_even_odd: own.is_even_odd })
+  }
+
+  if own.stroke is some(paint) and own.pen.width > 0.0 {
+    rings = subpaths.flat_map(each => own.pen.outline(each.points, each.is_closed))
+    shapes.push(Shape { rings, paint, opacity: own.stroke_opacity })
+  }
+
+  if own.is_stroke_first { shapes.reverse() }
+  for edit shape in shapes {
+    shape.opacity *= own.opacity
+    shape.rings = shape.rings.map(ring => ring.map(z => own.transform.apply(z)))
+  }
+
+  shapes.filter(shape => own.is_visible and shape.opacity > 0.0 and not shape.rings.is_empty())
+}

@@ -1,0 +1,74 @@
+import colors
+import ../motif { Paint }
+import ../plane { point }
+
+const triangle = `points="0 0 4 0 4 3"`
+const red = Paint.fixed(colors.rgb(255, 0, 0))
+
+fn paints(body: Str) -> List<Paint> { read("<svg>{body}</svg>").map(shape => shape.paint) }
+
+test "black is the tile's ink, white is its ground, and other colors stay" {
+  expect paints("<polygon {triangle}/>") == [:ink]
+  expect paints("<polygon {triangle} fill='#fff' stroke='black'/>") == [:ground, :ink]
+  expect paints("<polygon {triangle} fill='currentColor' color='red'/>") == [red]
+  expect paints("<polygon {triangle} fill='none' stroke='transparent'/>").is_empty()
+}
+
+test "a group's style reaches only its own children, and a style beats an attribute" {
+  body = """
+    <g fill="red">
+      <polygon {triangle}/>
+      <polygon {triangle} style="fill: white; stroke: red; paint-order: markers stroke" fill="blue"/>
+    </g>
+    <polygon {triangle}></polygon>
+    """
+  expect paints(body) == [red, red, :ground, :ink]
+}
+
+test "transforms and opacities build up through groups" {
+  shapes = read("""
+    <svg><g transform="translate(10 0)" opacity="0.5" fill-rule="evenodd">
+      <polygon {triangle} transform="scale(2)" fill-opacity="50%"/>
+    </g></svg>
+    """)
+  ring: List<plane.Point> = [point(10.0, 0.0), point(18.0, 0.0), point(18.0, 6.0)]
+  expect shapes == [Shape { rings: [ring], paint: :ink, opacity: 0.25, is_even_odd: true }]
+}
+
+test "an editor's notes, definitions and hidden layers draw nothing" {
+  source = """
+    <?xml version="1.0" encoding="UTF-8" standalone="no"?>
+    <!DOCTYPE svg PUBLIC "-//W3C//DTD SVG 1.1//EN" "svg11.dtd">
+    <!-- Made by hand -->
+    <svg xmlns="http://www.w3.org/2000/svg" width="210mm" viewBox="0 0 210 297">
+      <title>A &amp; B</title>
+      <sodipodi:namedview id="base"><inkscape:grid/></sodipodi:namedview>
+      <metadata><rdf:RDF><dc:title/></rdf:RDF></metadata>
+      <defs><linearGradient><stop/></linearGradient><polygon {triangle}/></defs>
+      <g style="display:none"><image href="sketch.png"/></g>
+      <polygon {triangle} visibility="hidden"/>
+      <polygon {triangle} style="fill:#ff0000;stroke-dasharray:none;"/>
+    </svg>
+    """
+  expect read(source).map(shape => shape.paint) == [red]
+}
+
+test "what can't be drawn faithfully is refused, with its line" {
+  (body, problem) = each(
+    ("<text>Hi</text>", "<text>: this isn't supported, so convert it to plain paths"),
+    ("<g fill='url(#a)'/>", "<g>: 'url(#a)' isn't a flat color"),
+    ("<g mask='url(#a)'/>", "<g>: mask isn't supported, so convert its effect to plain paths"),
+    (
+      "<defs><style/></defs>",
+      "<style>: style sheets aren't supported, so export with inline styles",
+    ),
+    ("<g stroke-linecap='pointy'/>", "<g>: stroke-linecap can't be 'pointy'"),
+    ("<path\nd='M0'/>", "<path>: expected a number at ''"),
+  )
+  expect paints("\n{body}") fails Unreadable { message } and message == "line 2: {problem}"
+}
+
+test "a file that's cut short, badly nested or not SVG is refused" {
+  source = each("", "fish", "<html></html>", "<svg><g></svg>", "<svg><path d='M0", "<svg/><svg/>")
+  expect read(source) fails Unreadable { message: "this isn't a complete SVG file" }
+}

@@ -1,0 +1,96 @@
+// The properties that say how an SVG shape is painted, which an element passes to its children.
+import colors
+import html { Tag }
+import ./numbers { Unreadable }
+import ./transform { Transform }
+import ../motif { Paint }
+import ../stroke { Cap, Join, Stroke }
+
+pub data Style {
+  transform: Transform = transform.unchanged,
+  is_visible: Bool = true,
+  opacity: F64 = 1.0,
+  current_color: Paint = :ink,
+  fill: Paint? = :ink,
+  fill_opacity: F64 = 1.0,
+  is_even_odd: Bool = false,
+  stroke: Paint? = none,
+  stroke_opacity: F64 = 1.0,
+  pen: Stroke = Stroke {},
+  is_stroke_first: Bool = false,
+}
+
+// These change the picture in ways that can't be turned into outlines here.
+const unsupported: List<Text> = [
+  "clip-path", "filter", "marker", "marker-end", "marker-mid", "marker-start", "mask",
+  "stroke-dasharray", "transform-origin", "vector-effect",
+]
+
+// Returns an element's own properties. Those in its `style` win over its attributes.
+pub fn properties(tag: Tag) -> Map<Text, Text> {
+  var found = Map.of_pairs(copy tag.attributes)
+  for declaration in (tag.get("style") else "").split(';') {
+    if declaration.cut(':') is (name, some(value)) { found[name.trim()] = value.trim() }
+  }
+
+  found
+}
+
+// Returns the style of a child that has these properties.
+pub fn Style.with_properties(self, own: Map<Text, Text>) -> Style {
+  var style = copy self
+
+  // This comes first, since the others may refer to it.
+  if own.get("color") is some(value) { style.set("color", value.trim()) }
+  for name, value in own { style.set(name, value.trim()) }
+  style
+}
+
+fn Style.set(edit self, name: Str, value: Str) {
+  if value == "inherit" { return }
+
+  match name {
+    "transform" if value != "none" => @transform = @transform.after(transform.read(value))
+    "visibility" => @is_visible = value == "visible"
+    "opacity" => @opacity *= read_opacity(value)
+    "color" => @current_color = @read_paint(value) else fail bad_value(name, value)
+    "fill" => @fill = @read_paint(value)
+    "fill-opacity" => @fill_opacity = read_opacity(value)
+    "fill-rule" => @is_even_odd = value == "evenodd"
+    "stroke" => @stroke = @read_paint(value)
+    "stroke-opacity" => @stroke_opacity = read_opacity(value)
+    "stroke-width" => @pen.width = numbers.read_length(value)
+    "stroke-linecap" => @pen.cap = Cap.from_name(value) else fail bad_value(name, value)
+    "stroke-linejoin" => @pen.join = Join.from_name(value) else fail bad_value(name, value)
+    "stroke-miterlimit" => @pen.miter_limit = value.to_float() else fail bad_value(name, value)
+    "paint-order" => {
+      @is_stroke_first = value.words().first_where(word => word != "markers") == "stroke"
+    }
+    _ if value != "none" and unsupported.any(known => known == name) => {
+      fail Unreadable { message: "{name} isn't supported, so convert its effect to plain paths" }
+    }
+    else => {}
+  }
+}
+
+fn bad_value(name: Str, value: Str) -> Unreadable {
+  Unreadable { message: "{name} can't be '{value}'" }
+}
+
+fn Style.read_paint(self, value: Str) -> Paint? {
+  if value == "none" { return none }
+  if value.equals_no_case_ascii("currentColor") { return @current_color }
+
+  color = colors.parse(value) else fail Unreadable { message: "'{value}' isn't a flat color" }
+  match color.rgba {
+    0x000000ff => :ink
+    0xffffffff => :ground
+    else => if color.alpha() == 0 { none } else { :fixed(color) }
+  }
+}
+
+// SVG says to clamp an opacity.
+fn read_opacity(value: Str) -> F64 {
+  amount = value.trim_suffix("%").to_float() else fail bad_value("an opacity", value)
+  (if value.ends_with("%") { amount / 100.0 } else { amount }).clamp(0.0, 1.0)
+}
