@@ -73,6 +73,13 @@ fn reflection(toward: Point, distance: F64) -> Motion {
   }
 }
 
+// Returns how far the tile reaches from the center at this angle.
+pub fn CentralTile.reach(self, angle: F64) -> F64 {
+  step = tau / F64(@corners.size)
+  from_side_middle = angle.floor_mod(step) - step / 2.0
+  radius_on_page((@inradius.tanh() / from_side_middle.cos()).atanh())
+}
+
 // Returns the width of the largest circle that fits in the tile after the motion, as a share of the
 // disk's width. It depends only on how far the tile is from the center, and falls with that.
 pub fn CentralTile.size_after(self, motion: Motion) -> F64 {

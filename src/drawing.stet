@@ -1,6 +1,8 @@
 // Writes the design as an SVG, a tile at a time, so that a large one needn't fit in memory.
 import colors { Color }
+import ./atlas { Tile }
 import ./disk { CentralTile, Motion }
+import ./motif { Motif, Shape }
 import ./outline { Ring }
 import ./palette { Palette }
 import ./paper { Paper }
@@ -10,28 +12,52 @@ import ./tiling { Tiling }
 // How far a line may stray from the curve that it stands for, in the drawing's units.
 const tolerance = 1.0
 
-pub fn write<E>(tiling: Tiling, paper: Paper, inks: Palette, add: fn([u8]) fails E) {
-  add(opening(tiling, paper, inks))
-  shades = palette.shades(tiling)
-  for number, tile in tiling.atlas.tiles {
-    pen = Pen { motion: tile.motion, radius: paper.radius_in_units() }
-    add(path([pen.trace_tile(tiling.central)], inks.ground(shades[number])) + "\n")
-  }
+pub data Design { tiling: Tiling, motif: Motif, paper: Paper, palette: Palette }
 
+pub fn Design.write<E>(self, add: fn([u8]) fails E) {
+  add(@opening())
+  shades = palette.shades(@tiling)
+  for number, tile in @tiling.atlas.tiles { add(@tile_group(tile, shades[number])) }
   add("</svg>\n")
 }
 
 // The disk behind the tiles fills the rim, where they're too small to draw.
-fn opening(tiling: Tiling, paper: Paper, inks: Palette) -> Text {
-  width = "{paper.width.without_exponent()}mm"
-  radius = whole(paper.radius_in_units())
+fn Design.opening(self) -> Text {
+  width = "{@paper.width.without_exponent()}mm"
+  radius = whole(@paper.radius_in_units())
   view = "{-radius} {-radius} {2 * radius} {2 * radius}"
   """
     <svg xmlns="http://www.w3.org/2000/svg" width="{width}" height="{width}" viewBox="{view}">
-    <title>{tiling.pattern.sides}-sided tiles, {tiling.pattern.meet} to a corner</title>
-    <circle r="{radius}" {fill(inks.ground(0))}/>
+    <title>{@tiling.pattern.sides}-sided tiles, {@tiling.pattern.meet} to a corner</title>
+    <circle r="{radius}" {fill(@palette.color(:ground, 0), 1.0)}/>
 
     """
+}
+
+// Returns a group that holds the tile's ground, and then its motif.
+fn Design.tile_group(self, tile: Tile, shade: Size) -> Text {
+  pen = Pen { motion: tile.motion, radius: @paper.radius_in_units() }
+  ground = Shape { rings: [pen.trace_tile(@tiling.central)], paint: :ground }
+  var group = "<g>" + @path(ground, shade)
+  for shape in @motif.shapes {
+    group += @path(Shape { ..shape, rings: shape.rings.map(ring => pen.trace(ring)) }, shade)
+  }
+
+  group + "</g>\n"
+}
+
+// Returns nothing if the whole shape is too small to show.
+fn Design.path(self, shape: Shape, shade: Size) -> Text {
+  var steps = ""
+  for ring in shape.rings {
+    simple = outline.simplify(ring, tolerance)
+    if simple.size >= 3 { add_steps(edit steps, simple) }
+  }
+
+  if steps.is_empty() { return "" }
+
+  rule = if shape.is_even_odd { ` fill-rule="evenodd"` } else { "" }
+  "<path {fill(@palette.color(shape.paint, shade), shape.opacity)}{rule} d=\"{steps}\"/>"
 }
 
 // Carries outlines from the central tile to another tile's place on the page.
@@ -51,10 +77,17 @@ fn Pen.trace_tile(self, central: CentralTile) -> Ring {
   ring
 }
 
-fn path(rings: [Ring], color: Color) -> Text {
-  var steps = ""
-  for ring in rings { add_steps(edit steps, ring) }
-  "<path {fill(color)} d=\"{steps}\"/>"
+// A straight edge bends into an arc too.
+fn Pen.trace(self, straight: Ring) -> Ring {
+  corners = straight.map(corner => @place(corner))
+  var ring = Ring()
+  for i, start in straight {
+    next = (i + 1) % straight.size
+    middle = @place((start + straight[next]) / 2.0)
+    outline.add_arc(edit ring, corners[i], middle, corners[next], tolerance)
+  }
+
+  ring
 }
 
 // Each step is the difference between two rounded points, so rounding errors don't add up.
@@ -79,14 +112,14 @@ fn whole(coordinate: F64) -> Int {
 }
 
 // Some editors and cutters don't read eight-digit colors, so opacity has its own attribute.
-fn fill(color: Color) -> Text {
+fn fill(color: Color, opacity: F64) -> Text {
   opaque = "fill=\"#{(color.rgba >> 8).hex(6)}\""
-  if color.alpha() == 255 { return opaque }
-  "{opaque} fill-opacity=\"{(F64(color.alpha()) / 255.0).to_fixed(3)}\""
+  cover = opacity * F64(color.alpha()) / 255.0
+  if cover == 1.0 { opaque } else { "{opaque} fill-opacity=\"{cover.to_fixed(3)}\"" }
 }
 
-expect fill(colors.rgb(0, 128, 255)) == `fill="#0080ff"`
-expect fill(colors.rgb(0, 0, 0).with_alpha(51)) == `fill="#000000" fill-opacity="0.200"`
+expect fill(colors.rgb(0, 128, 255), 1.0) == `fill="#0080ff"`
+expect fill(colors.rgb(0, 0, 0).with_alpha(51), 0.5) == `fill="#000000" fill-opacity="0.100"`
 
 test "steps are relative, and rounding doesn't build up along them" {
   var steps = ""

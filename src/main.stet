@@ -2,31 +2,40 @@
 import cli
 import io
 import system
-import ./drawing
+import ./disk { CentralTile }
+import ./drawing { Design }
+import ./motif { Motif }
 import ./palette
 import ./paper { Millimeters, Paper }
 import ./pattern { Pattern }
+import ./svg/document
 import ./tiling { Tiling }
+
+const fish: Str = embed "../motifs/fish.svg"
 
 // Repeats a motif across a hyperbolic disk, and writes the design as an SVG.
 data Options {
-  sides: Int = 6,               // sides of each tile
+  motif: cli.File?,             // an SVG file to repeat, in place of the built-in fish
+  sides: Int = 5,               // sides of each tile
   meet: Int = 4,                // tiles that meet at each corner
+  turn: F64 = 0.0,              // turn the motif clockwise in its tile
   width: Millimeters = 300.0,   // printed width of the disk, in mm
   smallest: Millimeters = 0.1,  // leave out tiles narrower than this, in mm
   out: cli.File?,               // save here, instead of printing
 }
 
 Options is cli.Cli {
+  motif as "MOTIF",
   sides as "-p --sides N",
   meet as "-q --meet N",
+  turn as "--turn DEGREES",
   width as "--width MM",
   smallest as "--smallest MM",
   out as "-o --out FILE"
 }
 
 // The ways that a run can fail. Each one holds the message for the user.
-type Failure = refused(Text) | write_failed(Text)
+type Failure = bad_motif(Text) | refused(Text) | write_failed(Text)
 
 fn read_pattern(options: Options) -> Pattern {
   Pattern(options.sides, options.meet) catch refusal {
@@ -41,18 +50,43 @@ fn read_paper(options: Options) -> Paper {
   }
 }
 
-fn run(options: Options) {
+fn read_motif(options: Options, tile: CentralTile) -> Motif {
+  name = options.motif?.text() else "the built-in fish"
+  source = if options.motif is some(file) {
+    io.read(file.path()).utf8_lossy() catch e { fail Failure.bad_motif("{e.unquoted()}") }
+  } else {
+    copy fish
+  }
+
+  shapes = document.read(source) catch e { fail Failure.bad_motif("{name}: {e.message}") }
+  Motif.fit(shapes, tile, options.turn) catch e { fail Failure.bad_motif("{name}: {e.reason}") }
+}
+
+fn make_design(options: Options) -> Design {
   counts = read_pattern(options)
   sheet = read_paper(options)
+  fitted = read_motif(options, CentralTile(counts))
   tiles = Tiling(counts, sheet.smallest)
   if tiles.atlas.tiles.is_empty() {
     fail Failure.refused("even the central tile is narrower than --smallest")
   }
 
-  io.save_or_print(options.out?.path(), add => {
-    drawing.write(tiles, sheet, palette.deep_water, add)
-  }) catch e {
-    fail Failure.write_failed("can't write the design: {e}")
+  Design { tiling: tiles, motif: fitted, paper: sheet, palette: palette.deep_water }
+}
+
+fn save(design: Design, options: Options) {
+  if options.motif is some(source) and options.out is some(out) {
+    if io.is_same_file(source.path(), out.path()) {
+      fail Failure.refused("--out would overwrite the motif")
+    }
+  }
+
+  io.save_or_print(options.out?.path(), add => design.write(add))
+}
+
+fn run(options: Options) {
+  save(make_design(options), options) catch io.Error(e) {
+    fail Failure.write_failed("can't write the design: {e.unquoted()}")
   }
 }
 
@@ -65,6 +99,7 @@ fn main() -> u8 {
   options = cli.read<Options>("fishrim") catch e { return cli.report(e) }
   run(options) catch failure {
     return match failure {
+      :bad_motif(message) => report_error(1, message)
       :refused(message) => report_error(2, message)
       :write_failed(message) => report_error(3, message)
     }

@@ -1,7 +1,12 @@
 // These tests run the real main on a simulated machine.
 import server/scenarios { CommandResult, check_all_or_nothing, read_file, run_command }
 
-fn with_tool(scene: fn()) { scenarios.run(main, autostart: false, scene) }
+const wedge = `<svg><path fill="red" d="M0 0L9 2L0 4Z"/></svg>`
+
+fn with_tool(scene: fn()) {
+  files = [("wedge.svg", wedge), ("text.svg", "<svg>\n<text/></svg>"), ("blank.svg", "<svg/>")]
+  scenarios.run(main, autostart: false, files: files.map(x => (x.0, x.1.bytes)), scene)
+}
 
 fn refusal(exit_code: u8, message: Str) -> CommandResult {
   CommandResult { exit_code, stderr: "fishrim: {message}\n" }
@@ -42,7 +47,32 @@ test "the design is as wide as was asked, and is printed or saved" with scenario
 
 test "whatever fails, the saved design is the old one or the new one" with scenarios {
   with_tool(() => {
-    expect run_command("--smallest 100 -o disk.svg").exit_code == 0
-    check_all_or_nothing("--smallest 30 -o disk.svg")
+    expect run_command("wedge.svg --smallest 80 -o disk.svg").exit_code == 0
+    check_all_or_nothing("wedge.svg --smallest 30 -o disk.svg")
+  })
+}
+
+test "a supplied motif is drawn once in each tile" with scenarios {
+  with_tool(() => {
+    design = run_command("wedge.svg -p 7 -q 3 --smallest 50").stdout
+    expect design.count("</g>") == 8 and design.count("#ff0000") == 8
+  })
+}
+
+test "a motif that can't be used is reported, and nothing is saved" with scenarios {
+  with_tool(() => {
+    expect run_command("none.svg -o disk.svg") == refusal(1, "none.svg: no such file or folder")
+    expect run_command("blank.svg -o disk.svg")
+      == refusal(1, "blank.svg: it draws nothing, or only white")
+    expect run_command("text.svg -o disk.svg")
+      == refusal(1, "text.svg: line 2: <text>: this isn't supported, so convert it to plain paths")
+    expect read_file("disk.svg") is none
+  })
+}
+
+test "the design never overwrites its motif" with scenarios {
+  with_tool(() => {
+    expect run_command("wedge.svg -o ./wedge.svg") == refusal(2, "--out would overwrite the motif")
+    expect read_file("wedge.svg") == wedge
   })
 }

@@ -1,8 +1,81 @@
 // The picture that's repeated in every tile, as filled outlines.
 import colors { Color }
+import ./disk { CentralTile }
 import ./outline { Ring }
+import ./plane { Point, direction }
 
 // As on a woodblock, a motif's black takes the tile's ink, and its white shows the tile's ground.
 pub type Paint = ink | ground | fixed(Color)
 
 pub data Shape { rings: List<Ring>, paint: Paint, opacity: F64 = 1.0, is_even_odd: Bool = false }
+
+// The shapes as they lie in the central tile, from back to front.
+pub type Motif { pub readonly shapes: List<Shape> }
+
+pub table Unfit | reason: Str {
+  blank         | "it draws nothing, or only white"
+  too_large     | "its coordinates are too large to work with"
+}
+
+// The motif grows to this share of the size at which it would touch its tile's edge.
+const fullness = 0.96
+
+// Details finer than this share of the motif's radius are smoothed away.
+const grain = 5e-5
+
+// Centers the shapes in the tile, turns them clockwise, and scales them to fill it.
+pub fn Motif.fit(drawn: [Shape], tile: CentralTile, turn_in_degrees: F64) -> Motif {
+  // White that has nothing under it, such as a page's background, would show nothing.
+  first = drawn.find_where(shape => shape.paint != :ground) else fail Unfit.blank
+  shapes = normalized(drawn[first..], direction(turn_in_degrees.floor_mod(360.0).to_radians()))
+
+  var room = F64.infinity()
+  for z in shapes.flat_map(edge_points) { room = min(room, tile.reach(z.angle()) / z.length()) }
+
+  Motif { shapes: with_rings(shapes, ring => ring.map(z => z * (room * fullness))) }
+}
+
+// Returns the shapes turned, and moved into the circle of radius 1 around the origin.
+fn normalized(shapes: [Shape], turn: Point) -> List<Shape> {
+  points = shapes.flat_map(shape => shape.rings.join([]))
+
+  // Beyond this, squared distances could overflow. It also catches what has overflowed already.
+  if not points.all(z => z.length() < 1e150) { fail Unfit.too_large }
+
+  center = center_of(points)
+  radius = farthest(points, center).distance_to(center)
+  if radius == 0.0 { fail Unfit.blank }
+
+  with_rings(shapes, ring => outline.simplify(ring.map(z => (z - center) / radius * turn), grain))
+}
+
+// Closes in on the center of the smallest circle around the points. A bounding box would put a
+// motif with three or five arms off center.
+fn center_of(points: [Point]) -> Point {
+  var center = points[0]
+  for step in 2..=1000 { center += (farthest(points, center) - center) / F64(step) }
+  center
+}
+
+fn farthest(points: [Point], from: Point) -> Point {
+  points.max_by(z => (z - from).dot(z - from)) else panic("a shape has points")
+}
+
+// Returns closely spaced points along a normalized shape's edges. Its corners alone wouldn't do,
+// since a tile's sides curve inward and can cut across a straight edge.
+fn edge_points(shape: Shape) -> List<Point> {
+  var points = List<Point>()
+  for ring in shape.rings {
+    for i, start in ring {
+      along = ring[(i + 1) % ring.size] - start
+      steps = 1 + ((along.length() * 200.0).to_int() else panic("the shape is normalized"))
+      for step in 0..steps { points.push(start + along * (F64(step) / F64(steps))) }
+    }
+  }
+
+  points
+}
+
+fn with_rings(shapes: [Shape], change: fn(Ring) -> Ring) -> List<Shape> {
+  shapes.map(shape => Shape { ..shape, rings: shape.rings.map(change) })
+}

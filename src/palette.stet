@@ -1,5 +1,6 @@
 // Colors the tiles so that neighbors differ.
 import colors { Color }
+import ./motif { Paint }
 import ./tiling { Tiling }
 
 // Returns a shade for each tile, numbered from 0, which none of its neighbors has. When an even
@@ -19,13 +20,20 @@ pub fn shades(tiling: Tiling) -> List<Size> {
 
 pub type Colors = List<Color> where not it.is_empty()
 
-// The colors of the tiles' backgrounds.
-pub data Palette { grounds: Colors }
+// Each shade has its own ink and ground, until a list runs out and starts again.
+pub data Palette { inks: Colors, grounds: Colors }
 
-pub fn Palette.ground(self, shade: Size) -> Color { @grounds[shade % @grounds.size] }
+pub fn Palette.color(self, paint: Paint, shade: Size) -> Color {
+  match paint {
+    :ink => @inks[shade % @inks.size]
+    :ground => @grounds[shade % @grounds.size]
+    :fixed(color) => color
+  }
+}
 
 fn hex(text: Str) -> Color { colors.parse(text) else panic("the color is misspelled") }
 
 pub const deep_water = Palette {
+  inks: [hex("#f2794b"), hex("#f6e7c1"), hex("#f0b840"), hex("#7fd1c0")],
   grounds: [hex("#10263f"), hex("#175066"), hex("#1d3a5f"), hex("#0f3d47")],
 }

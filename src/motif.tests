@@ -1,0 +1,68 @@
+import math { tau }
+import ./pattern { Pattern }
+import ./plane { origin, point }
+
+fn inked(ring: [Point]) -> Shape { Shape { rings: [copy ring], paint: :ink } }
+
+fn regular(corners: Size, center: Point, radius: F64) -> Shape {
+  inked(List.filled_by(corners, i => center + direction(tau * F64(i) / F64(corners)) * radius))
+}
+
+fn fit_in_pentagon(shapes: [Shape], turn: F64 = 0.0) -> Motif {
+  Motif.fit(shapes, CentralTile(Pattern(5, 4)), turn)
+}
+
+// A point is on the tile's side of a mirror if its reflection is farther from the center.
+fn is_inside(tile: CentralTile, z: Point) -> Bool {
+  tile.reflections.all(mirror => mirror.apply(z).length() > z.length())
+}
+
+type Spots = List<(i8, i8)> where 3 <= it.size <= 8
+
+table Tile | sides: Int | meet: Int {
+  triangle | 3          | 7
+  spiky    | 3          | 1000
+  pentagon | 5          | 4
+  roundish | 30         | 3
+}
+
+test "any motif stays inside its tile, and nearly touches it" (
+  spots: Spots,
+  kind: Tile,
+  turn: i16,
+) {
+  if spots.all(spot => spot == spots[0]) { return }
+
+  tile = CentralTile(Pattern(kind.sides, kind.meet))
+  drawn = inked(spots.map(((x, y)) => point(F64(x), F64(y))))
+  ring = Motif.fit([drawn], tile, F64(turn)).shapes[0].rings[0]
+  var edge = List<Point>()
+  for i, start in ring {
+    along = ring[(i + 1) % ring.size] - start
+    for step in 0..97 { edge.push(start + along * (F64(step) / 97.0)) }
+  }
+
+  expect edge.all(z => is_inside(tile, z))
+  expect edge.any(z => not is_inside(tile, z * 1.1))
+}
+
+test "a symmetric motif is centered, wherever it was on its page" {
+  ring = fit_in_pentagon([regular(each(3..=6), point(900.0, -40.0), 7.0)]).shapes[0].rings[0]
+  expect ring.all(z => z.length().is_near(ring[0].length(), 0.002))
+}
+
+test "turning is clockwise, in degrees" {
+  tip = fit_in_pentagon([regular(3, origin, 1.0)], each(90.0, -270.0)).shapes[0].rings[0][0]
+  expect tip.y > 0.2 and tip.x.abs() < 0.002
+}
+
+test "a white page behind the motif doesn't shrink it" {
+  page = Shape { ..regular(4, origin, 100.0), paint: :ground }
+  expect fit_in_pentagon([page, regular(5, origin, 1.0)])
+    == fit_in_pentagon([regular(5, origin, 1.0)])
+  expect fit_in_pentagon([page]) fails :blank
+}
+
+expect fit_in_pentagon([]) fails :blank
+expect fit_in_pentagon([regular(3, origin, 0.0)]) fails :blank
+expect fit_in_pentagon([regular(3, origin, each(1e154, 1e300, F64.nan()))]) fails :too_large
