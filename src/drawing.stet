@@ -38,8 +38,14 @@ fn Design.opening(self) -> Text {
 fn Design.tile_group(self, tile: Tile, shade: Size) -> Text {
   pen = Pen { motion: tile.motion, radius: @paper.radius_in_units() }
   ground = Shape { rings: [pen.trace_tile(@tiling.central)], paint: :ground }
-  var group = "<g>" + @path(ground, shade)
-  for shape in @motif.shapes {
+  detail = @paper.detail_at(tile.size)
+  shapes = match detail {
+    :detailed => @motif.detailed[..]
+    :plain => @motif.plain[..]
+  }
+
+  var group = "<g class=\"{detail.name}\">" + @path(ground, shade)
+  for shape in shapes {
     group += @path(Shape { ..shape, rings: shape.rings.map(ring => pen.trace(ring)) }, shade)
   }
 

@@ -20,6 +20,7 @@ data Options {
   meet: Int = 4,                // tiles that meet at each corner
   turn: F64 = 0.0,              // turn the motif clockwise in its tile
   width: Millimeters = 300.0,   // printed width of the disk, in mm
+  detail: Millimeters = 3.0,    // draw a plain shape in tiles narrower than this, in mm
   smallest: Millimeters = 0.1,  // leave out tiles narrower than this, in mm
   out: cli.File?,               // save here, instead of printing
 }
@@ -30,6 +31,7 @@ Options is cli.Cli {
   meet as "-q --meet N",
   turn as "--turn DEGREES",
   width as "--width MM",
+  detail as "--detail MM",
   smallest as "--smallest MM",
   out as "-o --out FILE"
 }
@@ -45,7 +47,7 @@ fn read_pattern(options: Options) -> Pattern {
 }
 
 fn read_paper(options: Options) -> Paper {
-  Paper(options.width, options.smallest) catch _ {
+  Paper(options.width, options.detail, options.smallest) catch _ {
     fail Failure.refused("--width can be at most 1,000,000 times --smallest")
   }
 }

@@ -5,7 +5,12 @@ const wedge = `<svg><path fill="red" d="M0 0L9 2L0 4Z"/></svg>`
 
 fn with_tool(scene: fn()) {
   files = [("wedge.svg", wedge), ("text.svg", "<svg>\n<text/></svg>"), ("blank.svg", "<svg/>")]
-  scenarios.run(main, autostart: false, files: files.map(x => (x.0, x.1.bytes)), scene)
+  scenarios.run(
+    main,
+    autostart: false,
+    files: files.map(((name, text)) => (name, text.bytes)),
+    scene,
+  )
 }
 
 fn refusal(exit_code: u8, message: Str) -> CommandResult {
@@ -74,5 +79,29 @@ test "the design never overwrites its motif" with scenarios {
   with_tool(() => {
     expect run_command("wedge.svg -o ./wedge.svg") == refusal(2, "--out would overwrite the motif")
     expect read_file("wedge.svg") == wedge
+  })
+}
+
+// The central pentagon is 91.1 mm wide. Then come 5 of 64.8 mm, 5 of 50.3 mm and 10 of 29.1 mm.
+test "detail stops, and tiles stop, at the printed sizes that were asked for" with scenarios {
+  (sizes, detailed, plain) = each(
+    ("--detail 92 --smallest 91", 0, 1),
+    ("--detail 65 --smallest 30", 1, 10),
+    ("--detail 64 --smallest 29", 6, 15),
+    ("--detail 1 --smallest 48", 11, 0),
+    ("--width 600 --detail 65 --smallest 58", 11, 10),
+  )
+  with_tool(() => {
+    design = run_command(sizes).stdout
+    expect (design.count(`class="detailed"`), design.count(`class="plain"`)) == (detailed, plain)
+  })
+}
+
+test "a plain tile holds only its ground and one shape" with scenarios {
+  with_tool(() => {
+    for line in run_command("--detail 40 --smallest 10").stdout.lines() {
+      if line.contains(`class="plain"`) { expect line.count("<path") == 2 }
+      if line.contains(`class="detailed"`) { expect line.count("<path") > 20 }
+    }
   })
 }

@@ -3,14 +3,16 @@ import colors { Color }
 import ./disk { CentralTile }
 import ./outline { Ring }
 import ./plane { Point, direction }
+import ./silhouette
 
 // As on a woodblock, a motif's black takes the tile's ink, and its white shows the tile's ground.
 pub type Paint = ink | ground | fixed(Color)
 
 pub data Shape { rings: List<Ring>, paint: Paint, opacity: F64 = 1.0, is_even_odd: Bool = false }
 
-// The shapes as they lie in the central tile, from back to front.
-pub type Motif { pub readonly shapes: List<Shape> }
+// Two versions of the picture as it lies in the central tile, each with its shapes from back to
+// front.
+pub type Motif { pub readonly detailed: List<Shape>, pub readonly plain: List<Shape> }
 
 pub table Unfit | reason: Str {
   blank         | "it draws nothing, or only white"
@@ -29,10 +31,21 @@ pub fn Motif.fit(drawn: [Shape], tile: CentralTile, turn_in_degrees: F64) -> Mot
   first = drawn.find_where(shape => shape.paint != :ground) else fail Unfit.blank
   shapes = normalized(drawn[first..], direction(turn_in_degrees.floor_mod(360.0).to_radians()))
 
+  plain: List<Shape> = [silhouette.of(shapes)]
+
+  // The plain shape cuts across the motif's hollows, so it may need to be a little smaller.
+  detailed_scale = fitting_scale(shapes, tile)
+  plain_scale = min(detailed_scale, fitting_scale(plain, tile))
+  Motif {
+    detailed: with_rings(shapes, ring => ring.map(z => z * detailed_scale)),
+    plain: with_rings(plain, ring => ring.map(z => z * plain_scale)),
+  }
+}
+
+fn fitting_scale(shapes: [Shape], tile: CentralTile) -> F64 {
   var room = F64.infinity()
   for z in shapes.flat_map(edge_points) { room = min(room, tile.reach(z.angle()) / z.length()) }
-
-  Motif { shapes: with_rings(shapes, ring => ring.map(z => z * (room * fullness))) }
+  room * fullness
 }
 
 // Returns the shapes turned, and moved into the circle of radius 1 around the origin.
@@ -63,7 +76,7 @@ fn farthest(points: [Point], from: Point) -> Point {
 
 // Returns closely spaced points along a normalized shape's edges. Its corners alone wouldn't do,
 // since a tile's sides curve inward and can cut across a straight edge.
-fn edge_points(shape: Shape) -> List<Point> {
+pub fn edge_points(shape: Shape) -> List<Point> {
   var points = List<Point>()
   for ring in shape.rings {
     for i, start in ring {

@@ -17,6 +17,16 @@ fn is_inside(tile: CentralTile, z: Point) -> Bool {
   tile.reflections.all(mirror => mirror.apply(z).length() > z.length())
 }
 
+fn along_edge(ring: Ring) -> List<Point> {
+  var edge = List<Point>()
+  for i, start in ring {
+    along = ring[(i + 1) % ring.size] - start
+    for step in 0..97 { edge.push(start + along * (F64(step) / 97.0)) }
+  }
+
+  edge
+}
+
 type Spots = List<(i8, i8)> where 3 <= it.size <= 8
 
 table Tile | sides: Int | meet: Int {
@@ -35,24 +45,19 @@ test "any motif stays inside its tile, and nearly touches it" (
 
   tile = CentralTile(Pattern(kind.sides, kind.meet))
   drawn = inked(spots.map(((x, y)) => point(F64(x), F64(y))))
-  ring = Motif.fit([drawn], tile, F64(turn)).shapes[0].rings[0]
-  var edge = List<Point>()
-  for i, start in ring {
-    along = ring[(i + 1) % ring.size] - start
-    for step in 0..97 { edge.push(start + along * (F64(step) / 97.0)) }
-  }
-
-  expect edge.all(z => is_inside(tile, z))
-  expect edge.any(z => not is_inside(tile, z * 1.1))
+  fitted = Motif.fit([drawn], tile, F64(turn))
+  expect along_edge(fitted.detailed[0].rings[0]).all(z => is_inside(tile, z))
+  expect along_edge(fitted.plain[0].rings[0]).all(z => is_inside(tile, z))
+  expect along_edge(fitted.detailed[0].rings[0]).any(z => not is_inside(tile, z * 1.1))
 }
 
 test "a symmetric motif is centered, wherever it was on its page" {
-  ring = fit_in_pentagon([regular(each(3..=6), point(900.0, -40.0), 7.0)]).shapes[0].rings[0]
+  ring = fit_in_pentagon([regular(each(3..=6), point(900.0, -40.0), 7.0)]).detailed[0].rings[0]
   expect ring.all(z => z.length().is_near(ring[0].length(), 0.002))
 }
 
 test "turning is clockwise, in degrees" {
-  tip = fit_in_pentagon([regular(3, origin, 1.0)], each(90.0, -270.0)).shapes[0].rings[0][0]
+  tip = fit_in_pentagon([regular(3, origin, 1.0)], each(90.0, -270.0)).detailed[0].rings[0][0]
   expect tip.y > 0.2 and tip.x.abs() < 0.002
 }
 
