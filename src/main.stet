@@ -1,11 +1,12 @@
 // The command: it reads the options, writes the design, and reports what went wrong.
 import cli
+import colors { Color }
 import io
 import system
 import ./disk { CentralTile }
 import ./drawing { Design }
 import ./motif { Motif }
-import ./palette
+import ./palette { Ground, Palette }
 import ./paper { Millimeters, Paper }
 import ./pattern { Pattern }
 import ./svg/document
@@ -22,6 +23,8 @@ data Options {
   width: Millimeters = 300.0,   // printed width of the disk, in mm
   detail: Millimeters = 3.0,    // draw a plain shape in tiles narrower than this, in mm
   smallest: Millimeters = 0.1,  // leave out tiles narrower than this, in mm
+  inks: List<Color>,            // color of the motif's black
+  grounds: List<Ground>,        // color of the tiles, and of the motif's white
   out: cli.File?,               // save here, instead of printing
 }
 
@@ -33,6 +36,8 @@ Options is cli.Cli {
   width as "--width MM",
   detail as "--detail MM",
   smallest as "--smallest MM",
+  inks as "--ink COLOR",
+  grounds as "--ground COLOR",
   out as "-o --out FILE"
 }
 
@@ -50,6 +55,13 @@ fn read_paper(options: Options) -> Paper {
   Paper(options.width, options.detail, options.smallest) catch _ {
     fail Failure.refused("--width can be at most 1,000,000 times --smallest")
   }
+}
+
+fn read_palette(options: Options) -> Palette {
+  var chosen = copy palette.deep_water
+  if not options.inks.is_empty() { chosen.inks = options.inks }
+  if not options.grounds.is_empty() { chosen.grounds = options.grounds }
+  chosen
 }
 
 fn read_motif(options: Options, tile: CentralTile) -> Motif {
@@ -73,7 +85,7 @@ fn make_design(options: Options) -> Design {
     fail Failure.refused("even the central tile is narrower than --smallest")
   }
 
-  Design { tiling: tiles, motif: fitted, paper: sheet, palette: palette.deep_water }
+  Design { tiling: tiles, motif: fitted, paper: sheet, palette: read_palette(options) }
 }
 
 fn save(design: Design, options: Options) {

@@ -105,3 +105,12 @@ test "a plain tile holds only its ground and one shape" with scenarios {
     }
   })
 }
+
+test "neighbors take the inks and grounds in turn" with scenarios {
+  with_tool(() => {
+    design = run_command("--detail 99 --smallest 60 --ink red --ink #00f --ground white").stdout
+    expect (design.count("#ff0000"), design.count("#0000ff"), design.count("#ffffff")) == (1, 5, 7)
+    expect run_command("--ink fishy").exit_code == 2
+    expect run_command("--ground transparent").stderr.contains("has to be opaque")
+  })
+}

@@ -18,10 +18,12 @@ pub fn shades(tiling: Tiling) -> List<Size> {
   chosen.map(shade => shade else panic("every tile had a turn"))
 }
 
-pub type Colors = List<Color> where not it.is_empty()
+// A motif's white is painted over its ink in the ground's color, so that has to cover it.
+pub type Ground = Color where it.alpha() == 255, "has to be opaque"
 
 // Each shade has its own ink and ground, until a list runs out and starts again.
-pub data Palette { inks: Colors, grounds: Colors }
+pub data Palette { inks: List<Color>, grounds: List<Ground> }
+  where not inks.is_empty() and not grounds.is_empty()
 
 pub fn Palette.color(self, paint: Paint, shade: Size) -> Color {
   match paint {
