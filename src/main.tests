@@ -114,3 +114,42 @@ test "neighbors take the inks and grounds in turn" with scenarios {
     expect run_command("--ground transparent").stderr.contains("has to be opaque")
   })
 }
+
+const sampler = """
+  <svg><g transform="matrix(1 0 0 2 3 4)" style="stroke:red;stroke-width:2;stroke-linejoin:round">
+  <path d="M1 1c1 2 3 4 5 1s1 1 2 2q1 1 2 0t2 2a3 2 9 0 1 4 4h1v1zl2 2" opacity=".5"/>
+  <rect x="1" width="8" height="3" rx="1"/><polygon points="0 0 4 0 4 3"/></g></svg>
+  """
+
+fn expect_drawn_or_refused(source: Str) {
+  shapes = document.read(source) catch e {
+    expect not e.message.is_empty()
+    return
+  }
+
+  fitted = Motif.fit(shapes, CentralTile(Pattern(5, 4)), 0.0) catch _ { return }
+  sheet = Paper(300.0, 80.0, 60.0)
+  tiles = Tiling(Pattern(5, 4), sheet.smallest)
+  design = Design { tiling: tiles, motif: fitted, paper: sheet, palette: palette.deep_water }
+  var written = List<u8>()
+  design.write(piece => written.extend(piece))
+  expect written.utf8_lossy().count("</g>") == 6
+}
+
+test "a damaged motif is drawn or refused, without a panic" (position: u16, new_byte: u8?) {
+  var source = copy sampler.bytes
+  at = Int(position) % source.size
+  if new_byte is some(byte) { source[at] = byte } else { source.truncate(at) }
+  expect_drawn_or_refused(source.utf8_lossy())
+}
+
+test "a motif with an extreme number anywhere is drawn or refused, without a panic" {
+  set_time_limit(120s)
+  for number in ["0", "-1", "1e-320", "1e-160", "1e17", "1e149", "1e308"] {
+    for at, byte in sampler.bytes {
+      if byte.is_digit() {
+        expect_drawn_or_refused("{sampler[..at]}{number}{sampler[at + 1..]}")
+      }
+    }
+  }
+}
