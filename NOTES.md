@@ -11,3 +11,14 @@
 4. Printed size alone decides whether a tile gets the detailed motif, a plain shape or nothing. No tile that's large enough is missing.
 5. My motif bends with its tile and stays inside it.
 6. A run that fails leaves my files as they were, and no run overwrites my motif.
+
+## Other rules that a user would notice
+- A tile of exactly `--detail` is detailed, and one of exactly `--smallest` is drawn. If even the central tile is under `--smallest`, the run is refused.
+- A wider or finer print only adds tiles. Those that were there keep their colors and face the same way.
+- Neighbors get different shades: two in all when an even number of tiles meet, and three or four otherwise. With fewer inks or grounds than shades, the list starts again, so some neighbors match.
+- A ground has to be opaque. The first one also fills the rim, beyond the smallest tiles.
+- The motif's page and viewBox are ignored, so what's drawn off the page counts. White with nothing under it is dropped.
+- The motif is centered by the smallest circle around it, and is 96% of the size that would touch the tile's edge.
+- A group's opacity is applied to each of its shapes, so they show through each other where they overlap.
+- The plain shape is the motif's outermost outline as seen from its center, without holes, in the paint that shows most.
+- The SVG holds only filled outlines, with one group for each tile, whose class is `detailed` or `plain`. Its coordinates are rounded to a 40,000th of the width, or a 20th of the smallest tile if that's less.
