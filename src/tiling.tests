@@ -76,6 +76,22 @@ test "going on to smaller tiles doesn't turn the large ones around" {
   expect coarse == fine
 }
 
+test "a tile mirrors its largest neighbor, and all of them if an even number meet" {
+  pattern = some_pattern()
+  grown = Tiling(pattern, 0.01)
+  tiles = grown.atlas.tiles
+  eye = Point { x: 0.05, y: 0.02 }
+  for number in 1..tiles.size {
+    neighbors = grown.joins[number].map(join => tiles[join.neighbor])
+    mirrored = neighbors.filter(neighbor => grown.central.reflections.any(mirror => {
+      neighbor.motion.after(mirror).apply(eye).distance_to(tiles[number].motion.apply(eye)) < 1e-9
+    }))
+
+    expect mirrored.any(best => neighbors.all(other => other.size <= best.size + 1e-12))
+    expect pattern.meet % 2 == 1 or mirrored.size == neighbors.size
+  }
+}
+
 test "the central tile's corners are all completed" {
   pattern = some_pattern()
   joins = Tiling(pattern, 0.001).joins
