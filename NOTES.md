@@ -5,7 +5,7 @@
 - **How large may a design be?** The spec gives no limit, but tiles are recognized by floating-point positions, which have one. So each count is at most 1,000, and the print is at most 1,000,000 times as wide as its smallest tile. Anything beyond is refused, with a message that says so.
 
 ## Rules that must always hold
-1. Counts that can't tile the hyperbolic disk are refused, and counts that can are drawn.
+1. Counts that can't tile the hyperbolic disk are refused, and counts that can are drawn, up to the limit above.
 2. No tile is drawn twice, however many routes reach it.
 3. Every completed corner has exactly the number of tiles that I asked for.
 4. Printed size alone decides whether a tile gets the detailed motif, a plain shape or nothing. No tile that's large enough is missing.
@@ -17,7 +17,7 @@
 - A wider or finer print only adds tiles. Those that were there keep their colors and face the same way.
 - Neighbors get different shades: two in all when an even number of tiles meet, and three or four otherwise. With fewer inks or grounds than shades, the list starts again, so some neighbors match.
 - A ground has to be opaque. The first one also fills the rim, beyond the smallest tiles.
-- The motif's page and viewBox are ignored, so what's drawn off the page counts. White with nothing under it is dropped.
+- The motif's page and viewBox are ignored, so what's drawn off the page counts. White shapes at the very back, such as a page background, are dropped.
 - The motif is centered by the smallest circle around it, and is 96% of the size that would touch the tile's edge.
 - A group's opacity is applied to each of its shapes, so they show through each other where they overlap.
 - The plain shape is the motif's outermost outline as seen from its center, without holes, in the paint that shows most.

@@ -35,7 +35,7 @@ Paths, basic shapes, groups, transforms, fills and strokes are read. Text, image
 **Proved**
 - Counts up to 1,000 are accepted exactly when they make a hyperbolic tiling.
 - The record of tiles never holds two at the same place, and turns a tile away only when its place is taken. A place is a cell of a fine grid and the cells that touch it. Working out a tile's cell, which takes floating point, is only tested.
-- The choice of detail is one threshold on a tile's size, so no tile is plain while a smaller one is detailed. Measuring the size, and converting it from millimeters, are only tested.
+- The choice of detail is one threshold on a tile's size, so no tile is plain while a smaller one is detailed. Measuring the size, converting it from millimeters and drawing what was chosen are only tested.
 
 **Checked on every run,** before anything is written: every completed corner has exactly the requested number of tiles, and every unfinished one has fewer.
 
