@@ -1,5 +1,8 @@
 // These tests run the real main on a simulated machine.
 import server/scenarios { CommandResult, check_all_or_nothing, read_file, run_command }
+import ./model
+import ./pattern { Count }
+import ./printed { Print }
 
 const wedge = `<svg><path fill="red" d="M0 0L9 2L0 4Z"/></svg>`
 
@@ -42,10 +45,10 @@ test "sizes that leave nothing to draw, or too much, are refused" with scenarios
 
 test "the design is as wide as was asked, and is printed or saved" with scenarios {
   with_tool(() => {
-    printed = run_command("--width 120.5 --smallest 10").stdout
-    expect printed.contains(`width="120.5mm" height="120.5mm"`) and printed.ends_with("</svg>\n")
+    output = run_command("--width 120.5 --smallest 10").stdout
+    expect output.contains(`width="120.5mm" height="120.5mm"`) and output.ends_with("</svg>\n")
     expect run_command("--width 120.5 --smallest 10 -o disk.svg") == CommandResult {}
-    expect read_file("disk.svg") == printed
+    expect read_file("disk.svg") == output
     expect run_command("--smallest 10 -o missing/disk.svg").exit_code == 3
   })
 }
@@ -94,6 +97,60 @@ test "detail stops, and tiles stop, at the printed sizes that were asked for" wi
   with_tool(() => {
     design = run_command(sizes).stdout
     expect (design.count(`class="detailed"`), design.count(`class="plain"`)) == (detailed, plain)
+  })
+}
+
+fn draw(arguments: Str) -> Print {
+  result = run_command(arguments)
+  expect result.exit_code == 0 and result.stderr == ""
+  printed.read(result.stdout)
+}
+
+// The design has to hold the model's tiles and no others. Each one has to measure what the model
+// says, and be detailed just if that's at least `detail`. The sizes are in millimeters.
+fn expect_drawn_by_size(sides: Count, meet: Count, width: F64, detail: F64, smallest: F64) {
+  arguments =
+    "wedge.svg -p {sides} -q {meet} --width {width} --detail {detail} --smallest {smallest}"
+  expected = model.tiles(sides, meet, smallest / width)
+  if expected.is_empty() {
+    expect run_command(arguments) == refusal(2, "even the central tile is narrower than --smallest")
+    return
+  }
+
+  print = draw(arguments)
+  expect print.width_in_mm == width and print.tiles.size == expected.size
+  for at, tile in print.tiles_at(expected.map(each => each.center)) {
+    circle = expected[at].inscribed
+    measured = printed.distance_to_edge(tile.ground.rings, circle.center)
+    expect (measured - circle.radius).abs() <= 3.0 * print.unit
+    expect tile.is_detailed == (circle.radius * width >= detail)
+    expect tile.motif.size == 1
+  }
+}
+
+type Width = Int where 20 <= it <= 2000
+type Shrinkage = Int where 1 <= it <= 100
+
+test "printed size decides what each tile gets, for any counts and sizes" (
+  sides: Count,
+  meet: Count,
+  width: Width,
+  to_detail: Shrinkage,
+  to_smallest: Shrinkage,
+) with scenarios {
+  _ = Pattern(sides, meet) catch _ { return }
+  mm = F64(width)
+  with_tool(() => expect_drawn_by_size(sides, meet, mm, mm / F64(to_detail), mm / F64(to_smallest)))
+}
+
+test "a millionth of a tile's printed size is enough to change what it gets" with scenarios {
+  (sides, meet) = each((5, 4), (4, 5), (7, 3), (3, 7), (6, 4), (4, 6), (5, 5), (3, 12), (12, 3))
+  width = 420.0
+  sizes =
+    model.tiles(sides, meet, 0.02).map(tile => tile.inscribed.radius * width).sorted_by(x => x)
+  nudge = each(0.999_999, 1.000_001)
+  with_tool(() => {
+    expect_drawn_by_size(sides, meet, width, sizes[sizes.size - 2] * nudge, sizes[0] * nudge)
   })
 }
 

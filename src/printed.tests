@@ -1,0 +1,88 @@
+// Reads back the SVG that the command wrote, so that tests can judge what would be printed.
+import html { Tag }
+import ./outline { Ring }
+import ./plane { Point }
+import ./svg/path_data
+
+// Its points are scaled so that the disk has radius 1.
+pub data Outline { rings: List<Ring>, fill: Text, opacity: Text, is_even_odd: Bool }
+
+pub data Tile { is_detailed: Bool, ground: Outline, motif: List<Outline> }
+
+// `unit` is one step of the SVG's coordinates, as a share of the disk's radius.
+pub data Print { width_in_mm: F64, unit: F64, rim: Text, tiles: List<Tile> }
+
+pub fn read(svg: Str) -> Print {
+  tags = html.tokens(svg).filter_map(token => if token is :start(tag) { tag } else { none })
+  [root, _title, disk, ..] = tags else panic("the SVG has no disk")
+  radius = attribute(disk, "r").to_int() else panic("the radius isn't whole")
+  expect attribute(root, "viewbox") == "{-radius} {-radius} {2 * radius} {2 * radius}"
+  expect attribute(root, "height") == attribute(root, "width")
+
+  var tiles = List<Tile>()
+  for at in 3..tags.size {
+    if tags[at].name == "g" { continue }
+
+    path = read_outline(tags[at], F64(radius))
+    if tags[at - 1].name == "g" {
+      class = attribute(tags[at - 1], "class")
+      expect class is "detailed" | "plain"
+      tiles.push(Tile { is_detailed: class == "detailed", ground: path, motif: [] })
+    } else {
+      tiles[tiles.size - 1].motif.push(path)
+    }
+  }
+
+  expect tiles.size == tags.count(tag => tag.name == "g")
+  width_in_mm = attribute(root, "width").strip_suffix("mm")?.to_float() else panic("it isn't in mm")
+  Print { width_in_mm, unit: 1.0 / F64(radius), rim: attribute(disk, "fill"), tiles }
+}
+
+fn attribute(tag: Tag, name: Str) -> Text { tag.get(name) else panic("an attribute is missing") }
+
+fn read_outline(tag: Tag, radius: F64) -> Outline {
+  expect tag.name == "path"
+  subpaths = path_data.read(attribute(tag, "d")) catch _ { panic("a path can't be read") }
+  Outline {
+    rings: subpaths.map(subpath => subpath.points.map(z => z / radius)),
+    fill: attribute(tag, "fill"),
+    opacity: tag.get("fill-opacity") else "1",
+    is_even_odd: tag.get("fill-rule") == "evenodd",
+  }
+}
+
+pub fn Outline.covers(self, z: Point) -> Bool {
+  turns = outline.winding(@rings, z)
+  if @is_even_odd { turns % 2 != 0 } else { turns != 0 }
+}
+
+// Returns how far the point is from the nearest of the rings' edges.
+pub fn distance_to_edge(rings: [Ring], z: Point) -> F64 {
+  var nearest = F64.infinity()
+  for ring in rings {
+    for i, start in ring {
+      nearest = min(nearest, outline.distance_to_segment(z, start, ring[(i + 1) % ring.size]))
+    }
+  }
+
+  nearest
+}
+
+// Returns the tile that covers each point, and fails the test if that isn't exactly one.
+pub fn Print.tiles_at(self, points: [Point]) -> List<Tile> {
+  // Most tiles are ruled out quickly, by how far they reach to the left and the right.
+  spans = @tiles.map(tile => {
+    across = tile.ground.rings[0].map(z => z.x).sorted_by(x => x)
+    (across[0], across[across.size - 1])
+  })
+
+  points.map(z => {
+    var covering = List<Tile>()
+    for at, (left, right) in spans {
+      if left <= z.x <= right and @tiles[at].ground.covers(z) { covering.push(@tiles[at]) }
+    }
+
+    expect covering.size == 1
+    covering[0]
+  })
+}
