@@ -1,7 +1,9 @@
 // These tests run the real main on a simulated machine.
-import server/scenarios { CommandResult, check_all_or_nothing, read_file, run_command }
+import server/scenarios { CommandResult, check_all_or_nothing, read_file, run_command, write_file }
 import ./model
+import ./outline { Ring }
 import ./pattern { Count }
+import ./plane { direction, point }
 import ./printed { Print }
 
 const wedge = `<svg><path fill="red" d="M0 0L9 2L0 4Z"/></svg>`
@@ -151,6 +153,83 @@ test "a millionth of a tile's printed size is enough to change what it gets" wit
   nudge = each(0.999_999, 1.000_001)
   with_tool(() => {
     expect_drawn_by_size(sides, meet, width, sizes[sizes.size - 2] * nudge, sizes[0] * nudge)
+  })
+}
+
+// No turn or reflection of this shape matches it. Its tips at (-10, 0) and (10, 0) are on the
+// smallest circle around it, and all of its outline can be seen from that circle's center.
+const dart = [(10.0, 0.0), (-4.0, 3.0), (-10.0, 0.0), (-3.0, -8.0), (1.0, -3.0)]
+
+// The dart is drawn far from its page's corner, which mustn't matter.
+fn draw_darts(sides: Count, meet: Count, options: Str) -> Print {
+  points = dart.map(((x, y)) => "{x + 40.0},{y + 70.0}").join(" ")
+  write_file("dart.svg", "<svg><polygon points='{points}'/></svg>")
+  draw("dart.svg -p {sides} -q {meet} {options}")
+}
+
+fn some_counts() -> (Count, Count) {
+  each((5, 4), (4, 5), (7, 3), (3, 7), (4, 6), (8, 3), (3, 12))
+}
+
+fn only_ring(tile: printed.Tile) -> Ring {
+  expect tile.motif.size == 1 and tile.motif[0].rings.size == 1
+  tile.motif[0].rings[0]
+}
+
+test "the central tile shows the motif as supplied, centered, turned and enlarged" with scenarios {
+  (sides, meet) = some_counts()
+  degrees = each(0.0, 25.0, -100.0, 450.0)
+
+  // Since y points down, a positive angle is clockwise.
+  turn = direction(degrees.to_radians())
+  turned = printed.subdivided(dart.map(((x, y)) => point(x, y) * turn), 0.2)
+  scale = 0.96 * model.touching_scale(model.mirrors(sides, meet), turned)
+
+  // A plain shape is only a rough copy. These errors are shares of the dart's radius.
+  (detail, error) = each((1, 0.004), (999, 0.06))
+  with_tool(() => {
+    print = draw_darts(sides, meet, "--turn {degrees} --detail {detail} --smallest 30")
+    ring = only_ring(print.tiles_at([plane.origin])[0])
+    expect printed.is_same_outline(ring, turned.map(z => z * scale), error * 10.0 * scale)
+  })
+}
+
+// With the test above, this ties the motif in every tile to the one that was supplied.
+test "each motif is its largest neighbor's, bent across the side that they share" with scenarios {
+  (sides, meet) = some_counts()
+  detail = each(1, 999)
+  places = model.tiles(sides, meet, 9.0 / 300.0)
+  with_tool(() => {
+    print = draw_darts(sides, meet, "--turn 25 --detail {detail} --smallest 9")
+    rings = print.tiles_at(places.map(place => place.center)).map(only_ring)
+    for at in 1..places.size {
+      neighbors = places[at].neighbors(places)
+      size = places[at].inscribed.radius
+      no_smaller = neighbors.filter(other => places[other].inscribed.radius > size - 1e-9)
+      mirrored = no_smaller.filter(other => {
+        // A line bends as it's reflected, so only short ones can be carried by their ends.
+        source = printed.subdivided(rings[other], 0.005)
+        bent = source.map(z => places[other].reflect_into(places[at], z))
+        printed.is_same_outline(rings[at], bent, 4.0 * print.unit)
+      })
+
+      expect mirrored.any(best => neighbors.all(other => {
+        places[other].inscribed.radius < places[best].inscribed.radius + 1e-9
+      }))
+
+      expect meet % 2 == 1 or mirrored == no_smaller
+    }
+  })
+}
+
+test "where detail stops changes only which version of the motif a tile gets" with scenarios {
+  with_tool(() => {
+    [detailed, mixed, plain] = [1, 40, 999].map(mm => draw("--detail {mm} --smallest 20").tiles)
+      else panic("there are three designs")
+    expect mixed.size == 31 and mixed.count(tile => tile.is_detailed) == 11
+    for at, tile in mixed {
+      expect tile == if tile.is_detailed { detailed[at] } else { plain[at] }
+    }
   })
 }
 

@@ -2,7 +2,7 @@
 // program. It keeps each tile as a center and a circle, reflects them by inversion, and compares
 // each new tile with all of the others.
 import math { pi }
-import ./plane { Point, direction, origin }
+import ./plane { Point, direction, origin, point }
 
 pub data Circle { center: Point, radius: F64 }
 
@@ -59,4 +59,43 @@ pub fn tiles(sides: Size, meet: Size, smallest: F64) -> List<Tile> {
 
 pub fn Tile.is_at(self, z: Point) -> Bool {
   (@center.x - z.x).abs() < 1e-8 and (@center.y - z.y).abs() < 1e-8
+}
+
+// Slides the disk along a diameter, so that `center` comes to the origin.
+fn slide(center: Point, z: Point) -> Point {
+  (z - center) / (point(1.0, 0.0) - center.conjugate() * z)
+}
+
+// Reflects the point across the side that this tile shares with its neighbor.
+pub fn Tile.reflect_into(self, neighbor: Tile, z: Point) -> Point {
+  side_center = point(1.0, 0.0) / slide(@center, neighbor.center).conjugate()
+  side = Circle { center: side_center, radius: (side_center.dot(side_center) - 1.0).sqrt() }
+  slide(-@center, side.invert(slide(@center, z)))
+}
+
+// Returns the positions in `all` of the tiles that share a side with this one. Their centers are as
+// far from its own as the second tile's is from the origin.
+pub fn Tile.neighbors(self, all: [Tile]) -> List<Int> {
+  List.filled_by(all.size, at => at).filter(at => {
+    slide(@center, all[at].center).length().is_near(all[1].center.length(), 1e-9)
+  })
+}
+
+pub fn is_in_central_tile(around: [Circle], z: Point) -> Bool {
+  z.length() < 1.0 and around.all(mirror => z.distance_to(mirror.center) > mirror.radius)
+}
+
+// Returns how much the points can be enlarged before one of them leaves the central tile.
+pub fn touching_scale(around: [Circle], points: [Point]) -> F64 {
+  var fits = 0.0, spills = 100.0
+  while spills - fits > 1e-9 {
+    scale = (fits + spills) / 2.0
+    if points.all(z => is_in_central_tile(around, z * scale)) {
+      fits = scale
+    } else {
+      spills = scale
+    }
+  }
+
+  fits
 }

@@ -86,3 +86,21 @@ pub fn Print.tiles_at(self, points: [Point]) -> List<Tile> {
     covering[0]
   })
 }
+
+// Returns the same outline, with its edges cut into pieces that are no longer than `longest`.
+pub fn subdivided(ring: [Point], longest: F64) -> Ring {
+  var points = Ring()
+  for i, start in ring {
+    along = ring[(i + 1) % ring.size] - start
+    pieces = (along.length() / longest).ceil().to_int() else panic("an edge is finite")
+    for piece in 0..pieces { points.push(start + along * (F64(piece) / F64(pieces))) }
+  }
+
+  points
+}
+
+// Returns whether each outline stays this close to the other, at its points and between them.
+pub fn is_same_outline(a: Ring, b: Ring, tolerance: F64) -> Bool {
+  subdivided(a, 0.005).all(z => distance_to_edge([b], z) <= tolerance)
+    and subdivided(b, 0.005).all(z => distance_to_edge([a], z) <= tolerance)
+}
