@@ -251,6 +251,82 @@ test "neighbors take the inks and grounds in turn" with scenarios {
   })
 }
 
+const inks: List<Text> = ["#aa0000", "#bb0000", "#cc0000", "#dd0000"]
+const grounds: List<Text> = ["#000011", "#000022", "#000033", "#000044"]
+
+fn color_options(ink_count: Size, ground_count: Size) -> Text {
+  "--ink {inks[..ink_count].join(" --ink ")} --ground {grounds[..ground_count].join(" --ground ")}"
+}
+
+test "neighbors differ in ground and in ink, and a short list starts again" with scenarios {
+  (sides, meet) = some_counts()
+  places = model.tiles(sides, meet, 9.0 / 300.0)
+  centers = places.map(place => place.center)
+  with_tool(() => {
+    full = draw_darts(sides, meet, "--detail 20 --smallest 9 {color_options(4, 4)}")
+    short = draw_darts(sides, meet, "--detail 20 --smallest 9 {color_options(3, 2)}")
+    expect full.rim == grounds[0] and short.rim == grounds[0]
+
+    tiles = full.tiles_at(centers)
+    for at, repeated in short.tiles_at(centers) {
+      shade = grounds.find(tiles[at].ground.fill) else panic("a ground is one of those given")
+      expect shade < if at == 0 { 1 } else if meet % 2 == 0 { 2 } else { 4 }
+      expect tiles[at].motif[0].fill == inks[shade] and tiles[at].ground.opacity == "1"
+      expect repeated.motif[0].fill == inks[shade % 3]
+        and repeated.ground.fill == grounds[shade % 2]
+      expect places[at].neighbors(places).all(other => tiles[other].ground.fill != grounds[shade])
+    }
+  })
+}
+
+test "a motif's shapes keep their order, paints and opacities in every tile" with scenarios {
+  layers = """
+    <svg><circle r="9"/><circle r="7" fill="white" stroke="lime" stroke-opacity=".25"/>
+    <circle r="4" fill="#ff00ff80" opacity=".5"/></svg>
+    """
+  with_tool(() => {
+    write_file("layers.svg", layers)
+    tiles = draw("layers.svg -p 7 -q 3 --smallest 20 {color_options(4, 4)}").tiles
+    expect tiles.any(tile => tile.ground.fill == grounds[2])
+    for tile in tiles {
+      shade = grounds.find(tile.ground.fill) else panic("a ground is one of those given")
+      expect tile.motif.map(path => "{path.fill} {path.opacity}").join(", ")
+        == "{inks[shade]} 1, {grounds[shade]} 1, #00ff00 0.250, #ff00ff 0.251"
+    }
+  })
+}
+
+test "a motif's holes stay open in detailed tiles, and are filled in plain ones" with scenarios {
+  (shape, has_hole) = each(
+    (`<path d="M-9-9H9V9H-9Z M-5-5H5V5H-5Z" fill-rule="evenodd"/>`, true),
+    (`<path d="M-9-9H9V9H-9Z M-5-5H5V5H-5Z"/>`, false),
+    (`<path d="M-9-9H9V9H-9Z M-5-5V5H5V-5Z"/>`, true),
+    (`<path d="M0-9L5 7-9-3H9L-5 7Z" fill-rule="evenodd"/>`, true),
+    (`<path d="M0-9L5 7-9-3H9L-5 7Z"/>`, false),
+    (`<circle r="7" fill="none" stroke="black" stroke-width="4"/>`, true),
+    // Where two strokes cross, the rule for fills mustn't cut a hole.
+    (`<path d="M-9 0H9M0-9V9" stroke="black" stroke-width="4" fill-rule="evenodd"/>`, false),
+  )
+  centers = model.tiles(5, 4, 10.0 / 300.0).map(place => place.center)
+  with_tool(() => {
+    write_file("holes.svg", "<svg>{shape}</svg>")
+    for at, tile in draw("holes.svg --detail 25 --smallest 10").tiles_at(centers) {
+      expect tile.motif.size == 1
+      expect tile.motif[0].covers(centers[at]) == not (has_hole and tile.is_detailed)
+    }
+  })
+}
+
+test "a wider or finer print only adds tiles, and changes none that were there" with scenarios {
+  (sides, meet) = some_counts()
+  larger = each("--smallest 3", "--width 1100 --smallest 12")
+  with_tool(() => {
+    before = draw_darts(sides, meet, "--smallest 12").tiles
+    after = draw_darts(sides, meet, larger).tiles
+    expect after.size > before.size and before.all(tile => after.has(tile))
+  })
+}
+
 const sampler = """
   <svg><g transform="matrix(1 0 0 2 3 4)" style="stroke:red;stroke-width:2;stroke-linejoin:round">
   <path d="M1 1c1 2 3 4 5 1s1 1 2 2q1 1 2 0t2 2a3 2 9 0 1 4 4h1v1zl2 2" opacity=".5"/>

@@ -20,3 +20,10 @@ test "the paint is the one that shows most, and not the one underneath" {
   expect of([box(-0.7, 0.7, 0.7, red), box(-0.6, 0.6, 0.6, :ground)]).paint == red
   expect of([box(0.01, 0.02, 0.9, red)]).paint == red
 }
+
+test "the paint that shows through a hole counts" {
+  is_even_odd = each(false, true)
+  rings = box(-0.7, 0.7, 0.7, red).rings + box(-0.6, 0.6, 0.6, red).rings
+  frame = Shape { rings, paint: red, is_even_odd }
+  expect of([box(-0.7, 0.7, 0.7, :ink), frame]).paint == if is_even_odd { :ink } else { red }
+}
