@@ -25,6 +25,20 @@ test "a group's style reaches only its own children, and a style beats an attrib
   expect paints(body) == [red, red, :ground, :ink]
 }
 
+test "a style may have comments, capitals in its names, and !important" {
+  declarations = each(
+    "FILL:red",
+    "/* a: b; */fill:/**/red/* unfinished",
+    "fill:red; visibility: visible !important",
+    "fill:red ! IMPORTANT; fill:blue",
+    "fill:blue!important; fill:red!important",
+    "fill:red; mix-blend-mode:normal",
+  )
+  expect paints("<polygon {triangle} style='{declarations}'/>") == [red]
+}
+
+expect paints("<polygon {triangle} style='display:none !important'/>").is_empty()
+
 test "transforms and opacities build up through groups" {
   shapes = read("""
     <svg><g transform="translate(10 0)" opacity="0.5" fill-rule="evenodd">
@@ -61,6 +75,10 @@ test "what can't be drawn faithfully is refused, with its line" {
     (
       "<defs><style/></defs>",
       "<style>: style sheets aren't supported, so export with inline styles",
+    ),
+    (
+      "<g style='mix-blend-mode:multiply'/>",
+      "<g>: mix-blend-mode isn't supported, so convert its effect to plain paths",
     ),
     ("<g stroke-linecap='pointy'/>", "<g>: stroke-linecap can't be 'pointy'"),
     ("<path\nd='M0'/>", "<path>: expected a number at ''"),

@@ -23,17 +23,35 @@ pub data Style {
 // These change the picture in ways that can't be turned into outlines here.
 const unsupported: List<Text> = [
   "clip-path", "filter", "marker", "marker-end", "marker-mid", "marker-start", "mask",
-  "stroke-dasharray", "transform-origin", "vector-effect",
+  "mix-blend-mode", "stroke-dasharray", "transform-origin", "vector-effect",
 ]
 
-// Returns an element's own properties. Those in its `style` win over its attributes.
+// Returns an element's own properties. Those in its `style` win over its attributes, and those that
+// are marked `!important` win over the rest.
 pub fn properties(tag: Tag) -> Map<Text, Text> {
-  var found = Map.of_pairs(copy tag.attributes)
-  for declaration in (tag.get("style") else "").split(';') {
-    if declaration.cut(':') is (name, some(value)) { found[name.trim()] = value.trim() }
+  var found = Map.of_pairs(copy tag.attributes), important = Map<Text, Text>()
+  for declaration in without_comments(tag.get("style") else "").split(';') {
+    (name, some(setting)) = declaration.cut(':') else continue
+    (value, mark) = setting.cut_last('!')
+    if mark is some(word) and word.trim().equals_no_case_ascii("important") {
+      important[name.trim().lower_ascii()] = value.trim()
+    } else {
+      found[name.trim().lower_ascii()] = setting.trim()
+    }
   }
 
+  for name, value in important { found[name] = value }
   found
+}
+
+fn without_comments(css: Str) -> Text {
+  var kept = "", rest = css
+  while rest.cut_text("/*") is (before, some(comment)) {
+    kept.add("{before} ")
+    rest = comment.cut_text("*/").1 else ""
+  }
+
+  kept + rest
 }
 
 // Returns the style of a child that has these properties.
@@ -66,6 +84,7 @@ fn Style.set(edit self, name: Str, value: Str) {
     "paint-order" => {
       @is_stroke_first = value.words().first_where(word => word != "markers") == "stroke"
     }
+    "mix-blend-mode" if value == "normal" => {}
     _ if value != "none" and unsupported.any(known => known == name) => {
       fail Unreadable { message: "{name} isn't supported, so convert its effect to plain paths" }
     }
