@@ -1,6 +1,6 @@
 // Grows a tiling outward from the central tile, by reflecting each tile across its sides.
 import ./atlas { Atlas, Cell, Tile }
-import ./corners { Join }
+import ./corners { Join, Wedge }
 import ./disk { CentralTile, Motion }
 import ./pattern { Pattern }
 
@@ -17,8 +17,11 @@ pub type Tiling {
   pub readonly atlas: Atlas,
   pub readonly joins: List<List<Join>>,  // This has a list for each tile.
 }
-  // `new` checks this on every run, since it rests on floating-point geometry.
-  claim corners.are_exact(@pattern, @joins)
+  // `new` checks these on every run, since they rest on floating-point geometry.
+  claim corners.are_connected(@joins) and corners.are_mutual(@joins)
+  claim every fan: List<Wedge> {
+    if corners.is_fan(@pattern, @joins, fan) { corners.closes_on_count(@pattern, @joins, fan) }
+  }
 
 // Finds every tile whose size is at least `smallest`, which is a share of the disk's width.
 pub fn Tiling.new(pattern: Pattern, smallest: F64) -> Tiling {
