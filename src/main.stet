@@ -14,6 +14,14 @@ import ./tiling { Tiling }
 
 const fish: Str = embed "../motifs/fish.svg"
 
+// The one way to change a file is the save at the end, which is all or nothing. It comes only after
+// the whole design has been made and checked.
+claim never uses files except [files.read, io.save_or_print]
+
+claim before io.save_or_print(_, _) inside run {
+  make_design returned _ and not io.save_or_print called
+}
+
 // Repeats a motif across a hyperbolic disk, and writes the design as an SVG.
 data Options {
   motif: cli.File?,             // an SVG file to repeat, in place of the built-in fish
@@ -77,6 +85,19 @@ fn read_motif(options: Options, tile: CentralTile) -> Motif {
 }
 
 fn make_design(options: Options) -> Design {
+  // The design has the counts and sizes that were asked for, and at least one tile.
+  claim if succeeds {
+    result.tiling.pattern.sides == options.sides and result.tiling.pattern.meet == options.meet
+  }
+
+  claim if succeeds {
+    result.paper.width == options.width
+      and identical(result.paper.detailed_from, options.detail / options.width)
+      and result.tiling.smallest == options.smallest / options.width
+  }
+
+  claim if succeeds { not result.tiling.atlas.tiles.is_empty() }
+
   counts = read_pattern(options)
   sheet = read_paper(options)
   fitted = read_motif(options, CentralTile(counts))
@@ -99,6 +120,16 @@ fn save(design: Design, options: Options) {
 }
 
 fn run(options: Options) {
+  // The design goes only where --out says, and only once that's known not to be the motif's file.
+  claim before io.save_or_print(to, _) { identical(to, options.out?.path()) }
+  claim before io.save_or_print(_, _) {
+    if options.motif is some(source) and options.out is some(out) {
+      any io.is_same_file(first, second) returned false {
+        identical(first, source.path()) and identical(second, out.path())
+      }
+    }
+  }
+
   save(make_design(options), options) catch io.Error(e) {
     fail Failure.write_failed("can't write the design: {e.unquoted()}")
   }
@@ -110,6 +141,9 @@ fn report_error(exit_code: u8, message: Str) -> u8 {
 }
 
 fn main() -> u8 {
+  // A run that has saved its design doesn't fail, and one that couldn't save doesn't succeed.
+  claim if io.save_or_print called { (result == 0) == (io.save_or_print returned _) }
+
   options = cli.read<Options>("fishrim") catch e { return cli.report(e) }
   run(options) catch failure {
     return match failure {

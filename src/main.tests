@@ -87,6 +87,22 @@ test "the design never overwrites its motif" with scenarios {
   })
 }
 
+test "a run that's refused leaves an earlier design as it was" with scenarios {
+  (arguments, exit_code) = each(
+    ("text.svg", 1),
+    ("none.svg", 1),
+    ("-p 4 -q 4", 2),
+    ("--smallest 299", 2),
+    ("--smallest 0.0001", 2),
+    ("--ink fishy", 2),
+  )
+  with_tool(() => {
+    write_file("disk.svg", "earlier")
+    expect run_command("{arguments} -o disk.svg").exit_code == exit_code
+    expect read_file("disk.svg") == "earlier"
+  })
+}
+
 // The central pentagon is 91.1 mm wide. Then come 5 of 64.8 mm, 5 of 50.3 mm and 10 of 29.1 mm.
 test "detail stops, and tiles stop, at the printed sizes that were asked for" with scenarios {
   (sizes, detailed, plain) = each(

@@ -14,6 +14,13 @@ pub type Paper {
 pub type TooFine {}
 
 pub fn Paper.new(width: Millimeters, detailed_from: Millimeters, smallest: Millimeters) -> Paper {
+  claim succeeds == (smallest / width >= 0.000_001)
+  claim if succeeds {
+    result.width == width
+      and identical(result.detailed_from, detailed_from / width)
+      and result.smallest == smallest / width
+  }
+
   if not smallest / width >= 1.0 / max_shrinkage { fail TooFine {} }
   Paper { width, detailed_from: detailed_from / width, smallest: smallest / width }
 }

@@ -23,3 +23,15 @@ expect_text err 'flat plane'
 
 expect_exit 0 "$PROGRAM" --help
 expect_text out usage
+
+# The motif is safe under any of its names.
+echo '<svg><circle r="1"/></svg>' > motif.svg
+cp motif.svg original.svg
+ln -s motif.svg symbolic.svg
+ln motif.svg hard.svg
+for names in 'motif.svg symbolic.svg' 'symbolic.svg motif.svg' 'motif.svg hard.svg'; do
+  set -- $names
+  expect_exit 2 "$PROGRAM" "$1" --smallest 50 -o "$2"
+  expect_text err 'would overwrite the motif'
+  cmp motif.svg original.svg
+done
