@@ -15,6 +15,14 @@ const tolerance = 1.0
 pub data Design { tiling: Tiling, motif: Motif, paper: Paper, palette: Palette }
 
 pub fn Design.write<E>(self, add: fn([u8]) fails E) {
+  // Each recorded tile is drawn once, in order, and no other is.
+  claim before Design.tile_group(_, tile, _) {
+    Design.tile_group.calls.size < @tiling.atlas.tiles.size
+      and identical(tile, @tiling.atlas.tiles[Design.tile_group.calls.size])
+  }
+
+  claim if succeeds { Design.tile_group.calls.size == @tiling.atlas.tiles.size }
+
   add(@opening())
   shades = palette.shades(@tiling)
   for number, tile in @tiling.atlas.tiles { add(@tile_group(tile, shades[number])) }

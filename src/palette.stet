@@ -7,9 +7,21 @@ import ./tiling { Tiling }
 // number of tiles meet at a corner, they alternate between two shades. Large tiles choose first, so
 // they keep their shades wherever the tiling stops.
 pub fn shades(tiling: Tiling) -> List<Size> {
+  claim result.size == tiling.atlas.tiles.size
+  claim every tile, own in tiling.joins {
+    every join in own { result[tile] != result[join.neighbor] }
+  }
+
   tiles = tiling.atlas.tiles
   var chosen = List<Size?>.filled(tiles.size, none)
   for tile in List.filled_by(tiles.size, i => i).sorted_by(i => -tiles[i].size) {
+    invariant chosen.size == tiles.size
+    invariant every number, own in tiling.joins {
+      every join in own {
+        chosen[number] is none or chosen[number] != chosen[join.neighbor]
+      }
+    }
+
     var shade = 0
     while tiling.joins[tile].any(join => chosen[join.neighbor] == shade) { shade += 1 }
     chosen[tile] = shade
