@@ -1,6 +1,7 @@
 #!/bin/sh
-# Draws the default tiling as finely as the limits allow, which is over two million tiles. The
-# program checks every corner before it writes, so a finished file means that they all came out right.
+# Draws the default tiling as finely as the limits allow, which is over two million tiles, and counts
+# them. The program checks every corner before it writes, so a finished file also means that those
+# all came out right.
 set -eu
 
-test "$("$PROGRAM" --width 1000 --smallest 0.001 --detail 50 | tail -n 1)" = '</svg>'
+python3 "$(dirname "$0")/census.py" 5 4
