@@ -51,6 +51,29 @@ test "any motif stays inside its tile, and nearly touches it" (
   expect along_edge(fitted.detailed[0].rings[0]).any(z => not is_inside(tile, z * 1.1))
 }
 
+// The plain shape joins the dots by straight lines, which the tile's sides would cut across.
+test "the plain shape of a motif in separate parts stays inside its tile" {
+  kind = each(Tile.all)
+  tile = CentralTile(Pattern(kind.sides, kind.meet))
+  dots = regular(kind.sides, origin, 1.0).rings[0].map(center => regular(8, center, 0.01))
+  edge = along_edge(Motif.fit(dots, tile, 0.0).plain[0].rings[0])
+  expect edge.all(z => is_inside(tile, z)) and edge.any(z => not is_inside(tile, z * 1.1))
+}
+
+test "the plain shape doesn't grow into room that the motif's white took up" {
+  halo = Shape { ..regular(5, origin, 3.0), paint: :ground }
+  fitted = fit_in_pentagon([regular(5, origin, 1.0), halo, regular(5, origin, 1.0)])
+  radius = fitted.detailed[0].rings[0][0].length()
+  expect fitted.plain[0].rings[0].all(z => z.length() <= radius * 1.01)
+}
+
+test "fitting keeps a curve smooth" {
+  ring = fit_in_pentagon([regular(2000, origin, 1.0)]).detailed[0].rings[0]
+  for i, z in ring {
+    expect ((z + ring[(i + 1) % ring.size]) / 2.0).length() >= 0.9999 * z.length()
+  }
+}
+
 test "a symmetric motif is centered, wherever it was on its page" {
   ring = fit_in_pentagon([regular(each(3..=6), point(900.0, -40.0), 7.0)]).detailed[0].rings[0]
   expect ring.all(z => z.length().is_near(ring[0].length(), 0.002))

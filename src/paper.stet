@@ -44,6 +44,7 @@ pub proof fn detail_never_returns(paper: Paper, large: F64, small: F64) {
 // one is a 40,000th of the width, or a 20th of the smallest tile if that's less.
 pub fn Paper.radius_in_units(self) -> F64 { max(20_000.0, (10.0 / @smallest).ceil()) }
 
+expect Paper(1000.0, 4.0, 1.0).radius_in_units() == 20_000.0
 expect Paper(1000.0, 4.0, 0.001).radius_in_units() == 10_000_000.0
 expect Paper(1000.0, 4.0, 0.000_999) fails TooFine {}
 
