@@ -1,5 +1,6 @@
 import colors
 import ../motif { Paint }
+import ../outline
 import ../plane { point }
 
 const triangle = `points="0 0 4 0 4 3"`
@@ -47,6 +48,30 @@ test "transforms and opacities build up through groups" {
     """)
   ring: List<plane.Point> = [point(10.0, 0.0), point(18.0, 0.0), point(18.0, 6.0)]
   expect shapes == [Shape { rings: [ring], paint: :ink, opacity: 0.25, is_even_odd: true }]
+}
+
+// The line runs right to (0, 0), where it turns down. Each spot is just inside or outside its ink.
+test "a stroke's width, caps and joins come from its attributes" {
+  (attributes, x, y, is_inked) = each(
+    ("", -5.0, 0.9, true),
+    ("", -5.0, 1.1, false),
+    ("stroke-width='inherit'", -5.0, 0.9, true),
+    ("stroke-width='3'", -5.0, 1.4, true),
+    ("", -9.9, 0.9, false),
+    ("stroke-linecap='square'", -9.9, 0.9, true),
+    ("", 0.9, -0.9, true),
+    ("stroke-linejoin='bevel'", 0.9, -0.9, false),
+    ("stroke-miterlimit='1.4'", 0.9, -0.9, false),
+    ("", -4.5, 4.5, false),
+  )
+  line = "<path d='M-9 0H0V9' {attributes}/>"
+  shapes = read("<svg fill='none' stroke='red' stroke-width='2'>{line}</svg>")
+  expect shapes is [ink] and (outline.winding(ink.rings, point(x, y)) != 0) == is_inked
+}
+
+test "a closed shape is stroked along its last side too" {
+  shapes = read("<svg><polygon {triangle} fill='none' stroke='red'/></svg>")
+  expect outline.winding(shapes[0].rings, point(2.0, 1.5)) != 0
 }
 
 test "an editor's notes, definitions and hidden layers draw nothing" {

@@ -27,6 +27,11 @@ test "a circle is around its center" {
   expect points.all(z => z.distance_to(point(7.0, -1.0)).is_near(2.0, 1e-9))
 }
 
+test "a rectangle is placed by its top left corner" {
+  points = outlines(`<rect x="5" y="-2" width="4" height="3"/>`)[0].points
+  expect points.all(z => (z.x == 5.0 or z.x == 9.0) and (z.y == -2.0 or z.y == 1.0))
+}
+
 test "lines stay open" {
   source = each(`<line x1="1" x2="2" y2="3"/>`, `<polyline points="1 0 2 3"/>`)
   expect outlines(source) == [Subpath { points: [point(1.0, 0.0), point(2.0, 3.0)] }]

@@ -28,6 +28,7 @@ test "a smooth curve mirrors the last handle, if that was of the same kind" {
   expect is_same_path("M0 0C0 8 4 8 5 0s3 3 4 0", "M0 0C0 8 4 8 5 0C6-8 8 3 9 0")
   expect is_same_path("M0 0Q2 8 4 0t4 0", "M0 0Q2 8 4 0Q6-8 8 0")
   expect is_same_path("M0 0Q2 8 4 0S8 3 9 0", "M0 0Q2 8 4 0C4 0 8 3 9 0")
+  expect is_same_path("M0 0C0 8 4 8 5 0T9 3", "M0 0C0 8 4 8 5 0Q5 0 9 3")
 }
 
 test "an arc's flags choose among its four ways round" {
