@@ -76,6 +76,7 @@ pub fn walk_around(pattern: Pattern, joins: [List<Join>], start: Size, first: Jo
       and any back in joins[first.neighbor] { back.neighbor == start }
   }
 
+  // One good walk settles the rule for every fan that begins where it did.
   claim if is_exact(pattern, result) and starts_well(pattern, joins, start, first) {
     every fan: List<Wedge> {
       if starts_at(pattern, joins, fan, start, first) { closes_on_count(pattern, joins, fan) }
@@ -125,6 +126,7 @@ pub fn walk_around(pattern: Pattern, joins: [List<Join>], start: Size, first: Jo
   :broken
 }
 
+// Whether `first` is one of the tile's joins, and no tile's joins could send a walk two ways.
 spec fn starts_well(pattern: Pattern, joins: [List<Join>], start: Size, first: Join) -> Bool {
   start < joins.size
     and joins[start].has(first)
@@ -193,20 +195,6 @@ pub fn are_exact(pattern: Pattern, joins: [List<Join>]) -> Bool {
 
       if not is_exact(pattern, walk_around(pattern, joins, tile, join)) { return false }
     }
-
-    prove every fan: List<Wedge> {
-      if is_fan(pattern, joins, fan) and fan[0].tile == tile {
-        closes_on_count(pattern, joins, fan)
-      }
-    } by {
-      prove leads_to(pattern, joins, fan[0], fan[1])
-    }
-  }
-
-  prove every fan: List<Wedge> {
-    if is_fan(pattern, joins, fan) { fan[0].tile < joins.size }
-  } by {
-    prove leads_to(pattern, joins, fan[0], fan[1])
   }
 
   true

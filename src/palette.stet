@@ -15,7 +15,6 @@ pub fn shades(tiling: Tiling) -> List<Size> {
   tiles = tiling.atlas.tiles
   var chosen = List<Size?>.filled(tiles.size, none)
   for tile in List.filled_by(tiles.size, i => i).sorted_by(i => -tiles[i].size) {
-    invariant chosen.size == tiles.size
     invariant every number, own in tiling.joins {
       every join in own {
         chosen[number] is none or chosen[number] != chosen[join.neighbor]

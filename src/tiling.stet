@@ -35,6 +35,7 @@ pub type Tiling {
     if corners.is_fan(@pattern, @joins, fan) { corners.closes_on_count(@pattern, @joins, fan) }
   }
 
+// Whether the tile is large enough, and has the size and the cell that its motion gives.
 spec fn is_measured(central: CentralTile, smallest: F64, tile: Tile) -> Bool {
   not tile.size < smallest
     and identical(tile.size, central.size_after(tile.motion))
@@ -49,6 +50,7 @@ spec fn is_recorded(central: CentralTile, smallest: F64, tiles: [Tile], motion: 
       and any tile in tiles { is_same_place(tile.cell, cell_after(central, motion)) })
 }
 
+// Whether each of the tile's reflections is too small, or is in the list.
 spec fn is_surrounded(central: CentralTile, smallest: F64, tiles: [Tile], tile: Tile) -> Bool {
   every mirror in central.reflections {
     is_recorded(central, smallest, tiles, tile.motion.after(mirror))
@@ -102,7 +104,6 @@ fn grow(central: CentralTile, smallest: F64) -> Atlas {
   reach(edit atlas, edit waiting, central, smallest, disk.at_rest)
   while waiting.pop(is_sooner) is some((_, largest)) {
     invariant every tile in atlas.tiles { is_measured(central, smallest, tile) }
-    invariant is_recorded(central, smallest, atlas.tiles, disk.at_rest)
     invariant every number, tile in atlas.tiles {
       is_waiting(waiting.items(), number) or is_surrounded(central, smallest, atlas.tiles, tile)
     }
@@ -110,8 +111,6 @@ fn grow(central: CentralTile, smallest: F64) -> Atlas {
     motion = atlas.tiles[largest].motion
     for side, mirror in central.reflections {
       invariant largest < atlas.tiles.size and identical(atlas.tiles[largest].motion, motion)
-      invariant every tile in atlas.tiles { is_measured(central, smallest, tile) }
-      invariant is_recorded(central, smallest, atlas.tiles, disk.at_rest)
       invariant every done in 0..side {
         is_recorded(central, smallest, atlas.tiles, motion.after(central.reflections[done]))
       }
