@@ -3,6 +3,7 @@
 ## Open questions
 - **Which way does a fish face when an odd number of tiles meet at a corner?** Reflecting all the way round such a corner brings a tile back mirrored, so two routes can disagree about its fish. Here a tile is the mirror image of its largest neighbor, and the other routes are dropped. With an even number, all routes agree.
 - **How large may a design be?** The spec gives no limit, but tiles are recognized by floating-point positions, which have one. So each count is at most 1,000, and the print is at most 1,000,000 times as wide as its smallest tile. Anything beyond is refused, with a message that says so.
+- **Does it matter if rounding splits a tie?** Sizes are worked out in floating point, so tiles of one true size differ in their last few digits. If `--detail` or `--smallest` is set to such a size, to ten digits or more, some of those tiles can fall on each side of it. For example, `--detail 50.25784417496174` gives detail to four of five equal tiles. Ruling that out would take exact arithmetic, or grouping the tiles by size.
 
 ## Rules that must always hold
 1. Counts that can't tile the hyperbolic disk are refused, and counts that can are drawn, up to the limit above.
@@ -13,7 +14,7 @@
 6. A run that fails leaves my files as they were, and no run overwrites my motif.
 
 ## Other rules that a user would notice
-- A tile of exactly `--detail` is detailed, and one of exactly `--smallest` is drawn. If even the central tile is under `--smallest`, the run is refused.
+- A tile of exactly `--detail` is detailed, and one of exactly `--smallest` is drawn, going by its size as it's worked out (see the open question on ties). If even the central tile is under `--smallest`, the run is refused.
 - A wider or finer print only adds tiles. Those that were there keep their colors and face the same way.
 - Neighbors get different shades: two in all when an even number of tiles meet, and three or four otherwise. With fewer inks or grounds than shades, the list starts again, so some neighbors match.
 - A ground has to be opaque. The first one also fills the rim, beyond the smallest tiles.

@@ -28,19 +28,26 @@ The counts are hyperbolic when (sides − 2) × (meet − 2) is more than 4. A t
 
 Draw as for a woodblock: **black takes the tile's ink, and white shows its ground.** Other colors print as they are. The drawing is centered and scaled to fill the central tile, with its right-hand side toward a corner, so a motif that reaches into the tile's corners fills it best.
 
-Paths, basic shapes, groups, transforms, fills and strokes are read. Text, images, clones, gradients, clipping, dashes and style sheets are refused with the line that they're on, so convert those to plain paths first.
+Paths, basic shapes, groups, transforms, fills and strokes are read. Text, images, clones, gradients, clipping, dashes, blend modes and style sheets are refused with the line that they're on, so convert those to plain paths first.
 
 ## How sure it is
 
-**Proved**
-- Counts up to 1,000 are accepted exactly when they make a hyperbolic tiling.
-- The record of tiles never holds two at the same place, and turns a tile away only when its place is taken. A place is a cell of a fine grid and the cells that touch it. Working out a tile's cell, which takes floating point, is only tested.
-- The choice of detail is one threshold on a tile's size, so no tile is plain while a smaller one is detailed. Measuring the size, converting it from millimeters and drawing what was chosen are only tested.
+The proofs take each tile's size and place as the floating-point geometry gives them, and they stop where a tile is turned into SVG text. Both of those are only tested.
 
-**Checked on every run,** before anything is written: every completed corner has exactly the requested number of tiles, and every unfinished one has fewer.
+**Proved**
+- Counts up to 1,000 are accepted exactly when they make a hyperbolic tiling, and the design is made with the counts and sizes that were asked for.
+- No two tiles are recorded at the same place, and each recorded tile is passed to the drawing code exactly once. A place is a cell of a fine grid and the cells that touch it.
+- No recorded tile is under `--smallest`. Unless it would be under that size, there's a tile at the center, and one across each side of every tile, with a join on that side to say so. That every large enough tile can be reached this way, and that different tiles get different places, are only tested.
+- The choice of detail is one threshold on a tile's size, which is `--detail` divided by `--width`, so no tile is plain while a smaller one is detailed. Drawing what was chosen is only tested.
+- Tiles that are joined never get the same shade. Turning shades into colors is only tested.
+- The only change to a file is one save to `--out`, after the design has been made and checked, and after the system has said that this isn't the motif's file. A run that tries to save exits with 0 exactly if the save succeeded. That a failed save leaves the old file is only tested.
+
+**Checked on every run,** before anything is written: the tiles are joined into one piece, every completed corner has exactly the requested number of tiles, and every unfinished one has fewer. It's proved that the check can't be skipped, and that it passes only if this holds at every corner that the joins make. That it passes for every allowed design is only tested.
 
 **Only tested**
-- No tile is missing or doubled, compared with a slow model and with the known counts of five tilings.
-- In the SVG itself, each tile appears once, tiles neither overlap nor leave gaps, and corners have the right number of tiles.
-- The motif is read as SVG defines it, bends with its tile and stays inside it.
-- A failed run leaves the old output as it was, and the motif is never overwritten.
+- No tile is missing or doubled, and each has the right size. That's compared with a slow model, for every pair of counts up to 12, the largest counts, and generated counts and sizes. It's also compared with the known counts of five tilings. At the finest size allowed, the written tiles are counted a second way, for the default counts in test/ and for six more pairs in slow/.
+- In the SVG itself, each tile appears once, tiles neither overlap nor leave gaps, and corners have the right number of tiles. For generated counts and sizes, each tile is measured, and set against `--detail` and `--smallest` in millimeters.
+- In the SVG, the central tile shows the supplied motif, centered, turned and scaled, and every other tile shows its largest neighbor's, reflected. The motif stays inside its tile, and keeps its holes, paints, opacities and order.
+- Neighbors take the inks and grounds in turn, and a wider or finer print only adds tiles.
+- The motif is read as SVG defines it. That's tried on hand-written files, and not against another program.
+- A kill, a power loss or a failing disk leaves the old design or the new one, and the motif is recognized through a link.
