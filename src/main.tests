@@ -381,3 +381,10 @@ test "a motif with an extreme number anywhere is drawn or refused, without a pan
     }
   }
 }
+
+test "a stray point that draws nothing doesn't shrink the motif" with scenarios {
+  with_tool(() => {
+    write_file("stray.svg", wedge.replace("</svg>", `<path d="M900 900z" stroke="black"/></svg>`))
+    expect draw("stray.svg --smallest 90") == draw("wedge.svg --smallest 90")
+  })
+}
