@@ -1,6 +1,7 @@
 import math { tau }
 import ./pattern { Pattern }
 import ./plane { origin, point }
+import ./svg/document
 
 fn inked(ring: [Point]) -> Shape { Shape { rings: [copy ring], paint: :ink } }
 
@@ -94,3 +95,36 @@ test "a white page behind the motif doesn't shrink it" {
 expect fit_in_pentagon([]) fails :blank
 expect fit_in_pentagon([regular(3, origin, 0.0)]) fails :blank
 expect fit_in_pentagon([regular(3, origin, each(1e154, 1e300, F64.nan()))]) fails :too_large
+
+// Each of these covers nothing, unless its attributes give it some area.
+table Mark        | path: Str           | to_show: Str {
+  closed_point    | "M0 0z"             | "stroke='red' stroke-linecap='round'"
+  empty_line      | "M0 0h0"            | "stroke='red' stroke-linecap='square'"
+  empty_curve     | "M.1.3c0 0 0 0 0 0" | "stroke='red' stroke-linecap='round'"
+  straight_line   | "M0 0l.1.3.2.6z"    | "stroke='red' stroke-width='.001'"
+  straight_curve  | "M0 0c1 2 2 4 7 14" | "stroke='red'"
+  flattened_shape | "M0 0h4v4z"         | ""
+}
+
+table Mark.to_hide(self) -> Str {
+  :closed_point or :empty_line or :empty_curve => "stroke='red'"
+  :straight_line or :straight_curve            => ""
+  :flattened_shape                             => "stroke='red' transform='scale(1 0)'"
+}
+
+test "a mark counts as part of the motif exactly if it covers something" (
+  mark: Mark,
+  x: i16,
+  y: i16,
+  degrees: i16,
+  is_behind: Bool,
+) {
+  picture = "<rect width='99' height='99' fill='white'/><path d='M0 0L9 2L0 4Z'/>"
+  alone = fit_in_pentagon(document.read("<svg>{picture}</svg>"))
+  for (attributes, is_shown) in [(mark.to_hide(), false), (mark.to_show, true)] {
+    place = "translate({x} {y}) rotate({degrees})"
+    added = "<g transform='{place}'><path d='{mark.path}' {attributes}/></g>"
+    body = if is_behind { added + picture } else { picture + added }
+    expect (fit_in_pentagon(document.read("<svg>{body}</svg>")) != alone) == is_shown
+  }
+}
