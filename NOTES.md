@@ -18,7 +18,7 @@
 - A wider or finer print only adds tiles. Those that were there keep their colors and face the same way.
 - Neighbors get different shades: two in all when an even number of tiles meet, and three or four otherwise. With fewer inks or grounds than shades, the list starts again, so some neighbors match.
 - A ground has to be opaque. The first one also fills the rim, beyond the smallest tiles.
-- The motif's page and viewBox are ignored, so what's drawn off the page counts. White shapes at the very back, such as a page background, are dropped.
+- The motif's page and viewBox are ignored, so what's drawn off the page counts. White shapes at the very back, such as a page background, are dropped, and so are points and straight lines that cover nothing.
 - The motif is centered by the smallest circle around it, and is 96% of the size that would touch the tile's edge.
 - A group's opacity is applied to each of its shapes, so they show through each other where they overlap.
 - The plain shape is the motif's outermost outline as seen from its center, without holes, in the paint that shows most.

@@ -25,11 +25,12 @@ const fullness = 0.96
 // Details finer than this share of the motif's radius are smoothed away.
 const grain = 5e-5
 
+// Rounding can move a point by this share of the drawing's largest coordinate.
+const rounding = 1e-12
+
 // Centers the shapes in the tile, turns them clockwise, and scales them to fill it.
 pub fn Motif.fit(drawn: [Shape], tile: CentralTile, turn_in_degrees: F64) -> Motif {
-  // White that has nothing under it, such as a page's background, would show nothing.
-  first = drawn.find_where(shape => shape.paint != :ground) else fail Unfit.blank
-  shapes = normalized(drawn[first..], direction(turn_in_degrees.floor_mod(360.0).to_radians()))
+  shapes = normalized(showing(drawn), direction(turn_in_degrees.floor_mod(360.0).to_radians()))
 
   plain: List<Shape> = [silhouette.of(shapes)]
 
@@ -42,6 +43,28 @@ pub fn Motif.fit(drawn: [Shape], tile: CentralTile, turn_in_degrees: F64) -> Mot
   }
 }
 
+// Leaves out what would take up room in the tile and show nothing: outlines that have no area, such
+// as an editor's stray points, and white that has nothing under it, such as a page's background.
+fn showing(drawn: [Shape]) -> List<Shape> {
+  points = points_of(drawn)
+
+  // Beyond this, squared distances could overflow. It also catches what has overflowed already.
+  if not points.all(z => z.length() < 1e150) { fail Unfit.too_large }
+
+  extent = points.map(z => z.length()).max_by(length => length) else fail Unfit.blank
+  var shapes = List<Shape>()
+  for shape in drawn {
+    rings = shape.rings.filter(ring => outline.breadth(ring) > extent * rounding)
+    if rings.is_empty() or (shapes.is_empty() and shape.paint == :ground) { continue }
+    shapes.push(Shape { ..shape, rings })
+  }
+
+  if shapes.is_empty() { fail Unfit.blank }
+  shapes
+}
+
+fn points_of(shapes: [Shape]) -> List<Point> { shapes.flat_map(shape => shape.rings.join([])) }
+
 fn fitting_scale(shapes: [Shape], tile: CentralTile) -> F64 {
   var room = F64.infinity()
   for z in shapes.flat_map(edge_points) { room = min(room, tile.reach(z.angle()) / z.length()) }
@@ -50,11 +73,7 @@ fn fitting_scale(shapes: [Shape], tile: CentralTile) -> F64 {
 
 // Returns the shapes turned, and moved into the circle of radius 1 around the origin.
 fn normalized(shapes: [Shape], turn: Point) -> List<Shape> {
-  points = shapes.flat_map(shape => shape.rings.join([]))
-
-  // Beyond this, squared distances could overflow. It also catches what has overflowed already.
-  if not points.all(z => z.length() < 1e150) { fail Unfit.too_large }
-
+  points = points_of(shapes)
   center = center_of(points)
   radius = farthest(points, center).distance_to(center)
   if radius == 0.0 { fail Unfit.blank }

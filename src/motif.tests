@@ -42,10 +42,14 @@ test "any motif stays inside its tile, and nearly touches it" (
   kind: Tile,
   turn: i16,
 ) {
-  if spots.all(spot => spot == spots[0]) { return }
-
   tile = CentralTile(Pattern(kind.sides, kind.meet))
-  drawn = inked(spots.map(((x, y)) => point(F64(x), F64(y))))
+  points = spots.map(((x, y)) => point(F64(x), F64(y)))
+  drawn = inked(points)
+  if points.all(a => points.all(b => (a - points[0]).cross(b - points[0]) == 0.0)) {
+    expect Motif.fit([drawn], tile, F64(turn)) fails :blank
+    return
+  }
+
   fitted = Motif.fit([drawn], tile, F64(turn))
   expect along_edge(fitted.detailed[0].rings[0]).all(z => is_inside(tile, z))
   expect along_edge(fitted.plain[0].rings[0]).all(z => is_inside(tile, z))

@@ -57,6 +57,16 @@ pub fn simplify(ring: [Point], tolerance: F64) -> Ring {
   kept
 }
 
+// Returns how far the ring strays from the line between its two ends, which are found by going to
+// the farthest point twice. That's 0 just if all of its points are on one line.
+pub fn breadth(ring: [Point]) -> F64 {
+  start = ring.max_by(z => z.distance_to(ring[0])) else return 0.0
+  end = ring.max_by(z => z.distance_to(start)) else return 0.0
+  var widest = 0.0
+  for z in ring { widest = max(widest, distance_to_segment(z, start, end)) }
+  widest
+}
+
 // Returns how many times the rings go around the point, with the two directions canceling out.
 pub fn winding(rings: [Ring], z: Point) -> Int {
   var turns = 0
