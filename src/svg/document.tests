@@ -115,3 +115,11 @@ test "a file that's cut short, badly nested or not SVG is refused" {
   source = each("", "fish", "<html></html>", "<svg><g></svg>", "<svg><path d='M0", "<svg/><svg/>")
   expect read(source) fails Unreadable { message: "this isn't a complete SVG file" }
 }
+
+test "black that's half transparent is still the ink" {
+  expect paints("<polygon {triangle} fill='rgba(0,0,0,.5)'/>") == [:ink]
+}
+
+test "an inherited currentColor is the shape's own color" {
+  expect paints("<g fill='currentColor'><polygon {triangle} color='white'/></g>") == [:ground]
+}
