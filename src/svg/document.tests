@@ -123,3 +123,40 @@ test "black that's half transparent is still the ink" {
 test "an inherited currentColor is the shape's own color" {
   expect paints("<g fill='currentColor'><polygon {triangle} color='white'/></g>") == [:ground]
 }
+
+table Hue | red: u8 | green: u8 | blue: u8 {
+  black   | 0       | 0         | 0
+  white   | 255     | 255       | 255
+  sooty   | 0       | 0         | 1
+  coral   | 255     | 127       | 80
+}
+
+test "a shape's paint and opacity don't depend on how its color is written" (hue: Hue, alpha: u8) {
+  solid = colors.rgb(hue.red, hue.green, hue.blue)
+  paint: Paint = match hue {
+    :black => :ink
+    :white => :ground
+    :sooty | :coral => :fixed(solid)
+  }
+
+  cover = F64(alpha) / 255.0
+  opaque = "#{(solid.rgba >> 8).hex(6)}"
+  color = "{opaque}{Int(alpha).hex(2)}"
+  for part in ["fill", "stroke"] {
+    spellings = [
+      ("", "{part}='{opaque}' {part}-opacity='{cover}'"),
+      ("opacity='{cover}'", "{part}='{opaque}'"),
+      ("", "{part}='{color}'"),
+      ("{part}='{color}'", "color='blue'"),
+      ("{part}='#0000ff11'", "{part}='{color}'"),
+      ("color='{color}'", "{part}='currentColor'"),
+      ("color='{color}'", "{part}='currentColor' color='currentColor'"),
+      ("{part}='currentColor' color='blue'", "color='{color}'"),
+    ]
+    for (outer, inner) in spellings {
+      shapes = read("<svg fill='none'><g {outer}><polygon {triangle} {inner}/></g></svg>")
+      expect shapes.size == if alpha == 0 { 0 } else { 1 }
+      expect shapes.all(shape => shape.paint == paint and shape.opacity == cover)
+    }
+  }
+}
