@@ -67,14 +67,17 @@ fn is_never_drawn(name: Str) -> Bool {
 
 fn painted(subpaths: [Subpath], own: Style) -> List<Shape> {
   var shapes = List<Shape>()
-  if own.fill is some(paint) {
+  if own.fill is some(source) {
+    (paint, alpha) = own.paint_of(source)
     rings = subpaths.filter(each => each.points.size > 2).map(each => copy each.points)
-    shapes.push(Shape { rings, paint, opacity: own.fill_opacity, is_even_odd: own.is_even_odd })
+    opacity = alpha * own.fill_opacity
+    shapes.push(Shape { rings, paint, opacity, is_even_odd: own.is_even_odd })
   }
 
-  if own.stroke is some(paint) and own.pen.width > 0.0 {
+  if own.stroke is some(source) and own.pen.width > 0.0 {
+    (paint, alpha) = own.paint_of(source)
     rings = subpaths.flat_map(each => own.pen.outline(each.points, each.is_closed))
-    shapes.push(Shape { rings, paint, opacity: own.stroke_opacity })
+    shapes.push(Shape { rings, paint, opacity: alpha * own.stroke_opacity })
   }
 
   if own.is_stroke_first { shapes.reverse() }

@@ -1,20 +1,25 @@
 // The properties that say how an SVG shape is painted, which an element passes to its children.
-import colors
+import colors { Color }
 import html { Tag }
 import ./numbers { Unreadable }
 import ./transform { Transform }
 import ../motif { Paint }
 import ../stroke { Cap, Join, Stroke }
 
+// `current` is inherited as it is, and stands for the `color` of whichever shape it ends up on.
+pub type Source = current | color(Color)
+
+const black = colors.rgb(0, 0, 0)
+
 pub data Style {
   transform: Transform = transform.unchanged,
   is_visible: Bool = true,
   opacity: F64 = 1.0,
-  current_color: Paint = :ink,
-  fill: Paint? = :ink,
+  current_color: Color = black,
+  fill: Source? = :color(black),
   fill_opacity: F64 = 1.0,
   is_even_odd: Bool = false,
-  stroke: Paint? = none,
+  stroke: Source? = none,
   stroke_opacity: F64 = 1.0,
   pen: Stroke = Stroke {},
   is_stroke_first: Bool = false,
@@ -57,9 +62,6 @@ fn without_comments(css: Str) -> Text {
 // Returns the style of a child that has these properties.
 pub fn Style.with_properties(self, own: Map<Text, Text>) -> Style {
   var style = copy self
-
-  // This comes first, since the others may refer to it.
-  if own.get("color") is some(value) { style.set("color", value.trim()) }
   for name, value in own { style.set(name, value.trim()) }
   style
 }
@@ -71,11 +73,11 @@ fn Style.set(edit self, name: Str, value: Str) {
     "transform" if value != "none" => @transform = @transform.after(transform.read(value))
     "visibility" => @is_visible = value == "visible"
     "opacity" => @opacity *= read_opacity(value)
-    "color" => @current_color = @read_paint(value) else fail bad_value(name, value)
-    "fill" => @fill = @read_paint(value)
+    "color" => @current_color = @color_of(read_source(value) else fail bad_value(name, value))
+    "fill" => @fill = read_source(value)
     "fill-opacity" => @fill_opacity = read_opacity(value)
     "fill-rule" => @is_even_odd = value == "evenodd"
-    "stroke" => @stroke = @read_paint(value)
+    "stroke" => @stroke = read_source(value)
     "stroke-opacity" => @stroke_opacity = read_opacity(value)
     "stroke-width" => @pen.width = numbers.read_length(value)
     "stroke-linecap" => @pen.cap = Cap.from_name(value) else fail bad_value(name, value)
@@ -96,16 +98,31 @@ fn bad_value(name: Str, value: Str) -> Unreadable {
   Unreadable { message: "{name} can't be '{value}'" }
 }
 
-fn Style.read_paint(self, value: Str) -> Paint? {
+fn read_source(value: Str) -> Source? {
   if value == "none" { return none }
-  if value.equals_no_case_ascii("currentColor") { return @current_color }
+  if value.equals_no_case_ascii("currentColor") { return :current }
 
-  color = colors.parse(value) else fail Unreadable { message: "'{value}' isn't a flat color" }
-  match color.rgba {
+  :color(colors.parse(value) else fail Unreadable { message: "'{value}' isn't a flat color" })
+}
+
+fn Style.color_of(self, source: Source) -> Color {
+  match source {
+    :current => @current_color
+    :color(color) => color
+  }
+}
+
+// Returns the paint for a fill or a stroke, and the opacity that its color has of its own.
+pub fn Style.paint_of(self, source: Source) -> (Paint, F64) {
+  color = @color_of(source)
+  opaque = color.with_alpha(255)
+  paint: Paint = match opaque.rgba {
     0x000000ff => :ink
     0xffffffff => :ground
-    else => if color.alpha() == 0 { none } else { :fixed(color) }
+    else => :fixed(opaque)
   }
+
+  (paint, F64(color.alpha()) / 255.0)
 }
 
 // SVG says to clamp an opacity.
