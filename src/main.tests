@@ -388,3 +388,11 @@ test "a stray point that draws nothing doesn't shrink the motif" with scenarios 
     expect draw("stray.svg --smallest 90") == draw("wedge.svg --smallest 90")
   })
 }
+
+test "a faint wash over the motif doesn't take over its plain shape" with scenarios {
+  with_tool(() => {
+    write_file("wash.svg", `<svg><circle r="9"/><circle r="9" fill="red" opacity=".05"/></svg>`)
+    plain = draw("wash.svg --detail 99 --smallest 90 --ink navy").tiles[0].motif[0]
+    expect plain.fill == "#000080" and plain.opacity == "1"
+  })
+}
