@@ -27,3 +27,34 @@ test "the paint that shows through a hole counts" {
   frame = Shape { rings, paint: red, is_even_odd }
   expect of([box(-0.7, 0.7, 0.7, :ink), frame]).paint == if is_even_odd { :ink } else { red }
 }
+
+type Percent = Int where 1 <= it <= 100
+type Layer = Int where 0 <= it <= 2
+type Layers = List<(Layer, Percent)> where it.size <= 4
+
+test "the plain shape has the paint that shows most through any layers, and is as strong" (
+  first: Percent,
+  rest: Layers,
+) {
+  paints: List<Paint> = [:ink, red, :ground]
+  layers: List<(Layer, Percent)> = [(0, first)]
+  var shapes = List<Shape>(), shown = [0.0, 0.0, 0.0]
+  for (layer, percent) in layers + rest {
+    opacity = F64(percent) / 100.0
+    shapes.push(Shape { ..box(-0.7, 0.7, 0.7, paints[layer]), opacity })
+    for edit share in shown { share *= 1.0 - opacity }
+    shown[layer] += opacity
+  }
+
+  plain = of(shapes)
+  chosen = paints[..2].find(plain.paint) else panic("the plain shape is in the ground's color")
+  expect shown[chosen] >= shown[1 - chosen] - 1e-9
+
+  // If white covers everything, there's nothing to match.
+  strength = shown[0] + shown[1]
+  expect strength == 0.0 or (plain.opacity - strength).abs() < 1e-9
+}
+
+test "a motif of faint hairlines has a faint plain shape" {
+  expect of([Shape { ..box(0.01, 0.02, 0.9, red), opacity: 0.25 }]).opacity == 0.25
+}
