@@ -21,5 +21,5 @@
 - The motif's page and viewBox are ignored, so what's drawn off the page counts. White shapes at the very back, such as a page background, are dropped, and so are points and straight lines that cover nothing.
 - The motif is centered by the smallest circle around it, and is 96% of the size that would touch the tile's edge.
 - A group's opacity is applied to each of its shapes, so they show through each other where they overlap.
-- The plain shape is the motif's outermost outline as seen from its center, without holes, in the paint that shows most.
+- The plain shape is the motif's outermost outline as seen from its center, without holes, in the paint that shows most. It's as opaque as the motif is on average.
 - The SVG holds only filled outlines, with one group for each tile, whose class is `detailed` or `plain`. Its coordinates are rounded to a 40,000th of the width, or a 20th of the smallest tile if that's less.

@@ -129,7 +129,7 @@ fn whole(coordinate: F64) -> Int {
 fn fill(color: Color, opacity: F64) -> Text {
   opaque = "fill=\"#{(color.rgba >> 8).hex(6)}\""
   cover = opacity * F64(color.alpha()) / 255.0
-  if cover == 1.0 { opaque } else { "{opaque} fill-opacity=\"{cover.to_fixed(3)}\"" }
+  if cover > 0.9995 { opaque } else { "{opaque} fill-opacity=\"{cover.to_fixed(3)}\"" }
 }
 
 expect fill(colors.rgb(0, 128, 255), 1.0) == `fill="#0080ff"`

@@ -13,7 +13,8 @@ const roughness = 0.02
 pub fn of(shapes: [Shape]) -> Shape {
   inked = shapes.filter(shape => shape.paint != :ground)
   ring = outline.simplify(outermost(inked.flat_map(motif.edge_points)), roughness)
-  Shape { rings: [ring], paint: commonest_paint(shapes) else inked[0].paint }
+  (paint, opacity) = overall_paint(shapes) else (inked[0].paint, inked[0].opacity)
+  Shape { rings: [ring], paint, opacity }
 }
 
 // Returns the farthest point in each direction from the center. That works however a motif is
@@ -29,18 +30,33 @@ fn outermost(points: [Point]) -> Ring {
   farthest.filter_map(z => z)
 }
 
-// Returns the paint that shows most, other than the ground, or none if the motif is all hairlines.
-fn commonest_paint(shapes: [Shape]) -> Paint? {
-  var seen = List<Paint>()
+// Returns the paint that shows most, other than the ground, and how opaque the motif is on average
+// where it shows. Returns none if the motif is all hairlines.
+fn overall_paint(shapes: [Shape]) -> (Paint, F64)? {
+  var totals = Map<Paint, F64>(), spots = 0
   for row in -12..=12 {
     for column in -12..=12 {
-      z = point(F64(column), F64(row)) / 12.5
-      top = shapes.last_where(shape => covers(shape, z)) else continue
-      if top.paint != :ground { seen.push(top.paint) }
+      here = shown_at(shapes, point(F64(column), F64(row)) / 12.5)
+      if not here.is_empty() { spots += 1 }
+      for (paint, share) in here { totals.get_or_insert(paint, 0.0) += share }
     }
   }
 
-  seen.max_by(paint => seen.count(other => other == paint))
+  most = try totals.entry_list().max_by(entry => entry.value)
+  (most.key, totals.values().sum() / F64(spots))
+}
+
+// Returns each paint that shows at this point, other than the ground, with its share of the color.
+fn shown_at(shapes: [Shape], z: Point) -> List<(Paint, F64)> {
+  var shown = List<(Paint, F64)>(), uncovered = 1.0
+  for shape in reverse shapes {
+    if not covers(shape, z) { continue }
+    if shape.paint != :ground { shown.push((shape.paint, uncovered * shape.opacity)) }
+    uncovered *= 1.0 - shape.opacity
+    if uncovered == 0.0 { break }
+  }
+
+  shown
 }
 
 fn covers(shape: Shape, z: Point) -> Bool {
