@@ -396,3 +396,11 @@ test "a faint wash over the motif doesn't take over its plain shape" with scenar
     expect plain.fill == "#000080" and plain.opacity == "1"
   })
 }
+
+test "a slender motif has a plain shape" with scenarios {
+  with_tool(() => {
+    write_file("eel.svg", `<svg><rect width="100" height="1"/></svg>`)
+    tile = draw("eel.svg --detail 99 --smallest 90").tiles[0]
+    expect tile.motif.size == 1 and tile.motif[0].covers(plane.origin)
+  })
+}
