@@ -132,3 +132,22 @@ test "a mark counts as part of the motif exactly if it covers something" (
     expect (fit_in_pentagon(document.read("<svg>{body}</svg>")) != alone) == is_shown
   }
 }
+
+type Slenderness = Int where 1 <= it <= 1000
+
+fn area(ring: Ring) -> F64 {
+  List.filled_by(ring.size, i => ring[i].cross(ring[(i + 1) % ring.size])).sum().abs() / 2.0
+}
+
+test "the plain shape keeps much of a solid motif's area, however slender that is" (
+  slenderness: Slenderness,
+  tilt: i8,
+  turn: i16,
+) {
+  for corners in [3, 4, 5, 60] {
+    solid = regular(corners, origin, 1.0).rings[0].map(z => z * direction(F64(tilt) / 16.0))
+    squashed = inked(solid.map(z => point(z.x, z.y / F64(slenderness))))
+    fitted = fit_in_pentagon([squashed], F64(turn))
+    expect area(fitted.plain[0].rings[0]) > area(fitted.detailed[0].rings[0]) / 3.0
+  }
+}
