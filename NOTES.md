@@ -22,4 +22,4 @@
 - The motif is centered by the smallest circle around it, and is 96% of the size that would touch the tile's edge.
 - A group's opacity is applied to each of its shapes, so they show through each other where they overlap.
 - The plain shape is the motif's outermost outline as seen from its center, without holes, in the paint that shows most. It's as opaque as the motif is on average.
-- The SVG holds only filled outlines, with one group for each tile, whose class is `detailed` or `plain`. Its coordinates are rounded to a 40,000th of the width, or a 20th of the smallest tile if that's less.
+- The SVG holds only filled outlines, with one group for each tile, whose class is `detailed` or `plain`. Its coordinates are rounded to a 40,000th of the width, or a 20th of the smallest tile if that's less. A shape that's thinner than that in its tile is left out.

@@ -9,10 +9,14 @@ const sectors = 120
 // The outline may stray by this share of its radius, which leaves a few dozen corners.
 const roughness = 0.02
 
+// Nor may it stray by more than this share of its breadth, or a slender one would be flattened.
+const thinning = 0.25
+
 // Returns one outline in one paint, for shapes that are centered in the circle of radius 1.
 pub fn of(shapes: [Shape]) -> Shape {
   inked = shapes.filter(shape => shape.paint != :ground)
-  ring = outline.simplify(outermost(inked.flat_map(motif.edge_points)), roughness)
+  edge = outermost(inked.flat_map(motif.edge_points))
+  ring = outline.simplify(edge, min(roughness, thinning * outline.breadth(edge)))
   (paint, opacity) = overall_paint(shapes) else (inked[0].paint, inked[0].opacity)
   Shape { rings: [ring], paint, opacity }
 }
