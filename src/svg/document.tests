@@ -160,3 +160,11 @@ test "a shape's paint and opacity don't depend on how its color is written" (hue
     }
   }
 }
+
+test "a keyword in capitals still hides a layer, shows one or cuts a hole" {
+  expect paints("<polygon {triangle} style='display:NONE'/>").is_empty()
+  expect paints("<polygon {triangle} style='visibility:Visible'/>") == [:ink]
+  expect read("<svg><polygon {triangle} fill-rule='evenOdd'/></svg>")[0].is_even_odd
+}
+
+test "a circle's size may be in its style" { expect paints("<circle style='r:6px'/>") == [:ink] }
