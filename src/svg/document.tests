@@ -168,3 +168,62 @@ test "a keyword in capitals still hides a layer, shows one or cuts a hole" {
 }
 
 test "a circle's size may be in its style" { expect paints("<circle style='r:6px'/>") == [:ink] }
+
+// This has a fill with a hole, and a stroke with corners and ends, so every keyword can change it.
+fn frame(attributes: Str) -> List<Shape> {
+  read("<svg stroke='red'><path d='M0 0H9V9H0ZM3 3H6V6' {attributes}/></svg>")
+}
+
+test "a keyword means the same however it's written, and one that isn't known is refused" {
+  (name, keyword, is_change) = each(
+    ("display", "none", true),
+    ("display", "inline", false),
+    ("visibility", "visible", false),
+    ("visibility", "hidden", true),
+    ("visibility", "collapse", true),
+    ("visibility", "inherit", false),
+    ("fill", "none", true),
+    ("fill-rule", "evenodd", true),
+    ("fill-rule", "nonzero", false),
+    ("stroke", "none", true),
+    ("stroke-linecap", "round", true),
+    ("stroke-linejoin", "bevel", true),
+    ("paint-order", "stroke fill markers", true),
+    ("paint-order", "normal", false),
+    ("transform", "none", false),
+    ("transform-box", "view-box", false),
+    ("mix-blend-mode", "normal", false),
+    ("mask", "none", false),
+  )
+  expected = frame("{name}='{keyword}'")
+  expect (expected != frame("")) == is_change
+  for spelling in [keyword.upper_ascii(), " {keyword}\n"] {
+    expect frame("{name}='{spelling}'") == expected
+    expect frame("style='{name}:{spelling}'") == expected
+  }
+
+  // To `display`, every other word means that the element is shown.
+  if name != "display" { expect frame("style='{name}:unset'") fails Unreadable { .. } }
+}
+
+test "a style's other ways to place or size a shape are read or refused, and never ignored" {
+  rectangle = ["x", "y", "width", "height", "rx", "ry"].map(name => ("rect", name))
+  for (element, name) in rectangle + ["cx", "cy", "r"].map(name => ("circle", name)) {
+    tag = "<{element} x='8' y='8' width='8' height='8' rx='8' ry='8' cx='8' cy='8' r='8'"
+    expect read("<svg>{tag} style='{name}:3px'/></svg>")
+      == read("<svg>{tag.replace(" {name}='8'", " {name}='3'")}/></svg>")
+  }
+
+  refused = [
+    "translate:2px 0",
+    "rotate:9deg",
+    "scale:2",
+    "transform-box:fill-box",
+    "offset:ray(0deg)",
+    "offset-path:ray(0deg)",
+    `d:path("M0 0H4V3")`,
+  ]
+  for declaration in refused {
+    expect frame("style='{declaration}'") fails Unreadable { .. }
+  }
+}
