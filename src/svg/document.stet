@@ -47,12 +47,15 @@ fn enter(tag: Tag, parent: read Open?, edit shapes: List<Shape>) -> Style? {
 
   inherited = if parent is some(outer) { try outer.style } else { Style {} }
   properties = style.properties(tag)
-  if is_never_drawn(tag.name) or properties.get("display") == "none" { return none }
+  is_displayed = not (properties.get("display") else "").trim().equals_no_case_ascii("none")
+  if is_never_drawn(tag.name) or not is_displayed { return none }
 
   own = inherited.with_properties(properties)
   if parent is none or tag.name is "g" | "a" { return own }
 
-  subpaths = elements.subpaths(tag)
+  // A style can set a shape's size and place too.
+  attributes = properties.map((name, value) => (copy name, copy value))
+  subpaths = elements.subpaths(Tag { name: tag.name, attributes })
     else fail Unreadable { message: "this isn't supported, so convert it to plain paths" }
   shapes += painted(subpaths, own)
   own

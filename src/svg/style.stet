@@ -28,7 +28,8 @@ pub data Style {
 // These change the picture in ways that can't be turned into outlines here.
 const unsupported: List<Text> = [
   "clip-path", "filter", "marker", "marker-end", "marker-mid", "marker-start", "mask",
-  "mix-blend-mode", "stroke-dasharray", "transform-origin", "vector-effect",
+  "mix-blend-mode", "offset", "offset-path", "rotate", "scale", "stroke-dasharray", "transform-box",
+  "transform-origin", "translate", "vector-effect",
 ]
 
 // Returns an element's own properties. Those in its `style` win over its attributes, and those that
@@ -66,28 +67,40 @@ pub fn Style.with_properties(self, own: Map<Text, Text>) -> Style {
   style
 }
 
+type Visibility = visible | hidden | collapse
+type FillRule = nonzero | evenodd
+type PaintOrder = normal | fill | stroke | markers
+
 fn Style.set(edit self, name: Str, value: Str) {
-  if value == "inherit" { return }
+  keyword = value.lower_ascii()
+  if keyword == "inherit" { return }
 
   match name {
-    "transform" if value != "none" => @transform = @transform.after(transform.read(value))
-    "visibility" => @is_visible = value == "visible"
+    "transform" if keyword != "none" => @transform = @transform.after(transform.read(value))
+    "visibility" => {
+      @is_visible = (Visibility.from_name(keyword) else fail bad_value(name, value)) == :visible
+    }
     "opacity" => @opacity *= read_opacity(value)
     "color" => @current_color = @color_of(read_source(value) else fail bad_value(name, value))
     "fill" => @fill = read_source(value)
     "fill-opacity" => @fill_opacity = read_opacity(value)
-    "fill-rule" => @is_even_odd = value == "evenodd"
+    "fill-rule" => {
+      @is_even_odd = (FillRule.from_name(keyword) else fail bad_value(name, value)) == :evenodd
+    }
     "stroke" => @stroke = read_source(value)
     "stroke-opacity" => @stroke_opacity = read_opacity(value)
     "stroke-width" => @pen.width = numbers.read_length(value)
-    "stroke-linecap" => @pen.cap = Cap.from_name(value) else fail bad_value(name, value)
-    "stroke-linejoin" => @pen.join = Join.from_name(value) else fail bad_value(name, value)
+    "stroke-linecap" => @pen.cap = Cap.from_name(keyword) else fail bad_value(name, value)
+    "stroke-linejoin" => @pen.join = Join.from_name(keyword) else fail bad_value(name, value)
     "stroke-miterlimit" => @pen.miter_limit = value.to_float() else fail bad_value(name, value)
     "paint-order" => {
-      @is_stroke_first = value.words().first_where(word => word != "markers") == "stroke"
+      order =
+        keyword.words().map(word => PaintOrder.from_name(word) else fail bad_value(name, value))
+      @is_stroke_first = order.first_where(part => part != :markers) == :stroke
     }
-    "mix-blend-mode" if value == "normal" => {}
-    _ if value != "none" and unsupported.any(known => known == name) => {
+    "mix-blend-mode" if keyword == "normal" => {}
+    "transform-box" if keyword == "view-box" => {}
+    _ if keyword != "none" and unsupported.any(known => known == name) => {
       fail Unreadable { message: "{name} isn't supported, so convert its effect to plain paths" }
     }
     else => {}
@@ -99,7 +112,7 @@ fn bad_value(name: Str, value: Str) -> Unreadable {
 }
 
 fn read_source(value: Str) -> Source? {
-  if value == "none" { return none }
+  if value.equals_no_case_ascii("none") { return none }
   if value.equals_no_case_ascii("currentColor") { return :current }
 
   :color(colors.parse(value) else fail Unreadable { message: "'{value}' isn't a flat color" })
