@@ -227,3 +227,15 @@ test "a style's other ways to place or size a shape are read or refused, and nev
     expect frame("style='{declaration}'") fails Unreadable { .. }
   }
 }
+
+const svg_namespace = "http://www.w3.org/2000/svg"
+
+test "a shape whose name has SVG's own prefix is drawn" {
+  expect read("<svg xmlns:svg='{svg_namespace}'><svg:polygon {triangle}/></svg>").size == 1
+}
+
+// Illustrator writes styles like this if it's told to use entity references.
+test "a style that's kept in an entity isn't ignored" {
+  doctype = `<!DOCTYPE svg [<!ENTITY st0 "fill:#FFFFFF;">]>`
+  expect read("{doctype}<svg><polygon {triangle} style='&st0;'/></svg>") fails Unreadable { .. }
+}
