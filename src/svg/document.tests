@@ -239,3 +239,44 @@ test "a style that's kept in an entity isn't ignored" {
   doctype = `<!DOCTYPE svg [<!ENTITY st0 "fill:#FFFFFF;">]>`
   expect read("{doctype}<svg><polygon {triangle} style='&st0;'/></svg>") fails Unreadable { .. }
 }
+
+fn with_prefix(source: Str, prefix: Str) -> Text {
+  source.replace("<", "<{prefix}:").replace("<{prefix}:/", "</{prefix}:")
+}
+
+test "a name's namespace, and not its prefix, decides whether it's part of the picture" {
+  prefix = each("svg", "ns0", "S")
+  body = "<title>A</title><defs><circle r='9'/></defs><g fill='red'><polygon {triangle}/></g>"
+  expected = read("<svg>{body}</svg>")
+  root = "<svg xmlns:{prefix}='{svg_namespace}'>"
+  expect read("{root}{with_prefix(body, prefix)}</svg>") == expected
+  expect read(with_prefix("{root}{body}</svg>", prefix)) == expected
+  expect read("{root}<{prefix}:text/></svg>") fails Unreadable { .. }
+  expect read("{root}<defs><{prefix}:style/></defs></svg>") fails Unreadable { .. }
+  expect read("<svg xmlns:{prefix}='urn:notes'>{with_prefix(body, prefix)}</svg>").is_empty()
+}
+
+test "whatever a file's prolog adds to the picture is refused, with its line" {
+  entities = `<!DOCTYPE svg [<!ENTITY a "fill:red"> <!ENTITY b "<circle r='1'/>">]>`
+  source = each(
+    "{entities}\n<svg><circle r='1' style='&a;'/></svg>",
+    "{entities}\n<svg><circle r='1' style='stroke:red; &a;'/></svg>",
+    "{entities}\n<svg><circle r='1' display='&a;'/></svg>",
+    "{entities}\n<svg><circle r='1' fill='&a;'/></svg>",
+    "{entities}<svg>\n<g>&b;</g></svg>",
+    "\n<!DOCTYPE svg [<!ATTLIST circle fill CDATA 'red'>]><svg><circle r='1'/></svg>",
+    "<!DOCTYPE svg [<!ENTITY a 'b'>\n<!ATTLIST circle fill CDATA 'red'>]><svg><circle r='1'/></svg>",
+    "<?xml version='1.0'?>\n<?xml-stylesheet href='a.css'?><svg><circle r='1'/></svg>",
+  )
+  expect read(source) fails Unreadable { message } and message.starts_with("line 2: ")
+}
+
+test "entities and notes that don't affect the picture are let through" {
+  source = """
+    <!-- <?xml-stylesheet href='old.css'?> <!ATTLIST -->
+    <!DOCTYPE svg [<!ENTITY ns_svg "{svg_namespace}"> <!ENTITY ns_ai "urn:ai">]>
+    <svg xmlns="&ns_svg;" xmlns:i="&ns_ai;"><metadata>&ns_ai;</metadata>&#10;
+    <g id="a&amp;b;"><circle r="1" style="font-family:&quot;A &amp; B&quot;;fill:red"/></g></svg>
+    """
+  expect read(source).map(shape => shape.paint) == [red]
+}
