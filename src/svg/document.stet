@@ -4,6 +4,7 @@ import ./elements
 import ./numbers { Unreadable }
 import ./path_data { Subpath }
 import ./style { Style }
+import ./xml_syntax { Prefixes }
 import ../motif { Shape }
 
 // An element whose end tag is still to come. It has no style if nothing in it is drawn.
@@ -11,22 +12,29 @@ data Open { name: Text, style: Style? }
 
 // Returns the shapes from back to front, in the file's own coordinates.
 pub fn read(text: Str) -> List<Shape> {
-  var shapes = List<Shape>(), open = List<Open>(), has_root = false
+  var shapes = List<Shape>(), open = List<Open>(), has_root = false, prefixes = Prefixes {}
   var tokens = html.tokenizer(text), offset = 0
   while tokens.next() is some(token) {
+    written = text[offset..tokens.position]
     match token {
-      :start(tag) => {
+      :start(prefixed) => {
+        tag = prefixes.resolve(prefixed)
         if open.is_empty() and (has_root or tag.name != "svg") { fail not_svg() }
         has_root = true
         own = enter(tag, open.last(), edit shapes) catch e {
-          line = text.bytes[..offset].count(byte => byte == '\n') + 1
-          fail Unreadable { message: "line {line}: <{tag.name}>: {e.message}" }
+          fail on_line(text, offset, "<{tag.name}>: {e.message}")
         }
 
-        if not tag.is_self_closing { open.push(Open { name: tag.name, style: own }) }
+        if not tag.is_self_closing { open.push(Open { name: prefixed.name, style: own }) }
       }
       :end(name) => if open.pop()?.name != name { fail not_svg() }
-      :text(_) | :comment(_) => {}
+      :text(_) => if open.last()?.style is not none
+          and xml_syntax.find_entity(written) is some(at) {
+        fail on_line(text, offset + at, no_entities)
+      }
+      :comment(_) => if xml_syntax.is_style_sheet(written) {
+        fail on_line(text, offset, no_style_sheets)
+      }
     }
 
     offset = tokens.position
@@ -36,19 +44,30 @@ pub fn read(text: Str) -> List<Shape> {
   shapes
 }
 
+const no_entities = "entities aren't supported, so export with inline styles"
+const no_style_sheets = "style sheets aren't supported, so export with inline styles"
+
+fn on_line(text: Str, offset: Size, problem: Str) -> Unreadable {
+  line = text.bytes[..offset].count(byte => byte == '\n') + 1
+  Unreadable { message: "line {line}: {problem}" }
+}
+
 fn not_svg() -> Unreadable { Unreadable { message: "this isn't a complete SVG file" } }
 
 // Adds the element's own shapes, and returns the style for its children.
 fn enter(tag: Tag, parent: read Open?, edit shapes: List<Shape>) -> Style? {
   // A style sheet has its effect wherever it is.
-  if tag.name == "style" {
-    fail Unreadable { message: "style sheets aren't supported, so export with inline styles" }
-  }
+  if tag.name == "style" { fail Unreadable { message: no_style_sheets } }
 
   inherited = if parent is some(outer) { try outer.style } else { Style {} }
   properties = style.properties(tag)
   is_displayed = not (properties.get("display") else "").trim().equals_no_case_ascii("none")
   if is_never_drawn(tag.name) or not is_displayed { return none }
+
+  // Any other attribute that we read is refused if it isn't understood.
+  if ["style", "display"].any(name => xml_syntax.find_entity(tag.get(name) else "") is not none) {
+    fail Unreadable { message: no_entities }
+  }
 
   own = inherited.with_properties(properties)
   if parent is none or tag.name is "g" | "a" { return own }
@@ -61,7 +80,7 @@ fn enter(tag: Tag, parent: read Open?, edit shapes: List<Shape>) -> Style? {
   own
 }
 
-// A name with a prefix, such as sodipodi:namedview, holds an editor's own notes.
+// A name that still has a prefix, such as sodipodi:namedview, holds an editor's own notes.
 fn is_never_drawn(name: Str) -> Bool {
   name.has(':')
     or name is "clippath" | "defs" | "desc" | "filter" | "lineargradient" | "marker" | "mask"
