@@ -38,3 +38,36 @@ test "simplifying keeps corners, and drops the points between them" {
   ring = [corners[0], point(4.0, 0.4), corners[1], corners[2], point(5.0, 5.0)]
   expect simplify(ring, 0.5) == corners
 }
+
+type Winding = zigzag | comb | spiral | coil | fading
+
+fn wound(kind: Winding, step: Int) -> Point {
+  along = F64(step)
+  match kind {
+    :zigzag => point(along, F64(step % 2) * 9000.0)
+    :comb => point(F64(step / 2) * 3.0, F64((step + 1) / 2 % 2) * 9000.0)
+    :spiral => direction(along) * along
+    :coil => direction(along * 2.0) * 9000.0 + point(along, 0.0)
+    :fading => point(along, F64(step % 2) * (400_000.0 - along))
+  }
+}
+
+// Each of these has a corner at nearly every point, and the farthest is always near one end.
+test "a long outline is simplified quickly, however it winds" {
+  set_time_limit(60s)
+  kind = each(Winding.all)
+  ring = List.filled_by(300_000, step => wound(kind, step))
+  kept = simplify(ring, 1.0)
+
+  // Each point is kept, or is near the line that replaced it.
+  var next = 0
+  for z in ring {
+    if next < kept.size and z == kept[next] {
+      next += 1
+    } else {
+      expect distance_to_segment(z, kept[next - 1], kept[next % kept.size]) <= 1.0
+    }
+  }
+
+  expect next == kept.size
+}
