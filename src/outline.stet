@@ -29,14 +29,19 @@ pub fn add_arc(edit ring: Ring, start: Point, middle: Point, end: Point, toleran
   }
 }
 
+// In hatching, the farthest point is always near one end of a span, so splitting there would take
+// quadratic time. After this many splits a span is halved instead, which may keep a few more
+// points.
+const deepest_free_split = 32
+
 // Returns some of the ring's points, such that the others are within `tolerance` of the new ring.
 // This is the Douglas-Peucker method.
 pub fn simplify(ring: [Point], tolerance: F64) -> Ring {
   var kept = Ring()
   if ring.is_empty() { return kept }
 
-  var spans: List<(Int, Int)> = [(0, ring.size)]
-  while spans.pop() is some((from, to)) {
+  var spans: List<(Int, Int, Int)> = [(0, ring.size, 0)]
+  while spans.pop() is some((from, to, depth)) {
     var farthest = from, distance = tolerance
     for at in from + 1..to {
       gap = distance_to_segment(ring[at], ring[from], ring[to % ring.size])
@@ -49,8 +54,9 @@ pub fn simplify(ring: [Point], tolerance: F64) -> Ring {
     if farthest == from {
       kept.push(ring[from])
     } else {
-      spans.push((farthest, to))
-      spans.push((from, farthest))
+      split = if depth < deepest_free_split { farthest } else { (from + to) / 2 }
+      spans.push((split, to, depth + 1))
+      spans.push((from, split, depth + 1))
     }
   }
 

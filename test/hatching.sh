@@ -1,6 +1,6 @@
 #!/bin/sh
-# Draws a motif that's shaded by one long zigzag, as a plotter's hatching is. It takes a second or
-# two, and many minutes if the time grows with the square of the line's length.
+# Draws a motif that's shaded by one long zigzag, as a plotter's hatching is. It takes a few
+# seconds, and many minutes if the time grows with the square of the line's length.
 set -eu
 
 awk 'BEGIN {
