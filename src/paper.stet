@@ -51,3 +51,6 @@ expect Paper(1000.0, 4.0, 0.000_999) fails TooFine {}
 // A tile of just the given size keeps its detail.
 expect Paper(256.0, 4.0, 1.0).detail_at(4.0 / 256.0) == :detailed
 expect Paper(256.0, 4.0, 1.0).detail_at(3.999 / 256.0) == :plain
+
+// This is just a million to one, though the quotient comes out a little under a millionth.
+expect Paper(300.1, 4.0, 0.000_300_1).width == 300.1
