@@ -1,5 +1,5 @@
 // The size of the print, and how much detail a tile gets at the size that it's printed.
-import ./tiling { max_shrinkage }
+import ./tiling { least_size }
 
 pub type Millimeters = F64 where it > 0.0 and it.is_finite(), "has to be more than 0"
 
@@ -9,19 +9,21 @@ pub type Paper {
   pub readonly detailed_from: F64,
   pub readonly smallest: F64,
 }
-  claim @smallest >= 1.0 / max_shrinkage
+  claim @smallest >= least_size
 
 pub type TooFine {}
 
 pub fn Paper.new(width: Millimeters, detailed_from: Millimeters, smallest: Millimeters) -> Paper {
-  claim succeeds == (smallest / width >= 0.000_001)
+  // The limit is a millionth, to within rounding.
+  claim if smallest / width >= 0.999_999_999_999_999_5e-6 { succeeds }
+  claim if smallest / width < 0.999_999_999_999_99e-6 { fails }
   claim if succeeds {
     result.width == width
       and identical(result.detailed_from, detailed_from / width)
       and result.smallest == smallest / width
   }
 
-  if not smallest / width >= 1.0 / max_shrinkage { fail TooFine {} }
+  if not smallest / width >= least_size { fail TooFine {} }
   Paper { width, detailed_from: detailed_from / width, smallest: smallest / width }
 }
 

@@ -4,9 +4,9 @@ import ./corners { Join, Wedge }
 import ./disk { CentralTile, Motion }
 import ./pattern { Pattern }
 
-// The disk may be this many times as wide as its smallest tile. Beyond that, rounding errors would
-// come too close to the size of a Cell.
-pub const max_shrinkage = 1_000_000.0
+// A tile may be a millionth as wide as the disk. Below that, rounding errors would come too close
+// to the size of a Cell. This is a hair less, since dividing two sizes can round a millionth down.
+pub const least_size = 0.999_999_999_999_999e-6
 
 // Tiles' positions are at least 1 apart, so their cells are at least 5 apart across or down.
 const cells_per_unit = 8.0
@@ -80,7 +80,7 @@ spec fn is_joined(
 
 // Finds every tile whose size is at least `smallest`, which is a share of the disk's width.
 pub fn Tiling.new(pattern: Pattern, smallest: F64) -> Tiling {
-  require smallest >= 1.0 / max_shrinkage
+  require smallest >= least_size
   claim result.pattern == pattern and result.smallest == smallest
   claim identical(result.central, CentralTile(pattern))
 
@@ -201,5 +201,5 @@ fn cell_after(central: CentralTile, motion: Motion) -> Cell {
 }
 
 fn grid_line(coordinate: F64) -> Int {
-  coordinate.floor().to_int() else panic("max_shrinkage keeps positions small")
+  coordinate.floor().to_int() else panic("least_size keeps positions small")
 }
