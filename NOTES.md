@@ -4,6 +4,9 @@
 - **Which way does a fish face when an odd number of tiles meet at a corner?** Reflecting all the way round such a corner brings a tile back mirrored, so two routes can disagree about its fish. Here a tile is the mirror image of its largest neighbor, and the other routes are dropped. With an even number, all routes agree.
 - **How large may a design be?** The spec gives no limit, but tiles are recognized by floating-point positions, which have one. So each count is at most 1,000, and the print is at most 1,000,000 times as wide as its smallest tile. Anything beyond is refused, with a message that says so.
 - **Does it matter if rounding splits a tie?** Sizes are worked out in floating point, so tiles of one true size differ in their last few digits. If `--detail` or `--smallest` is set to such a size, to ten digits or more, some of those tiles can fall on each side of it. For example, `--detail 50.25784417496174` gives detail to four of five equal tiles. Ruling that out would take exact arithmetic, or grouping the tiles by size.
+- **Should white carve the motif's outline?** Here white is painted over the ink, and all that was drawn counts toward the motif's size and center. So a crescent that's made by putting a white disk over a black one prints small and off center, and its plain shape is the whole black disk. The alternative is to go by only the ink that still shows, which means cutting the white out of the shapes beneath. An editor's Difference command does that today.
+- **Should a see-through group fade as one picture?** SVG says so, but here its opacity is applied to each of its fills and strokes, so they show through each other. A white eye on a half-faded fish comes out tinted. The same goes for one shape's `opacity`, where its stroke overlaps its fill. The alternatives are to refuse such a motif, or to write nested groups, and not only filled outlines.
+- **Should lengths in percent be read?** They depend on the motif's page, which is ignored, so they're refused. That includes the common background `<rect width="100%" height="100%" fill="white"/>`, which has to be deleted first.
 
 ## Rules that must always hold
 1. Counts that can't tile the hyperbolic disk are refused, and counts that can are drawn, up to the limit above.
@@ -20,6 +23,6 @@
 - A ground has to be opaque. The first one also fills the rim, beyond the smallest tiles.
 - The motif's page and viewBox are ignored, so what's drawn off the page counts. White shapes at the very back, such as a page background, are dropped, and so are points and straight lines that cover nothing.
 - The motif is centered by the smallest circle around it, and is 96% of the size that would touch the tile's edge.
-- A group's opacity is applied to each of its shapes, so they show through each other where they overlap.
+- A motif is read more loosely than in a browser: names may be in capitals, a semicolon ends a style's declaration even inside quotes, and `systemLanguage` and a plain `xmlns` are ignored. Where a stroked curve comes to a cusp, it gets the stroke's join, which may not be round.
 - The plain shape is the motif's outermost outline as seen from its center, without holes, in the paint that shows most. It's as opaque as the motif is on average.
 - The SVG holds only filled outlines, with one group for each tile, whose class is `detailed` or `plain`. Its coordinates are rounded to a 40,000th of the width, or a 20th of the smallest tile if that's less. A shape that's thinner than that in its tile is left out.

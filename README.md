@@ -38,7 +38,7 @@ The proofs take each tile's size and place as the floating-point geometry gives 
 - Counts up to 1,000 are accepted exactly when they make a hyperbolic tiling, and the design is made with the counts and sizes that were asked for.
 - No two tiles are recorded at the same place, and each recorded tile is passed to the drawing code exactly once. A place is a cell of a fine grid and the cells that touch it.
 - No recorded tile is under `--smallest`. Unless it would be under that size, there's a tile at the center, and one across each side of every tile, with a join on that side to say so. That every large enough tile can be reached this way, and that different tiles get different places, are only tested.
-- The choice of detail is one threshold on a tile's size, which is `--detail` divided by `--width`, so no tile is plain while a smaller one is detailed. Drawing what was chosen is only tested.
+- The choice of detail is one threshold on a tile's size, which is `--detail` divided by `--width`, so no tile is plain while a smaller one is detailed. Drawing what was chosen is only tested, and rounding can split tiles whose size matches `--detail` to ten digits.
 - Tiles that are joined never get the same shade. Turning shades into colors is only tested.
 - The only change to a file is one save to `--out`, after the design has been made and checked, and after the system has said that this isn't the motif's file. A run that tries to save exits with 0 exactly if the save succeeded. That a failed save leaves the old file is only tested.
 
@@ -48,6 +48,7 @@ The proofs take each tile's size and place as the floating-point geometry gives 
 - No tile is missing or doubled, and each has the right size. That's compared with a slow model, for every pair of counts up to 12, the largest counts, and generated counts and sizes. It's also compared with the known counts of five tilings. At the finest size allowed, the written tiles are counted a second way, for the default counts in test/ and for six more pairs in slow/.
 - In the SVG itself, each tile appears once, tiles neither overlap nor leave gaps, and corners have the right number of tiles. For generated counts and sizes, each tile is measured, and set against `--detail` and `--smallest` in millimeters.
 - In the SVG, the central tile shows the supplied motif, centered, turned and scaled, and every other tile shows its largest neighbor's, reflected. The motif stays inside its tile, and keeps its holes, paints, opacities and order.
+- Marks that cover nothing don't affect the motif's size. The plain shape has the paint that shows most, and a slender motif has one too. A long hatching line is drawn in seconds.
 - Neighbors take the inks and grounds in turn, and a wider or finer print only adds tiles.
-- The motif is read as SVG defines it. That's tried on hand-written files, and not against another program.
+- The motif is read as SVG defines it, apart from the differences in NOTES.md. The tests use hand-written files, with many spellings of each color and keyword, and don't compare with another program.
 - A kill, a power loss or a failing disk leaves the old design or the new one, and the motif is recognized through a link.
