@@ -13,7 +13,8 @@ data Open { name: Text, style: Style? }
 // Returns the shapes from back to front, in the file's own coordinates.
 pub fn read(text: Str) -> List<Shape> {
   var shapes = List<Shape>(), open = List<Open>(), has_root = false, prefixes = Prefixes {}
-  var tokens = html.tokenizer(text), offset = 0
+  var tokens = html.tokenizer(text)
+  var offset = tokens.position  // This is past any byte order mark.
   while tokens.next() is some(token) {
     written = text[offset..tokens.position]
     match token {

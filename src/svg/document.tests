@@ -278,5 +278,5 @@ test "entities and notes that don't affect the picture are let through" {
     <svg xmlns="&ns_svg;" xmlns:i="&ns_ai;"><metadata>&ns_ai;</metadata>&#10;
     <g id="a&amp;b;"><circle r="1" style="font-family:&quot;A &amp; B&quot;;fill:red"/></g></svg>
     """
-  expect read(source).map(shape => shape.paint) == [red]
+  expect read("{each("", "\u{feff}")}{source}").map(shape => shape.paint) == [red]
 }
