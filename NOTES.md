@@ -1,15 +1,12 @@
 # Notes
 
 ## Open questions
-- **Which way does a fish face when an odd number of tiles meet at a corner?** Reflecting all the way round such a corner brings a tile back mirrored, so two routes can disagree about its fish. Here a tile is the mirror image of its largest neighbor, and the other routes are dropped. With an even number, all routes agree.
-- **How large may a design be?** The spec gives no limit, but tiles are recognized by floating-point positions, which have one. So each count is at most 1,000, and the print is at most 1,000,000 times as wide as its smallest tile. Anything beyond is refused, with a message that says so.
-- **Does it matter if rounding splits a tie?** Sizes are worked out in floating point, so tiles of one true size differ in their last few digits. If `--detail` or `--smallest` is set to such a size, to ten digits or more, some of those tiles can fall on each side of it. For example, `--detail 50.25784417496174` gives detail to four of five equal tiles. Ruling that out would take exact arithmetic, or grouping the tiles by size.
 - **Should white carve the motif's outline?** Here white is painted over the ink, and all that was drawn counts toward the motif's size and center. So a crescent that's made by putting a white disk over a black one prints small and off center, and its plain shape is the whole black disk. The alternative is to go by only the ink that still shows, which means cutting the white out of the shapes beneath. An editor's Difference command does that today.
 - **Should a see-through group fade as one picture?** SVG says so, but here its opacity is applied to each of its fills and strokes, so they show through each other. A white eye on a half-faded fish comes out tinted. The same goes for one shape's `opacity`, where its stroke overlaps its fill. The alternatives are to refuse such a motif, or to write nested groups, and not only filled outlines.
 - **Should lengths in percent be read?** They depend on the motif's page, which is ignored, so they're refused. That includes the common background `<rect width="100%" height="100%" fill="white"/>`, which has to be deleted first.
 
 ## Rules that must always hold
-1. Counts that can't tile the hyperbolic disk are refused, and counts that can are drawn, up to the limit above.
+1. Counts that can't tile the hyperbolic disk are refused, and counts that can are drawn, up to the limit below.
 2. No tile is drawn twice, however many routes reach it.
 3. Every completed corner has exactly the number of tiles that I asked for.
 4. Printed size alone decides whether a tile gets the detailed motif, a plain shape or nothing. No tile that's large enough is missing.
@@ -17,7 +14,9 @@
 6. A run that fails leaves my files as they were, and no run overwrites my motif.
 
 ## Other rules that a user would notice
-- A tile of exactly `--detail` is detailed, and one of exactly `--smallest` is drawn, going by its size as it's worked out (see the open question on ties). If even the central tile is under `--smallest`, the run is refused.
+- Each count is at most 1,000, and the print is at most 1,000,000 times as wide as its smallest tile. Anything beyond is refused, with a message that says so.
+- With an odd count at a corner, routes to a tile can disagree about which way it faces, and it mirrors its largest neighbor. With an even count, all routes agree.
+- A tile of exactly `--detail` is detailed, and one of exactly `--smallest` is drawn, going by its size as it's worked out. Rounding may split a tie when a size is given to ten digits: `--detail 50.25784417496174` gives detail to four of five equal tiles. If even the central tile is under `--smallest`, the run is refused.
 - A wider or finer print only adds tiles. Those that were there keep their colors and face the same way.
 - Neighbors get different shades: two in all when an even number of tiles meet, and three or four otherwise. With fewer inks or grounds than shades, the list starts again, so some neighbors match.
 - A ground has to be opaque. The first one also fills the rim, beyond the smallest tiles.
