@@ -280,3 +280,7 @@ test "entities and notes that don't affect the picture are let through" {
     """
   expect read("{each("", "\u{feff}")}{source}").map(shape => shape.paint) == [red]
 }
+
+test "a paragraph in the metadata doesn't make the file incomplete" {
+  expect paints("<metadata><p>Carp</p></metadata><title/><polygon {triangle}/>") == [:ink]
+}
