@@ -284,3 +284,93 @@ test "entities and notes that don't affect the picture are let through" {
 test "a paragraph in the metadata doesn't make the file incomplete" {
   expect paints("<metadata><p>Carp</p></metadata><title/><polygon {triangle}/>") == [:ink]
 }
+
+// These are all well-formed XML, and most would mean something else in a web page or a picture.
+const remarks: List<Text> = [
+  "Carp &amp; koi > eels",
+  "\u{feff}",
+  "<!-- <g> -->",
+  "<!--> <g> -->",
+  "<![CDATA[ a > <g> </desc></title></metadata> ]]>",
+  "<![CDATA[ <?xml-stylesheet href='a.css'?> <!ATTLIST ]]>",
+  "<?editor a > <g> ?>",
+  "<?editor <!ATTLIST ?>",
+  "<_draft by='a>b'/><作者>北斎</作者>",
+  "<circle r='9%' fill='url(#a)' style='&a;'/>",
+  "<a xmlns:notes='{svg_namespace}'/>",
+  "<style>Woodcut</style>",
+  "<card xmlns='urn:notes'><style>\{bold}</style></card>",
+  "<s:style xmlns:s='urn:notes'>\{bold}</s:style>",
+]
+
+type Element =
+  | p
+  | br
+  | div
+  | font
+  | table
+  | title
+  | desc
+  | metadata
+  | svg
+  | math
+  | foreignobject
+  | script
+  | textarea
+  | plaintext
+  | xmp
+  | iframe
+  | noembed
+  | noframes
+
+type Remark = Int where 0 <= it < remarks.size
+type Note = remark(Remark) | empty(Element) | inside(Element)
+type Holder = metadata | title | desc
+
+fn written(notes: [Note]) -> Text {
+  var text = ""
+  for note in notes {
+    text = match note {
+      :remark(number) => text + remarks[number]
+      :empty(element) => "{text}<{element.name}/>"
+      :inside(element) => "<{element.name}>{text}</{element.name}>"
+    }
+  }
+
+  text
+}
+
+fn expect_no_effect(holder: Holder, notes: Str) {
+  root = "<svg xmlns:s='{svg_namespace}' xmlns:notes='urn:notes'>"
+  rest = "<title/><notes:circle r='1'/><s:circle r='2'/><desc/><g><![CDATA[><g>]]></g>"
+  held = "<{holder.name}>{notes}</{holder.name}>"
+  expected = read("{root}<polygon {triangle}/><circle r='2'/></svg>")
+  expect read("{root}{held}<polygon {triangle}/>{rest}</svg>") == expected
+  expect read("{root}<polygon {triangle}>{held}</polygon>{rest}{held}</svg>") == expected
+}
+
+test "no remark changes how the rest is read" {
+  expect_no_effect(each(Holder.all), remarks[each(0..remarks.size)])
+}
+
+test "well-formed notes never change how the rest is read" (holder: Holder, notes: List<Note>) {
+  expect_no_effect(holder, written(notes))
+}
+
+test "a style sheet that a browser would obey is refused, even among notes" {
+  sheet = each(
+    `<style>circle{fill:red}</style>`,
+    `<p><style><![CDATA[circle{fill:red}]]></style></p>`,
+    `<style>circle&#123;fill:red</style>`,
+    `<style>@import "a.css";</style>`,
+    `<p xmlns="http://www.w3.org/1999/xhtml"><style>circle{fill:red}</style></p>`,
+    `<p xmlns="urn:notes"><s:style>circle{fill:red}</s:style></p>`,
+  )
+  source = "<svg xmlns:s='{svg_namespace}'><desc>\n{sheet}</desc><circle r='1'/></svg>"
+  expect read(source) fails Unreadable { message } and message.starts_with("line 2: ")
+}
+
+test "notes that are cut short or badly nested are refused" {
+  notes = each("<desc>", "<desc><p></desc>", "<desc><p></b></desc>", "<desc><![CDATA[</desc>")
+  expect paints(notes) fails Unreadable { message: "this isn't a complete SVG file" }
+}
