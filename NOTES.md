@@ -23,5 +23,6 @@
 - The motif's page and viewBox are ignored, so what's drawn off the page counts. White shapes at the very back, such as a page background, are dropped, and so are points and straight lines that cover nothing.
 - The motif is centered by the smallest circle around it, and is 96% of the size that would touch the tile's edge.
 - A motif is read more loosely than in a browser: names may be in capitals, a semicolon ends a style's declaration even inside quotes, and `systemLanguage` and a plain `xmlns` are ignored. Where a stroked curve comes to a cusp, it gets the stroke's join, which may not be round.
+- Well-formed notes in `metadata`, `title` or `desc` never change how the rest is read. A `<style>` there that holds CSS rules isn't a note, since a browser obeys it, so it's refused like any style sheet.
 - The plain shape is the motif's outermost outline as seen from its center, without holes, in the paint that shows most. It's as opaque as the motif is on average.
 - The SVG holds only filled outlines, with one group for each tile, whose class is `detailed` or `plain`. Its coordinates are rounded to a 40,000th of the width, or a 20th of the smallest tile if that's less. A shape that's thinner than that in its tile is left out.

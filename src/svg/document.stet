@@ -4,41 +4,54 @@ import ./elements
 import ./numbers { Unreadable }
 import ./path_data { Subpath }
 import ./style { Style }
-import ./xml_syntax { Prefixes }
+import ./xml_syntax { Namespaces }
 import ../motif { Shape }
 
-// An element whose end tag is still to come. It has no style if nothing in it is drawn.
-data Open { name: Text, style: Style? }
+// An element whose end tag is still to come. It has no style if nothing in it is drawn. A note is a
+// title, a description or metadata, or anything inside one of those.
+data Open { name: Text, namespaces: Namespaces, is_note: Bool, style: Style? }
 
 // Returns the shapes from back to front, in the file's own coordinates.
 pub fn read(text: Str) -> List<Shape> {
-  var shapes = List<Shape>(), open = List<Open>(), has_root = false, prefixes = Prefixes {}
-  var tokens = html.tokenizer(text)
-  var offset = tokens.position  // This is past any byte order mark.
-  while tokens.next() is some(token) {
-    written = text[offset..tokens.position]
+  var shapes = List<Shape>(), open = List<Open>(), has_root = false, offset = 0
+  while xml_syntax.first_token(text[offset..]) is some((token, size)) {
+    written = text[offset..offset + size]
+    is_in_note = open.last()?.is_note else false
     match token {
       :start(prefixed) => {
-        tag = prefixes.resolve(prefixed)
+        namespaces = (open.last()?.namespaces else Namespaces {}).within(prefixed)
+        tag = namespaces.resolve(prefixed)
         if open.is_empty() and (has_root or tag.name != "svg") { fail not_svg() }
         has_root = true
-        own = enter(tag, open.last(), edit shapes) catch e {
-          fail on_line(text, offset, "<{tag.name}>: {e.message}")
+        is_note = is_in_note or tag.name is "desc" | "metadata" | "title"
+        own = if is_note {
+          none
+        } else {
+          enter(tag, open.last(), edit shapes) catch e {
+            fail on_line(text, offset, "<{tag.name}>: {e.message}")
+          }
         }
 
-        if not tag.is_self_closing { open.push(Open { name: prefixed.name, style: own }) }
+        if not tag.is_self_closing {
+          open.push(Open { name: prefixed.name, namespaces, is_note, style: own })
+        }
       }
       :end(name) => if open.pop()?.name != name { fail not_svg() }
-      :text(_) => if open.last()?.style is not none
-          and xml_syntax.find_entity(written) is some(at) {
-        fail on_line(text, offset + at, no_entities)
+      :text(content) => if open.last() is some(parent) {
+        if parent.namespaces.has_style_rules(parent.name, content) {
+          fail on_line(text, offset, no_style_sheets)
+        }
+
+        if parent.style is not none and xml_syntax.find_entity(written) is some(at) {
+          fail on_line(text, offset + at, no_entities)
+        }
       }
-      :comment(_) => if xml_syntax.is_style_sheet(written) {
+      :comment(_) => if not is_in_note and xml_syntax.is_style_sheet(written) {
         fail on_line(text, offset, no_style_sheets)
       }
     }
 
-    offset = tokens.position
+    offset += size
   }
 
   if not has_root or not open.is_empty() { fail not_svg() }
@@ -57,7 +70,7 @@ fn not_svg() -> Unreadable { Unreadable { message: "this isn't a complete SVG fi
 
 // Adds the element's own shapes, and returns the style for its children.
 fn enter(tag: Tag, parent: read Open?, edit shapes: List<Shape>) -> Style? {
-  // A style sheet has its effect wherever it is.
+  // A style sheet has its effect even where nothing is drawn.
   if tag.name == "style" { fail Unreadable { message: no_style_sheets } }
 
   inherited = if parent is some(outer) { try outer.style } else { Style {} }
@@ -84,8 +97,8 @@ fn enter(tag: Tag, parent: read Open?, edit shapes: List<Shape>) -> Style? {
 // A name that still has a prefix, such as sodipodi:namedview, holds an editor's own notes.
 fn is_never_drawn(name: Str) -> Bool {
   name.has(':')
-    or name is "clippath" | "defs" | "desc" | "filter" | "lineargradient" | "marker" | "mask"
-    or name is "metadata" | "pattern" | "radialgradient" | "symbol" | "title"
+    or name is "clippath" | "defs" | "filter" | "lineargradient" | "marker" | "mask"
+    or name is "pattern" | "radialgradient" | "symbol"
 }
 
 fn painted(subpaths: [Subpath], own: Style) -> List<Shape> {

@@ -363,6 +363,7 @@ test "a style sheet that a browser would obey is refused, even among notes" {
     `<p><style><![CDATA[circle{fill:red}]]></style></p>`,
     `<style>circle&#123;fill:red</style>`,
     `<style>@import "a.css";</style>`,
+    `<style>&rules;</style>`,
     `<p xmlns="http://www.w3.org/1999/xhtml"><style>circle{fill:red}</style></p>`,
     `<p xmlns="urn:notes"><s:style>circle{fill:red}</s:style></p>`,
   )

@@ -1,21 +1,61 @@
 // The parts of XML that can change a picture, and that the HTML tokenizer knows nothing of.
-import html { Tag }
+import html { Tag, Token }
 
-const svg_namespace = "http://www.w3.org/2000/svg"
+// Returns the token that the text begins with, and its size. Each tag gets a new tokenizer, since
+// in HTML a tag such as <p> or <title> changes how all that follows it is read.
+pub fn first_token(text: Str) -> (Token, Size)? {
+  if text.is_empty() { return none }
 
-// The prefixes that the file has declared to stand for SVG, as in <svg:path>.
-pub data Prefixes { of_svg: Set<Text> = Set() }
-
-// Notes the prefixes that the tag declares, and returns it without its own if that's one of SVG's.
-pub fn Prefixes.resolve(edit self, tag: Tag) -> Tag {
-  for (name, value) in tag.attributes {
-    if value == svg_namespace and name.strip_prefix("xmlns:") is some(prefix) {
-      @of_svg.add(prefix)
-    }
+  if enclosed(text, "<![CDATA[", "]]>") is some((inner, size)) { return (:text(inner), size) }
+  if (enclosed(text, "<!--", "-->") else enclosed(text, "<?", "?>")) is some((inner, size)) {
+    return (:comment(inner), size)
   }
 
+  plain = text.cut('<').0
+  if not plain.is_empty() { return (:text(html.unescape(plain)), plain.size) }
+
+  var tokens = html.tokenizer(text)
+  token = try tokens.next()
+  (token, tokens.position)
+}
+
+// If the text begins with `opening`, returns what comes before `closing`, and the size of all
+// three.
+fn enclosed(text: Str, opening: Str, closing: Str) -> (Str, Size)? {
+  (inner, rest) = (try text.strip_prefix(opening)).cut_text(closing)
+  (inner, text.size - (try rest).size)
+}
+
+const svg_namespace = "http://www.w3.org/2000/svg"
+const html_namespace = "http://www.w3.org/1999/xhtml"
+
+// What each prefix stands for within an element. The empty prefix is for names that have none.
+pub data Namespaces { by_prefix: Map<Text, Text> = Map() }
+
+// Returns the namespaces within a child that has this tag.
+pub fn Namespaces.within(self, tag: Tag) -> Namespaces {
+  var inner = copy self
+  for (name, value) in tag.attributes {
+    (first, prefix) = name.cut(':')
+    if first == "xmlns" { inner.by_prefix[prefix else ""] = value }
+  }
+
+  inner
+}
+
+// Returns the tag without its prefix, if that stands for SVG, as in <svg:path>.
+pub fn Namespaces.resolve(self, tag: Tag) -> Tag {
   (prefix, some(name)) = tag.name.cut(':') else return tag
-  if @of_svg.has(prefix) { Tag { ..tag, name } } else { tag }
+  if @by_prefix.get(prefix) == svg_namespace { Tag { ..tag, name } } else { tag }
+}
+
+// Whether a browser might obey this text, in an element with this name. A rule needs a { or an @.
+// An entity could stand for those, or for the namespace.
+pub fn Namespaces.has_style_rules(self, element: Str, text: Str) -> Bool {
+  prefix = if element == "style" { "" } else { element.strip_suffix(":style") else return false }
+  namespace = @by_prefix.get(prefix) else svg_namespace
+  (text.has('{') or text.has('@') or find_entity(text) is not none)
+    and (namespace == svg_namespace or namespace == html_namespace or namespace.starts_with("&"))
 }
 
 // Returns where the text first refers to an entity that the file has defined for itself.
