@@ -375,3 +375,8 @@ test "notes that are cut short or badly nested are refused" {
   notes = each("<desc>", "<desc><p></desc>", "<desc><p></b></desc>", "<desc><![CDATA[</desc>")
   expect paints(notes) fails Unreadable { message: "this isn't a complete SVG file" }
 }
+
+test "a white background may be given in percent" {
+  source = "<svg viewBox='0 0 10 10'><rect width='100%' height='100%' fill='white'/></svg>"
+  expect read(source) == read("<svg><rect width='10' height='10' fill='white'/></svg>")
+}
