@@ -380,3 +380,71 @@ test "a white background may be given in percent" {
   source = "<svg viewBox='0 0 10 10'><rect width='100%' height='100%' fill='white'/></svg>"
   expect read(source) == read("<svg><rect width='10' height='10' fill='white'/></svg>")
 }
+
+// Each of these pages is 672 by 96, and its diagonal over the square root of 2 is 480.
+const pages: List<Text> = [
+  "viewBox='0 0 672 96'",
+  "viewBox=' -5,7, 672 96 ' width='30mm' height='30mm'",
+  "viewBox='0 0 672 96' width='100%' height='100%'",
+  "width='672' height='96px'",
+  "width='7in' height='72pt'",
+  "width='1' height='96' style='width:672px'",
+  "viewBox='0 0 5' width='672' height='96'",
+  "viewBox='0 0 -5 5' width='672' height='96'",
+]
+
+test "any length in percent is that share of the page's width, height or diagonal" (percent: u8) {
+  lengths = [
+    ("rect height='50' width='900'", "x rx", "y ry"),
+    ("rect height='50'", "width", ""),
+    ("rect width='50'", "", "height"),
+    ("ellipse", "rx", "ry"),
+    ("ellipse rx='9'", "cx", "cy ry"),
+    ("line", "x1 x2", "y1 y2"),
+  ]
+  var cases = [("circle", "r", 480.0), ("line x2='9'", "stroke-width", 480.0)].map(row => row)
+  for (element, across, down) in lengths {
+    for name in across.words() { cases.push((element, name, 672.0)) }
+    for name in down.words() { cases.push((element, name, 96.0)) }
+  }
+
+  for page in pages {
+    for (element, name, whole) in cases {
+      expected =
+        read("<svg stroke='red'><{element} {name}='{whole * F64(percent) / 100.0}'/></svg>")
+      for length in ["{name}='{percent}%'", "style='{name}: {percent}% '"] {
+        expect read("<svg stroke='red' {page}><{element} {length}/></svg>") == expected
+      }
+    }
+  }
+}
+
+test "a stroke's width in percent is inherited, and is scaled with its shape" {
+  line = "<g transform='scale(3)'><line x2='9' stroke='red'/></g>"
+  expect read("<svg stroke-width='5%' {pages[0]}>{line}</svg>")
+    == read("<svg stroke-width='24'>{line}</svg>")
+}
+
+test "a page with no usable size refuses only lengths in percent, with their line" {
+  page = each(
+    "",
+    "width='100%' height='100%'",
+    "width='auto' height='9em'",
+    "width='-9' height='-9'",
+    "viewBox='wide'",
+    "viewBox='0 0 0 0' width='9' height='9'",
+    "viewBox='&box;' width='9' height='9'",
+  )
+  expect read("<svg {page}><polygon {triangle}/></svg>") == read("<svg><polygon {triangle}/></svg>")
+  for shape in ["rect x='5%'", "rect height='0%'", "circle r='5%'", "g stroke-width='5%'"] {
+    expect read("<svg {page}>\n<{shape}/></svg>") fails Unreadable { message }
+      and message.starts_with("line 2: ")
+  }
+}
+
+test "a page with only a width gives a meaning only to percentages of that" {
+  expect read("<svg width='8'><rect width='50%' height='1'/></svg>")
+    == read("<svg><rect width='4' height='1'/></svg>")
+  expect read("<svg width='8'><rect width='1' height='50%'/></svg>") fails Unreadable { .. }
+  expect read("<svg width='8'><circle r='50%'/></svg>") fails Unreadable { .. }
+}
