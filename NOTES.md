@@ -3,7 +3,6 @@
 ## Open questions
 - **Should white carve the motif's outline?** Here white is painted over the ink, and all that was drawn counts toward the motif's size and center. So a crescent that's made by putting a white disk over a black one prints small and off center, and its plain shape is the whole black disk. The alternative is to go by only the ink that still shows, which means cutting the white out of the shapes beneath. An editor's Difference command does that today.
 - **Should a see-through group fade as one picture?** SVG says so, but here its opacity is applied to each of its fills and strokes, so they show through each other. A white eye on a half-faded fish comes out tinted. The same goes for one shape's `opacity`, where its stroke overlaps its fill. The alternatives are to refuse such a motif, or to write nested groups, and not only filled outlines.
-- **Should lengths in percent be read?** They depend on the motif's page, which is ignored, so they're refused. That includes the common background `<rect width="100%" height="100%" fill="white"/>`, which has to be deleted first.
 
 ## Rules that must always hold
 1. Counts that can't tile the hyperbolic disk are refused, and counts that can are drawn, up to the limit below.
@@ -20,7 +19,8 @@
 - A wider or finer print only adds tiles. Those that were there keep their colors and face the same way.
 - Neighbors get different shades: two in all when an even number of tiles meet, and three or four otherwise. With fewer inks or grounds than shades, the list starts again, so some neighbors match.
 - A ground has to be opaque. The first one also fills the rim, beyond the smallest tiles.
-- The motif's page and viewBox are ignored, so what's drawn off the page counts. White shapes at the very back, such as a page background, are dropped, and so are points and straight lines that cover nothing.
+- A length in percent is a share of the viewBox, or if there's no valid one, of the page's width and height. It's refused, with its line, if a side that it depends on is missing or is itself in percent.
+- The page crops nothing, so what's drawn off it counts. White shapes at the very back, such as a page background, are dropped, and so are points and straight lines that cover nothing.
 - The motif is centered by the smallest circle around it, and is 96% of the size that would touch the tile's edge.
 - A motif is read more loosely than in a browser: names may be in capitals, a semicolon ends a style's declaration even inside quotes, and `systemLanguage` and a plain `xmlns` are ignored. Where a stroked curve comes to a cusp, it gets the stroke's join, which may not be round.
 - Well-formed notes in `metadata`, `title` or `desc` never change how the rest is read. A `<style>` there that holds CSS rules isn't a note, since a browser obeys it, so it's refused like any style sheet.

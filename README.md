@@ -28,7 +28,7 @@ The counts are hyperbolic when (sides − 2) × (meet − 2) is more than 4. A t
 
 Draw as for a woodblock: **black takes the tile's ink, and white shows its ground.** Both can be partly transparent, and other colors print as they are. The drawing is centered and scaled to fill the central tile, with its right-hand side toward a corner, so a motif that reaches into the tile's corners fills it best.
 
-Paths, basic shapes, groups, transforms, fills and strokes are read. Text, images, clones, gradients, clipping, dashes, blend modes, lengths in percent, style sheets and XML entities are refused with the line that they're on, so convert those to plain paths first.
+Paths, basic shapes, groups, transforms, fills and strokes are read, and so are lengths in percent, if the file has a viewBox or a page of a fixed size. Text, images, clones, gradients, clipping, dashes, blend modes, style sheets and XML entities are refused with the line that they're on, so convert those to plain paths first.
 
 ## How sure it is
 

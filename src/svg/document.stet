@@ -2,6 +2,7 @@
 import html { Tag }
 import ./elements
 import ./numbers { Unreadable }
+import ./page { Page }
 import ./path_data { Subpath }
 import ./style { Style }
 import ./xml_syntax { Namespaces }
@@ -73,7 +74,7 @@ fn enter(tag: Tag, parent: read Open?, edit shapes: List<Shape>) -> Style? {
   // A style sheet has its effect even where nothing is drawn.
   if tag.name == "style" { fail Unreadable { message: no_style_sheets } }
 
-  inherited = if parent is some(outer) { try outer.style } else { Style {} }
+  inherited = if parent is some(outer) { try outer.style } else { Style { page: Page.of(tag) } }
   properties = style.properties(tag)
   is_displayed = not (properties.get("display") else "").trim().equals_no_case_ascii("none")
   if is_never_drawn(tag.name) or not is_displayed { return none }
@@ -88,7 +89,7 @@ fn enter(tag: Tag, parent: read Open?, edit shapes: List<Shape>) -> Style? {
 
   // A style can set a shape's size and place too.
   attributes = properties.map((name, value) => (copy name, copy value))
-  subpaths = elements.subpaths(Tag { name: tag.name, attributes })
+  subpaths = elements.subpaths(Tag { name: tag.name, attributes }, own.page)
     else fail Unreadable { message: "this isn't supported, so convert it to plain paths" }
   shapes += painted(subpaths, own)
   own

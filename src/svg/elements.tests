@@ -2,7 +2,7 @@ import math
 
 fn outlines(source: Str) -> List<Subpath> {
   :start(tag) = html.tokens("<svg>{source}")[1] else panic("the test has no tag")
-  subpaths(tag) else panic("the test has no shape")
+  subpaths(tag, Page {}) else panic("the test has no shape")
 }
 
 fn area(source: Str) -> F64 {

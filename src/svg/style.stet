@@ -2,6 +2,7 @@
 import colors { Color }
 import html { Tag }
 import ./numbers { Unreadable }
+import ./page { Page }
 import ./transform { Transform }
 import ../motif { Paint }
 import ../stroke { Cap, Join, Stroke }
@@ -12,6 +13,7 @@ pub type Source = current | color(Color)
 const black = colors.rgb(0, 0, 0)
 
 pub data Style {
+  page: Page,
   transform: Transform = transform.unchanged,
   is_visible: Bool = true,
   opacity: F64 = 1.0,
@@ -89,7 +91,7 @@ fn Style.set(edit self, name: Str, value: Str) {
     }
     "stroke" => @stroke = read_source(value)
     "stroke-opacity" => @stroke_opacity = read_opacity(value)
-    "stroke-width" => @pen.width = numbers.read_length(value)
+    "stroke-width" => @pen.width = @page.read_length(name, value)
     "stroke-linecap" => @pen.cap = Cap.from_name(keyword) else fail bad_value(name, value)
     "stroke-linejoin" => @pen.join = Join.from_name(keyword) else fail bad_value(name, value)
     "stroke-miterlimit" => @pen.miter_limit = value.to_float() else fail bad_value(name, value)
