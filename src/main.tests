@@ -4,7 +4,7 @@ import ./model
 import ./outline { Ring }
 import ./pattern { Count }
 import ./plane { direction, point }
-import ./printed { Print }
+import ./printed { Mix, Print, mix_at, pure_colors }
 
 const wedge = `<svg><path fill="red" d="M0 0L9 2L0 4Z"/></svg>`
 
@@ -402,5 +402,21 @@ test "a slender motif has a plain shape" with scenarios {
     write_file("eel.svg", `<svg><rect width="100" height="1"/></svg>`)
     tile = draw("eel.svg --detail 99 --smallest 90").tiles[0]
     expect tile.motif.size == 1 and tile.motif[0].covers(plane.origin)
+  })
+}
+
+// Returns the central tile, drawn in pure colors.
+fn draw_alone(body: Str, options: Str = "") -> printed.Tile {
+  write_file("motif.svg", "<svg>{body}</svg>")
+  draw("motif.svg --smallest 90 {pure_colors} {options}").tiles[0]
+}
+
+test "a white eye on a half-faded fish is bare ground" with scenarios {
+  with_tool(() => {
+    fish = draw_alone(
+      `<g opacity=".5"><ellipse rx="50" ry="30"/><circle cx="25" r="10" fill="white"/></g>`
+    )
+    expect mix_at(fish.layers, point(0.16, 0.0)) == Mix { ground: 1.0 }
+    expect mix_at(fish.layers, point(-0.16, 0.0)) == Mix { ground: 0.5, ink: 0.5 }
   })
 }

@@ -1,4 +1,5 @@
 // Reads back the SVG that the command wrote, so that tests can judge what would be printed.
+import colors
 import html { Tag }
 import ./outline { Ring }
 import ./plane { Point }
@@ -7,7 +8,11 @@ import ./svg/path_data
 // Its points are scaled so that the disk has radius 1.
 pub data Outline { rings: List<Ring>, fill: Text, opacity: Text, is_even_odd: Bool }
 
-pub data Tile { is_detailed: Bool, ground: Outline, motif: List<Outline> }
+// A picture is a list of these, from back to front. `begin` opens a group with that opacity.
+pub type Layer = path(Outline) | begin(F64) | end
+
+// `motif` is the paths in `layers`, without their groups.
+pub data Tile { is_detailed: Bool, ground: Outline, motif: List<Outline>, layers: List<Layer> }
 
 // `unit` is one step of the SVG's coordinates, as a share of the disk's radius.
 pub data Print { width_in_mm: F64, unit: F64, rim: Text, tiles: List<Tile> }
@@ -19,26 +24,47 @@ pub fn read(svg: Str) -> Print {
   expect attribute(root, "viewbox") == "{-radius} {-radius} {2 * radius} {2 * radius}"
   expect attribute(root, "height") == attribute(root, "width")
 
-  var tiles = List<Tile>()
-  for at in 3..tags.size {
-    if tags[at].name == "g" { continue }
+  var tiles = List<Tile>(), depth = 0, class = ""
+  for token in html.tokens(svg.cut_text("/>").1 else "") {
+    match token {
+      :start(tag) if tag.name == "g" => {
+        if depth == 0 {
+          class = attribute(tag, "class")
+          expect class is "detailed" | "plain"
+        } else {
+          tiles[tiles.size - 1].layers.push(:begin(number(attribute(tag, "opacity"))))
+        }
 
-    path = read_outline(tags[at], F64(radius))
-    if tags[at - 1].name == "g" {
-      class = attribute(tags[at - 1], "class")
-      expect class is "detailed" | "plain"
-      tiles.push(Tile { is_detailed: class == "detailed", ground: path, motif: [] })
-    } else {
-      tiles[tiles.size - 1].motif.push(path)
+        expect tag.attributes.size == 1
+        depth += 1
+      }
+      :start(tag) => {
+        expect depth > 0
+        path = read_outline(tag, F64(radius))
+        if class.is_empty() {
+          tiles[tiles.size - 1].motif.push(path)
+          tiles[tiles.size - 1].layers.push(:path(path))
+        } else {
+          tiles.push(Tile { is_detailed: class == "detailed", ground: path, motif: [], layers: [] })
+          class = ""
+        }
+      }
+      :end(name) if name == "g" => {
+        depth -= 1
+        if depth > 0 { tiles[tiles.size - 1].layers.push(:end) }
+      }
+      else => {}
     }
   }
 
-  expect tiles.size == tags.count(tag => tag.name == "g")
+  expect depth == 0 and tiles.size == tags.count(tag => tag.get("class") is not none)
   width_in_mm = attribute(root, "width").strip_suffix("mm")?.to_float() else panic("it isn't in mm")
   Print { width_in_mm, unit: 1.0 / F64(radius), rim: attribute(disk, "fill"), tiles }
 }
 
 fn attribute(tag: Tag, name: Str) -> Text { tag.get(name) else panic("an attribute is missing") }
+
+fn number(text: Str) -> F64 { text.to_float() else panic("an opacity isn't a number") }
 
 fn read_outline(tag: Tag, radius: F64) -> Outline {
   expect tag.name == "path"
@@ -54,6 +80,39 @@ fn read_outline(tag: Tag, radius: F64) -> Outline {
 pub fn Outline.covers(self, z: Point) -> Bool {
   turns = outline.winding(@rings, z)
   if @is_even_odd { turns % 2 != 0 } else { turns != 0 }
+}
+
+// A design with these colors has a channel for each paint, if its motif's only other color is red.
+pub const pure_colors = "--ink #0000ff --ground #00ff00"
+
+// How much of each paint is seen at a spot.
+pub data Mix { red: F64 = 0.0, ground: F64 = 0.0, ink: F64 = 0.0 }
+pub Mix is vector
+
+pub fn Mix.is_near(self, other: Mix) -> Bool {
+  gap = self - other
+  gap.red.abs() + gap.ground.abs() + gap.ink.abs() < 0.01
+}
+
+// Paints the layers on bare ground. A group is painted in full, and then mixed with what it covered.
+pub fn mix_at(layers: [Layer], z: Point) -> Mix {
+  var mix = Mix { ground: 1.0 }, groups = List<(Mix, F64)>()
+  for layer in layers {
+    match layer {
+      :path(path) => if path.covers(z) {
+        rgba = (colors.parse(path.fill) else panic("a fill isn't a color")).rgba
+        paint = Mix { red: F64(rgba >> 24), ground: F64(rgba >> 16 & 255), ink: F64(rgba >> 8 & 255) }
+        mix += (paint / 255.0 - mix) * number(path.opacity)
+      }
+      :begin(opacity) => groups.push((mix, opacity))
+      :end => {
+        (beneath, opacity) = groups.pop() else panic("a group ends twice")
+        mix = beneath + (mix - beneath) * opacity
+      }
+    }
+  }
+
+  mix
 }
 
 // Returns how far the point is from the nearest of the rings' edges.
