@@ -5,6 +5,7 @@ import ./outline { Ring }
 import ./pattern { Count }
 import ./plane { direction, point }
 import ./printed { Mix, Print, mix_at, pure_colors }
+import ./sketch { Mark, Sketch }
 
 const wedge = `<svg><path fill="red" d="M0 0L9 2L0 4Z"/></svg>`
 
@@ -418,5 +419,45 @@ test "a white eye on a half-faded fish is bare ground" with scenarios {
     )
     expect mix_at(fish.layers, point(0.16, 0.0)) == Mix { ground: 1.0 }
     expect mix_at(fish.layers, point(-0.16, 0.0)) == Mix { ground: 0.5, ink: 0.5 }
+  })
+}
+
+// This is clear of a sketch's cells. Its first two corners show where the print has put them.
+const landmark = "<path d='M-2-2H11L0-3Z'/>"
+
+test "a motif prints as SVG paints it, whatever its groups and opacities" (marks: List<Mark>)
+    with scenarios {
+  drawn = Sketch.of(marks)
+  with_tool(() => {
+    tile = draw_alone(landmark + drawn.source)
+    [first, second, _] = tile.motif[0].rings[0] else panic("the landmark is a triangle")
+    for z in sketch.cells() {
+      on_page = first + (z - point(-2.0, -2.0)) * (second - first) / 13.0
+      expect mix_at(tile.layers, on_page).is_near(mix_at(drawn.layers, z))
+    }
+  })
+}
+
+test "the plain shape is as strong as a motif's groups leave it" (marks: List<Mark>)
+    with scenarios {
+  drawn = Sketch.of(marks.map(mark => mark.on_one_area()))
+  seen = mix_at(drawn.layers, point(0.5, 0.5))
+  if seen.ink + seen.red == 0.0 { return }
+
+  with_tool(() => {
+    plain = mix_at(draw_alone(drawn.source, "--detail 99").layers, plane.origin)
+    expect (plain.ground - seen.ground).abs() < 0.001
+    expect if plain.red > 0.0 {
+      seen.red > seen.ink - 1e-9
+    } else {
+      plain.ink == 0.0 or seen.ink > seen.red - 1e-9
+    }
+  })
+}
+
+test "an opacity that's inherited fades a group's child a second time" with scenarios {
+  with_tool(() => {
+    expect draw_alone("<g opacity='.5'><circle r='9' opacity='inherit'/></g>")
+      == draw_alone("<circle r='9' opacity='.25'/>")
   })
 }
