@@ -2,7 +2,6 @@
 
 ## Open questions
 - **Should white carve the motif's outline?** Here white is painted over the ink, and all that was drawn counts toward the motif's size and center. So a crescent that's made by putting a white disk over a black one prints small and off center, and its plain shape is the whole black disk. The alternative is to go by only the ink that still shows, which means cutting the white out of the shapes beneath. An editor's Difference command does that today.
-- **Should a see-through group fade as one picture?** SVG says so, but here its opacity is applied to each of its fills and strokes, so they show through each other. A white eye on a half-faded fish comes out tinted. The same goes for one shape's `opacity`, where its stroke overlaps its fill. The alternatives are to refuse such a motif, or to write nested groups, and not only filled outlines.
 
 ## Rules that must always hold
 1. Counts that can't tile the hyperbolic disk are refused, and counts that can are drawn, up to the limit below.
@@ -24,5 +23,6 @@
 - The motif is centered by the smallest circle around it, and is 96% of the size that would touch the tile's edge.
 - A motif is read more loosely than in a browser: names may be in capitals, a semicolon ends a style's declaration even inside quotes, and `systemLanguage` and a plain `xmlns` are ignored. Where a stroked curve comes to a cusp, it gets the stroke's join, which may not be round.
 - Well-formed notes in `metadata`, `title` or `desc` never change how the rest is read. A `<style>` there that holds CSS rules isn't a note, since a browser obeys it, so it's refused like any style sheet.
+- An `opacity` fades a group as one picture, and likewise a shape with its stroke. Solid white in such a group carves the group's own shapes, and only veils those beneath it.
 - The plain shape is the motif's outermost outline as seen from its center, without holes, in the paint that shows most. It's as opaque as the motif is on average.
-- The SVG holds only filled outlines, with one group for each tile, whose class is `detailed` or `plain`. Its coordinates are rounded to a 40,000th of the width, or a 20th of the smallest tile if that's less. A shape that's thinner than that in its tile is left out.
+- The SVG holds only filled outlines, with one group for each tile, whose class is `detailed` or `plain`, and inner groups where several shapes fade together. Its coordinates are rounded to a 40,000th of the width, or a 20th of the smallest tile if that's less. A shape that's thinner than that in its tile is left out.

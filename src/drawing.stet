@@ -2,6 +2,7 @@
 import colors { Color }
 import ./atlas { Tile }
 import ./disk { CentralTile, Motion }
+import ./fading { Group }
 import ./motif { Motif, Shape }
 import ./outline { Ring }
 import ./palette { Palette }
@@ -52,18 +53,31 @@ fn Design.tile_group(self, tile: Tile, shade: Size) -> Text {
     :plain => @motif.plain[..]
   }
 
-  var group = "<g class=\"{detail.name}\">" + @path(ground, shade)
+  var text = "<g class=\"{detail.name}\">" + @path(ground, ground.rings, shade)
+  var open = List<Group>()
   for shape in shapes {
-    group += @path(Shape { ..shape, rings: shape.rings.map(ring => pen.trace(ring)) }, shade)
+    path = @path(shape, shape.rings.map(ring => pen.trace(ring)), shade)
+    if path.is_empty() { continue }
+
+    text += regroup(open, shape.groups) + path
+    open = copy shape.groups
   }
 
-  group + "</g>\n"
+  text + regroup(open, []) + "</g>\n"
 }
 
-// Returns nothing if the whole shape is too small to show.
-fn Design.path(self, shape: Shape, shade: Size) -> Text {
+// Returns the tags that go between two shapes, given the groups around each.
+fn regroup(before: [Group], after: [Group]) -> Text {
+  kept = fading.shared(before, after)
+  var tags = "</g>".repeat(before.size - kept)
+  for group in after[kept..] { tags.add("<g opacity=\"{group.opacity.to_fixed(3)}\">") }
+  tags
+}
+
+// Fills the shape's rings as they lie on the page. Returns nothing if they're too small to show.
+fn Design.path(self, shape: Shape, on_page: [Ring], shade: Size) -> Text {
   var steps = ""
-  for ring in shape.rings {
+  for ring in on_page {
     simple = outline.simplify(ring, tolerance)
     if simple.size >= 3 { add_steps(edit steps, simple) }
   }

@@ -362,7 +362,8 @@ fn expect_drawn_or_refused(source: Str) {
   design = Design { tiling: tiles, motif: fitted, paper: sheet, palette: palette.deep_water }
   var written = List<u8>()
   design.write(piece => written.extend(piece))
-  expect written.utf8_lossy().count("</g>") == 6
+  svg = written.utf8_lossy()
+  expect svg.count("<g class=") == 6 and svg.count("</g>") == svg.count("<g ")
 }
 
 test "a damaged motif is drawn or refused, without a panic" (position: u16, new_byte: u8?) {

@@ -1,6 +1,7 @@
 // The picture that's repeated in every tile, as filled outlines.
 import colors { Color }
 import ./disk { CentralTile }
+import ./fading { Group }
 import ./outline { Ring }
 import ./plane { Point, direction }
 import ./silhouette
@@ -8,7 +9,13 @@ import ./silhouette
 // As on a woodblock, a motif's black takes the tile's ink, and its white shows the tile's ground.
 pub type Paint = ink | ground | fixed(Color)
 
-pub data Shape { rings: List<Ring>, paint: Paint, opacity: F64 = 1.0, is_even_odd: Bool = false }
+pub data Shape {
+  rings: List<Ring>,
+  paint: Paint,
+  opacity: F64 = 1.0,
+  is_even_odd: Bool = false,
+  groups: List<Group> = [],  // the see-through groups around it, from the outermost in
+}
 
 // Two versions of the picture as it lies in the central tile, each with its shapes from back to
 // front.
@@ -60,7 +67,7 @@ fn showing(drawn: [Shape]) -> List<Shape> {
   }
 
   if shapes.is_empty() { fail Unfit.blank }
-  shapes
+  fading.without_lone_groups(shapes)
 }
 
 fn points_of(shapes: [Shape]) -> List<Point> { shapes.flat_map(shape => shape.rings.join([])) }

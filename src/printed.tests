@@ -94,14 +94,20 @@ pub fn Mix.is_near(self, other: Mix) -> Bool {
   gap.red.abs() + gap.ground.abs() + gap.ink.abs() < 0.01
 }
 
-// Paints the layers on bare ground. A group is painted in full, and then mixed with what it covered.
+// Paints the layers on bare ground. A group is painted in full, and then mixed with what it
+// covered.
 pub fn mix_at(layers: [Layer], z: Point) -> Mix {
   var mix = Mix { ground: 1.0 }, groups = List<(Mix, F64)>()
   for layer in layers {
     match layer {
       :path(path) => if path.covers(z) {
         rgba = (colors.parse(path.fill) else panic("a fill isn't a color")).rgba
-        paint = Mix { red: F64(rgba >> 24), ground: F64(rgba >> 16 & 255), ink: F64(rgba >> 8 & 255) }
+        paint = Mix {
+          red: F64(rgba >> 24),
+          ground: F64(rgba >> 16 & 255),
+          ink: F64(rgba >> 8 & 255),
+        }
+
         mix += (paint / 255.0 - mix) * number(path.opacity)
       }
       :begin(opacity) => groups.push((mix, opacity))

@@ -1,5 +1,6 @@
 // The plain shape that stands in for a motif where it's too small for its detail to print.
 import math { pi, tau }
+import ./fading { Group }
 import ./motif { Paint, Shape }
 import ./outline { Ring }
 import ./plane { Point, point }
@@ -17,9 +18,11 @@ pub fn of(shapes: [Shape]) -> Shape {
   inked = shapes.filter(shape => shape.paint != :ground)
   edge = outermost(inked.flat_map(motif.edge_points))
   ring = outline.simplify(edge, min(roughness, thinning * outline.breadth(edge)))
-  (paint, opacity) = overall_paint(shapes) else (inked[0].paint, inked[0].opacity)
+  (paint, opacity) = overall_paint(shapes) else (inked[0].paint, opacity_alone(inked[0]))
   Shape { rings: [ring], paint, opacity }
 }
+
+fn opacity_alone(shape: Shape) -> F64 { fading.without_lone_groups([shape])[0].opacity }
 
 // Returns the farthest point in each direction from the center. That works however a motif is
 // divided into shapes, and fills in its holes.
@@ -53,11 +56,26 @@ fn overall_paint(shapes: [Shape]) -> (Paint, F64)? {
 // Returns each paint that shows at this point, other than the ground, with its share of the color.
 fn shown_at(shapes: [Shape], z: Point) -> List<(Paint, F64)> {
   var shown = List<(Paint, F64)>(), uncovered = 1.0
+
+  // Each group that we're in lets a share pass, to the shapes beneath it, whatever its own cover.
+  var open = List<Group>(), passing = List<F64>()
   for shape in reverse shapes {
     if not covers(shape, z) { continue }
-    if shape.paint != :ground { shown.push((shape.paint, uncovered * shape.opacity)) }
+
+    kept = fading.shared(open, shape.groups)
+    uncovered += passing.split_off(kept).sum()
+    for group in shape.groups[kept..] {
+      passing.push(uncovered * (1.0 - group.opacity))
+      uncovered *= group.opacity
+    }
+
+    open = shape.groups
+    if shape.paint != :ground and uncovered > 0.0 {
+      shown.push((shape.paint, uncovered * shape.opacity))
+    }
+
     uncovered *= 1.0 - shape.opacity
-    if uncovered == 0.0 { break }
+    if uncovered == 0.0 and open.is_empty() { break }
   }
 
   shown

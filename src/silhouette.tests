@@ -58,3 +58,8 @@ test "the plain shape has the paint that shows most through any layers, and is a
 test "a motif of faint hairlines has a faint plain shape" {
   expect of([Shape { ..box(0.01, 0.02, 0.9, red), opacity: 0.25 }]).opacity == 0.25
 }
+
+test "hairlines in a faint group have a faint plain shape" {
+  line = Shape { ..box(0.01, 0.02, 0.9, red), groups: [Group { id: 0, opacity: 0.25 }] }
+  expect of([line, line]).opacity == 0.25
+}

@@ -98,7 +98,8 @@ pub fn Mark.on_one_area(self) -> Mark {
   cell = Area { x: 0, y: 0, width: 1, height: 1 }
   match self {
     :solid(_, hue) => :solid(cell, hue)
-    :see_through(_, hue, strength) | :outlined(_, hue, _, strength) => :see_through(cell, hue, strength)
+    :see_through(_, hue, strength) | :outlined(_, hue, _, strength) =>
+      :see_through(cell, hue, strength)
     :begin(_) | :end => self
   }
 }

@@ -6,6 +6,7 @@ import ./page { Page }
 import ./path_data { Subpath }
 import ./style { Style }
 import ./xml_syntax { Namespaces }
+import ../fading
 import ../motif { Shape }
 
 // An element whose end tag is still to come. It has no style if nothing in it is drawn. A note is a
@@ -56,7 +57,7 @@ pub fn read(text: Str) -> List<Shape> {
   }
 
   if not has_root or not open.is_empty() { fail not_svg() }
-  shapes
+  fading.without_lone_groups(shapes)
 }
 
 const no_entities = "entities aren't supported, so export with inline styles"
@@ -84,7 +85,7 @@ fn enter(tag: Tag, parent: read Open?, edit shapes: List<Shape>) -> Style? {
     fail Unreadable { message: no_entities }
   }
 
-  own = inherited.with_properties(properties)
+  own = inherited.with_properties(properties, group_id: shapes.size)
   if parent is none or tag.name is "g" | "a" { return own }
 
   // A style can set a shape's size and place too.
@@ -119,9 +120,10 @@ fn painted(subpaths: [Subpath], own: Style) -> List<Shape> {
 
   if own.is_stroke_first { shapes.reverse() }
   for edit shape in shapes {
-    shape.opacity *= own.opacity
+    shape.groups = own.groups
     shape.rings = shape.rings.map(ring => ring.map(z => own.transform.apply(z)))
   }
 
-  shapes.filter(shape => own.is_visible and shape.opacity > 0.0 and not shape.rings.is_empty())
+  is_visible = own.is_visible and own.groups.all(group => group.opacity > 0.0)
+  shapes.filter(shape => is_visible and shape.opacity > 0.0 and not shape.rings.is_empty())
 }

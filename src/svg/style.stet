@@ -4,6 +4,7 @@ import html { Tag }
 import ./numbers { Unreadable }
 import ./page { Page }
 import ./transform { Transform }
+import ../fading { Group }
 import ../motif { Paint }
 import ../stroke { Cap, Join, Stroke }
 
@@ -16,7 +17,8 @@ pub data Style {
   page: Page,
   transform: Transform = transform.unchanged,
   is_visible: Bool = true,
-  opacity: F64 = 1.0,
+  opacity: F64 = 1.0,  // the element's own, which fades it as a group
+  groups: List<Group> = [],
   current_color: Color = black,
   fill: Source? = :color(black),
   fill_opacity: F64 = 1.0,
@@ -62,10 +64,15 @@ fn without_comments(css: Str) -> Text {
   kept + rest
 }
 
-// Returns the style of a child that has these properties.
-pub fn Style.with_properties(self, own: Map<Text, Text>) -> Style {
+// Returns the style of a child that has these properties. If it's see-through, it's a new group.
+pub fn Style.with_properties(self, own: Map<Text, Text>, group_id: Size) -> Style {
   var style = copy self
+  if not own.has("opacity") { style.opacity = 1.0 }
   for name, value in own { style.set(name, value.trim()) }
+  if style.opacity < 1.0 {
+    style.groups.push(Group { id: group_id, opacity: style.opacity })
+  }
+
   style
 }
 
@@ -82,7 +89,7 @@ fn Style.set(edit self, name: Str, value: Str) {
     "visibility" => {
       @is_visible = (Visibility.from_name(keyword) else fail bad_value(name, value)) == :visible
     }
-    "opacity" => @opacity *= read_opacity(value)
+    "opacity" => @opacity = read_opacity(value)
     "color" => @current_color = @color_of(read_source(value) else fail bad_value(name, value))
     "fill" => @fill = read_source(value)
     "fill-opacity" => @fill_opacity = read_opacity(value)
