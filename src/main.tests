@@ -462,3 +462,47 @@ test "an opacity that's inherited fades a group's child a second time" with scen
       == draw_alone("<circle r='9' opacity='.25'/>")
   })
 }
+
+// Returns the SVG that has only the central tile.
+fn central_svg(source: Str) -> Text {
+  write_file("motif.svg", source)
+  result = run_command("motif.svg --smallest 90")
+  expect result.exit_code == 0
+  result.stdout
+}
+
+const triangle = `<path d="M0 0L9 2L1 6Z"/>`
+
+test "a white dot away from a triangle, or a white page behind it, changes nothing" with scenarios {
+  source = each(
+    `<svg>` + triangle + `<circle cx="40" cy="40" r="1" fill="white"/></svg>`,
+    `<svg viewBox="0 0 10 10"><rect width="100%" height="100%" fill="white"/>`
+      + triangle
+      + `</svg>`,
+  )
+  with_tool(() => {
+    svg = central_svg(source)
+    expect svg.ends_with(`d="M-5629 -3198l 12082 2685-10740 5370z"/></g>` + "\n</svg>\n")
+    expect svg == central_svg("<svg>{triangle}</svg>")
+  })
+}
+
+test "a bar that's placed in percent is printed beside the triangle" with scenarios {
+  (opening, bar, corner) = each(
+    (
+      `<svg width="30mm" height="12mm" viewBox="0 0 40 16"><metadata><p>Carp</p></metadata><title/>`
+        + `<rect x="25%" width="50%" height="25%"/>`,
+      "M-1949 -778l 7780 0 0 1556-7780 0z",
+      "M-5839 -778l 3501 778-3112 1556z",
+    ),
+    (
+      `<svg width="32" height="16">` + `<rect y="50%" width="50%" height="25%"/>`,
+      "M-4665 1162l 9330 0 0 2332-9330 0z",
+      "M-4665 -3504l 5248 1167-4665 2332z",
+    ),
+  )
+  with_tool(() => {
+    expect central_svg("{opening}{triangle}</svg>")
+      .ends_with("d=\"{bar}\"/><path fill=\"#f2794b\" d=\"{corner}\"/></g>\n</svg>\n")
+  })
+}
