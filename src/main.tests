@@ -430,7 +430,7 @@ test "a motif prints as SVG paints it, whatever its groups and opacities" (marks
     with scenarios {
   drawn = Sketch.of(marks)
   with_tool(() => {
-    tile = draw_alone(landmark + drawn.source)
+    tile = draw_alone(landmark + drawn.source())
     [first, second, _] = tile.motif[0].rings[0] else panic("the landmark is a triangle")
     for z in sketch.cells() {
       on_page = first + (z - point(-2.0, -2.0)) * (second - first) / 13.0
@@ -446,7 +446,7 @@ test "the plain shape is as strong as a motif's groups leave it" (marks: List<Ma
   if seen.ink + seen.red == 0.0 { return }
 
   with_tool(() => {
-    plain = mix_at(draw_alone(drawn.source, "--detail 99").layers, plane.origin)
+    plain = mix_at(draw_alone(drawn.source(), "--detail 99").layers, plane.origin)
     expect (plain.ground - seen.ground).abs() < 0.001
     expect if plain.red > 0.0 {
       seen.red > seen.ink - 1e-9
@@ -504,5 +504,39 @@ test "a bar that's placed in percent is printed beside the triangle" with scenar
   with_tool(() => {
     expect central_svg("{opening}{triangle}</svg>")
       .ends_with("d=\"{bar}\"/><path fill=\"#f2794b\" d=\"{corner}\"/></g>\n</svg>\n")
+  })
+}
+
+// None of these touches the landmark or a sketch's cells.
+table Stray     | tag: Str {
+  near_dot      | "<circle cx='5' cy='-1.5' r='.2'/>"
+  far_dot       | "<circle cx='90' cy='40' r='3'/>"
+  remote_wedge  | "<path d='M1e30 0h1e30v1e30z'/>"
+  half_plane    | "<path d='M-1e9 11H1e9V1e9H-1e9Z'/>"
+  border        | "<rect x='-4' y='-4' width='17' height='17' fill='none' stroke='white'/>"
+  close_mount   | "<path d='M-99-99H99V99H-99Z M-2.1-3.1V10.1H11.1V-3.1Z'/>"
+  veil          | "<circle cx='30' r='9' opacity='.5'/>"
+  faded_strokes | "<circle cx='30' r='9' stroke='white' opacity='.5'/>"
+}
+
+test "white that touches no color changes nothing in the file, wherever it's added" (
+  marks: List<Mark>,
+  stray: Stray,
+  position: u8,
+) with scenarios {
+  var tags = Sketch.of(marks).tags
+  tags.insert(0, landmark)
+  with_tool(() => {
+    without = central_svg("<svg>{tags.join("")}</svg>")
+    tags.insert(Int(position) % (tags.size + 1), "<g fill='white'>{stray.tag}</g>")
+    expect central_svg("<svg>{tags.join("")}</svg>") == without
+  })
+}
+
+test "the parts of a white path that touch no color change nothing either" with scenarios {
+  (paint, stray) = (each("fill='white'", "fill='none' stroke='white'"), each("M7 5", "M70 50"))
+  with_tool(() => {
+    expect central_svg("<svg>{triangle}<path {paint} d='M2 2h1v1z {stray}h1v1z'/></svg>")
+      == central_svg("<svg>{triangle}<path {paint} d='M2 2h1v1z'/></svg>")
   })
 }

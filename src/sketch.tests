@@ -29,7 +29,7 @@ pub type Mark =
   | begin(Strength)
   | end
 
-pub data Sketch { source: Text = "", layers: List<Layer> = [] }
+pub data Sketch { tags: List<Text> = [], layers: List<Layer> = [] }
 
 pub fn Sketch.of(marks: [Mark]) -> Sketch {
   var sketch = Sketch {}, depth = 0
@@ -47,16 +47,18 @@ pub fn Sketch.of(marks: [Mark]) -> Sketch {
   sketch
 }
 
+pub fn Sketch.source(self) -> Text { @tags.join("") }
+
 fn Sketch.add(edit self, mark: Mark) {
   match mark {
     :solid(area, hue) => @add(:see_through(area, hue, :solid))
     :see_through(area, hue, strength) => {
-      @source += area.element("fill='{hue.written}' fill-opacity='{strength.opacity}'")
+      @tags.push(area.element("fill='{hue.written}' fill-opacity='{strength.opacity}'"))
       @layers.push(path([area.grown(0)], hue, strength))
     }
     :outlined(area, fill, stroke, strength) => {
       paints = "fill='{fill.written}' stroke='{stroke.written}'"
-      @source += area.element("{paints} stroke-width='2' opacity='{strength.opacity}'")
+      @tags.push(area.element("{paints} stroke-width='2' opacity='{strength.opacity}'"))
       hole: List<Ring> = if min(area.width, area.height) > 2 { [area.grown(-1)] } else { [] }
       @layers.push(:begin(strength.opacity))
       @layers.push(path([area.grown(0)], fill, :solid))
@@ -64,11 +66,11 @@ fn Sketch.add(edit self, mark: Mark) {
       @layers.push(:end)
     }
     :begin(strength) => {
-      @source += "<g opacity='{strength.opacity}'>"
+      @tags.push("<g opacity='{strength.opacity}'>")
       @layers.push(:begin(strength.opacity))
     }
     :end => {
-      @source += "</g>"
+      @tags.push("</g>")
       @layers.push(:end)
     }
   }
