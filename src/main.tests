@@ -199,7 +199,7 @@ test "the central tile shows the motif as supplied, centered, turned and enlarge
 
   // Since y points down, a positive angle is clockwise.
   turn = direction(degrees.to_radians())
-  turned = printed.subdivided(dart.map(((x, y)) => point(x, y) * turn), 0.2)
+  turned = outline.subdivided(dart.map(((x, y)) => point(x, y) * turn), 0.2)
   scale = 0.96 * model.touching_scale(model.mirrors(sides, meet), turned)
 
   // A plain shape is only a rough copy. These errors are shares of the dart's radius.
@@ -225,7 +225,7 @@ test "each motif is its largest neighbor's, bent across the side that they share
       no_smaller = neighbors.filter(other => places[other].inscribed.radius > size - 1e-9)
       mirrored = no_smaller.filter(other => {
         // A line bends as it's reflected, so only short ones can be carried by their ends.
-        source = printed.subdivided(rings[other], 0.005)
+        source = outline.subdivided(rings[other], 0.005)
         bent = source.map(z => places[other].reflect_into(places[at], z))
         printed.is_same_outline(rings[at], bent, 4.0 * print.unit)
       })

@@ -17,6 +17,10 @@ pub data Shape {
   groups: List<Group> = [],  // the see-through groups around it, from the outermost in
 }
 
+pub fn Shape.covers(self, z: Point) -> Bool {
+  outline.is_filled(outline.winding(@rings, z), @is_even_odd)
+}
+
 // Two versions of the picture as it lies in the central tile, each with its shapes from back to
 // front.
 pub type Motif { pub readonly detailed: List<Shape>, pub readonly plain: List<Shape> }

@@ -88,6 +88,25 @@ pub fn winding(rings: [Ring], z: Point) -> Int {
   turns
 }
 
+pub fn is_filled(turns: Int, is_even_odd: Bool) -> Bool {
+  if is_even_odd { turns % 2 != 0 } else { turns != 0 }
+}
+
+// Returns the same outline, with its edges cut into pieces that are no longer than `longest`.
+pub fn subdivided(ring: [Point], longest: F64) -> Ring {
+  var points = Ring()
+  for i, start in ring {
+    along = ring[(i + 1) % ring.size] - start
+    points.push(start)
+    if along.length() <= longest { continue }
+
+    pieces = (along.length() / longest).ceil().to_int() else panic("an edge is finite")
+    for piece in 1..pieces { points.push(start + along * (F64(piece) / F64(pieces))) }
+  }
+
+  points
+}
+
 pub fn distance_to_segment(z: Point, start: Point, end: Point) -> F64 {
   along = end - start
   progress = (z - start).dot(along)

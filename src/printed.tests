@@ -1,7 +1,7 @@
 // Reads back the SVG that the command wrote, so that tests can judge what would be printed.
 import colors
 import html { Tag }
-import ./outline { Ring }
+import ./outline { Ring, subdivided }
 import ./plane { Point }
 import ./svg/path_data
 
@@ -150,18 +150,6 @@ pub fn Print.tiles_at(self, points: [Point]) -> List<Tile> {
     expect covering.size == 1
     covering[0]
   })
-}
-
-// Returns the same outline, with its edges cut into pieces that are no longer than `longest`.
-pub fn subdivided(ring: [Point], longest: F64) -> Ring {
-  var points = Ring()
-  for i, start in ring {
-    along = ring[(i + 1) % ring.size] - start
-    pieces = (along.length() / longest).ceil().to_int() else panic("an edge is finite")
-    for piece in 0..pieces { points.push(start + along * (F64(piece) / F64(pieces))) }
-  }
-
-  points
 }
 
 // Returns whether each outline stays this close to the other, at its points and between them.

@@ -60,7 +60,7 @@ fn shown_at(shapes: [Shape], z: Point) -> List<(Paint, F64)> {
   // Each group that we're in lets a share pass, to the shapes beneath it, whatever its own cover.
   var open = List<Group>(), passing = List<F64>()
   for shape in reverse shapes {
-    if not covers(shape, z) { continue }
+    if not shape.covers(z) { continue }
 
     kept = fading.shared(open, shape.groups)
     uncovered += passing.split_off(kept).sum()
@@ -79,9 +79,4 @@ fn shown_at(shapes: [Shape], z: Point) -> List<(Paint, F64)> {
   }
 
   shown
-}
-
-fn covers(shape: Shape, z: Point) -> Bool {
-  turns = outline.winding(shape.rings, z)
-  if shape.is_even_odd { turns % 2 != 0 } else { turns != 0 }
 }

@@ -10,8 +10,8 @@ fn box(left: F64, right: F64, half_height: F64, paint: Paint) -> Shape {
 test "a motif in several parts becomes one outline around them all" {
   plain = of([box(-0.7, 0.0, 0.7, :ink), box(0.0, 0.9, 0.2, :ink), box(-0.3, -0.2, 0.1, :ground)])
   expect plain.rings.size == 1 and plain.rings[0].size <= 12
-  for z in [point(-0.6, 0.6), point(0.8, 0.1), point(-0.25, 0.0)] { expect covers(plain, z) }
-  expect not covers(plain, point(0.5, 0.5))
+  for z in [point(-0.6, 0.6), point(0.8, 0.1), point(-0.25, 0.0)] { expect plain.covers(z) }
+  expect not plain.covers(point(0.5, 0.5))
 }
 
 test "the paint is the one that shows most, and not the one underneath" {

@@ -1,0 +1,168 @@
+// A point that moves over some shapes, and keeps track of which ones cover it, by counting the
+// edges that it crosses. It follows an outline a hair to one side, so it's never on an edge, even
+// where several shapes share one.
+import sorted
+import ./bounds { Bounds }
+import ./motif { Shape }
+import ./outline
+import ./plane { Point, point }
+import ./track { Span, Track }
+
+// Shapes are known by their positions in the list that the probe was made from.
+data Edge { start: Point, end: Point, shape: Size }
+
+// `share` is how far along the probe's move the edge is, and `turns` is added to the winding there.
+data Crossing { share: F64, shape: Size, turns: Int }
+
+// A node holds the edges in a range. Its first half is the next node, and its second is at
+// `second`.
+data Node { box: Bounds, from: Size, to: Size, second: Size? = none }
+
+const edges_per_leaf = 8
+
+// A long, slanting edge would have a box that's mostly empty, so it's cut into pieces that are at
+// most this share of its ring's size.
+const longest_piece = 1.0 / 32.0
+
+// Boxes are grown by this share of the largest coordinate, so that rounding can't hide an edge.
+const slack = 1e-14
+
+pub type Probe {
+  edges: List<Edge>,
+  nodes: List<Node> = [],
+  is_even_odd: List<Bool>,
+  at: Point,
+  windings: List<Int>,
+  pub readonly covering: List<Size> = [],  // the shapes over it, from back to front
+}
+
+// Makes a probe that notices only the shapes that pass the test.
+pub fn Probe.new(shapes: [Shape], is_noticed: fn(Shape) -> Bool) -> Probe {
+  var edges = List<Edge>(), extent = 0.0
+  for number, shape in shapes {
+    if not is_noticed(shape) { continue }
+    for ring in shape.rings {
+      points = outline.subdivided(ring, bounds.around(ring).diagonal() * longest_piece)
+      for i, start in points {
+        edges.push(Edge { start, end: points[(i + 1) % points.size], shape: number })
+        extent = max(extent, start.length())
+      }
+    }
+  }
+
+  var probe = Probe {
+    edges,
+    is_even_odd: shapes.map(shape => shape.is_even_odd),
+    at: plane.direction(1.0) * (2.0 * extent),
+    windings: List.filled(shapes.size, 0),
+  }
+
+  probe.add_node(0, probe.edges.size, extent * slack)
+  probe
+}
+
+fn Probe.add_node(edit self, from: Size, to: Size, margin: F64) {
+  var box = bounds.empty
+  for edge in @edges[from..to] { box = box.with(edge.start).with(edge.end) }
+
+  number = @nodes.size
+  @nodes.push(Node { box: box.grown(margin), from, to })
+  if to - from <= edges_per_leaf { return }
+
+  size = box.high - box.low
+  axis = if size.x > size.y { point(1.0, 0.0) } else { point(0.0, 1.0) }
+  half = (to - from) / 2
+  sorted.select_nth(edit @edges[from..to], half, (a, b) => a.start.dot(axis) < b.start.dot(axis))
+  @add_node(from, from + half, margin)
+  @nodes[number].second = @nodes.size
+  @add_node(from + half, to, margin)
+}
+
+pub fn Probe.move_to(edit self, end: Point) {
+  @travel(end, (_, _) => {})
+}
+
+// Goes around the track, `offset` to its right, and passes on each span with the shapes over it.
+pub fn Probe.follow(edit self, path: Track, offset: F64, visit: fn(Span, [Size])) {
+  for i, start in path.ring {
+    end = path.ring[(i + 1) % path.ring.size]
+    (from, to) = (path.distances[i], path.distances[i + 1])
+    if from == to { continue }
+
+    // The odd numbers keep the probe's own corners off the edges that meet this one.
+    heading = (end - start) / start.distance_to(end)
+    @move_to(start + heading * point(0.371_9 * offset.abs(), offset))
+    var reached = from
+    @travel(end + heading * point(-0.613_7 * offset.abs(), offset), (share, covering) => {
+      next = if share == 1.0 { to } else { from + (to - from) * share }
+      if next > reached {
+        visit(Span { from: reached, to: next }, covering)
+        reached = next
+      }
+    })
+  }
+}
+
+// Returns the longest spans of such a journey on which the shapes over the probe pass the test.
+pub fn Probe.spans_where(
+  edit self,
+  path: Track,
+  offset: F64,
+  test: fn([Size]) -> Bool,
+) -> List<Span> {
+  var spans = List<Span>()
+  @follow(path, offset, (span, covering) => {
+    if test(covering) { track.add_span(edit spans, span, bridging: 0.0) }
+  })
+
+  spans
+}
+
+// Calls `arrive` just before each crossing, and at the end, with the share of the way that's done.
+fn Probe.travel(edit self, end: Point, arrive: fn(F64, [Size])) {
+  var crossings = List<Crossing>()
+  @find_crossings(0, end, edit crossings)
+  crossings.sort_by(crossing => crossing.share)
+  for crossing in crossings {
+    arrive(crossing.share, @covering)
+    @cross(crossing)
+  }
+
+  arrive(1.0, @covering)
+  @at = end
+}
+
+fn Probe.find_crossings(self, number: Size, end: Point, edit found: List<Crossing>) {
+  node = @nodes[number]
+  if not node.box.meets(@at, end) { return }
+
+  if node.second is some(second) {
+    @find_crossings(number + 1, end, edit found)
+    @find_crossings(second, end, edit found)
+    return
+  }
+
+  // Each point is put on one side of a line or the other, and never on it. So if the probe passes
+  // right through a corner, or stops right on an edge, that still counts just once.
+  way = end - @at
+  for edge in @edges[node.from..node.to] {
+    if (way.cross(edge.start - @at) > 0.0) == (way.cross(edge.end - @at) > 0.0) { continue }
+
+    along = edge.end - edge.start
+    (before, after) = (along.cross(@at - edge.start), along.cross(end - edge.start))
+    if (before > 0.0) == (after > 0.0) { continue }
+
+    turns = if after > 0.0 { 1 } else { -1 }
+    found.push(Crossing { share: before / (before - after), shape: edge.shape, turns })
+  }
+}
+
+fn Probe.cross(edit self, crossing: Crossing) {
+  shape = crossing.shape
+  @windings[shape] += crossing.turns
+  is_covered = outline.is_filled(@windings[shape], @is_even_odd[shape])
+  place = @covering.partition_point(other => other < shape)
+  was_covered = @covering.get(place) == shape
+  if is_covered and not was_covered { @covering.insert(place, shape) }
+  if was_covered and not is_covered { _ = @covering.remove(place) }
+}
