@@ -19,7 +19,8 @@
 - Neighbors get different shades: two in all when an even number of tiles meet, and three or four otherwise. With fewer inks or grounds than shades, the list starts again, so some neighbors match.
 - A ground has to be opaque. The first one also fills the rim, beyond the smallest tiles.
 - A length in percent is a share of the viewBox, or if there's no valid one, of the page's width and height. It's refused, with its line, if a side that it depends on is missing or is itself in percent.
-- The page crops nothing, so what's drawn off it counts. White shapes at the very back, such as a page background, are dropped, and so are points and straight lines that cover nothing.
+- The page crops nothing, so what's drawn off it counts. Points and straight lines that cover nothing are dropped.
+- White with no ink or color beneath it, such as a page background, changes nothing in the file.
 - The motif is centered by the smallest circle around it, and is 96% of the size that would touch the tile's edge.
 - A motif is read more loosely than in a browser: names may be in capitals, a semicolon ends a style's declaration even inside quotes, and `systemLanguage` and a plain `xmlns` are ignored. Where a stroked curve comes to a cusp, it gets the stroke's join, which may not be round.
 - Well-formed notes in `metadata`, `title` or `desc` never change how the rest is read. A `<style>` there that holds CSS rules isn't a note, since a browser obeys it, so it's refused like any style sheet.

@@ -5,6 +5,7 @@ import ./fading { Group }
 import ./outline { Ring }
 import ./plane { Point, direction }
 import ./silhouette
+import ./white
 
 // As on a woodblock, a motif's black takes the tile's ink, and its white shows the tile's ground.
 pub type Paint = ink | ground | fixed(Color)
@@ -16,6 +17,8 @@ pub data Shape {
   is_even_odd: Bool = false,
   groups: List<Group> = [],  // the see-through groups around it, from the outermost in
 }
+
+pub fn Shape.is_white(self) -> Bool { @paint == :ground }
 
 pub fn Shape.covers(self, z: Point) -> Bool {
   outline.is_filled(outline.winding(@rings, z), @is_even_odd)
@@ -37,7 +40,7 @@ const fullness = 0.96
 const grain = 5e-5
 
 // Rounding can move a point by this share of the drawing's largest coordinate.
-const rounding = 1e-12
+pub const rounding = 1e-12
 
 // Centers the shapes in the tile, turns them clockwise, and scales them to fill it.
 pub fn Motif.fit(drawn: [Shape], tile: CentralTile, turn_in_degrees: F64) -> Motif {
@@ -57,24 +60,22 @@ pub fn Motif.fit(drawn: [Shape], tile: CentralTile, turn_in_degrees: F64) -> Mot
 // Leaves out what would take up room in the tile and show nothing: outlines that have no area, such
 // as an editor's stray points, and white that has nothing under it, such as a page's background.
 fn showing(drawn: [Shape]) -> List<Shape> {
-  points = points_of(drawn)
-
   // Beyond this, squared distances could overflow. It also catches what has overflowed already.
-  if not points.all(z => z.length() < 1e150) { fail Unfit.too_large }
+  if not points_of(drawn).all(z => z.length() < 1e150) { fail Unfit.too_large }
 
+  points = points_of(drawn.filter(shape => not shape.is_white()))
   extent = points.map(z => z.length()).max_by(length => length) else fail Unfit.blank
   var shapes = List<Shape>()
   for shape in drawn {
     rings = shape.rings.filter(ring => outline.breadth(ring) > extent * rounding)
-    if rings.is_empty() or (shapes.is_empty() and shape.paint == :ground) { continue }
-    shapes.push(Shape { ..shape, rings })
+    if not rings.is_empty() { shapes.push(Shape { ..shape, rings }) }
   }
 
-  if shapes.is_empty() { fail Unfit.blank }
-  fading.without_lone_groups(shapes)
+  if shapes.all(shape => shape.is_white()) { fail Unfit.blank }
+  fading.without_lone_groups(white.without_idle(shapes))
 }
 
-fn points_of(shapes: [Shape]) -> List<Point> { shapes.flat_map(shape => shape.rings.join([])) }
+pub fn points_of(shapes: [Shape]) -> List<Point> { shapes.flat_map(shape => shape.rings.join([])) }
 
 fn fitting_scale(shapes: [Shape], tile: CentralTile) -> F64 {
   var room = F64.infinity()
