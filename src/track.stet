@@ -1,5 +1,6 @@
 // A ring whose points are known by how far along it they are.
 import ./outline { Ring }
+import ./plane { Point }
 
 // `distances` has one for each corner, and then the whole length.
 pub type Track { pub readonly ring: Ring, pub readonly distances: List<F64> }
@@ -13,6 +14,32 @@ pub fn Track.new(ring: Ring) -> Track {
   }
 
   Track { ring, distances }
+}
+
+pub fn Track.whole(self) -> Span { Span { from: 0.0, to: @distances[@ring.size] } }
+
+// Returns the span's ends, and the corners between them. It may run on into a second lap.
+pub fn Track.points(self, span: Span) -> List<Point> {
+  lap = @whole().to
+  if span.to > lap {
+    return @points(Span { ..span, to: lap })
+      + @points(Span { from: 0.0, to: min(span.to - lap, lap) })
+  }
+
+  corners = @ring[@edge_at(span.from) + 1..@edge_at(span.to) + 1]
+  [@at(span.from)] + corners + [@at(span.to)]
+}
+
+fn Track.at(self, distance: F64) -> Point {
+  edge = @edge_at(distance)
+  (from, to) = (@distances[edge], @distances[edge + 1])
+  if from == to { return @ring[edge] }
+
+  @ring[edge] + (@ring[(edge + 1) % @ring.size] - @ring[edge]) * ((distance - from) / (to - from))
+}
+
+fn Track.edge_at(self, distance: F64) -> Size {
+  @distances[1..@ring.size].partition_point(passed => passed <= distance)
 }
 
 // Adds a span that starts no earlier than the last, and joins them if the gap is at most
