@@ -540,3 +540,30 @@ test "the parts of a white path that touch no color change nothing either" with 
       == central_svg("<svg>{triangle}<path {paint} d='M2 2h1v1z'/></svg>")
   })
 }
+
+test "a crescent that's carved with white is as large as one that's drawn as a path"
+    with scenarios {
+  with_tool(() => {
+    for detail in [25, 99] {
+      tile =
+        draw_alone(`<circle r="50"/><circle cx="40" r="60" fill="white"/>`, "--detail {detail}")
+
+      // Its back is 43.7 mm to the left of the center, and its tips are as far above and below.
+      for z in [point(-42.0, 0.0), point(-10.0, 41.0), point(-10.0, -41.0)] {
+        expect mix_at(tile.layers, z / 150.0) == Mix { ink: 1.0 }
+      }
+
+      for z in [point(-45.0, 0.0), point(10.0, 0.0), point(30.0, 0.0)] {
+        expect mix_at(tile.layers, z / 150.0) == Mix { ground: 1.0 }
+      }
+    }
+  })
+}
+
+test "a motif that white hides completely is refused" with scenarios {
+  with_tool(() => {
+    write_file("hidden.svg", `<svg><circle r="50"/><circle r="60" fill="white"/></svg>`)
+    expect run_command("hidden.svg --smallest 90")
+      == refusal(1, "hidden.svg: it draws nothing, or only white")
+  })
+}
