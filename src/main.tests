@@ -567,3 +567,163 @@ test "a motif that white hides completely is refused" with scenarios {
       == refusal(1, "hidden.svg: it draws nothing, or only white")
   })
 }
+
+table Counts | sides: Size | meet: Size {
+  pentagons  | 5           | 4
+  triangles  | 3           | 7
+  spikes     | 3           | 1000
+  heptagons  | 7           | 3
+}
+
+// A turned drawing's shared edges differ by rounding, which mustn't leave a sliver that counts.
+fn turned(degrees: i8, body: Str) -> Text { "<g transform='rotate({degrees})'>{body}</g>" }
+
+test "a carved motif has the size and center of what shows, and stays in its tile" (
+  marks: List<Mark>,
+  degrees: i8,
+  counts: Counts,
+) with scenarios {
+  drawn = Sketch.of(marks)
+  with_tool(() => {
+    write_file("carved.svg", "<svg>{turned(degrees, drawn.source())}</svg>")
+    write_file("cut.svg", "<svg>{turned(degrees, drawn.cut_source())}</svg>")
+    options = "-p {counts.sides} -q {counts.meet} --smallest 40 {pure_colors}"
+    first_cell = drawn.shown_cells().first() else {
+      expect run_command("carved.svg {options}")
+        == refusal(1, "carved.svg: it draws nothing, or only white")
+      return
+    }
+
+    // The first square of the cut motif shows where the cells belong.
+    square = draw("cut.svg {options}").tiles[0].motif[0].rings[0]
+    tile = draw("carved.svg {options}").tiles[0]
+    for cell in sketch.cells() {
+      for z in [point(0.4, 0.4), point(-0.4, -0.4)].map(nudge => cell + nudge) {
+        on_page = square[0] + (z - first_cell + point(0.5, 0.5)) * (square[1] - square[0])
+        expect mix_at(tile.layers, on_page).is_near(mix_at(drawn.layers, z))
+      }
+    }
+
+    expect_inside_tile(tile, counts)
+  })
+}
+
+fn expect_inside_tile(central: printed.Tile, counts: Counts) {
+  mirrors = model.mirrors(counts.sides, counts.meet)
+  for ring in central.motif.flat_map(path => path.rings) {
+    expect outline.subdivided(ring, 0.005).all(z => model.is_in_central_tile(mirrors, z))
+  }
+}
+
+// The plain shape is only a rough copy, so it may choose other corners along the same outline.
+const roughness = 0.012
+
+test "a carved motif has the plain shape of what shows" (marks: List<Mark>, degrees: i8)
+    with scenarios {
+  drawn = Sketch.of(marks)
+  with_tool(() => {
+    carved = draw_alone(turned(degrees, landmark + drawn.source()), "--detail 99")
+    cut = draw_alone(turned(degrees, landmark + drawn.cut_source()), "--detail 99")
+    expect printed.is_same_outline(only_ring(carved), only_ring(cut), roughness)
+    strengths = [carved, cut].map(tile => tile.motif[0].opacity.to_float() else 0.0)
+    expect (strengths[0] - strengths[1]).abs() < 0.02
+  })
+}
+
+const round = "<circle r='50'/>"
+const left_half = "M0-50A50 50 0 0 0 0 50Z"
+
+// Each has the ink, the white over it, and a path that shows the same.
+const carvings: List<(Text, Text, Text)> = [
+  (
+    round,
+    "<circle cx='40' r='60'/>",
+    "M6.25-49.608A50 50 0 1 0 6.25 49.608A60 60 0 0 1 6.25-49.608",
+  ),
+  (round, "<circle cx='2' r='50'/>", "M1-49.99A50 50 0 1 0 1 49.99A50 50 0 0 1 1-49.99"),
+  (round, "<path d='M0-1e12H1e12V1e12H0Z'/>", left_half),
+  // The same curve is cut into other straight lines here than in the disk.
+  (round, "<path d='M0-50A50 50 0 0 1 0 50Z'/>", left_half),
+  (
+    round,
+    "<circle r='49'/>",
+    "M0-50a50 50 0 0 1 0 100a50 50 0 0 1 0-100M0-49a49 49 0 0 0 0 98a49 49 0 0 0 0-98",
+  ),
+  // A star, whose points are cusps.
+  (
+    "<rect x='-9' y='-9' width='18' height='18'/>",
+    "<circle cx='9' cy='9' r='9'/><circle cx='-9' cy='9' r='9'/>"
+      + "<circle cx='9' cy='-9' r='9'/><circle cx='-9' cy='-9' r='9'/>",
+    "M0-9A9 9 0 0 0 9 0A9 9 0 0 0 0 9A9 9 0 0 0-9 0A9 9 0 0 0 0-9",
+  ),
+  // A small opening onto a vast field of ink.
+  ("<circle r='1e5'/>", "<path d='M-1e6-1e6H1e6V1e6H-1e6Z M0 0L1 6L9 2Z'/>", "M0 0L9 2L1 6Z"),
+  // A hairline, and a speck, that are left over.
+  (
+    "{round}<path d='M60 0h99v1h-99z'/>",
+    "<path d='M55 .001h199v9h-199z'/>",
+    "M60 0h99v.001h-99z M0-50a50 50 0 0 1 0 100a50 50 0 0 1 0-100",
+  ),
+  (
+    triangle + "<path d='M20 0h9v9z'/>",
+    "<path d='M20.001-1h19v19h-19z'/>",
+    "M0 0L9 2L1 6Z M20 0h.001v.001z",
+  ),
+]
+
+test "curves and slivers that are carved with white print as if they were cut" with scenarios {
+  (ink, white, path) = carvings[each(0..carvings.size)]
+  with_tool(() => {
+    source = "{ink}<g fill='white'>{white}</g>"
+    (carved, cut) = (draw_alone(source), draw_alone("<path d='{path}'/>"))
+    expect_inside_tile(carved, :pentagons)
+
+    // Beside every edge, they agree to within a third of a millimeter.
+    edges = cut.motif[0].rings
+    for step, z in edges.flat_map(ring => outline.subdivided(ring, 0.01)) {
+      spot = z + direction(F64(step)) * 0.003
+      if printed.distance_to_edge(edges, spot) > 0.002 {
+        expect mix_at(carved.layers, spot) == mix_at(cut.layers, spot)
+      }
+    }
+
+    [plain, expected] = [source, "<path d='{path}'/>"].map(
+      body => only_ring(draw_alone(body, "--detail 99"))
+    ) else panic("there are two")
+    expect printed.is_same_outline(plain, expected, roughness)
+  })
+}
+
+test "a motif is refused however white hides it, even with no room to spare" with scenarios {
+  curve = "M0 0C0 40 60 40 60 0Q30-9 0 0"
+  (ink, white) = each(
+    (round, round),
+    (round, "<circle r='50' transform='rotate(10)'/>"),
+    (round, "<path d='{left_half}'/><path d='{left_half}' transform='scale(-1)'/>"),
+    (round, "<circle r='25' stroke='white' stroke-width='50'/>"),
+    ("<path d='{curve}'/>", "<path d='M0 0C0 20 15 30 30 30S60 20 60 0Q30-9 0 0'/>"),
+    ("<path d='M0 0L999 1L999 2Z'/>", "<path d='M999 2L999 1L0 0Z'/>"),
+    ("<path d='{curve}' stroke='red'/>", "<path d='{curve}' stroke='white'/>"),
+  )
+  with_tool(() => {
+    body = "{ink}<g fill='white'>{white}</g>"
+    write_file(
+      "hidden.svg",
+      "<svg>{turned(each(0, 37), "<g opacity='{each(1.0, 0.5)}'>{body}</g>")}</svg>",
+    )
+    expect run_command("hidden.svg --smallest 90")
+      == refusal(1, "hidden.svg: it draws nothing, or only white")
+  })
+}
+
+test "white that's see-through, however slightly, hides nothing" with scenarios {
+  veil = each(
+    "<circle cx='40' r='900' fill='white' opacity='.999'/>",
+    "<g opacity='.999' fill='white'><circle cx='40' r='900'/><circle r='9'/></g>",
+  )
+  with_tool(() => {
+    veiled = draw_alone(triangle + veil)
+    expect veiled.motif[0] == draw_alone(triangle).motif[0]
+    expect_inside_tile(veiled, :pentagons)
+  })
+}

@@ -105,3 +105,19 @@ pub fn Mark.on_one_area(self) -> Mark {
     :begin(_) | :end => self
   }
 }
+
+// Returns the cells where some ink or color can be seen.
+pub fn Sketch.shown_cells(self) -> List<Point> {
+  cells().filter(z => {
+    mix = printed.mix_at(@layers, z)
+    mix.ink + mix.red > 0.0
+  })
+}
+
+// Returns a motif with no white, which has a square as strong as each of those cells.
+pub fn Sketch.cut_source(self) -> Text {
+  @shown_cells().map(z => {
+    mix = printed.mix_at(@layers, z)
+    "<path d='M{z.x - 0.5} {z.y - 0.5}h1v1h-1z' opacity='{mix.ink + mix.red}'/>"
+  }).join("")
+}
