@@ -1,15 +1,17 @@
 # Notes
 
 ## Open questions
-- **Should white carve the motif's outline?** Here white is painted over the ink, and all that was drawn counts toward the motif's size and center. So a crescent that's made by putting a white disk over a black one prints small and off center, and its plain shape is the whole black disk. The alternative is to go by only the ink that still shows, which means cutting the white out of the shapes beneath. An editor's Difference command does that today.
+- **May a motif with no white change by a little, so that its plain shape is steadier?** The center is found to about a 500th of the radius, and leans toward the point where the first shape starts. So two drawings of one picture that start at different points can get plain shapes whose corners differ by a few percent of the radius. They can differ by more where an edge points straight at the center, as a lone hairline may. Likewise, a spike with no area counts toward the size of a motif that has no solid white over it. Both fall short of rule 7, with or without white. They stay, because the ticket says that a motif with no white gives the same file as before.
 
 ## Rules that must always hold
 1. Counts that can't tile the hyperbolic disk are refused, and counts that can are drawn, up to the limit below.
 2. No tile is drawn twice, however many routes reach it.
 3. Every completed corner has exactly the number of tiles that I asked for.
 4. Printed size alone decides whether a tile gets the detailed motif, a plain shape or nothing. No tile that's large enough is missing.
-5. My motif bends with its tile and stays inside it.
+5. My motif bends with its tile, and nothing of it, white included, shows outside that tile.
 6. A run that fails leaves my files as they were, and no run overwrites my motif.
+7. Two drawings that show the same picture get the same size, center and plain shape, to within a hair, whether I carved with white or cut the paths.
+8. My motif prints as a browser shows it, in the tile's ink and ground, apart from the differences below, or else it's refused.
 
 ## Other rules that a user would notice
 - Each count is at most 1,000, and the print is at most 1,000,000 times as wide as its smallest tile. Anything beyond is refused, with a message that says so.
@@ -21,7 +23,10 @@
 - A length in percent is a share of the viewBox, or if there's no valid one, of the page's width and height. It's refused, with its line, if a side that it depends on is missing or is itself in percent.
 - The page crops nothing, so what's drawn off it counts. Points and straight lines that cover nothing are dropped.
 - White with no ink or color beneath it, such as a page background, changes nothing in the file.
-- The motif is centered by the smallest circle around it, and is 96% of the size that would touch the tile's edge.
+- Only what shows counts toward the motif's center, size and plain shape. A spot shows if any ink or color can be seen there, however faintly, so see-through white hides nothing. A motif that white hides completely is refused as drawing nothing.
+- Where white follows the same curve as the ink, a sliver that's left only because curves are drawn as short lines doesn't count. That's one under a 20th of its outline's size in length, and a 10,000th in thickness.
+- White is painted over the ink in the ground's color. White and hidden ink are cut off just inside the tile's edge, and a thin frame in the ground's color covers any cut in the ink.
+- What shows is centered by the smallest circle around it, and is 96% of the size that would touch the tile's edge.
 - A motif is read more loosely than in a browser: names may be in capitals, a semicolon ends a style's declaration even inside quotes, and `systemLanguage` and a plain `xmlns` are ignored. Where a stroked curve comes to a cusp, it gets the stroke's join, which may not be round.
 - Well-formed notes in `metadata`, `title` or `desc` never change how the rest is read. A `<style>` there that holds CSS rules isn't a note, since a browser obeys it, so it's refused like any style sheet.
 - An `opacity` fades a group as one picture, and likewise a shape with its stroke. Solid white in such a group carves the group's own shapes, and only veils those beneath it.

@@ -662,7 +662,7 @@ const carvings: List<(Text, Text, Text)> = [
   (
     "{round}<path d='M60 0h99v1h-99z'/>",
     "<path d='M55 .001h199v9h-199z'/>",
-    "M60 0h99v.001h-99z M0-50a50 50 0 0 1 0 100a50 50 0 0 1 0-100",
+    "M0-50a50 50 0 0 1 0 100a50 50 0 0 1 0-100 M60 0h99v.001h-99z",
   ),
   (
     triangle + "<path d='M20 0h9v9z'/>",
@@ -726,4 +726,17 @@ test "white that's see-through, however slightly, hides nothing" with scenarios 
     expect veiled.motif[0] == draw_alone(triangle).motif[0]
     expect_inside_tile(veiled, :pentagons)
   })
+}
+
+test "a carved motif with an extreme number anywhere is drawn or refused, without a panic" {
+  set_time_limit(120s)
+  carved =
+    "<svg><g transform='scale(1)'><path d='M0 0H8V8z'/><path d='M4 2H9V5z' fill='white'/></g></svg>"
+  for number in ["0", "-1", "1e-320", "1e-160", "1e17", "1e149", "1e308"] {
+    for at, byte in carved.bytes {
+      if byte.is_digit() {
+        expect_drawn_or_refused("{carved[..at]}{number}{carved[at + 1..]}")
+      }
+    }
+  }
 }

@@ -1,11 +1,13 @@
 // The picture that's repeated in every tile, as filled outlines.
 import colors { Color }
+import ./carving
 import ./disk { CentralTile }
 import ./fading { Group }
 import ./outline { Ring }
 import ./plane { Point, direction }
 import ./silhouette
 import ./white
+import ./window { Window }
 
 // As on a woodblock, a motif's black takes the tile's ink, and its white shows the tile's ground.
 pub type Paint = ink | ground | fixed(Color)
@@ -19,6 +21,10 @@ pub data Shape {
 }
 
 pub fn Shape.is_white(self) -> Bool { @paint == :ground }
+
+pub fn Shape.with_rings(self, take rings: List<Ring>) -> Shape {
+  Shape { rings, paint: @paint, opacity: @opacity, is_even_odd: @is_even_odd, groups: @groups }
+}
 
 pub fn Shape.covers(self, z: Point) -> Bool {
   outline.is_filled(outline.winding(@rings, z), @is_even_odd)
@@ -36,25 +42,59 @@ pub table Unfit | reason: Str {
 // The motif grows to this share of the size at which it would touch its tile's edge.
 const fullness = 0.96
 
+// White, and the colors that it hides, don't count toward that, and are cut off at these shares.
+// Where a color is cut, a frame of white covers the cut, so that no trace of it prints.
+const frame_from = 0.965
+const colors_cut_at = 0.975
+const white_cut_at = 0.985
+
 // Details finer than this share of the motif's radius are smoothed away.
 const grain = 5e-5
 
 // Rounding can move a point by this share of the drawing's largest coordinate.
 pub const rounding = 1e-12
 
-// Centers the shapes in the tile, turns them clockwise, and scales them to fill it.
+// Centers what shows of the shapes in the tile, turns it clockwise, and scales it to fill the tile.
 pub fn Motif.fit(drawn: [Shape], tile: CentralTile, turn_in_degrees: F64) -> Motif {
-  shapes = normalized(showing(drawn), direction(turn_in_degrees.floor_mod(360.0).to_radians()))
+  kept = showing(drawn)
+  carved = carving.shown_edges(kept)
+  view = View.around(carved else colored(kept), turn_in_degrees)
+  shapes = view.normalized(kept)
+  shown = if carved is some(edges) { view.normalized(edges) } else { colored(shapes) }
 
-  plain: List<Shape> = [silhouette.of(shapes)]
+  plain: List<Shape> = [silhouette.of(shapes, shown)]
 
   // The plain shape cuts across the motif's hollows, so it may need to be a little smaller.
-  detailed_scale = fitting_scale(shapes, tile)
+  detailed_scale = fitting_scale(shown, tile)
   plain_scale = min(detailed_scale, fitting_scale(plain, tile))
   Motif {
-    detailed: with_rings(shapes, ring => ring.map(z => z * detailed_scale)),
+    detailed: confined(with_rings(shapes, ring => ring.map(z => z * detailed_scale)), tile),
     plain: with_rings(plain, ring => ring.map(z => z * plain_scale)),
   }
+}
+
+pub fn colored(shapes: [Shape]) -> List<Shape> { shapes.filter(shape => not shape.is_white()) }
+
+// Cuts off what would leave the tile.
+fn confined(take shapes: List<Shape>, tile: CentralTile) -> List<Shape> {
+  if not shapes.any(shape => shape.is_white()) { return shapes }
+
+  var for_colors = Window(tile, colors_cut_at), for_white = Window(tile, white_cut_at)
+  var needs_frame = false
+  for edit shape in shapes {
+    edit window = if shape.is_white() { for_white } else { for_colors }
+    shape.rings.retain(ring => ring.size > 2)
+    rings = shape.rings.map(ring => window.clip(ring))
+    if not shape.is_white() and rings != shape.rings { needs_frame = true }
+    shape.rings = rings
+  }
+
+  if needs_frame {
+    rings: List<Ring> = [for_white.ring, Window(tile, frame_from).ring.reversed()]
+    shapes.push(Shape { rings, paint: :ground })
+  }
+
+  shapes
 }
 
 // Leaves out what would take up room in the tile and show nothing: outlines that have no area, such
@@ -63,16 +103,16 @@ fn showing(drawn: [Shape]) -> List<Shape> {
   // Beyond this, squared distances could overflow. It also catches what has overflowed already.
   if not points_of(drawn).all(z => z.length() < 1e150) { fail Unfit.too_large }
 
-  points = points_of(drawn.filter(shape => not shape.is_white()))
+  points = points_of(colored(drawn))
   extent = points.map(z => z.length()).max_by(length => length) else fail Unfit.blank
   var shapes = List<Shape>()
   for shape in drawn {
     rings = shape.rings.filter(ring => outline.breadth(ring) > extent * rounding)
-    if not rings.is_empty() { shapes.push(Shape { ..shape, rings }) }
+    if not rings.is_empty() { shapes.push(shape.with_rings(rings)) }
   }
 
   if shapes.all(shape => shape.is_white()) { fail Unfit.blank }
-  fading.without_lone_groups(white.without_idle(shapes))
+  fading.without_lone_groups(white.without_idle(white.trimmed(shapes)))
 }
 
 pub fn points_of(shapes: [Shape]) -> List<Point> { shapes.flat_map(shape => shape.rings.join([])) }
@@ -83,14 +123,26 @@ fn fitting_scale(shapes: [Shape], tile: CentralTile) -> F64 {
   room * fullness
 }
 
-// Returns the shapes turned, and moved into the circle of radius 1 around the origin.
-fn normalized(shapes: [Shape], turn: Point) -> List<Shape> {
-  points = points_of(shapes)
+// The smallest circle around what shows, and the turn to give it.
+data View { center: Point, radius: F64, turn: Point }
+
+fn View.around(shown: [Shape], turn_in_degrees: F64) -> View {
+  points = points_of(shown)
+  if points.is_empty() { fail Unfit.blank }
+
   center = center_of(points)
   radius = farthest(points, center).distance_to(center)
   if radius == 0.0 { fail Unfit.blank }
 
-  with_rings(shapes, ring => outline.simplify(ring.map(z => (z - center) / radius * turn), grain))
+  View { center, radius, turn: direction(turn_in_degrees.floor_mod(360.0).to_radians()) }
+}
+
+// Returns the shapes turned, and moved so that the circle has radius 1 and is around the origin.
+fn View.normalized(self, shapes: [Shape]) -> List<Shape> {
+  with_rings(
+    shapes,
+    ring => outline.simplify(ring.map(z => (z - @center) / @radius * @turn), grain),
+  )
 }
 
 // Closes in on the center of the smallest circle around the points. A bounding box would put a
@@ -121,5 +173,5 @@ pub fn edge_points(shape: Shape) -> List<Point> {
 }
 
 fn with_rings(shapes: [Shape], change: fn(Ring) -> Ring) -> List<Shape> {
-  shapes.map(shape => Shape { ..shape, rings: shape.rings.map(change) })
+  shapes.map(shape => shape.with_rings(shape.rings.map(change)))
 }

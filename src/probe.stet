@@ -14,15 +14,35 @@ data Edge { start: Point, end: Point, shape: Size }
 // `share` is how far along the probe's move the edge is, and `turns` is added to the winding there.
 data Crossing { share: F64, shape: Size, turns: Int }
 
-// A node holds the edges in a range. Its first half is the next node, and its second is at
-// `second`.
-data Node { box: Bounds, from: Size, to: Size, second: Size? = none }
+// A node holds the edges in a range. Its first half is the next node, and its second is `second`.
+data Node { box: Bounds, band: Band, from: Size, to: Size, second: Size? = none }
+
+// The points whose cross product with `along` is in a range. It fits slanting hatching as no box
+// can.
+data Band { along: Point, low: F64, high: F64 }
+
+fn Band.around(edges: [Edge], margin: F64) -> Band {
+  along = if edges.first() is some(edge) { edge.end - edge.start } else { plane.origin }
+  var low = F64.infinity(), high = -F64.infinity()
+  for edge in edges {
+    (start, end) = (along.cross(edge.start), along.cross(edge.end))
+    low = min(low, min(start, end))
+    high = max(high, max(start, end))
+  }
+
+  Band { along, low: low - margin * along.length(), high: high + margin * along.length() }
+}
+
+fn Band.meets(self, start: Point, end: Point) -> Bool {
+  (first, last) = (@along.cross(start), @along.cross(end))
+  max(first, last) >= @low and min(first, last) <= @high
+}
 
 const edges_per_leaf = 8
 
 // A long, slanting edge would have a box that's mostly empty, so it's cut into pieces that are at
 // most this share of its ring's size.
-const longest_piece = 1.0 / 32.0
+const longest_piece = 1.0 / 24.0
 
 // Boxes are grown by this share of the largest coordinate, so that rounding can't hide an edge.
 const slack = 1e-14
@@ -36,11 +56,11 @@ pub type Probe {
   pub readonly covering: List<Size> = [],  // the shapes over it, from back to front
 }
 
-// Makes a probe that notices only the shapes that pass the test.
-pub fn Probe.new(shapes: [Shape], is_noticed: fn(Shape) -> Bool) -> Probe {
+// Makes a probe that notices only the shapes whose positions pass the test.
+pub fn Probe.new(shapes: [Shape], is_noticed: fn(Size) -> Bool) -> Probe {
   var edges = List<Edge>(), extent = 0.0
   for number, shape in shapes {
-    if not is_noticed(shape) { continue }
+    if not is_noticed(number) { continue }
     for ring in shape.rings {
       points = outline.subdivided(ring, bounds.around(ring).diagonal() * longest_piece)
       for i, start in points {
@@ -62,14 +82,23 @@ pub fn Probe.new(shapes: [Shape], is_noticed: fn(Shape) -> Bool) -> Probe {
 }
 
 fn Probe.add_node(edit self, from: Size, to: Size, margin: F64) {
-  var box = bounds.empty
-  for edge in @edges[from..to] { box = box.with(edge.start).with(edge.end) }
+  var box = bounds.empty, starts = bounds.empty
+  for edge in @edges[from..to] {
+    box = box.with(edge.start).with(edge.end)
+    starts = starts.with(edge.start)
+  }
 
   number = @nodes.size
-  @nodes.push(Node { box: box.grown(margin), from, to })
+  @nodes.push(Node {
+    box: box.grown(margin),
+    band: Band.around(@edges[from..to], margin),
+    from,
+    to,
+  })
+
   if to - from <= edges_per_leaf { return }
 
-  size = box.high - box.low
+  size = starts.high - starts.low
   axis = if size.x > size.y { point(1.0, 0.0) } else { point(0.0, 1.0) }
   half = (to - from) / 2
   sorted.select_nth(edit @edges[from..to], half, (a, b) => a.start.dot(axis) < b.start.dot(axis))
@@ -89,9 +118,14 @@ pub fn Probe.follow(edit self, path: Track, offset: F64, visit: fn(Span, [Size])
     (from, to) = (path.distances[i], path.distances[i + 1])
     if from == to { continue }
 
-    // The odd numbers keep the probe's own corners off the edges that meet this one.
+    // The odd numbers keep the probe's own corners off the edges that meet this one. Along a smooth
+    // curve, the last edge has left it near enough to go straight on.
     heading = (end - start) / start.distance_to(end)
-    @move_to(start + heading * point(0.371_9 * offset.abs(), offset))
+    is_beside_edge = ((@at - start) / (heading * offset)).distance_to(point(0.0, 1.0)) < 0.7
+    if not is_beside_edge {
+      @move_to(start + heading * point(0.371_9 * offset.abs(), offset))
+    }
+
     var reached = from
     @travel(end + heading * point(-0.613_7 * offset.abs(), offset), (share, covering) => {
       next = if share == 1.0 { to } else { from + (to - from) * share }
@@ -134,7 +168,7 @@ fn Probe.travel(edit self, end: Point, arrive: fn(F64, [Size])) {
 
 fn Probe.find_crossings(self, number: Size, end: Point, edit found: List<Crossing>) {
   node = @nodes[number]
-  if not node.box.meets(@at, end) { return }
+  if not (node.band.meets(@at, end) and node.box.meets(@at, end)) { return }
 
   if node.second is some(second) {
     @find_crossings(number + 1, end, edit found)

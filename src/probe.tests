@@ -27,8 +27,8 @@ test "a probe knows which shapes are beside each part of an outline" (
       probe.follow(path, offset, (span, covering) => {
         expect span.from == reached
         reached = span.to
-        if span.to - span.from > 0.001 {
-          z = beside(path, (span.from + span.to) / 2.0, offset)
+        if span.length() > 0.001 {
+          z = path.beside(span.middle(), offset)
           for number, other in shapes { expect covering.has(number) == other.covers(z) }
         }
       })
@@ -38,16 +38,10 @@ test "a probe knows which shapes are beside each part of an outline" (
   }
 }
 
-fn beside(path: Track, distance: F64, offset: F64) -> Point {
-  i = path.distances.partition_point(passed => passed <= distance) - 1
-  along = path.ring[(i + 1) % path.ring.size] - path.ring[i]
-  path.ring[i] + along / along.length() * point(distance - path.distances[i], offset)
-}
-
 test "a probe notices only the shapes that it's told to" {
   ring: Ring = [point(-1.0, -1.0), point(2.0, -1.0), point(-1.0, 2.0)]
   shapes = [Shape { rings: [ring], paint: :ink }, Shape { rings: [ring], paint: :ground }]
-  var white = Probe(shapes, shape => shape.paint == :ground), blind = Probe(shapes, _ => false)
+  var white = Probe(shapes, number => number == 1), blind = Probe(shapes, _ => false)
   white.move_to(plane.origin)
   blind.move_to(plane.origin)
   expect white.covering == [1] and blind.covering.is_empty()

@@ -13,12 +13,12 @@ const roughness = 0.02
 // Nor may it stray by more than this share of its breadth, or a slender one would be flattened.
 const thinning = 0.25
 
-// Returns one outline in one paint, for shapes that are centered in the circle of radius 1.
-pub fn of(shapes: [Shape]) -> Shape {
-  inked = shapes.filter(shape => shape.paint != :ground)
-  edge = outermost(inked.flat_map(motif.edge_points))
+// Returns one outline in one paint, given the shapes and the edges of what shows of them, which
+// is centered in the circle of radius 1.
+pub fn of(shapes: [Shape], shown: [Shape]) -> Shape {
+  edge = outermost(shown.flat_map(motif.edge_points))
   ring = outline.simplify(edge, min(roughness, thinning * outline.breadth(edge)))
-  (paint, opacity) = overall_paint(shapes) else (inked[0].paint, opacity_alone(inked[0]))
+  (paint, opacity) = overall_paint(shapes) else (shown[0].paint, opacity_alone(shown[0]))
   Shape { rings: [ring], paint, opacity }
 }
 
@@ -70,7 +70,7 @@ fn shown_at(shapes: [Shape], z: Point) -> List<(Paint, F64)> {
     }
 
     open = shape.groups
-    if shape.paint != :ground and uncovered > 0.0 {
+    if not shape.is_white() and uncovered > 0.0 {
       shown.push((shape.paint, uncovered * shape.opacity))
     }
 

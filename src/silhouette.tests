@@ -7,25 +7,28 @@ fn box(left: F64, right: F64, half_height: F64, paint: Paint) -> Shape {
   Shape { rings: [corners.map(((x, y)) => point(x, y))], paint }
 }
 
+fn uncarved(shapes: [Shape]) -> Shape { of(shapes, motif.colored(shapes)) }
+
 test "a motif in several parts becomes one outline around them all" {
-  plain = of([box(-0.7, 0.0, 0.7, :ink), box(0.0, 0.9, 0.2, :ink), box(-0.3, -0.2, 0.1, :ground)])
+  plain =
+    uncarved([box(-0.7, 0.0, 0.7, :ink), box(0.0, 0.9, 0.2, :ink), box(-0.3, -0.2, 0.1, :ground)])
   expect plain.rings.size == 1 and plain.rings[0].size <= 12
   for z in [point(-0.6, 0.6), point(0.8, 0.1), point(-0.25, 0.0)] { expect plain.covers(z) }
   expect not plain.covers(point(0.5, 0.5))
 }
 
 test "the paint is the one that shows most, and not the one underneath" {
-  expect of([box(-0.7, 0.7, 0.7, :ink), box(-0.6, 0.6, 0.6, red)]).paint == red
-  expect of([box(-0.7, 0.7, 0.7, :ink), box(-0.2, 0.2, 0.2, red)]).paint == :ink
-  expect of([box(-0.7, 0.7, 0.7, red), box(-0.6, 0.6, 0.6, :ground)]).paint == red
-  expect of([box(0.01, 0.02, 0.9, red)]).paint == red
+  expect uncarved([box(-0.7, 0.7, 0.7, :ink), box(-0.6, 0.6, 0.6, red)]).paint == red
+  expect uncarved([box(-0.7, 0.7, 0.7, :ink), box(-0.2, 0.2, 0.2, red)]).paint == :ink
+  expect uncarved([box(-0.7, 0.7, 0.7, red), box(-0.6, 0.6, 0.6, :ground)]).paint == red
+  expect uncarved([box(0.01, 0.02, 0.9, red)]).paint == red
 }
 
 test "the paint that shows through a hole counts" {
   is_even_odd = each(false, true)
   rings = box(-0.7, 0.7, 0.7, red).rings + box(-0.6, 0.6, 0.6, red).rings
   frame = Shape { rings, paint: red, is_even_odd }
-  expect of([box(-0.7, 0.7, 0.7, :ink), frame]).paint == if is_even_odd { :ink } else { red }
+  expect uncarved([box(-0.7, 0.7, 0.7, :ink), frame]).paint == if is_even_odd { :ink } else { red }
 }
 
 type Percent = Int where 1 <= it <= 100
@@ -46,7 +49,7 @@ test "the plain shape has the paint that shows most through any layers, and is a
     shown[layer] += opacity
   }
 
-  plain = of(shapes)
+  plain = uncarved(shapes)
   chosen = paints[..2].find(plain.paint) else panic("the plain shape is in the ground's color")
   expect shown[chosen] >= shown[1 - chosen] - 1e-9
 
@@ -56,10 +59,10 @@ test "the plain shape has the paint that shows most through any layers, and is a
 }
 
 test "a motif of faint hairlines has a faint plain shape" {
-  expect of([Shape { ..box(0.01, 0.02, 0.9, red), opacity: 0.25 }]).opacity == 0.25
+  expect uncarved([Shape { ..box(0.01, 0.02, 0.9, red), opacity: 0.25 }]).opacity == 0.25
 }
 
 test "hairlines in a faint group have a faint plain shape" {
   line = Shape { ..box(0.01, 0.02, 0.9, red), groups: [Group { id: 0, opacity: 0.25 }] }
-  expect of([line, line]).opacity == 0.25
+  expect uncarved([line, line]).opacity == 0.25
 }

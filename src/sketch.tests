@@ -116,8 +116,10 @@ pub fn Sketch.shown_cells(self) -> List<Point> {
 
 // Returns a motif with no white, which has a square as strong as each of those cells.
 pub fn Sketch.cut_source(self) -> Text {
-  @shown_cells().map(z => {
-    mix = printed.mix_at(@layers, z)
-    "<path d='M{z.x - 0.5} {z.y - 0.5}h1v1h-1z' opacity='{mix.ink + mix.red}'/>"
-  }).join("")
+  @shown_cells()
+    .map(z => {
+      mix = printed.mix_at(@layers, z)
+      "<path d='M{z.x - 0.5} {z.y - 0.5}h1v1h-1z' opacity='{mix.ink + mix.red}'/>"
+    })
+    .join("")
 }

@@ -1,11 +1,14 @@
 // A ring whose points are known by how far along it they are.
 import ./outline { Ring }
-import ./plane { Point }
+import ./plane { Point, point }
 
 // `distances` has one for each corner, and then the whole length.
 pub type Track { pub readonly ring: Ring, pub readonly distances: List<F64> }
 
 pub data Span { from: F64, to: F64 }
+
+pub fn Span.length(self) -> F64 { @to - @from }
+pub fn Span.middle(self) -> F64 { (@from + @to) / 2.0 }
 
 pub fn Track.new(ring: Ring) -> Track {
   var distances: List<F64> = [0.0]
@@ -30,12 +33,24 @@ pub fn Track.points(self, span: Span) -> List<Point> {
   [@at(span.from)] + corners + [@at(span.to)]
 }
 
-fn Track.at(self, distance: F64) -> Point {
+pub fn Track.at(self, distance: F64) -> Point {
   edge = @edge_at(distance)
   (from, to) = (@distances[edge], @distances[edge + 1])
   if from == to { return @ring[edge] }
 
   @ring[edge] + (@ring[(edge + 1) % @ring.size] - @ring[edge]) * ((distance - from) / (to - from))
+}
+
+// Returns the point that's `offset` to the right of the track, where it has an edge of some length.
+pub fn Track.beside(self, distance: F64, offset: F64) -> Point {
+  edge = @edge_at(distance)
+  along = @ring[(edge + 1) % @ring.size] - @ring[edge]
+  @at(distance) + along * point(0.0, offset / along.length())
+}
+
+pub fn Track.edge_length(self, distance: F64) -> F64 {
+  edge = @edge_at(distance)
+  @distances[edge + 1] - @distances[edge]
 }
 
 fn Track.edge_at(self, distance: F64) -> Size {

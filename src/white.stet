@@ -7,19 +7,17 @@ import ./track { Track }
 // White is kept this far beyond the colors, as a share of their size, to cover their edges cleanly.
 const overhang = 0.1
 
-fn color_bounds(shapes: [Shape]) -> Bounds {
-  bounds.around(motif.points_of(shapes.filter(shape => not shape.is_white())))
-}
+fn color_bounds(shapes: [Shape]) -> Bounds { bounds.around(motif.points_of(motif.colored(shapes))) }
 
 // Returns how far a probe keeps from an edge. That's far more than rounding can move one, and far
 // less than anyone could draw.
-fn clearance(shapes: [Shape]) -> F64 {
+pub fn clearance(shapes: [Shape]) -> F64 {
   box = color_bounds(shapes)
   box.diagonal() * 1e-9 + max(box.low.length(), box.high.length()) * motif.rounding
 }
 
 // Cuts off white that's far from every color, where rounding would be more than the clearance.
-fn trimmed(take shapes: List<Shape>) -> List<Shape> {
+pub fn trimmed(take shapes: List<Shape>) -> List<Shape> {
   box = color_bounds(shapes)
   reach = box.grown(box.diagonal() * overhang)
   for edit shape in shapes {
@@ -29,7 +27,8 @@ fn trimmed(take shapes: List<Shape>) -> List<Shape> {
   shapes
 }
 
-// Leaves out each white shape, and each outline of one, that has no color beneath it.
+// Leaves out each white shape, and each outline of one, that has no color beneath it. The white has
+// to be trimmed.
 pub fn without_idle(take shapes: List<Shape>) -> List<Shape> {
   if not shapes.any(shape => shape.is_white()) { return shapes }
 
@@ -50,11 +49,9 @@ pub fn without_idle(take shapes: List<Shape>) -> List<Shape> {
     if shape.is_white() { shape.rings.clear() }
   }
 
-  for at in over_color(trimmed(parts)).keys().sorted() {
-    shapes[owners[at]].rings += parts[at].rings
-  }
+  for at in over_color(parts).keys().sorted() { shapes[owners[at]].rings += parts[at].rings }
 
-  busy = over_color(trimmed(shapes))
+  busy = over_color(shapes)
   var kept = List<Shape>()
   for number, shape in take shapes {
     if not shape.is_white() or busy.has(number) { kept.push(shape) }
@@ -67,27 +64,30 @@ pub fn without_idle(take shapes: List<Shape>) -> List<Shape> {
 // overlap, one of them covers a part of the other's edge.
 fn over_color(shapes: [Shape]) -> Set<Size> {
   offset = clearance(shapes)
-  var colors = Probe(shapes, shape => not shape.is_white())
-  var whites = Probe(shapes, shape => shape.is_white())
-  var found = Set<Size>()
+  var found = Set<Size>(), colors = Probe(shapes, number => not shapes[number].is_white())
   for number, shape in shapes {
-    for ring in shape.rings {
-      path = Track(ring)
-      for side in [offset, -offset] {
-        if not shape.is_white() {
-          whites.follow(path, side, (_, covering) => {
-            for other in covering {
-              if other > number { found.add(other) }
-            }
-          })
-        } else if not found.has(number) {
-          colors.follow(path, side, (_, covering) => {
-            if covering.first() is some(other) and other < number { found.add(number) }
-          })
-        }
+    if not shape.is_white() { continue }
+    follow_edges(edit colors, shape, offset, covering => {
+      if covering.first() is some(other) and other < number { found.add(number) }
+    })
+  }
+
+  var whites = Probe(shapes, number => shapes[number].is_white() and not found.has(number))
+  for number, shape in shapes {
+    if shape.is_white() { continue }
+    follow_edges(edit whites, shape, offset, covering => {
+      for other in covering {
+        if other > number { found.add(other) }
       }
-    }
+    })
   }
 
   found
+}
+
+fn follow_edges(edit walker: Probe, shape: Shape, offset: F64, visit: fn([Size])) {
+  for ring in shape.rings {
+    path = Track(ring)
+    for side in [offset, -offset] { walker.follow(path, side, (_, covering) => visit(covering)) }
+  }
 }

@@ -51,4 +51,5 @@ test "a ring may begin at the origin, or be only that point" {
   expect outline.winding([wedge], point(0.1, 0.1)) == 1
     and outline.winding([wedge], point(-0.1, 0.1)) == 0
   expect window.clip([plane.origin]).is_empty()
+  expect window.clip([point(2.0, 0.0)]).is_empty()
 }
