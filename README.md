@@ -26,7 +26,7 @@ The counts are hyperbolic when (sides − 2) × (meet − 2) is more than 4. A t
 
 ## Drawing a motif
 
-Draw as for a woodblock: **black takes the tile's ink, and white shows its ground.** Both can be partly transparent, and other colors print as they are. The drawing is centered and scaled to fill the central tile, with its right-hand side toward a corner, so a motif that reaches into the tile's corners fills it best.
+Draw as for a woodblock: **black takes the tile's ink, and white shows its ground.** Both can be partly transparent, and other colors print as they are. Solid white carves what's beneath it, just as cutting the paths would, and an `opacity` fades a group as one picture. What shows is centered and scaled to fill the central tile, with its right-hand side toward a corner, so a motif that reaches into the tile's corners fills it best.
 
 Paths, basic shapes, groups, transforms, fills and strokes are read, and so are lengths in percent, if the file has a viewBox or a page of a fixed size. Text, images, clones, gradients, clipping, dashes, blend modes, style sheets and XML entities are refused with the line that they're on, so convert those to plain paths first.
 
@@ -48,7 +48,9 @@ The proofs take each tile's size and place as the floating-point geometry gives 
 - No tile is missing or doubled, and each has the right size. That's compared with a slow model, for every pair of counts up to 12, the largest counts, and generated counts and sizes. It's also compared with the known counts of five tilings. At the finest size allowed, the written tiles are counted a second way, for the default counts in test/ and for six more pairs in slow/.
 - In the SVG itself, each tile appears once, tiles neither overlap nor leave gaps, and corners have the right number of tiles. For generated counts and sizes, each tile is measured, and set against `--detail` and `--smallest` in millimeters.
 - In the SVG, the central tile shows the supplied motif, centered, turned and scaled, and every other tile shows its largest neighbor's, reflected. The motif stays inside its tile, and keeps its holes, paints, opacities and order.
+- A motif that's carved with white gets the size, center and plain shape of the same picture with its paths cut, and its white stays in the tile. That's compared for generated boxes in nested groups, and for some curves and slivers. White that touches no color leaves the file the same, and 2,000 white strokes are drawn in seconds.
+- See-through shapes and groups print in the colors that SVG's rules give, for generated boxes.
 - Marks that cover nothing don't affect the motif's size. The plain shape has the paint that shows most, and a slender motif has one too. A long hatching line is drawn in seconds.
 - Neighbors take the inks and grounds in turn, and a wider or finer print only adds tiles.
-- The motif is read as SVG defines it, apart from the differences in NOTES.md. The tests use hand-written files, with many spellings of each color and keyword, and don't compare with another program.
+- The motif is read as SVG defines it, apart from the differences in NOTES.md. The tests use hand-written files, with many spellings of each color and keyword, every length in percent and generated notes, and don't compare with another program.
 - A kill, a power loss or a failing disk leaves the old design or the new one, and the motif is recognized through a link.
