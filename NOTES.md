@@ -1,7 +1,7 @@
 # Notes
 
 ## Open questions
-- **May a motif with no white change by a little, so that its plain shape is steadier?** The center is found to about a 500th of the radius, and leans toward the point where the first shape starts. So two drawings of one picture that start at different points can get plain shapes whose corners differ by a few percent of the radius. They can differ by more where an edge points straight at the center, as a lone hairline may. Likewise, a spike with no area counts toward the size of a motif that has no solid white over it. Both fall short of rule 7, with or without white. They stay, because the ticket says that a motif with no white gives the same file as before.
+- **May a motif with no white change by a little, so that its plain shape is steadier?** The center is found to about a 500th of the radius, and leans toward the point where the first shape starts. So two drawings of one picture that start at different points, or are divided into shapes differently, can get plain shapes whose corners differ by a few percent of the radius. They can differ by more where an edge points straight at the center, as a lone hairline may. Likewise, a spike with no area counts toward the size of a motif that has no solid white over it. Both fall short of rule 7, with or without white. They stay, because the ticket says that a motif with no white gives the same file as before.
 
 ## Rules that must always hold
 1. Counts that can't tile the hyperbolic disk are refused, and counts that can are drawn, up to the limit below.

@@ -48,7 +48,7 @@ The proofs take each tile's size and place as the floating-point geometry gives 
 - No tile is missing or doubled, and each has the right size. That's compared with a slow model, for every pair of counts up to 12, the largest counts, and generated counts and sizes. It's also compared with the known counts of five tilings. At the finest size allowed, the written tiles are counted a second way, for the default counts in test/ and for six more pairs in slow/.
 - In the SVG itself, each tile appears once, tiles neither overlap nor leave gaps, and corners have the right number of tiles. For generated counts and sizes, each tile is measured, and set against `--detail` and `--smallest` in millimeters.
 - In the SVG, the central tile shows the supplied motif, centered, turned and scaled, and every other tile shows its largest neighbor's, reflected. The motif stays inside its tile, and keeps its holes, paints, opacities and order.
-- A motif that's carved with white gets the size, center and plain shape of the same picture with its paths cut, and its white stays in the tile. That's compared for generated boxes in nested groups, and for some curves and slivers. White that touches no color leaves the file the same, and 2,000 white strokes are drawn in seconds.
+- A motif that's carved with white gets the size, center and plain shape of the same picture with its paths cut, and its white stays in the tile. That's compared for some curves and slivers. For generated boxes in nested groups, the size and center are compared, and the plain shape is set against what shows. NOTES.md says how far two plain shapes of one picture can differ. White that touches no color leaves the file the same, and 2,000 white strokes are drawn in seconds.
 - See-through shapes and groups print in the colors that SVG's rules give, for generated boxes.
 - Marks that cover nothing don't affect the motif's size. The plain shape has the paint that shows most, and a slender motif has one too. A long hatching line is drawn in seconds.
 - Neighbors take the inks and grounds in turn, and a wider or finer print only adds tiles.

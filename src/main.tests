@@ -615,17 +615,13 @@ fn expect_inside_tile(central: printed.Tile, counts: Counts) {
   }
 }
 
-// The plain shape is only a rough copy, so it may choose other corners along the same outline.
-const roughness = 0.012
-
-test "a carved motif has the plain shape of what shows" (marks: List<Mark>, degrees: i8)
+test "a carved motif's plain shape is as strong as what shows" (marks: List<Mark>, degrees: i8)
     with scenarios {
   drawn = Sketch.of(marks)
   with_tool(() => {
     carved = draw_alone(turned(degrees, landmark + drawn.source()), "--detail 99")
     cut = draw_alone(turned(degrees, landmark + drawn.cut_source()), "--detail 99")
-    expect printed.is_same_outline(only_ring(carved), only_ring(cut), roughness)
-    strengths = [carved, cut].map(tile => tile.motif[0].opacity.to_float() else 0.0)
+    strengths = [carved, cut].map(tile => tile.motif[0].opacity.to_float() else panic("it has no opacity"))
     expect (strengths[0] - strengths[1]).abs() < 0.02
   })
 }
@@ -670,6 +666,9 @@ const carvings: List<(Text, Text, Text)> = [
     "M0 0L9 2L1 6Z M20 0h.001v.001z",
   ),
 ]
+
+// The plain shape is only a rough copy, so it may choose other corners along the same outline.
+const roughness = 0.012
 
 test "curves and slivers that are carved with white print as if they were cut" with scenarios {
   (ink, white, path) = carvings[each(0..carvings.size)]
