@@ -621,7 +621,8 @@ test "a carved motif's plain shape is as strong as what shows" (marks: List<Mark
   with_tool(() => {
     carved = draw_alone(turned(degrees, landmark + drawn.source()), "--detail 99")
     cut = draw_alone(turned(degrees, landmark + drawn.cut_source()), "--detail 99")
-    strengths = [carved, cut].map(tile => tile.motif[0].opacity.to_float() else panic("it has no opacity"))
+    strengths =
+      [carved, cut].map(tile => tile.motif[0].opacity.to_float() else panic("it has no opacity"))
     expect (strengths[0] - strengths[1]).abs() < 0.02
   })
 }
