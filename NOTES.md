@@ -1,7 +1,7 @@
 # Notes
 
 ## Open questions
-- **May a motif with no white change by a little, so that its plain shape is steadier?** The center is found to about a 500th of the radius, and leans toward the point where the first shape starts. So two drawings of one picture that start at different points, or are divided into shapes differently, can get plain shapes whose corners differ by a few percent of the radius. They can differ by more where an edge points straight at the center, as a lone hairline may. Likewise, a spike with no area counts toward the size of a motif that has no solid white over it. Both fall short of rule 7, with or without white. They stay, because the ticket says that a motif with no white gives the same file as before.
+None.
 
 ## Rules that must always hold
 1. Counts that can't tile the hyperbolic disk are refused, and counts that can are drawn, up to the limit below.
@@ -10,8 +10,11 @@
 4. Printed size alone decides whether a tile gets the detailed motif, a plain shape or nothing. No tile that's large enough is missing.
 5. My motif bends with its tile, and nothing of it, white included, shows outside that tile.
 6. A run that fails leaves my files as they were, and no run overwrites my motif.
-7. Two drawings that show the same picture get the same size, center and plain shape, to within a hair, whether I carved with white or cut the paths.
+7. Two drawings that show the same picture get the same size and center, to within a hair, and plain shapes that are as close as is said below, whether I carved with white or cut the paths. There's one known fault, which can wait: a spike with no area counts toward the size of a motif that has no solid white over it.
 8. My motif prints as a browser shows it, in the tile's ink and ground, apart from the differences below, or else it's refused.
+9. Printed in order on my paper, the plates make the proof. Without `--reduction`, their shares and the bare paper's add up to one at every spot of the disk.
+10. All the plates of a run line up exactly.
+11. I get the whole folder of plates or none of it, and files that I already had never change.
 
 ## Other rules that a user would notice
 - Each count is at most 1,000, and the print is at most 1,000,000 times as wide as its smallest tile. Anything beyond is refused, with a message that says so.
@@ -31,4 +34,12 @@
 - Well-formed notes in `metadata`, `title` or `desc` never change how the rest is read. A `<style>` there that holds CSS rules isn't a note, since a browser obeys it, so it's refused like any style sheet.
 - An `opacity` fades a group as one picture, and likewise a shape with its stroke. Solid white in such a group carves the group's own shapes, and only veils those beneath it.
 - The plain shape is the motif's outermost outline as seen from its center, without holes, in the paint that shows most. It's as opaque as the motif is on average.
+- The center is found to about a 500th of the radius, and leans toward the point where the first shape starts. So two drawings of one picture that start at different points, or are divided into shapes differently, can get plain shapes whose corners differ by a few percent of the radius, or by more where an edge points straight at the center. That's close enough.
 - The SVG holds only filled outlines, with one group for each tile, whose class is `detailed` or `plain`, and inner groups where several shapes fade together. Its coordinates are rounded to a 40,000th of the width, or a 20th of the smallest tile if that's less. A shape that's thinner than that in its tile is left out.
+- Each color that shows in the proof gets one plate, unless it's the paper's. A color that's fully transparent, or whose shapes are all left out as too thin, doesn't show.
+- A color that's otherwise hidden by solid shapes doesn't show in a sliver beside them that's thinner than a 4,000th of the motif's radius. That's about as far as a curve's short lines stray from it.
+- Thin shapes that hide a color may be left out of small tiles, and then it shows there, and gets a plate. That's judged in the largest and the smallest tile of each shade, within each doubling of size.
+- Where two tiles meet and both are white on a plate, or both are black, a browser shows no hairline between them.
+- A plate's number is 2.5 mm from the left and bottom edges. Its digits are made narrower if they would otherwise come within 1 mm of the bottom cross.
+- Anything at the folder's name, even a broken link, is refused. A run that's killed may leave a hidden `.partial-tree-of-FOLDER` beside it, which the next run to that folder removes.
+- The list is printed once the folder is saved. If it can't be printed, the folder stays, the run says so on standard error, and it exits with 0.
