@@ -31,8 +31,12 @@ pub fn Shape.covers(self, z: Point) -> Bool {
 }
 
 // Two versions of the picture as it lies in the central tile, each with its shapes from back to
-// front.
-pub type Motif { pub readonly detailed: List<Shape>, pub readonly plain: List<Shape> }
+// front. What shows of it is within `radius` of the center.
+pub type Motif {
+  pub readonly detailed: List<Shape>,
+  pub readonly plain: List<Shape>,
+  pub readonly radius: F64,
+}
 
 pub table Unfit | reason: Str {
   blank         | "it draws nothing, or only white"
@@ -70,6 +74,7 @@ pub fn Motif.fit(drawn: [Shape], tile: CentralTile, turn_in_degrees: F64) -> Mot
   Motif {
     detailed: confined(with_rings(shapes, ring => ring.map(z => z * detailed_scale)), tile),
     plain: with_rings(plain, ring => ring.map(z => z * plain_scale)),
+    radius: detailed_scale,
   }
 }
 
