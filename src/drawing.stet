@@ -45,13 +45,10 @@ fn Design.opening(self) -> Text {
 
 // Returns a group that holds the tile's ground, and then its motif.
 fn Design.tile_group(self, tile: Tile, shade: Size) -> Text {
-  pen = Pen { motion: tile.motion, radius: @paper.radius_in_units() }
+  pen = @pen(tile)
   ground = Shape { rings: [pen.trace_tile(@tiling.central)], paint: :ground }
   detail = @paper.detail_at(tile.size)
-  shapes = match detail {
-    :detailed => @motif.detailed[..]
-    :plain => @motif.plain[..]
-  }
+  shapes = @motif.version(detail)
 
   var text = "<g class=\"{detail.name}\">" + @path(ground, ground.rings, shade)
   var open = List<Group>()
@@ -66,6 +63,25 @@ fn Design.tile_group(self, tile: Tile, shade: Size) -> Text {
   text + regroup(open, []) + "</g>\n"
 }
 
+// Returns the motif as the SVG has it in this tile, though still unbent: without the outlines that
+// are too thin there, and with each opacity as it's written.
+pub fn Design.motif_as_drawn(self, tile: Tile, shade: Size) -> List<Shape> {
+  pen = @pen(tile)
+  var drawn = List<Shape>()
+  for shape in @motif.version(@paper.detail_at(tile.size)) {
+    rings = shape.rings.filter(ring => simplified(pen.trace(ring)) is not none)
+    opacity = as_written(cover(@palette.color(shape.paint, shade), shape.opacity))
+    groups = shape.groups
+      .map(group => Group { ..group, opacity: as_written(group.opacity) })
+      .filter(group => group.opacity < 1.0)
+    if not rings.is_empty() and opacity > 0.0 and groups.all(group => group.opacity > 0.0) {
+      drawn.push(Shape { ..shape, rings, opacity, groups })
+    }
+  }
+
+  drawn
+}
+
 // Returns the tags that go between two shapes, given the groups around each.
 fn regroup(before: [Group], after: [Group]) -> Text {
   kept = fading.shared(before, after)
@@ -78,8 +94,7 @@ fn regroup(before: [Group], after: [Group]) -> Text {
 fn Design.path(self, shape: Shape, on_page: [Ring], shade: Size) -> Text {
   var steps = ""
   for ring in on_page {
-    simple = outline.simplify(ring, tolerance)
-    if simple.size >= 3 { add_steps(edit steps, simple) }
+    if simplified(ring) is some(simple) { add_steps(edit steps, simple) }
   }
 
   if steps.is_empty() { return "" }
@@ -88,8 +103,18 @@ fn Design.path(self, shape: Shape, on_page: [Ring], shade: Size) -> Text {
   "<path {fill(@palette.color(shape.paint, shade), shape.opacity)}{rule} d=\"{steps}\"/>"
 }
 
+// Returns none if the ring is too thin to show.
+fn simplified(on_page: Ring) -> Ring? {
+  simple = outline.simplify(on_page, tolerance)
+  if simple.size >= 3 { simple } else { none }
+}
+
 // Carries outlines from the central tile to another tile's place on the page.
 type Pen { motion: Motion, radius: F64 }
+
+fn Design.pen(self, tile: Tile) -> Pen {
+  Pen { motion: tile.motion, radius: @paper.radius_in_units() }
+}
 
 fn Pen.place(self, z: Point) -> Point { @motion.apply(z) * @radius }
 
@@ -142,8 +167,14 @@ fn whole(coordinate: F64) -> Int {
 // Some editors and cutters don't read eight-digit colors, so opacity has its own attribute.
 fn fill(color: Color, opacity: F64) -> Text {
   opaque = "fill=\"#{(color.rgba >> 8).hex(6)}\""
-  cover = opacity * F64(color.alpha()) / 255.0
-  if cover > 0.9995 { opaque } else { "{opaque} fill-opacity=\"{cover.to_fixed(3)}\"" }
+  share = cover(color, opacity)
+  if share > 0.9995 { opaque } else { "{opaque} fill-opacity=\"{share.to_fixed(3)}\"" }
+}
+
+fn cover(color: Color, opacity: F64) -> F64 { opacity * F64(color.alpha()) / 255.0 }
+
+fn as_written(opacity: F64) -> F64 {
+  opacity.to_fixed(3).to_float() else panic("an opacity is a number")
 }
 
 expect fill(colors.rgb(0, 128, 255), 1.0) == `fill="#0080ff"`

@@ -4,6 +4,7 @@ import ./carving
 import ./disk { CentralTile }
 import ./fading { Group }
 import ./outline { Ring }
+import ./paper { Detail }
 import ./plane { Point, direction }
 import ./silhouette
 import ./white
@@ -36,6 +37,13 @@ pub type Motif {
   pub readonly detailed: List<Shape>,
   pub readonly plain: List<Shape>,
   pub readonly radius: F64,
+}
+
+pub fn Motif.version(self, detail: Detail) -> [Shape] {
+  match detail {
+    :detailed => @detailed[..]
+    :plain => @plain[..]
+  }
 }
 
 pub table Unfit | reason: Str {
