@@ -82,6 +82,21 @@ pub fn Design.motif_as_drawn(self, tile: Tile, shade: Size) -> List<Shape> {
   drawn
 }
 
+// Returns one of a tile's sides as it lies on the page, from end to end. The sides are numbered as
+// they are in joins, and each runs clockwise.
+pub fn Design.side_line(self, tile: Tile, clockwise: Size) -> List<Point> {
+  pen = @pen(tile)
+  corners = @tiling.central.corners
+  side = if tile.motion.is_mirrored { corners.size - 1 - clockwise } else { clockwise }
+  middle = pen.place(@tiling.central.side_middles[side])
+  end = pen.place(corners[(side + 1) % corners.size])
+  var line = List<Point>()
+  outline.add_arc(edit line, pen.place(corners[side]), middle, end, tolerance)
+  line.push(end)
+  if tile.motion.is_mirrored { line.reverse() }
+  line
+}
+
 // Returns the tags that go between two shapes, given the groups around each.
 fn regroup(before: [Group], after: [Group]) -> Text {
   kept = fading.shared(before, after)
