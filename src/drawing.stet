@@ -45,12 +45,16 @@ fn Design.opening(self) -> Text {
 
 // Returns a group that holds the tile's ground, and then its motif.
 fn Design.tile_group(self, tile: Tile, shade: Size) -> Text {
-  pen = @pen(tile)
-  ground = Shape { rings: [pen.trace_tile(@tiling.central)], paint: :ground }
+  ground = Shape { rings: [@pen(tile).trace_tile(@tiling.central)], paint: :ground }
   detail = @paper.detail_at(tile.size)
-  shapes = @motif.version(detail)
-
   var text = "<g class=\"{detail.name}\">" + @path(ground, ground.rings, shade)
+  @add_shapes(edit text, @motif.version(detail), tile, shade)
+  text + "</g>\n"
+}
+
+// Adds the paths and groups of some shapes, bent from the central tile into this one.
+pub fn Design.add_shapes(self, edit text: Text, shapes: [Shape], tile: Tile, shade: Size) {
+  pen = @pen(tile)
   var open = List<Group>()
   for shape in shapes {
     path = @path(shape, shape.rings.map(ring => pen.trace(ring)), shade)
@@ -60,7 +64,7 @@ fn Design.tile_group(self, tile: Tile, shade: Size) -> Text {
     open = copy shape.groups
   }
 
-  text + regroup(open, []) + "</g>\n"
+  text += regroup(open, [])
 }
 
 // Returns the motif as the SVG has it in this tile, though still unbent: without the outlines that
@@ -159,7 +163,7 @@ fn Pen.trace(self, straight: Ring) -> Ring {
 }
 
 // Each step is the difference between two rounded points, so rounding errors don't add up.
-fn add_steps(edit steps: Text, ring: Ring) {
+pub fn add_steps(edit steps: Text, ring: Ring) {
   var x = whole(ring[0].x), y = whole(ring[0].y)
   steps.add("M{x} {y}l")
   for z in ring[1..] {
@@ -180,11 +184,13 @@ fn whole(coordinate: F64) -> Int {
 }
 
 // Some editors and cutters don't read eight-digit colors, so opacity has its own attribute.
-fn fill(color: Color, opacity: F64) -> Text {
-  opaque = "fill=\"#{(color.rgba >> 8).hex(6)}\""
+pub fn fill(color: Color, opacity: F64) -> Text {
+  opaque = "fill=\"{hex_code(color)}\""
   share = cover(color, opacity)
   if share > 0.9995 { opaque } else { "{opaque} fill-opacity=\"{share.to_fixed(3)}\"" }
 }
+
+pub fn hex_code(color: Color) -> Text { "#{(color.rgba >> 8).hex(6)}" }
 
 fn cover(color: Color, opacity: F64) -> F64 { opacity * F64(color.alpha()) / 255.0 }
 

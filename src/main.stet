@@ -1,6 +1,8 @@
 // The command: it reads the options, writes the design, and reports what went wrong.
 import cli
 import colors { Color }
+import error
+import file_trees
 import io
 import system
 import ./disk { CentralTile }
@@ -9,17 +11,34 @@ import ./motif { Motif }
 import ./palette { Ground, Palette }
 import ./paper { Millimeters, Paper }
 import ./pattern { Pattern }
+import ./plates { Plates }
+import ./separation { Separation }
 import ./svg/document
+import ./swatches
 import ./tiling { Tiling }
 
 const fish: Str = embed "../motifs/fish.svg"
 
-// The one way to change a file is the save at the end, which is all or nothing. It comes only after
-// the whole design has been made and checked.
-claim never uses files except [files.read, io.save_or_print]
+// The one way to change a file is the save at the end, of a design or of a folder of plates, which
+// is all or nothing. It comes only after the whole design has been made and checked.
+claim never uses files except [
+  files.read,
+  io.save_or_print,
+  file_trees.save_tree_with,
+  file_trees.TreeWriter.add_file,
+]
 
 claim before io.save_or_print(_, _) inside run {
-  make_design returned _ and not io.save_or_print called
+  make_design returned _ and not io.save_or_print called and not file_trees.save_tree_with called
+}
+
+claim before file_trees.save_tree_with(_, _, _) inside run {
+  make_design returned _ and not io.save_or_print called and not file_trees.save_tree_with called
+}
+
+// The folder never takes the place of one that's there, even an empty one.
+claim before file_trees.save_tree_with(_, how, _) {
+  not how.replace_target and not how.allow_empty_target
 }
 
 // Repeats a motif across a hyperbolic disk, and writes the design as an SVG.
@@ -34,7 +53,11 @@ data Options {
   inks: List<Color>,            // color of the motif's black
   grounds: List<Ground>,        // color of the tiles, and of the motif's white
   out: cli.File?,               // save here, instead of printing
+  plates: cli.File?,            // make this new folder, with a plate for each color and a proof
+  paper: Ground?,               // color of the paper, which gets no plate (default: white)
 }
+  where plates is none or out is none, "--plates can't be used with --out",
+    plates is not none or paper is none, "--paper needs --plates"
 
 Options is cli.Cli {
   motif as "MOTIF",
@@ -46,7 +69,9 @@ Options is cli.Cli {
   smallest as "--smallest MM",
   inks as "--ink COLOR",
   grounds as "--ground COLOR",
-  out as "-o --out FILE"
+  out as "-o --out FILE",
+  plates as "--plates FOLDER",
+  paper as "--paper COLOR"
 }
 
 // The ways that a run can fail. Each one holds the message for the user.
@@ -119,6 +144,36 @@ fn save(design: Design, options: Options) {
   io.save_or_print(options.out?.path(), add => design.write(add))
 }
 
+fn make_plates(take design: Design, options: Options) -> Plates {
+  chosen = Separation(swatches.of(design), options.paper else plates.white, false) catch _ {
+    fail Failure.refused("only the paper's color shows, so there's nothing to print")
+  }
+
+  Plates { design, separation: chosen }
+}
+
+fn save_plates(all: Plates, folder: cli.File) {
+  how = system.TreeOptions { max_total_bytes: Size.largest(), mode: 0o666 }
+  file_trees.save_tree_with(folder.path(), how, (edit tree) => {
+    for plate in 0..all.separation.colors.size {
+      tree.add_file(plates.file_name(plate), fill: add => all.write(plate, add))
+    }
+
+    tree.add_file("proof.svg", fill: add => all.design.write(add))
+  }) catch e {
+    if e is error.Error { code: "exists", .. } {
+      fail Failure.refused("{folder.text()} already exists, and --plates makes a new folder")
+    }
+
+    fail Failure.write_failed("can't write the plates: {e.operator_message()}")
+  }
+
+  // The folder is there by now, so this doesn't fail the run.
+  _ = io.write_stdout(all.list()) catch e {
+    io.print_error("fishrim: the plates are saved, but their list was lost: {e.unquoted()}")
+  }
+}
+
 fn run(options: Options) {
   // The design goes only where --out says, and only once that's known not to be the motif's file.
   claim before io.save_or_print(to, _) { identical(to, options.out?.path()) }
@@ -130,7 +185,17 @@ fn run(options: Options) {
     }
   }
 
-  save(make_design(options), options) catch io.Error(e) {
+  // Plates go only where --plates says, and are listed only once they're saved.
+  claim before file_trees.save_tree_with(to, _, _) {
+    options.plates is some(folder) and identical(to, folder.path())
+  }
+
+  claim before io.write_stdout(_) { file_trees.save_tree_with returned _ }
+
+  design = make_design(options)
+  if options.plates is some(folder) { return save_plates(make_plates(design, options), folder) }
+
+  save(design, options) catch io.Error(e) {
     fail Failure.write_failed("can't write the design: {e.unquoted()}")
   }
 }
@@ -143,6 +208,9 @@ fn report_error(exit_code: u8, message: Str) -> u8 {
 fn main() -> u8 {
   // A run that has saved its design doesn't fail, and one that couldn't save doesn't succeed.
   claim if io.save_or_print called { (result == 0) == (io.save_or_print returned _) }
+  claim if file_trees.save_tree_with called {
+    (result == 0) == (file_trees.save_tree_with returned _)
+  }
 
   options = cli.read<Options>("fishrim") catch e { return cli.report(e) }
   run(options) catch failure {

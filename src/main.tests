@@ -1,5 +1,6 @@
 // These tests run the real main on a simulated machine.
 import server/scenarios { CommandResult, check_all_or_nothing, read_file, run_command, write_file }
+import ./marks as margin_marks
 import ./model
 import ./outline { Ring }
 import ./pattern { Count }
@@ -739,4 +740,148 @@ test "a carved motif with an extreme number anywhere is drawn or refused, withou
       }
     }
   }
+}
+
+const koi = """
+  <svg xmlns="http://www.w3.org/2000/svg"><circle cx="-20" r="8" fill="lime"/>
+  <circle cx="10" r="5" fill="blue"/><ellipse rx="50" ry="30"/><circle cx="25" r="10" fill="white"/>
+  <circle cx="25" r="5" fill="red"/><circle cx="-25" r="4" fill="#f6e7c1"/></svg>
+  """
+
+fn listing(codes: Str) -> CommandResult {
+  var stdout = ""
+  for at, code in codes.words().list() { stdout.add("plate-{at + 1}.svg {code}\n") }
+  CommandResult { stdout }
+}
+
+test "each color that shows gets a plate, from light to dark, beside the proof" with scenarios {
+  (design, printing, codes) = each(
+    ("--smallest 1", "", "#f6e7c1 #f2794b #175066 #10263f"),
+    ("-p 6 -q 4 --smallest 1 --ink black --ink white --ground white --ground black", "", "#000000"),
+    ("koi.svg --smallest 1", "--paper #10263f", "#f6e7c1 #f2794b #ff0000 #175066"),
+    ("koi.svg --detail 200 --smallest 90", "", "#f2794b #10263f"),
+    (
+      "--smallest 1 --ink #ff436d4d --ink white --ink red --ground #01bd93",
+      "--paper black",
+      "#ffffff #01bd93 #ff436d",
+    ),
+  )
+  with_tool(() => {
+    write_file("koi.svg", koi)
+    expect run_command("{design} {printing} --plates out") == listing(codes)
+    expect read_file("out/proof.svg") == run_command(design).stdout
+    count = codes.words().count()
+    for number in 0..=count + 1 {
+      expect (read_file("out/plate-{number}.svg") is not none) == (1 <= number <= count)
+    }
+  })
+}
+
+// Makes the plates, and returns each one with its color.
+fn make(arguments: Str, folder: Str = "out") -> List<(Text, printed.Plate)> {
+  result = run_command("{arguments} --plates {folder}")
+  expect result.exit_code == 0 and result.stderr == ""
+  result.stdout.lines().map(line => {
+    (name, some(code)) = line.cut(' ') else panic("a line has no color")
+    (copy code, printed.read_plate(read_file("{folder}/{name}") else panic("a plate is missing")))
+  })
+}
+
+// Returns spots all over the disk, apart from those where rounding could decide which tile they're
+// in.
+fn spots_in(print: Print, count: Size) -> List<plane.Point> {
+  edges = print.tiles.flat_map(tile => tile.ground.rings)
+  List
+    .filled_by(count, i => direction(F64(i) * 2.4) * (0.999 * (F64(i) + 0.5) / F64(count)))
+    .filter(z => printed.distance_to_edge(edges, z) > 4.0 * print.unit)
+}
+
+fn expect_plates_make_proof(arguments: Str, paper_code: Str, spots: Size) {
+  made = make("{arguments} --paper {paper_code}")
+  print = printed.read(read_file("out/proof.svg") else panic("the proof is missing"))
+  layers = print.layers()
+  for z in spots_in(print, spots) {
+    shares = printed.shares_at(layers, z)
+    grays = made.map(((_, plate)) => plate.black_at(z * (print.width_in_mm / 2.0)))
+    for at, (code, _) in made {
+      expect (grays[at] - (shares.get(code) else 0.0)).abs() < 1e-9
+    }
+
+    expect (grays.sum() + (shares.get(paper_code) else 0.0)).is_near(1.0, 1e-9)
+  }
+}
+
+test "a plate is black where its color shows in the proof" with scenarios {
+  (sides, meet) = some_counts()
+  with_tool(() => {
+    design = "-p {sides} -q {meet} --width 120 --detail 16 --smallest 5"
+    expect_plates_make_proof(design, each("#ffffff", "#10263f", "#f6e7c1"), 300)
+  })
+}
+
+// These include a tint, and colors that the inks, the grounds, the motif and the paper share.
+table Swatch | code: Str {
+  white      | "#ffffff"
+  red        | "#ff0000"
+  navy       | "#000080"
+  gold       | "#ffd700"
+}
+
+table Alpha | digits: Str {
+  solid     | "ff"
+  tint      | "4d"
+  clear     | "00"
+}
+
+test "the plates make the proof, whatever its colors, groups and opacities" (
+  marks: List<Mark>,
+  shades: [(Swatch, Alpha, Swatch); 3],
+  counts: Counts,
+  sheet: Swatch,
+) with scenarios {
+  var design = "motif.svg -p {counts.sides} -q {counts.meet} --detail 45 --smallest 25"
+  for (ink, alpha, ground) in shades {
+    design.add(" --ink {ink.code}{alpha.digits} --ground {ground.code}")
+  }
+
+  // The landmark's color is no paper's, so there's always something to print.
+  with_tool(() => {
+    write_file("motif.svg", "<svg>{Sketch.of(marks).source()}<g fill='teal'>{landmark}</g></svg>")
+    expect_plates_make_proof(design, sheet.code, 150)
+  })
+}
+
+test "ink at 30% is 30% black on its own plate, and 70% on its ground's" with scenarios {
+  with_tool(() => {
+    made = make("wedge.svg --smallest 90 --ground navy", "solid")
+    write_file("tint.svg", "<svg><circle r='9' opacity='.3'/></svg>")
+    tinted = make("tint.svg --smallest 90 --ink red --ground navy")
+    expect made.map(((_, plate)) => plate.black_at(plane.origin)) == [1.0, 0.0]
+    expect tinted.map(((_, plate)) => plate.black_at(plane.origin)) == [0.3, 0.7]
+  })
+}
+
+test "each plate has the disk at its true size, the crosses and its number" with scenarios {
+  width = each(300.0, 120.5, 2.0)
+  reach = width / 2.0 + 15.0
+  with_tool(() => {
+    made = make("wedge.svg --width {width} --smallest {width / 5.0}")
+    for at, (code, plate) in made {
+      expect plate.width_in_mm == width + 30.0
+      expect plate.black_at(point(reach, reach) * 0.999) == 0.0
+      for toward in [point(1.0, 0.0), point(0.0, 1.0), point(-1.0, 0.0), point(0.0, -1.0)] {
+        expect plate.black_at(toward * (width * 0.4999))
+          == if code == "#10263f" { 1.0 } else { 0.0 }
+        expect plate.black_at(toward * (width * 0.5001)) == 0.0
+        expect plate.black_at(toward * point(reach - 7.5, 4.99)) == 1.0
+        expect plate.black_at(toward * point(reach - 7.34, 4.99)) == 0.0
+      }
+
+      digit = margin_marks.number(at + 1, reach)
+      for i in 0..150 {
+        z = point(2.013 + F64(i % 10) / 2.0 - reach, reach - 2.013 - F64(i / 10) / 2.0)
+        expect (plate.black_at(z) == 1.0) == (outline.winding(digit, z) != 0)
+      }
+    }
+  })
 }

@@ -2,8 +2,9 @@
 import colors
 import html { Tag }
 import ./outline { Ring, subdivided }
-import ./plane { Point }
+import ./plane { Point, point }
 import ./svg/path_data
+import ./svg/transform { Transform }
 
 // Its points are scaled so that the disk has radius 1.
 pub data Outline { rings: List<Ring>, fill: Text, opacity: Text, is_even_odd: Bool }
@@ -156,4 +157,89 @@ pub fn Print.tiles_at(self, points: [Point]) -> List<Tile> {
 pub fn is_same_outline(a: Ring, b: Ring, tolerance: F64) -> Bool {
   subdivided(a, 0.005).all(z => distance_to_edge([b], z) <= tolerance)
     and subdivided(b, 0.005).all(z => distance_to_edge([a], z) <= tolerance)
+}
+
+// Returns all of the design's paths and groups, on a square of the rim's color.
+pub fn Print.layers(self) -> List<Layer> {
+  square = [point(-1.0, -1.0), point(1.0, -1.0), point(1.0, 1.0), point(-1.0, 1.0)]
+  rim = Outline { rings: [square], fill: @rim, opacity: "1", is_even_odd: false }
+  [Layer.path(rim)] + @tiles.flat_map(tile => [Layer.path(tile.ground)] + tile.layers)
+}
+
+// Returns how much of a spot's color comes from each fill.
+pub fn shares_at(layers: [Layer], z: Point) -> Map<Text, F64> {
+  var shares = Map<Text, F64>(), groups = List<(Map<Text, F64>, F64)>()
+  for layer in layers {
+    match layer {
+      :path(path) => if path.covers(z) {
+        shares = blend(shares, Map.of_pairs([(copy path.fill, 1.0)]), number(path.opacity))
+      }
+      :begin(opacity) => groups.push((shares, opacity))
+      :end => {
+        (beneath, opacity) = groups.pop() else panic("a group ends twice")
+        shares = blend(beneath, shares, opacity)
+      }
+    }
+  }
+
+  shares
+}
+
+fn blend(take beneath: Map<Text, F64>, over: Map<Text, F64>, opacity: F64) -> Map<Text, F64> {
+  var mixed = Map.of_pairs(beneath.map((fill, share) => (copy fill, share * (1.0 - opacity))))
+  for fill, share in over { mixed.get_or_insert(fill, 0.0) += share * opacity }
+  mixed
+}
+
+// A plate's points are in millimeters from the center of its page.
+pub data Plate { width_in_mm: F64, layers: List<Layer> }
+
+// Fails the test if the plate has anything but black and white outlines on a white page.
+pub fn read_plate(svg: Str) -> Plate {
+  var width = 0.0, layers = List<Layer>(), scales: List<Transform> = [transform.unchanged]
+  for token in html.tokens(svg) {
+    match token {
+      :start(tag) if tag.name == "svg" => {
+        width = number(attribute(tag, "width").trim_suffix("mm"))
+        expect attribute(tag, "height") == "{width}mm" and attribute(tag, "width") == "{width}mm"
+        expect attribute(tag, "viewbox") == "{-width / 2.0} {-width / 2.0} {width} {width}"
+      }
+      :start(tag) if tag.name == "g" => {
+        expect tag.attributes.all(((name, _)) => name is "transform" | "opacity")
+        own = transform.read(tag.get("transform") else "") catch _ { panic("it has a bad scale") }
+        scales.push(scales[scales.size - 1].after(own))
+        layers.push(:begin(number(tag.get("opacity") else "1")))
+      }
+      :start(tag) => {
+        expect tag.attributes.all(
+          ((name, _)) => name is "d" | "r" | "fill" | "fill-opacity" | "fill-rule"
+        )
+        var path = if tag.name == "circle" { read_circle(tag) } else { read_outline(tag, 1.0) }
+        expect path.fill is "#000000" | "#ffffff"
+        path.rings = path.rings.map(ring => ring.map(z => scales[scales.size - 1].apply(z)))
+        layers.push(:path(path))
+      }
+      :end(name) if name == "g" => {
+        _ = scales.pop()
+        layers.push(:end)
+      }
+      :text(text) => expect text.is_blank()
+      else => {}
+    }
+  }
+
+  expect scales.size == 1 and svg.ends_with("</svg>\n")
+  Plate { width_in_mm: width, layers }
+}
+
+fn read_circle(tag: Tag) -> Outline {
+  radius = number(attribute(tag, "r"))
+  ring = List.filled_by(720, i => plane.direction((F64(i) / 2.0).to_radians()) * radius)
+  Outline { rings: [ring], fill: attribute(tag, "fill"), opacity: "1", is_even_odd: false }
+}
+
+pub fn Plate.black_at(self, z: Point) -> F64 {
+  shares = shares_at(@layers, z)
+  expect shares.values().sum().is_near(1.0, 1e-9)
+  shares.get("#000000") else 0.0
 }
