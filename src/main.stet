@@ -55,9 +55,13 @@ data Options {
   out: cli.File?,               // save here, instead of printing
   plates: cli.File?,            // make this new folder, with a plate for each color and a proof
   paper: Ground?,               // color of the paper, which gets no plate (default: white)
+  mirror: Bool,                 // flip each plate from left to right, for a block
+  reduction: Bool,              // make each plate black for the later plates' colors too
 }
   where plates is none or out is none, "--plates can't be used with --out",
-    plates is not none or paper is none, "--paper needs --plates"
+    plates is not none or paper is none, "--paper needs --plates",
+    plates is not none or not mirror, "--mirror needs --plates",
+    plates is not none or not reduction, "--reduction needs --plates"
 
 Options is cli.Cli {
   motif as "MOTIF",
@@ -145,11 +149,12 @@ fn save(design: Design, options: Options) {
 }
 
 fn make_plates(take design: Design, options: Options) -> Plates {
-  chosen = Separation(swatches.of(design), options.paper else plates.white, false) catch _ {
+  bare = options.paper else plates.white
+  chosen = Separation(swatches.of(design), bare, options.reduction) catch _ {
     fail Failure.refused("only the paper's color shows, so there's nothing to print")
   }
 
-  Plates { design, separation: chosen }
+  Plates { design, separation: chosen, is_mirrored: options.mirror }
 }
 
 fn save_plates(all: Plates, folder: cli.File) {

@@ -757,8 +757,12 @@ fn listing(codes: Str) -> CommandResult {
 test "each color that shows gets a plate, from light to dark, beside the proof" with scenarios {
   (design, printing, codes) = each(
     ("--smallest 1", "", "#f6e7c1 #f2794b #175066 #10263f"),
-    ("-p 6 -q 4 --smallest 1 --ink black --ink white --ground white --ground black", "", "#000000"),
-    ("koi.svg --smallest 1", "--paper #10263f", "#f6e7c1 #f2794b #ff0000 #175066"),
+    (
+      "-p 6 -q 4 --smallest 1 --ink black --ink white --ground white --ground black",
+      "--mirror",
+      "#000000",
+    ),
+    ("koi.svg --smallest 1", "--paper #10263f --reduction", "#f6e7c1 #f2794b #ff0000 #175066"),
     ("koi.svg --detail 200 --smallest 90", "", "#f2794b #10263f"),
     (
       "--smallest 1 --ink #ff436d4d --ink white --ink red --ground #01bd93",
@@ -798,6 +802,9 @@ fn spots_in(print: Print, count: Size) -> List<plane.Point> {
 
 fn expect_plates_make_proof(arguments: Str, paper_code: Str, spots: Size) {
   made = make("{arguments} --paper {paper_code}")
+  reduced = make("{arguments} --paper {paper_code} --reduction", "reduced")
+  expect reduced.map(((code, _)) => copy code) == made.map(((code, _)) => copy code)
+
   print = printed.read(read_file("out/proof.svg") else panic("the proof is missing"))
   layers = print.layers()
   for z in spots_in(print, spots) {
@@ -808,10 +815,14 @@ fn expect_plates_make_proof(arguments: Str, paper_code: Str, spots: Size) {
     }
 
     expect (grays.sum() + (shares.get(paper_code) else 0.0)).is_near(1.0, 1e-9)
+    for at, (_, plate) in reduced {
+      expect (plate.black_at(z * (print.width_in_mm / 2.0)) - grays[at..].sum()).abs() < 1e-9
+    }
   }
 }
 
-test "a plate is black where its color shows in the proof" with scenarios {
+test "a plate is black where its color shows, and in a reduction, where later ones do"
+    with scenarios {
   (sides, meet) = some_counts()
   with_tool(() => {
     design = "-p {sides} -q {meet} --width 120 --detail 16 --smallest 5"
@@ -884,4 +895,23 @@ test "each plate has the disk at its true size, the crosses and its number" with
       }
     }
   })
+}
+
+test "a mirrored plate is flipped whole, with its number, and the proof isn't" with scenarios {
+  design = "-p 7 -q 3 --turn 20 --detail 60 --smallest 30 {each("", "--reduction")}"
+  with_tool(() => {
+    (plain, mirrored) = (make(design), make("{design} --mirror", "blocks"))
+    expect read_file("blocks/proof.svg") == read_file("out/proof.svg")
+    expect mirrored.size == plain.size
+    for at, (code, plate) in plain {
+      // Only the page, which is the same either way, needn't be flipped.
+      expect mirrored[at].0 == code and mirrored[at].1.layers[0] == plate.layers[0]
+      expect mirrored[at].1.layers[1..] == plate.layers[1..].map(flipped)
+    }
+  })
+}
+
+fn flipped(layer: printed.Layer) -> printed.Layer {
+  :path(path) = layer else return layer
+  :path(printed.Outline { ..path, rings: path.rings.map(ring => ring.map(z => point(-z.x, z.y))) })
 }

@@ -15,7 +15,7 @@ const black = colors.rgb(0, 0, 0)
 pub const white = colors.rgb(255, 255, 255)
 
 // Here plates are counted from 0.
-pub data Plates { design: Design, separation: Separation }
+pub data Plates { design: Design, separation: Separation, is_mirrored: Bool }
 
 pub fn file_name(plate: Size) -> Text { "plate-{plate + 1}.svg" }
 
@@ -33,7 +33,7 @@ pub fn Plates.write<E>(self, plate: Size, add: fn([u8]) fails E) {
   add(@opening(plate))
   @write_grounds(plate, shades, add)
   @write_motifs(plate, shades, add)
-  add("</g>\n</svg>\n")
+  add("</g></g>\n</svg>\n")
 }
 
 // The page is in millimeters. This ends by opening the group that has the design's own units.
@@ -41,11 +41,14 @@ fn Plates.opening(self, plate: Size) -> Text {
   width = @design.paper.width + 2.0 * marks.margin
   reach = width / 2.0
   page = [point(-reach, -reach), point(reach, -reach), point(reach, reach), point(-reach, reach)]
-  (size, corner) = (width.without_exponent(), (-reach).without_exponent())
+  size = "{width.without_exponent()}mm"
+  view = [-reach, -reach, width, width].map(length => length.without_exponent()).join(" ")
+  flip = if @is_mirrored { ` transform="scale(-1 1)"` } else { "" }
   unit = @design.paper.width / 2.0 / @design.paper.radius_in_units()
   """
-    <svg xmlns="http://www.w3.org/2000/svg" width="{size}mm" height="{size}mm" viewBox="{corner} {corner} {size} {size}">
+    <svg xmlns="http://www.w3.org/2000/svg" width="{size}" height="{size}" viewBox="{view}">
     {path_in_mm([page], white)}
+    <g{flip}>
     {path_in_mm(marks.crosses(reach), black)}
     {path_in_mm(marks.number(plate + 1, reach), black)}
     <g transform="scale({unit.without_exponent()})">
