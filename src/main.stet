@@ -157,7 +157,15 @@ fn make_plates(take design: Design, options: Options) -> Plates {
   Plates { design, separation: chosen, is_mirrored: options.mirror }
 }
 
+fn name_is_taken(folder: cli.File) -> Failure {
+  :refused("{folder.text()} already exists, and --plates makes a new folder")
+}
+
 fn save_plates(all: Plates, folder: cli.File) {
+  // The save refuses a name that's taken too, but for some, such as `.`, it gives another reason.
+  // If the name can't even be looked up, the save says why.
+  if (io.exists(folder.path()) catch _ { false }) { fail name_is_taken(folder) }
+
   how = system.TreeOptions { max_total_bytes: Size.largest(), mode: 0o666 }
   file_trees.save_tree_with(folder.path(), how, (edit tree) => {
     for plate in 0..all.separation.colors.size {
@@ -166,10 +174,7 @@ fn save_plates(all: Plates, folder: cli.File) {
 
     tree.add_file("proof.svg", fill: add => all.design.write(add))
   }) catch e {
-    if e is error.Error { code: "exists", .. } {
-      fail Failure.refused("{folder.text()} already exists, and --plates makes a new folder")
-    }
-
+    if e is error.Error { code: "exists", .. } { fail name_is_taken(folder) }
     fail Failure.write_failed("can't write the plates: {e.operator_message()}")
   }
 

@@ -1,5 +1,7 @@
 // These tests run the real main on a simulated machine.
-import server/scenarios { CommandResult, check_all_or_nothing, read_file, run_command, write_file }
+import server/scenarios {
+  CommandResult, check_all_or_nothing, check_concurrent, read_file, run_command, write_file,
+}
 import ./marks as margin_marks
 import ./model
 import ./outline { Ring }
@@ -914,4 +916,51 @@ test "a mirrored plate is flipped whole, with its number, and the proof isn't" w
 fn flipped(layer: printed.Layer) -> printed.Layer {
   :path(path) = layer else return layer
   :path(printed.Outline { ..path, rings: path.rings.map(ring => ring.map(z => point(-z.x, z.y))) })
+}
+
+test "old plates never mix with new ones" with scenarios {
+  folder = each("fish", "fish/", "fish/.", ".", "wedge.svg")
+  with_tool(() => {
+    expect run_command("--smallest 50 --plates fish").exit_code == 0
+    first = read_file("fish/plate-1.svg")
+    expect run_command("--smallest 50 --mirror --plates {folder}")
+      == refusal(2, "{folder} already exists, and --plates makes a new folder")
+    expect read_file("fish/plate-1.svg") == first and read_file("wedge.svg") == wedge
+  })
+}
+
+test "a run that can't make plates says why, prints no list and saves nothing" with scenarios {
+  (arguments, exit_code, reason) = each(
+    ("--plates out -o design.svg", 2, "--plates can't be used with --out"),
+    ("--paper white", 2, "--paper needs --plates"),
+    ("--mirror", 2, "--mirror needs --plates"),
+    ("--reduction -o design.svg", 2, "--reduction needs --plates"),
+    ("--paper #fffffffe --plates out", 2, "has to be opaque"),
+    ("--ink white --ground white --plates out", 2, "nothing to print"),
+    ("--ink transparent --ground navy --paper #000080 --plates out", 2, "nothing to print"),
+    ("-p 4 -q 4 --plates out", 2, "flat plane"),
+    ("text.svg --plates out", 1, "isn't supported"),
+    ("--plates missing/out", 3, "can't write the plates: missing/out: no such file or folder"),
+    ("--plates wedge.svg/out", 3, "can't write the plates"),
+  )
+  with_tool(() => {
+    result = run_command("--smallest 1 {arguments}")
+    expect result.exit_code == exit_code and result.stdout == "" and result.stderr.contains(reason)
+    expect read_file("design.svg") is none and read_file("missing/out/proof.svg") is none
+    expect run_command("--smallest 90 --plates out").exit_code == 0
+  })
+}
+
+test "whatever fails, the folder of plates is whole or missing" with scenarios {
+  with_tool(() => check_all_or_nothing("wedge.svg --smallest 80 --plates out"))
+}
+
+test "of two runs that make one folder at the same time, one gets all of it" with scenarios {
+  with_tool(() => {
+    check_concurrent(
+      "wedge.svg --smallest 60 --plates out",
+      "wedge.svg --smallest 80 --mirror --plates out",
+      busy: ["busy"],
+    )
+  })
 }
