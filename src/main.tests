@@ -964,3 +964,29 @@ test "of two runs that make one folder at the same time, one gets all of it" wit
     )
   })
 }
+
+// An edge there is what a browser would show as a hairline.
+test "a plate has no edge between tiles that are both black, or both white" with scenarios {
+  (sides, meet) = each((7, 3), (3, 7), (5, 4))
+  options = each("", "--reduction", "--ground navy --ground gold --ground gold")
+  with_tool(() => {
+    made = make("wedge.svg -p {sides} -q {meet} --smallest 25 {options}")
+    print = printed.read(read_file("out/proof.svg") else panic("the proof is missing"))
+    on_sides = print.tiles.flat_map(tile => outline.subdivided(tile.ground.rings[0], 0.1))
+    var seams = 0
+    for (_, plate) in made {
+      edges =
+        plate.layers.flat_map(layer => if layer is :path(path) { copy path.rings } else { [] })
+      for at in 0..on_sides.size by 13 {
+        z = on_sides[at] * 150.0
+        around = List.filled_by(9, i => plate.black_at(z + direction(F64(i) * 0.7) * 0.1))
+        if around.all(gray => gray == around[0]) {
+          expect printed.distance_to_edge(edges, z) > 0.025
+          seams += 1
+        }
+      }
+    }
+
+    expect seams > 20
+  })
+}
