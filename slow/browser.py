@@ -94,6 +94,22 @@ def check(folder, options):
     print(f"{folder}: {len(plates)} plates, and no hairline in {seams} pixels")
 
 
+def check_buried_ink():
+    """Ink that white hides, right up to the tile's edge, leaves no trace even in small tiles."""
+    opening = "M-5-2V2L5 0Z"
+    Path("cut.svg").write_text(f'<svg><path d="{opening}"/></svg>')
+    Path("buried.svg").write_text(f'<svg><circle r="50"/><path d="M-60-60H60V60H-60Z{opening}" fill="white"/></svg>')
+    for name in ["cut", "buried"]:
+        options = f"{name}.svg -p 7 -q 3 --ink red --ground white --plates {name}"
+        subprocess.check_output([os.environ["PROGRAM"], *options.split()])
+    cut, buried = screenshot("cut/plate-1.svg"), screenshot("buried/plate-1.svg")
+    around = list(itertools.product(range(-2, 3), repeat=2))
+    bare = [(x, y) for x, y in grounds_by_pixel("cut/proof.svg") if all(cut[y + j][x + i] == 255 for i, j in around)]
+    assert len(bare) > 1000 and all(buried[y][x] == 255 for x, y in bare)
+    print(f"buried: no hairline in {len(bare)} pixels")
+
+
+check_buried_ink()
 Path("eye.svg").write_text('<svg><circle r="500"/><path d="M-600-600H600V600H-600ZM0 0L1 6L9 2Z" fill="white"/></svg>')
 check("fish", "-p 7 -q 3")
 check("reduced", "-p 7 -q 3 --reduction")

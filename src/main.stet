@@ -154,7 +154,7 @@ fn make_plates(take design: Design, options: Options) -> Plates {
     fail Failure.refused("only the paper's color shows, so there's nothing to print")
   }
 
-  Plates { design, separation: chosen, is_mirrored: options.mirror }
+  Plates(design, chosen, options.mirror)
 }
 
 fn name_is_taken(folder: cli.File) -> Failure {

@@ -367,6 +367,13 @@ fn expect_drawn_or_refused(source: Str) {
   design.write(piece => written.extend(piece))
   svg = written.utf8_lossy()
   expect svg.count("<g class=") == 6 and svg.count("</g>") == svg.count("<g ")
+
+  // The first plate of a reduction is black for every color but the paper's, here the first ground.
+  chosen = Separation(swatches.of(design), palette.deep_water.grounds[0], true)
+  written.clear()
+  Plates(design, chosen, false).write(0, piece => written.extend(piece))
+  plate = written.utf8_lossy()
+  expect plate.count("</g>") == plate.count("<g")
 }
 
 test "a damaged motif is drawn or refused, without a panic" (position: u16, new_byte: u8?) {
@@ -793,13 +800,17 @@ fn make(arguments: Str, folder: Str = "out") -> List<(Text, printed.Plate)> {
   })
 }
 
-// Returns spots all over the disk, apart from those where rounding could decide which tile they're
-// in.
+// Returns spots all over the disk, apart from those where rounding could decide which side of an
+// edge they're on.
 fn spots_in(print: Print, count: Size) -> List<plane.Point> {
   edges = print.tiles.flat_map(tile => tile.ground.rings)
   List
     .filled_by(count, i => direction(F64(i) * 2.4) * (0.999 * (F64(i) + 0.5) / F64(count)))
-    .filter(z => printed.distance_to_edge(edges, z) > 4.0 * print.unit)
+    .filter(z => {
+      own = print.tiles.first_where(tile => tile.ground.covers(z))?.motif else []
+      printed.distance_to_edge(edges, z) > 4.0 * print.unit
+        and own.all(path => printed.distance_to_edge(path.rings, z) > 4.0 * print.unit)
+    })
 }
 
 fn expect_plates_make_proof(arguments: Str, paper_code: Str, spots: Size) {

@@ -10,12 +10,23 @@ import ./paper { Detail }
 import ./patches
 import ./plane { point }
 import ./separation { Separation }
+import ./trimming
 
 const black = colors.rgb(0, 0, 0)
 pub const white = colors.rgb(255, 255, 255)
 
-// Here plates are counted from 0.
-pub data Plates { design: Design, separation: Separation, is_mirrored: Bool }
+// Here plates are counted from 0. They draw `trimmed` in place of the detailed motif.
+pub type Plates {
+  pub readonly design: Design,
+  pub readonly separation: Separation,
+  is_mirrored: Bool,
+  trimmed: List<Shape>,
+}
+
+pub fn Plates.new(take design: Design, take chosen: Separation, is_mirrored: Bool) -> Plates {
+  trimmed = trimming.without_buried_color(design.motif.detailed, design.motif.radius)
+  Plates { design, separation: chosen, is_mirrored, trimmed }
+}
 
 pub fn file_name(plate: Size) -> Text { "plate-{plate + 1}.svg" }
 
@@ -104,7 +115,7 @@ fn Plates.write_motifs<E>(self, plate: Size, shades: [Size], add: fn([u8]) fails
 fn Plates.repainted(self, plate: Size, shade: Size, detail: Detail) -> List<Shape> {
   ground = @ground_tone(plate, shade)
   var shapes = List<Shape>()
-  for shape in @design.motif.version(detail) {
+  for shape in if detail == :detailed { @trimmed[..] } else { @design.motif.plain[..] } {
     color = @design.palette.color(shape.paint, shade)
     opaque = color.with_alpha(255)
     if opaque != @separation.paper and not @separation.colors.has(opaque) { continue }

@@ -1,4 +1,4 @@
-// A slightly smaller copy of the central tile, to which outlines can be cut.
+// A shape to which outlines can be cut, such as a slightly smaller copy of the central tile.
 import math { tau }
 import ./disk { CentralTile }
 import ./motif { Shape }
@@ -24,7 +24,11 @@ pub fn Window.new(tile: CentralTile, scale: F64) -> Window {
     outline.add_arc(edit edge, tile.corners[side], middle, end, tolerance)
   }
 
-  ring = edge.map(z => z * scale)
+  Window.of(edge.map(z => z * scale))
+}
+
+// The ring has to start on the x axis, and go once around the origin without turning back.
+pub fn Window.of(take ring: Ring) -> Window {
   probe = Probe([Shape { rings: [ring], paint: :ink }], _ => true)
   Window { ring, angles: ring.map(z => z.angle().floor_mod(tau)), probe }
 }

@@ -1,0 +1,48 @@
+// Cuts back the ink and colors that are buried under a motif's white. They may reach almost to the
+// tile's edge, and where the white's edge falls in the same pixel as theirs, a browser lets a
+// little of them through, as a hairline around the tile.
+import math { tau }
+import ./carving
+import ./motif { Shape }
+import ./outline { Ring }
+import ./plane
+import ./window { Window }
+
+const sectors = 720
+
+// These are shares of the motif's radius. Edges are sampled at the first, and the cut keeps the
+// second away from them. Nearer the center than the third, an edge could pass right through a
+// sector between two samples.
+const spacing = 0.001
+const leeway = 0.01
+const core = 0.1
+
+// Returns shapes that show the same picture, given a motif that's fitted to its tile.
+pub fn without_buried_color(take shapes: List<Shape>, radius: F64) -> List<Shape> {
+  if motif.points_of(motif.colored(shapes)).is_empty() { return shapes }
+
+  shown = carving.shown_edges(shapes) else return shapes
+  var around = Window.of(outskirts(shown, radius))
+  for edit shape in shapes {
+    if shape.is_white() { continue }
+    shape.rings = shape.rings.filter(ring => ring.size > 2).map(ring => around.clip(ring))
+  }
+
+  shapes
+}
+
+// Returns a ring that's a little beyond the farthest of the edges in each direction.
+fn outskirts(shown: [Shape], radius: F64) -> Ring {
+  var reach = List.filled(sectors, core * radius)
+  for shape in shown {
+    for z in shape.rings.flat_map(ring => outline.subdivided(ring, spacing * radius)) {
+      sector = (z.angle() / tau * F64(sectors)).floor().to_int() else panic("an angle is finite")
+      for corner in sector - 1..=sector + 2 {
+        edit farthest = reach[corner.floor_mod(sectors)]
+        farthest = max(farthest, z.length() + leeway * radius)
+      }
+    }
+  }
+
+  List.filled_by(sectors, i => plane.direction(tau * F64(i) / F64(sectors)) * reach[i])
+}
