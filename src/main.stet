@@ -149,6 +149,12 @@ fn save(design: Design, options: Options) {
 }
 
 fn make_plates(take design: Design, options: Options) -> Plates {
+  // The plates are for the paper that was named, or else white, and are a reduction just if asked.
+  claim if succeeds {
+    result.separation.paper == (options.paper else colors.rgb(255, 255, 255))
+      and result.separation.is_reduction == options.reduction
+  }
+
   bare = options.paper else plates.white
   chosen = Separation(swatches.of(design), bare, options.reduction) catch _ {
     fail Failure.refused("only the paper's color shows, so there's nothing to print")
