@@ -41,5 +41,5 @@ None.
 - Thin shapes that hide a color may be left out of small tiles, and then it shows there, and gets a plate. That's judged in the largest and the smallest tile of each shade, within each doubling of size.
 - Where two tiles meet and both are white on a plate, or both are black, a browser shows no hairline between them. For that, ink that's buried under white is cut back on the plates, to near what shows.
 - A plate's number is 2.5 mm from the left and bottom edges. Its digits are made narrower if they would otherwise come within 1 mm of the bottom cross.
-- Anything at the folder's name, even a broken link, is refused. A run that's killed may leave a hidden `.partial-tree-of-FOLDER` beside it, which the next run to that folder removes.
+- Anything at the folder's name, even a broken link, is refused. A run that's killed may leave a hidden `.partial-tree-of-FOLDER` beside it, which the next run to that folder removes. A run whose folder is still being written by another exits with 3.
 - The list is printed once the folder is saved. If it can't be printed, the folder stays, the run says so on standard error, and it exits with 0.

@@ -9,6 +9,7 @@
     out/fishrim -o fish.svg
     out/fishrim motifs/fish.svg --sides 7 --meet 3 --width 500 --detail 5 -o poster.svg
     out/fishrim -p 6 -q 4 --ink black --ink white --ground white --ground black > woodcut.svg
+    out/fishrim -p 7 -q 3 --paper ivory --plates screens
 
 | Option | Meaning | Default |
 |-|-|-|
@@ -21,6 +22,10 @@
 | `--smallest` | tiles narrower than this many mm are left out | 0.1 |
 | `--ink`, `--ground` | CSS colors. Repeat them, and neighboring tiles take turns | warm fish on dark water |
 | `-o`, `--out` | the file to save | standard output |
+| `--plates` | a new folder to make, with a plate for each color, in place of `-o` | |
+| `--paper` | the paper's color, which gets no plate | white |
+| `--mirror` | flip each plate from left to right, for a block | |
+| `--reduction` | make each plate black for the later plates' colors too | |
 
 The counts are hyperbolic when (sides − 2) × (meet − 2) is more than 4. A tile's printed size is the width of the largest circle that fits inside it. The command exits with 1 for a motif that it can't use, 2 for refused options and 3 if it can't write.
 
@@ -29,6 +34,16 @@ The counts are hyperbolic when (sides − 2) × (meet − 2) is more than 4. A t
 Draw as for a woodblock: **black takes the tile's ink, and white shows its ground.** Both can be partly transparent, and other colors print as they are. Solid white carves what's beneath it, just as cutting the paths would, and an `opacity` fades a group as one picture. What shows is centered and scaled to fill the central tile, with its right-hand side toward a corner, so a motif that reaches into the tile's corners fills it best.
 
 Paths, basic shapes, groups, transforms, fills and strokes are read, and so are lengths in percent, if the file has a viewBox or a page of a fixed size. Text, images, clones, gradients, clipping, dashes, blend modes, style sheets and XML entities are refused with the line that they're on, so convert those to plain paths first.
+
+## Printing one color at a time
+
+`--plates FOLDER` makes a new folder that holds `plate-1.svg`, `plate-2.svg` and so on, and `proof.svg`, which is what `-o` would have saved. It prints a line for each plate, such as `plate-1.svg #f6e7c1`. You get the whole folder or none of it.
+
+Each color that shows in the proof gets one plate, apart from the paper's, which has to be opaque. They go from light to dark, by 299 × red + 587 × green + 114 × blue, and in a tie the lower hex code is first. A plate is black where its color shows and white elsewhere, or gray by its share where colors mix. Its page is 30 mm wider and taller than the disk, with four registration crosses, and its number in the bottom left corner.
+
+`--mirror` flips the plates with their numbers, but not the proof. `--reduction` is for one block that's cut further between colors: each plate is black wherever its own color or a later plate's shows, and bare paper stays white.
+
+The command exits with 2 if anything already exists at FOLDER, if only the paper's color shows, if `--plates` comes with `-o`, or if `--paper`, `--mirror` or `--reduction` comes without it.
 
 ## How sure it is
 
@@ -40,7 +55,9 @@ The proofs take each tile's size and place as the floating-point geometry gives 
 - No recorded tile is under `--smallest`. Unless it would be under that size, there's a tile at the center, and one across each side of every tile, with a join on that side to say so. That every large enough tile can be reached this way, and that different tiles get different places, are only tested.
 - The choice of detail is one threshold on a tile's size, which is `--detail` divided by `--width`, so no tile is plain while a smaller one is detailed. Drawing what was chosen is only tested, and rounding can split tiles whose size matches `--detail` to ten digits.
 - Tiles that are joined never get the same shade. Turning shades into colors is only tested.
-- The only change to a file is one save to `--out`, after the design has been made and checked, and after the system has said that this isn't the motif's file. A run that tries to save exits with 0 exactly if the save succeeded. That a failed save leaves the old file is only tested.
+- The only change to files is one save, to `--out` or to `--plates`, after the design has been made and checked. A save to `--out` comes after the system has said that this isn't the motif's file. A save to `--plates` is never allowed to replace a folder, even an empty one. A run that tries to save exits with 0 exactly if the save succeeded. That a failed save leaves the old file, or no part of a folder, is only tested.
+- Of the colors that were found to show, each one but the paper's gets exactly one plate, in order from light to dark, and the plates are refused just if there's no such color. Finding the colors is only tested.
+- The rule for a plate's black picks its own color, the later plates' colors too just with `--reduction`, and never the paper's. So each color is picked last by its own plate, and a reduction never needs what an earlier plate has cut away. Drawing the plates by that rule is only tested.
 
 **Checked on every run,** before anything is written: the tiles are joined into one piece, every completed corner has exactly the requested number of tiles, and every unfinished one has fewer. It's proved that the check can't be skipped, and that it passes only if this holds at every corner that the joins make. That it passes for every allowed design is only tested.
 
@@ -54,3 +71,7 @@ The proofs take each tile's size and place as the floating-point geometry gives 
 - Neighbors take the inks and grounds in turn, and a wider or finer print only adds tiles.
 - The motif is read as SVG defines it, apart from the differences in NOTES.md. The tests use hand-written files, with many spellings of each color and keyword, every length in percent and generated notes, and don't compare with another program.
 - A kill, a power loss or a failing disk leaves the old design or the new one, and the motif is recognized through a link.
+- A color gets a plate just if it shows. That's compared with SVG's rules for generated boxes, and tried on shared curves, specks, hairlines and tiles that leave shapes out.
+- Each plate's gray is its color's share of the proof, and with the paper's they add up to one, or in a reduction they add up from the last plate. That's measured at spots all over the disk, away from edges, for the fish and for generated motifs and colors.
+- Plates have the right page, crosses and number, their tiles fit together exactly, and `--mirror` flips all of it. There's no edge between tiles that are both black or both white, and slow/browser.py looks for hairlines in Chromium.
+- A kill, a power loss, a failing disk or a second run leaves the whole folder of plates or none of it. Whatever already has its name is left alone, and a run that fails prints no list. The finest plates allowed are made in slow/.
