@@ -868,10 +868,17 @@ test "the plates make the proof, whatever its colors, groups and opacities" (
     design.add(" --ink {ink.code}{alpha.digits} --ground {ground.code}")
   }
 
-  // The landmark's color is no paper's, so there's always something to print.
   with_tool(() => {
     write_file("motif.svg", "<svg>{Sketch.of(marks).source()}<g fill='teal'>{landmark}</g></svg>")
-    expect_plates_make_proof(design, sheet.code, 150)
+
+    // The landmark's color is no paper's, but it needn't show if every tile is plain.
+    paths = draw(design).tiles.flat_map(tile => tile.motif + [tile.ground])
+    if paths.all(path => path.fill == sheet.code or path.opacity == "0.000") {
+      expect run_command("{design} --paper {sheet.code} --plates out")
+        == refusal(2, "only the paper's color shows, so there's nothing to print")
+    } else {
+      expect_plates_make_proof(design, sheet.code, 150)
+    }
   })
 }
 
@@ -999,5 +1006,16 @@ test "a plate has no edge between tiles that are both black, or both white" with
     }
 
     expect seams > 20
+  })
+}
+
+test "there's nothing to print if every tile is plain, and all in the paper's color"
+    with scenarios {
+  with_tool(() => {
+    write_file("spot.svg", "<svg><circle r='9' fill='red'/><circle r='1' fill='teal'/></svg>")
+    design = "spot.svg --smallest 30 --ground red --paper red --plates out"
+    expect run_command("{design} --detail 92")
+      == refusal(2, "only the paper's color shows, so there's nothing to print")
+    expect run_command("{design} --detail 91") == listing("#008080")
   })
 }
