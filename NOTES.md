@@ -1,20 +1,22 @@
 # Notes
 
 ## Open questions
-None.
+- Should a tracing (the `--plain` file) that lands wholly outside the tile be refused? It does draw something, so for now it's accepted, and the plain tiles are bare ground.
 
 ## Rules that must always hold
 1. Counts that can't tile the hyperbolic disk are refused, and counts that can are drawn, up to the limit below.
 2. No tile is drawn twice, however many routes reach it.
 3. Every completed corner has exactly the number of tiles that I asked for.
 4. Printed size alone decides whether a tile gets the detailed motif, a plain shape or nothing. No tile that's large enough is missing.
-5. My motif bends with its tile, and nothing of it, white included, shows outside that tile.
-6. A run that fails leaves my files as they were, and no run overwrites my motif.
+5. My motif and my tracing bend with their tile, and nothing of them, white included, shows outside that tile.
+6. A run that fails leaves my files as they were, and no run overwrites my motif or my tracing.
 7. Two drawings that show the same picture get the same size and center, to within a hair, and plain shapes that are as close as is said below, whether I carved with white or cut the paths. There's one known fault, which can wait: a spike with no area counts toward the size of a motif that has no solid white over it.
-8. My motif prints as a browser shows it, in the tile's ink and ground, apart from the differences below, or else it's refused.
+8. My motif and my tracing print as a browser shows them, in the tile's ink and ground, apart from the differences below, or else they're refused.
 9. Printed in order on my paper, the plates make the proof. Without `--reduction`, their shares and the bare paper's add up to one at every spot of the disk.
 10. All the plates of a run line up exactly.
 11. I get the whole folder of plates or none of it, and files that I already had never change.
+12. `--plain` changes only what's drawn in the plain tiles. The same tiles are plain as without it, and every detailed tile is exactly the same.
+13. A point of my tracing prints where my motif's point with the same coordinates does, unless it's cut off to keep rule 5.
 
 ## Other rules that a user would notice
 - Each count is at most 1,000, and the print is at most 1,000,000 times as wide as its smallest tile. Anything beyond is refused, with a message that says so.
@@ -33,7 +35,9 @@ None.
 - A motif is read more loosely than in a browser: names may be in capitals, a semicolon ends a style's declaration even inside quotes, and `systemLanguage` and a plain `xmlns` are ignored. Where a stroked curve comes to a cusp, it gets the stroke's join, which may not be round.
 - Well-formed notes in `metadata`, `title` or `desc` never change how the rest is read. A `<style>` there that holds CSS rules isn't a note, since a browser obeys it, so it's refused like any style sheet.
 - An `opacity` fades a group as one picture, and likewise a shape with its stroke. Solid white in such a group carves the group's own shapes, and only veils those beneath it.
-- The plain shape is the motif's outermost outline as seen from its center, without holes, in the paint that shows most. It's as opaque as the motif is on average.
+- A tracing is never moved or shrunk to fit. If what shows of it is within 99.5% of the way to the tile's edge, it prints whole. If not, it's cut off all around at 96.5%, by the same thin frame, so the ground shows in every tile.
+- A length in percent in a tracing is a share of that file's own viewBox or page.
+- Without `--plain`, the plain shape is the motif's outermost outline as seen from its center, without holes, in the paint that shows most. It's as opaque as the motif is on average.
 - The center is found to about a 500th of the radius, and leans toward the point where the first shape starts. So two drawings of one picture that start at different points, or are divided into shapes differently, can get plain shapes whose corners differ by a few percent of the radius, or by more where an edge points straight at the center. That's close enough.
 - The SVG holds only filled outlines, with one group for each tile, whose class is `detailed` or `plain`, and inner groups where several shapes fade together. Its coordinates are rounded to a 40,000th of the width, or a 20th of the smallest tile if that's less. A shape that's thinner than that in its tile is left out.
 - Each color that shows in the proof gets one plate, unless it's the paper's. A color that's fully transparent, or whose shapes are all left out as too thin, doesn't show.
