@@ -1,5 +1,6 @@
 // The picture that's repeated in every tile, as filled outlines.
 import colors { Color }
+import ./bounds
 import ./carving
 import ./disk { CentralTile }
 import ./fading { Group }
@@ -32,11 +33,12 @@ pub fn Shape.covers(self, z: Point) -> Bool {
 }
 
 // Two versions of the picture as it lies in the central tile, each with its shapes from back to
-// front. What shows of it is within `radius` of the center.
+// front. What shows of the detailed one is within `radius` of the center.
 pub type Motif {
   pub readonly detailed: List<Shape>,
   pub readonly plain: List<Shape>,
   pub readonly radius: F64,
+  view: View,
 }
 
 pub fn Motif.version(self, detail: Detail) -> [Shape] {
@@ -54,11 +56,24 @@ pub table Unfit | reason: Str {
 // The motif grows to this share of the size at which it would touch its tile's edge.
 const fullness = 0.96
 
-// White, and the colors that it hides, don't count toward that, and are cut off at these shares.
-// Where a color is cut, a frame of white covers the cut, so that no trace of it prints.
-const frame_from = 0.965
-const colors_cut_at = 0.975
-const white_cut_at = 0.985
+// A tracing isn't scaled to fit, and is kept whole up to this share.
+const greatest_fullness = 0.995
+
+// White, and the colors that it hides, don't count toward either, and are cut off in the margin
+// that's left. Where a color is cut, a frame of white covers the cut, so that no trace of it
+// prints.
+data Cuts { frame_from: F64, colors_at: F64, white_at: F64 }
+
+fn Cuts.beyond(filled: F64) -> Cuts {
+  eighth = (1.0 - filled) / 8.0
+  Cuts {
+    frame_from: filled + eighth,
+    colors_at: filled + 3.0 * eighth,
+    white_at: filled + 5.0 * eighth,
+  }
+}
+
+expect Cuts.beyond(fullness) == Cuts { frame_from: 0.965, colors_at: 0.975, white_at: 0.985 }
 
 // Details finer than this share of the motif's radius are smoothed away.
 const grain = 5e-5
@@ -80,19 +95,45 @@ pub fn Motif.fit(drawn: [Shape], tile: CentralTile, turn_in_degrees: F64) -> Mot
   detailed_scale = fitting_scale(shown, tile)
   plain_scale = min(detailed_scale, fitting_scale(plain, tile))
   Motif {
-    detailed: confined(with_rings(shapes, ring => ring.map(z => z * detailed_scale)), tile),
+    detailed: confined(
+      with_rings(shapes, ring => ring.map(z => z * detailed_scale)),
+      tile,
+      fullness,
+    ),
     plain: with_rings(plain, ring => ring.map(z => z * plain_scale)),
     radius: detailed_scale,
+    view,
   }
+}
+
+// Returns the motif with a tracing as its plain version. That's drawn in the motif's coordinates,
+// and gets its center, scale and turn.
+pub fn Motif.with_tracing(self, drawn: [Shape], tile: CentralTile) -> Motif {
+  claim if succeeds {
+    identical(result.detailed, @detailed) and identical(result.radius, @radius)
+  }
+
+  // It's refused just if it would be as a motif.
+  _ = Motif.fit(drawn, tile, 0.0)
+
+  // It may be any distance away, so what's off the whole disk goes first. That may be all of it.
+  around_disk = bounds.around([@view.center]).grown(@view.radius / @radius)
+  kept = showing(with_rings(drawn, ring => around_disk.clip(ring))) catch :blank { List<Shape>() }
+  shown = @view.normalized(carving.shown_edges(kept) else colored(kept))
+  filled = fullness * @radius / fitting_scale(shown, tile)
+  placed = with_rings(@view.normalized(kept), ring => ring.map(z => z * @radius))
+  Motif { ..self, plain: confined(placed, tile, filled) }
 }
 
 pub fn colored(shapes: [Shape]) -> List<Shape> { shapes.filter(shape => not shape.is_white()) }
 
-// Cuts off what would leave the tile.
-fn confined(take shapes: List<Shape>, tile: CentralTile) -> List<Shape> {
-  if not shapes.any(shape => shape.is_white()) { return shapes }
+// Cuts off what would leave the tile. What shows reaches the share `filled` of the way to its edge.
+fn confined(take shapes: List<Shape>, tile: CentralTile, filled: F64) -> List<Shape> {
+  fits = filled <= greatest_fullness
+  if fits and not shapes.any(shape => shape.is_white()) { return shapes }
 
-  var for_colors = Window(tile, colors_cut_at), for_white = Window(tile, white_cut_at)
+  cuts = Cuts.beyond(if fits { max(filled, fullness) } else { fullness })
+  var for_colors = Window(tile, cuts.colors_at), for_white = Window(tile, cuts.white_at)
   var needs_frame = false
   for edit shape in shapes {
     edit window = if shape.is_white() { for_white } else { for_colors }
@@ -103,7 +144,7 @@ fn confined(take shapes: List<Shape>, tile: CentralTile) -> List<Shape> {
   }
 
   if needs_frame {
-    rings: List<Ring> = [for_white.ring, Window(tile, frame_from).ring.reversed()]
+    rings: List<Ring> = [for_white.ring, Window(tile, cuts.frame_from).ring.reversed()]
     shapes.push(Shape { rings, paint: :ground })
   }
 

@@ -1,6 +1,7 @@
 import math { tau }
 import ./pattern { Pattern }
 import ./plane { origin, point }
+import ./printed
 import ./svg/document
 
 fn inked(ring: [Point]) -> Shape { Shape { rings: [copy ring], paint: :ink } }
@@ -150,4 +151,73 @@ test "the plain shape keeps much of a solid motif's area, however slender that i
     fitted = fit_in_pentagon([squashed], F64(turn))
     expect area(fitted.plain[0].rings[0]) > area(fitted.detailed[0].rings[0]) / 3.0
   }
+}
+
+fn traced(drawn: [Shape], tracing: [Shape], tile: CentralTile, turn: F64 = 0.0) -> List<Shape> {
+  Motif.fit(drawn, tile, turn).with_tracing(tracing, tile).plain
+}
+
+// Whether the front shape over a spot is ink.
+fn is_inked(shapes: [Shape], z: Point) -> Bool {
+  shapes.last_where(shape => shape.covers(z))?.paint == :ink
+}
+
+test "a tracing of a part of the motif is where that part is" (kind: Tile, turn: i16) {
+  tile = CentralTile(Pattern(kind.sides, kind.meet))
+  parts = [regular(5, point(900.0, -40.0), 7.0), regular(3, point(880.0, -35.0), 2.0)]
+  detailed = Motif.fit(parts, tile, F64(turn)).detailed
+  for at, part in parts {
+    expect traced(parts, [part], tile, F64(turn)) == [detailed[at]]
+  }
+}
+
+test "any tracing stays inside its tile, and is as it was drawn away from the edge" (
+  spots: Spots,
+  kind: Tile,
+  turn: i16,
+  is_huge: Bool,
+) {
+  tile = CentralTile(Pattern(kind.sides, kind.meet))
+  ring = spots.map(((x, y)) => point(F64(x), F64(y)) * if is_huge { 1e6 } else { 1.0 })
+  if outline.breadth(ring) == 0.0 { return }
+
+  // The motif's first two corners show where the tile has put its coordinates.
+  fitted = Motif.fit([inked([origin, point(30.0, 0.0), point(10.0, 20.0)])], tile, F64(turn))
+  [first, second, _] = fitted.detailed[0].rings[0] else panic("the motif is a triangle")
+  expected = ring.map(z => first + z * (second - first) / 30.0)
+
+  plain = fitted.with_tracing([inked(ring)], tile).plain
+  expect plain.flat_map(shape => shape.rings).flat_map(along_edge).all(z => is_inside(tile, z))
+  for step in 1..200 {
+    z = direction(F64(step)) * (tile.reach(F64(step)) * 0.96 * F64(step) / 200.0)
+    if printed.distance_to_edge([expected], z) > 1e-4 {
+      expect is_inked(plain, z) == (outline.winding([expected], z) != 0)
+    }
+  }
+}
+
+test "a tracing that's larger than the motif is whole if it fits, even if it's carved" {
+  tile = CentralTile(Pattern(5, 4))
+  (filled, is_whole) = each((0.97, true), (0.98, true), (0.994, true), (0.996, false), (9.0, false))
+  disk = regular(200, origin, filled / 0.96)
+  field = regular(4, origin, 99.0)
+  mount = Shape { rings: field.rings + disk.rings, paint: :ground, is_even_odd: true }
+  tracing: List<Shape> = if each(false, true) { [field, mount] } else { [disk] }
+  plain = traced([regular(200, origin, 1.0)], tracing, tile)
+  expect plain.flat_map(shape => shape.rings).flat_map(along_edge).all(z => is_inside(tile, z))
+
+  reach = if is_whole { filled } else { 0.965 }
+  for middle in tile.side_middles {
+    expect is_inked(plain, middle * (reach - 0.002))
+    expect not is_inked(plain, middle * (reach + 0.002))
+  }
+}
+
+test "what a tracing has far off the tile changes nothing, and may be all that it has" {
+  tile = CentralTile(Pattern(5, 4))
+  (whole, part) = (regular(5, origin, 1.0), regular(3, origin, 0.5))
+  distance = each(50.0, 1e30, 1e149)
+  remote = regular(3, point(distance, 0.0), distance / 9.0)
+  expect traced([whole], [part, remote], tile) == traced([whole], [part], tile)
+  expect traced([whole], [remote], tile).is_empty()
 }
