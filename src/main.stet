@@ -7,7 +7,7 @@ import io
 import system
 import ./disk { CentralTile }
 import ./drawing { Design }
-import ./motif { Motif }
+import ./motif { Motif, Shape }
 import ./palette { Ground, Palette }
 import ./paper { Millimeters, Paper }
 import ./pattern { Pattern }
@@ -44,6 +44,7 @@ claim before file_trees.save_tree_with(_, how, _) {
 // Repeats a motif across a hyperbolic disk, and writes the design as an SVG.
 data Options {
   motif: cli.File?,             // an SVG file to repeat, in place of the built-in fish
+  plain: cli.File?,             // an SVG file traced over the motif, to be the plain shape
   sides: Int = 5,               // sides of each tile
   meet: Int = 4,                // tiles that meet at each corner
   turn: F64 = 0.0,              // turn the motif clockwise in its tile
@@ -65,6 +66,7 @@ data Options {
 
 Options is cli.Cli {
   motif as "MOTIF",
+  plain as "--plain FILE",
   sides as "-p --sides N",
   meet as "-q --meet N",
   turn as "--turn DEGREES",
@@ -101,16 +103,28 @@ fn read_palette(options: Options) -> Palette {
   chosen
 }
 
+fn read_source(file: cli.File) -> Text {
+  io.read(file.path()).utf8_lossy() catch e { fail Failure.bad_motif("{e.unquoted()}") }
+}
+
+fn read_shapes(name: Str, source: Str) -> List<Shape> {
+  document.read(source) catch e { fail Failure.bad_motif("{name}: {e.message}") }
+}
+
 fn read_motif(options: Options, tile: CentralTile) -> Motif {
   name = options.motif?.text() else "the built-in fish"
-  source = if options.motif is some(file) {
-    io.read(file.path()).utf8_lossy() catch e { fail Failure.bad_motif("{e.unquoted()}") }
-  } else {
-    copy fish
+  source = if options.motif is some(file) { read_source(file) } else { copy fish }
+  fitted = Motif.fit(read_shapes(name, source), tile, options.turn) catch motif.Unfit(e) {
+    fail Failure.bad_motif("{name}: {e.reason}")
   }
 
-  shapes = document.read(source) catch e { fail Failure.bad_motif("{name}: {e.message}") }
-  Motif.fit(shapes, tile, options.turn) catch e { fail Failure.bad_motif("{name}: {e.reason}") }
+  tracing = options.plain else return fitted
+  fitted.with_tracing(
+    read_shapes(tracing.text(), read_source(tracing)),
+    tile,
+  ) catch motif.Unfit(e) {
+    fail Failure.bad_motif("{tracing.text()}: {e.reason}")
+  }
 }
 
 fn make_design(options: Options) -> Design {
@@ -142,6 +156,12 @@ fn save(design: Design, options: Options) {
   if options.motif is some(source) and options.out is some(out) {
     if io.is_same_file(source.path(), out.path()) {
       fail Failure.refused("--out would overwrite the motif")
+    }
+  }
+
+  if options.plain is some(source) and options.out is some(out) {
+    if io.is_same_file(source.path(), out.path()) {
+      fail Failure.refused("--out would overwrite the --plain file")
     }
   }
 
@@ -191,10 +211,19 @@ fn save_plates(all: Plates, folder: cli.File) {
 }
 
 fn run(options: Options) {
-  // The design goes only where --out says, and only once that's known not to be the motif's file.
+  // The design goes only where --out says, and only once that's known not to be the motif's file,
+  // or the tracing's.
   claim before io.save_or_print(to, _) { identical(to, options.out?.path()) }
   claim before io.save_or_print(_, _) {
     if options.motif is some(source) and options.out is some(out) {
+      any io.is_same_file(first, second) returned false {
+        identical(first, source.path()) and identical(second, out.path())
+      }
+    }
+  }
+
+  claim before io.save_or_print(_, _) {
+    if options.plain is some(source) and options.out is some(out) {
       any io.is_same_file(first, second) returned false {
         identical(first, source.path()) and identical(second, out.path())
       }

@@ -1019,3 +1019,102 @@ test "there's nothing to print if every tile is plain, and all in the paper's co
     expect run_command("{design} --detail 91") == listing("#008080")
   })
 }
+
+const fish_body = `<path d="M30 50L70 25L110 50L70 75Z"/>`
+
+const hollow_body =
+  `<path fill-rule="evenodd" d="M40 50L70 31L100 50L70 69ZM55 50L70 41L85 50L70 59Z"/>`
+
+const fish_tail = `<path d="M30 50L5 35L5 65Z"/>`
+const fish_eye = `<path fill="red" d="M88 46L94 46L91 51Z"/>`
+
+// The white spot hides the lime one.
+const spotted_body = fish_body
+  + `<circle cx="70" cy="50" r="10" fill="blue"/><circle cx="50" cy="50" r="3" fill="lime"/>`
+  + `<circle cx="50" cy="50" r="6" fill="white"/>`
+
+fn write_page(name: Str, body: Str, view_box: Str = "0 0 120 100") {
+  write_file(name, "<svg xmlns='http://www.w3.org/2000/svg' viewBox='{view_box}'>{body}</svg>\n")
+}
+
+// The design has to be the central tile alone, with just these paths over its ground.
+fn expect_central_tile(arguments: Str, class: Str, paths: Str) {
+  (opening, _) = central_svg(wedge).cut_text(`<path fill="#ff0000"`)
+  stdout = "{opening.replace("detailed", class)}{paths}</g>\n</svg>\n"
+  expect run_command("{arguments} --smallest 90") == CommandResult { stdout }
+}
+
+const printed_body = `<path fill="#f2794b" d="M-2998 2l 4529-2831 4529 2831-4529 2830z"/>`
+
+test "a tracing of the body stays where the body was, and only in plain tiles" with scenarios {
+  with_tool(() => {
+    write_page("fish.svg", fish_body + fish_tail + fish_eye)
+    write_page("plain.svg", fish_body)
+    expect_central_tile("fish.svg --plain plain.svg --detail 200", "plain", printed_body)
+
+    write_page("plain.svg", spotted_body)
+    expect_central_tile(
+      "fish.svg --plain plain.svg",
+      "detailed",
+      printed_body
+        + `<path fill="#f2794b" d="M-2998 2l-2830-1699 0 3397z"/>`
+        + `<path fill="#ff0000" d="M3569 -451l 680 0-340 566z"/>`,
+    )
+  })
+}
+
+test "a tracing keeps its hole and its eye, and turns with the motif, whatever its page"
+    with scenarios {
+  with_tool(() => {
+    write_page("fish.svg", hollow_body + fish_tail + fish_eye)
+    write_page("plain.svg", hollow_body + fish_eye, "30 20 80 60")
+    expect_central_tile(
+      "fish.svg --plain plain.svg --detail 200 --turn 90",
+      "plain",
+      `<path fill="#f2794b" fill-rule="evenodd" `
+        + `d="M0 -1353l 2275 3592-2275 3593-2275-3593zM0 443l 1078 1796-1078 1797-1078-1797z"/>`
+        + `<path fill="#ff0000" d="M479 4395l 0 718-599-359z"/>`,
+    )
+  })
+}
+
+test "the built-in fish, as its own tracing, is in plain tiles as it is in detailed ones"
+    with scenarios {
+  (sides, meet) = some_counts()
+  design = "-p {sides} -q {meet} --turn 25 --smallest 20"
+  with_tool(() => {
+    write_file("fish.svg", fish)
+    expect run_command("{design} --detail 999 --plain fish.svg")
+      == CommandResult { stdout: run_command(design).stdout.replace("detailed", "plain") }
+  })
+}
+
+test "a tracing that can't be used is reported by name, even if no tile is plain" with scenarios {
+  (name, reason) = each(
+    ("none.svg", "no such file or folder"),
+    ("lettered.svg", "line 2: <text>: this isn't supported, so convert it to plain paths"),
+    ("blank.svg", "it draws nothing, or only white"),
+    ("white.svg", "it draws nothing, or only white"),
+    ("hidden.svg", "it draws nothing, or only white"),
+    ("vast.svg", "its coordinates are too large to work with"),
+  )
+  output = each("--smallest 90", "-o design.svg", "--plates out")
+  with_tool(() => {
+    write_page("fish.svg", fish_body + fish_tail + fish_eye)
+    write_page("lettered.svg", fish_body + "\n<text x='60' y='50'>fish</text>")
+    write_page("white.svg", `<circle cx="70" cy="50" r="10" fill="white"/>`)
+    write_page("hidden.svg", fish_body + `<circle r="200" fill="white"/>`)
+    write_page("vast.svg", fish_body + `<circle r="1e200"/>`)
+    expect run_command("fish.svg --plain {name} {output}") == refusal(1, "{name}: {reason}")
+    expect run_command("{name} --plain fish.svg {output}") == refusal(1, "{name}: {reason}")
+    expect read_file("design.svg") is none and read_file("out/proof.svg") is none
+  })
+}
+
+test "the design never overwrites its tracing" with scenarios {
+  with_tool(() => {
+    expect run_command("--plain wedge.svg -o ./wedge.svg")
+      == refusal(2, "--out would overwrite the --plain file")
+    expect read_file("wedge.svg") == wedge
+  })
+}

@@ -23,8 +23,9 @@ expect_text err 'flat plane'
 
 expect_exit 0 "$PROGRAM" --help
 expect_text out usage
+expect_text out '--plain FILE'
 
-# The motif is safe under any of its names.
+# The motif and the tracing are safe under any of their names.
 echo '<svg><circle r="1"/></svg>' > motif.svg
 cp motif.svg original.svg
 ln -s motif.svg symbolic.svg
@@ -33,5 +34,7 @@ for names in 'motif.svg symbolic.svg' 'symbolic.svg motif.svg' 'motif.svg hard.s
   set -- $names
   expect_exit 2 "$PROGRAM" "$1" --smallest 50 -o "$2"
   expect_text err 'would overwrite the motif'
+  expect_exit 2 "$PROGRAM" --plain "$1" --smallest 50 -o "$2"
+  expect_text err 'would overwrite the --plain file'
   cmp motif.svg original.svg
 done
