@@ -1118,3 +1118,73 @@ test "the design never overwrites its tracing" with scenarios {
     expect read_file("wedge.svg") == wedge
   })
 }
+
+// A sketch fits in the tile of the first of these, and spills out of the others'.
+table Under | body: Str {
+  wide      | "<circle cx='4' cy='5' r='9'/>"
+  snug      | "<circle cx='4' cy='5' r='4'/>"
+  tiny      | "<circle cx='2' cy='2' r='.2'/>"
+}
+
+test "a tracing changes only what's drawn in the plain tiles, and stays inside them" (
+  marks: List<Mark>,
+  under: Under,
+  counts: Counts,
+  degrees: i16,
+) with scenarios {
+  design = "motif.svg -p {counts.sides} -q {counts.meet} --turn {degrees} --smallest 20"
+  with_tool(() => {
+    write_page("motif.svg", under.body)
+    write_page("plain.svg", landmark + Sketch.of(marks).source())
+    (without, traced) =
+      (draw("{design} --detail 40"), draw("{design} --detail 40 --plain plain.svg"))
+    expect without.tiles[0].is_detailed and without.tiles.any(tile => not tile.is_detailed)
+    expect Print { ..traced, tiles: without.tiles } == without
+      and traced.tiles.size == without.tiles.size
+    for at, tile in traced.tiles {
+      before = without.tiles[at]
+      expect tile.is_detailed == before.is_detailed and tile.ground == before.ground
+      expect tile == before or not tile.is_detailed
+    }
+
+    expect_inside_tile(draw("{design} --detail 999 --plain plain.svg").tiles[0], counts)
+  })
+}
+
+type Radius = Int where 1 <= it <= 12
+
+test "a tracing prints as SVG paints it, at the motif's points, even if it's cut off" (
+  marks: List<Mark>,
+  radius: Radius,
+  degrees: i16,
+) with scenarios {
+  drawn = Sketch.of(marks)
+  mirrors = model.mirrors(5, 4)
+  with_tool(() => {
+    // The motif's first two corners show where the print has put its coordinates.
+    motif_body = "<path d='M{4 - radius} 4h{2 * radius}l{-radius} 1z'/>"
+    [first, second, _] =
+      only_ring(draw_alone(motif_body, "--turn {degrees}")) else panic("the motif is a triangle")
+
+    write_page("plain.svg", landmark + drawn.source())
+    tile = draw_alone(motif_body, "--turn {degrees} --detail 99 --plain plain.svg")
+    for z in sketch.cells() {
+      on_page = first + (z - point(F64(4 - radius), 4.0)) * (second - first) / F64(2 * radius)
+      if on_page.length() < 0.9 and model.is_in_central_tile(mirrors, on_page / 0.96) {
+        expect mix_at(tile.layers, on_page).is_near(mix_at(drawn.layers, z))
+      }
+    }
+  })
+}
+
+test "a tracing of any size, over a motif of any size, is drawn without a panic" with scenarios {
+  (over, under) = (each("1e-150", "1e-9", "1", "1e9", "1e148"), each("1e-150", "1", "1e148"))
+  carving = each("", "<path d='M2-9H3V9z' fill='white'/>")
+  with_tool(() => {
+    write_page("motif.svg", "<g transform='scale({under})'>{triangle}</g>")
+    write_page("plain.svg", "<g transform='scale({over})'><path d='M-5-5H9V20z'/>{carving}</g>")
+    design = "motif.svg --plain plain.svg --detail 99 --smallest 90"
+    expect_inside_tile(draw(design).tiles[0], :pentagons)
+    expect run_command("{design} --plates out").exit_code == 0
+  })
+}
