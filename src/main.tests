@@ -1188,3 +1188,68 @@ test "a tracing of any size, over a motif of any size, is drawn without a panic"
     expect run_command("{design} --plates out").exit_code == 0
   })
 }
+
+test "a tracing's own color gets a plate just if it shows" with scenarios {
+  (design, codes) = each(
+    (
+      "fish.svg --plain spotted.svg --detail 20 --smallest 2",
+      "#f6e7c1 #f2794b #ff0000 #175066 #10263f #0000ff",
+    ),
+    (
+      "fish.svg --plain spotted.svg --detail 5 --smallest 5",
+      "#f6e7c1 #f2794b #ff0000 #175066 #10263f",
+    ),
+    ("--plain gold.svg --detail 200 --smallest 5", "#ffd700 #175066 #10263f"),
+    ("fish.svg --plain spilling.svg --detail 200 --smallest 5", "#ffd700 #175066 #10263f"),
+    ("fish.svg --plain astray.svg --detail 200 --smallest 5", "#175066 #10263f"),
+  )
+  with_tool(() => {
+    write_page("fish.svg", fish_body + fish_tail + fish_eye)
+    write_page("spotted.svg", spotted_body)
+    write_file("gold.svg", `<svg><ellipse cx="25" rx="40" ry="25" fill="gold"/></svg>`)
+
+    // The ring goes all around the tile, and the dot is beside it.
+    outside = "<circle cx='57' cy='50' r='90' fill='none' stroke='blue'/>"
+      + "<circle cx='-20' cy='50' r='9' fill='lime'/>"
+    write_page("spilling.svg", "<circle r='999' fill='gold'/>{outside}")
+    write_page("astray.svg", outside)
+    expect run_command("{design} --plates out") == listing(codes)
+    expect read_file("out/proof.svg") == run_command(design).stdout
+  })
+}
+
+test "the plates make the proof, whatever the tracing" (
+  marks: List<Mark>,
+  under: Under,
+  counts: Counts,
+  sheet: Swatch,
+) with scenarios {
+  design =
+    "motif.svg --plain plain.svg -p {counts.sides} -q {counts.meet} --detail 99 --smallest 25"
+  with_tool(() => {
+    write_page("motif.svg", under.body)
+    write_page("plain.svg", "{Sketch.of(marks).source()}<g fill='teal'>{landmark}</g>")
+    expect_plates_make_proof(design, sheet.code, 150)
+  })
+}
+
+// Ink that's buried out to the tile's edge is what a browser would show as a hairline.
+test "a plate cuts back the ink that's buried under a tracing's white" with scenarios {
+  with_tool(() => {
+    write_page("motif.svg", "<circle r='9'/>")
+    write_page(
+      "plain.svg",
+      "<circle r='50'/><path d='M-60-60H60V60H-60ZM-3-2V2L3 0Z' fill='white'/>",
+    )
+    made = make("motif.svg --plain plain.svg --detail 99 --smallest 90 --ink red --ground white")
+    [(_, plate)] = made else panic("there's one color")
+    ink = plate.layers
+        .filter_map(layer => if layer is :path(path) { path } else { none })
+        .last_where(path => path.fill == "#000000")
+      else panic("the plate is blank")
+
+    // The opening's corners are 17.5 mm from the center, and the tile's sides 45.6.
+    expect plate.black_at(plane.origin) == 1.0
+    expect ink.rings.join([]).all(z => z.length() < 19.0)
+  })
+}

@@ -15,16 +15,19 @@ import ./trimming
 const black = colors.rgb(0, 0, 0)
 pub const white = colors.rgb(255, 255, 255)
 
-// Here plates are counted from 0. They draw `trimmed` in place of the detailed motif.
+// Here plates are counted from 0. They draw `trimmed` in place of each version of the motif.
 pub type Plates {
   pub readonly design: Design,
   pub readonly separation: Separation,
   is_mirrored: Bool,
-  trimmed: List<Shape>,
+  trimmed: Map<Detail, List<Shape>>,
 }
 
 pub fn Plates.new(take design: Design, take chosen: Separation, is_mirrored: Bool) -> Plates {
-  trimmed = trimming.without_buried_color(design.motif.detailed, design.motif.radius)
+  trimmed = Map.of(Detail.all, detail => {
+    (detail, trimming.without_buried_color(design.motif.version(detail), design.motif.radius))
+  })
+
   Plates { design, separation: chosen, is_mirrored, trimmed }
 }
 
@@ -115,7 +118,7 @@ fn Plates.write_motifs<E>(self, plate: Size, shades: [Size], add: fn([u8]) fails
 fn Plates.repainted(self, plate: Size, shade: Size, detail: Detail) -> List<Shape> {
   ground = @ground_tone(plate, shade)
   var shapes = List<Shape>()
-  for shape in if detail == :detailed { @trimmed[..] } else { @design.motif.plain[..] } {
+  for shape in @trimmed.get(detail) else panic("each version is trimmed") {
     color = @design.palette.color(shape.paint, shade)
     opaque = color.with_alpha(255)
     if opaque != @separation.paper and not @separation.colors.has(opaque) { continue }
