@@ -94,22 +94,24 @@ def check(folder, options):
     print(f"{folder}: {len(plates)} plates, and no hairline in {seams} pixels")
 
 
-def check_buried_ink():
+def check_buried_ink(kind, before_file):
     """Ink that white hides, right up to the tile's edge, leaves no trace even in small tiles."""
     opening = "M-5-2V2L5 0Z"
     Path("cut.svg").write_text(f'<svg><path d="{opening}"/></svg>')
     Path("buried.svg").write_text(f'<svg><circle r="50"/><path d="M-60-60H60V60H-60Z{opening}" fill="white"/></svg>')
     for name in ["cut", "buried"]:
-        options = f"{name}.svg -p 7 -q 3 --ink red --ground white --plates {name}"
+        options = f"{before_file} {name}.svg -p 7 -q 3 --ink red --ground white --plates {name}-{kind}"
         subprocess.check_output([os.environ["PROGRAM"], *options.split()])
-    cut, buried = screenshot("cut/plate-1.svg"), screenshot("buried/plate-1.svg")
+    cut, buried = screenshot(f"cut-{kind}/plate-1.svg"), screenshot(f"buried-{kind}/plate-1.svg")
     around = list(itertools.product(range(-2, 3), repeat=2))
-    bare = [(x, y) for x, y in grounds_by_pixel("cut/proof.svg") if all(cut[y + j][x + i] == 255 for i, j in around)]
+    edges = grounds_by_pixel(f"cut-{kind}/proof.svg")
+    bare = [(x, y) for x, y in edges if all(cut[y + j][x + i] == 255 for i, j in around)]
     assert len(bare) > 1000 and all(buried[y][x] == 255 for x, y in bare)
-    print(f"buried: no hairline in {len(bare)} pixels")
+    print(f"buried in a {kind}: no hairline in {len(bare)} pixels")
 
 
-check_buried_ink()
+check_buried_ink("motif", "")
+check_buried_ink("tracing", "cut.svg --detail 999 --plain")
 Path("eye.svg").write_text('<svg><circle r="500"/><path d="M-600-600H600V600H-600ZM0 0L1 6L9 2Z" fill="white"/></svg>')
 check("fish", "-p 7 -q 3")
 check("reduced", "-p 7 -q 3 --reduction")

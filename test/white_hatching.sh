@@ -1,6 +1,7 @@
 #!/bin/sh
 # Draws a disk under 2,000 white strokes that reach far beyond it: side by side, crossing each other
-# and as one zigzag. Each takes a few seconds, and has to leave the disk at its full size.
+# and as one zigzag. Each takes a few seconds, and has to leave the disk at its full size. Each is
+# also drawn as a tracing that's far too large for the built-in fish.
 set -eu
 
 for kind in slanting crossing zigzag; do
@@ -23,4 +24,7 @@ for kind in slanting crossing zigzag; do
 
   # The central disk's outline starts at its top, 43.7 mm above the center.
   grep -qE 'fill="#f2794b" d="M-?[0-9]{1,2} -58[0-9]{2}l' design.svg
+
+  timeout 60 "$PROGRAM" --plain hatched.svg --detail 99 --smallest 50 -o design.svg
+  [ "$(grep -c 'class="plain".*fill="#f[26]' design.svg)" = 11 ]
 done
