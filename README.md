@@ -9,11 +9,13 @@
     out/fishrim -o fish.svg
     out/fishrim motifs/fish.svg --sides 7 --meet 3 --width 500 --detail 5 -o poster.svg
     out/fishrim -p 6 -q 4 --ink black --ink white --ground white --ground black > woodcut.svg
+    out/fishrim carp.svg --plain simple-carp.svg -o pond.svg
     out/fishrim -p 7 -q 3 --paper ivory --plates screens
 
 | Option | Meaning | Default |
 |-|-|-|
 | `MOTIF` | an SVG file to repeat | the fish in motifs/ |
+| `--plain` | an SVG file traced over the motif, to be the plain shape | a shape made from the motif's outline |
 | `-p`, `--sides` | sides of each tile | 5 |
 | `-q`, `--meet` | tiles that meet at each corner | 4 |
 | `--turn` | degrees to turn the motif clockwise in its tile | 0 |
@@ -27,13 +29,21 @@
 | `--mirror` | flip each plate from left to right, for a block | |
 | `--reduction` | make each plate black for the later plates' colors too | |
 
-The counts are hyperbolic when (sides − 2) × (meet − 2) is more than 4. A tile's printed size is the width of the largest circle that fits inside it. The command exits with 1 for a motif that it can't use, 2 for refused options and 3 if it can't write.
+The counts are hyperbolic when (sides − 2) × (meet − 2) is more than 4. A tile's printed size is the width of the largest circle that fits inside it. The command exits with 1 for a motif or a tracing that it can't use, 2 for refused options and 3 if it can't write.
 
 ## Drawing a motif
 
 Draw as for a woodblock: **black takes the tile's ink, and white shows its ground.** Both can be partly transparent, and other colors print as they are. Solid white carves what's beneath it, just as cutting the paths would, and an `opacity` fades a group as one picture. What shows is centered and scaled to fill the central tile, with its right-hand side toward a corner, so a motif that reaches into the tile's corners fills it best.
 
 Paths, basic shapes, groups, transforms, fills and strokes are read, and so are lengths in percent, if the file has a viewBox or a page of a fixed size. Text, images, clones, gradients, clipping, dashes, blend modes, style sheets and XML entities are refused with the line that they're on, so convert those to plain paths first.
+
+## Drawing the plain shape yourself
+
+Trace a simpler picture over your motif, save it as a file of its own, and pass that to `--plain`. Plain tiles then show the tracing, and nothing else changes. It's read like a motif, and keeps its holes, pieces, colors and opacities.
+
+It gets the motif's center, scale and turn, so each point prints where the motif's point with the same coordinates does, whatever either file's page or viewBox says. Without a `MOTIF`, trace over motifs/fish.svg. The motif nearly touches its tile, so stay within it: a tracing that reaches the tile's edge is cut off just inside.
+
+The command exits with 1 if the file is missing or would be refused as a motif, even if no tile is plain, and with 2 if `-o` would overwrite it.
 
 ## Printing one color at a time
 
@@ -54,8 +64,9 @@ The proofs take each tile's size and place as the floating-point geometry gives 
 - No two tiles are recorded at the same place, and each recorded tile is passed to the drawing code exactly once. A place is a cell of a fine grid and the cells that touch it.
 - No recorded tile is under `--smallest`. Unless it would be under that size, there's a tile at the center, and one across each side of every tile, with a join on that side to say so. That every large enough tile can be reached this way, and that different tiles get different places, are only tested.
 - The choice of detail is one threshold on a tile's size, which is `--detail` divided by `--width`, so no tile is plain while a smaller one is detailed. Drawing what was chosen is only tested, and rounding can split tiles whose size matches `--detail` to ten digits.
+- Adding a tracing to a fitted motif leaves its detailed shapes exactly as they were. That the detailed tiles in the SVG are the same is only tested.
 - Tiles that are joined never get the same shade. Turning shades into colors is only tested.
-- The only change to files is one save, to `--out` or to `--plates`, after the design has been made and checked. A save to `--out` comes after the system has said that this isn't the motif's file. A save to `--plates` is never allowed to replace a folder, even an empty one. A run that tries to save exits with 0 exactly if the save succeeded. That a failed save leaves the old file, or no part of a folder, is only tested.
+- The only change to files is one save, to `--out` or to `--plates`, after the design has been made and checked. A save to `--out` comes after the system has said that this isn't the motif's file, or the tracing's. A save to `--plates` is never allowed to replace a folder, even an empty one. A run that tries to save exits with 0 exactly if the save succeeded. That a failed save leaves the old file, or no part of a folder, is only tested.
 - Of the colors that were found to show, each one but the paper's gets exactly one plate, in order from light to dark, and the plates are refused just if there's no such color. Finding the colors is only tested.
 - The rule for a plate's black picks its own color, the later plates' colors too just with `--reduction`, and never the paper's. So each color is picked last by its own plate, and a reduction never needs what an earlier plate has cut away. Drawing the plates by that rule is only tested.
 
@@ -68,9 +79,10 @@ The proofs take each tile's size and place as the floating-point geometry gives 
 - A motif that's carved with white gets the size, center and plain shape of the same picture with its paths cut, and its white stays in the tile. That's compared for some curves and slivers. For generated boxes in nested groups, the size and center are compared, and the plain shape is set against what shows. NOTES.md says how far two plain shapes of one picture can differ. White that touches no color leaves the file the same, and 2,000 white strokes are drawn in seconds.
 - See-through shapes and groups print in the colors that SVG's rules give, for generated boxes.
 - Marks that cover nothing don't affect the motif's size. The plain shape has the paint that shows most, and a slender motif has one too. A long hatching line is drawn in seconds.
+- A tracing prints at the motif's points, in the colors that SVG's rules give, stays inside its tile and changes only the plain tiles. That's tried with generated boxes that fit and that spill over, and so are its plates.
 - Neighbors take the inks and grounds in turn, and a wider or finer print only adds tiles.
 - The motif is read as SVG defines it, apart from the differences in NOTES.md. The tests use hand-written files, with many spellings of each color and keyword, every length in percent and generated notes, and don't compare with another program.
-- A kill, a power loss or a failing disk leaves the old design or the new one, and the motif is recognized through a link.
+- A kill, a power loss or a failing disk leaves the old design or the new one, and the motif and the tracing are recognized through a link.
 - A color gets a plate just if it shows. That's compared with SVG's rules for generated boxes, and tried on shared curves, specks, hairlines and tiles that leave shapes out.
 - Each plate's gray is its color's share of the proof, and with the paper's they add up to one, or in a reduction they add up from the last plate. That's measured at spots all over the disk, away from edges, for the fish and for generated motifs and colors.
 - Plates have the right page, crosses and number, their tiles fit together exactly, and `--mirror` flips all of it. There's no edge between tiles that are both black or both white, and slow/browser.py looks for hairlines in Chromium.
