@@ -1224,6 +1224,7 @@ test "the plates make the proof, whatever the tracing" (
   counts: Counts,
   sheet: Swatch,
 ) with scenarios {
+  set_time_limit(120s)
   design =
     "motif.svg --plain plain.svg -p {counts.sides} -q {counts.meet} --detail 99 --smallest 25"
   with_tool(() => {
