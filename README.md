@@ -57,20 +57,21 @@ The command exits with 2 if anything already exists at FOLDER, if only the paper
 
 ## How sure it is
 
-The proofs take each tile's size and place as the floating-point geometry gives them, and they stop where a tile is turned into SVG text. Both of those are only tested.
+The proofs cover which tiles and colors are chosen, and when files are saved. Two jobs are only tested, for every rule below: working out a tile's size and place, and drawing what was chosen as SVG, in the design and on the plates.
 
 **Proved**
-- Counts up to 1,000 are accepted exactly when they make a hyperbolic tiling, and the design is made with the counts and sizes that were asked for.
-- No two tiles are recorded at the same place, and each recorded tile is passed to the drawing code exactly once. A place is a cell of a fine grid and the cells that touch it.
-- No recorded tile is under `--smallest`. Unless it would be under that size, there's a tile at the center, and one across each side of every tile, with a join on that side to say so. That every large enough tile can be reached this way, and that different tiles get different places, are only tested.
-- The choice of detail is one threshold on a tile's size, which is `--detail` divided by `--width`, so no tile is plain while a smaller one is detailed. Drawing what was chosen is only tested, and rounding can split tiles whose size matches `--detail` to ten digits.
-- Adding a tracing to a fitted motif leaves its detailed shapes exactly as they were. That the detailed tiles in the SVG are the same is only tested.
-- Tiles that are joined never get the same shade. Turning shades into colors is only tested.
-- The only change to files is one save, to `--out` or to `--plates`, after the design has been made and checked. A save to `--out` comes after the system has said that this isn't the motif's file, or the tracing's. A save to `--plates` is never allowed to replace a folder, even an empty one. A run that tries to save exits with 0 exactly if the save succeeded. That a failed save leaves the old file, or no part of a folder, is only tested.
-- Of the colors that were found to show, each one but the paper's gets exactly one plate, in order from light to dark, and the plates are refused just if there's no such color. Finding the colors is only tested.
-- The rule for a plate's black picks its own color, the later plates' colors too just with `--reduction`, and never the paper's. So each color is picked last by its own plate, and a reduction never needs what an earlier plate has cut away. Drawing the plates by that rule is only tested.
+- The check on `--sides` and `--meet` accepts counts up to 1,000 exactly when they make a hyperbolic tiling. A design is made with the counts and sizes that were asked for.
+- No two tiles are recorded at the same place, and the design draws each recorded tile exactly once. That the plates do too, and that rounding never takes one tile for two or two for one, are only tested.
+- No recorded tile is under `--smallest`. There's a tile at the center, and a neighbor joined to each side of every tile, unless it would be under that size. That this reaches every large enough tile is only tested.
+- Size alone chooses whether a tile is detailed: it is if it's at least `--detail` wide. So no tile is plain while a smaller one is detailed. Rounding can split tiles whose size matches `--detail` to ten digits.
+- Adding a tracing leaves the motif's detailed shapes exactly as they were. Where the tracing lands is only tested.
+- Neighbors never get the same turn in the lists of inks and grounds. A short list starts again, so their colors can still match.
+- The only change to files is one save, to `--out` or to `--plates`, after the design has been made and checked. A run that tries to save exits with 0 exactly if the save succeeded. That a failed save leaves the old file, or no part of a folder, is only tested.
+- A save to `--out` happens only once the system has said that it isn't the motif's file or the tracing's. A save to `--plates` is never allowed to replace a folder, even an empty one.
+- The list of plates has each color that was found to show, apart from the paper's, exactly once, from light to dark. Finding the colors, and writing a file for each, are only tested.
+- A plate is chosen to be black for its own color, and with `--reduction` for the later plates' colors too, but for no other color, and never for the paper's. So the last plate to ink a color's place is its own, and a reduction never needs what an earlier plate has cut away.
 
-**Checked on every run,** before anything is written: the tiles are joined into one piece, every completed corner has exactly the requested number of tiles, and every unfinished one has fewer. It's proved that the check can't be skipped, and that it passes only if this holds at every corner that the joins make. That it passes for every allowed design is only tested.
+**Checked on every run,** before anything is written: the tiles are joined into one piece, every completed corner has exactly the requested number of tiles, and every unfinished one has fewer. It's proved that the check can't be skipped, and that it misses no corner where tiles are joined. That every allowed design passes it is only tested.
 
 **Only tested**
 - No tile is missing or doubled, and each has the right size. That's compared with a slow model, for every pair of counts up to 12, the largest counts, and generated counts and sizes. It's also compared with the known counts of five tilings. At the finest size allowed, the written tiles are counted a second way, for the default counts in test/ and for six more pairs in slow/.
