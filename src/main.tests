@@ -1254,3 +1254,13 @@ test "a plate cuts back the ink that's buried under a tracing's white" with scen
     expect ink.rings.join([]).all(z => z.length() < 19.0)
   })
 }
+
+test "a small eye doesn't color the plain shape of a thin outline" with scenarios {
+  eyed = `<rect width="80" height="50" fill="none" stroke="black" stroke-width="2"/>`
+    + `<circle cx="60" cy="17" r="3" fill="red"/>`
+  with_tool(() => {
+    write_page("motif.svg", eyed)
+    expect run_command("motif.svg --smallest 90 --detail 200 --plates out")
+      == listing("#f2794b #10263f")
+  })
+}
