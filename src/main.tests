@@ -1,4 +1,5 @@
 // These tests run the real main on a simulated machine.
+import math
 import server/scenarios {
   CommandResult, check_all_or_nothing, check_concurrent, read_file, run_command, write_file,
 }
@@ -1262,5 +1263,58 @@ test "a small eye doesn't color the plain shape of a thin outline" with scenario
     write_page("motif.svg", eyed)
     expect run_command("motif.svg --smallest 90 --detail 200 --plates out")
       == listing("#f2794b #10263f")
+  })
+}
+
+type Texture = spot | line | frame | hatching | stipple | rim | grille
+
+// Returns marks of which just this much area shows, within 30 of the origin.
+fn textured(texture: Texture, area: F64) -> Text {
+  box = "x='-20' y='-20' width='40' height='40'"
+  match texture {
+    :spot => "<circle r='{(area / math.pi).sqrt()}' stroke='none'/>"
+    :line => "<path d='M-20 0H20' stroke-width='{area / 40.0}'/>"
+    :frame => "<rect {box} fill='none' stroke-width='{area / 160.0}'/>"
+    :hatching => {
+      lines = List.filled_by(10, i => "M-20 {4 * i - 20}h40")
+      "<path d='{lines.join("")}' stroke-width='{area / 400.0}'/>"
+    }
+    :stipple => {
+      side = area.sqrt() / 10.0
+      dots = List.filled_by(100, i => "M{i % 10 * 4 - 20} {i / 10 * 4 - 20}h{side}v{side}h-{side}z")
+      "<path d='{dots.join("")}' stroke='none'/>"
+    }
+    :rim => {
+      inner = (1.0 - area / 1600.0).sqrt()
+      "<g stroke='none'><rect {box}/><rect {box} fill='white' transform='scale({inner})'/></g>"
+    }
+    :grille => {
+      bars = List.filled_by(10, i => "M-21 {4 * i - 20}h42v{4.0 - area / 400.0}h-42z")
+      "<g stroke='none'><rect {box}/><path d='{bars.join("")}' fill='white'/></g>"
+    }
+  }
+}
+
+type Area = Int where 1 <= it <= 10
+
+test "the plain shape takes the paint with more area, in any texture and at any turn" (
+  more: (Texture, i16),
+  less: (Texture, i16),
+  size: Area,
+  is_ink_more: Bool,
+  turn: i16,
+) with scenarios {
+  area = 4.0 * F64(size * size)
+  (winner, loser) = if is_ink_more { ("black", "red") } else { ("red", "black") }
+  parts = [(winner, more, 1.11 * area, 0), (loser, less, area, 62)].map(
+    ((color, (texture, tilt), amount, x)) => {
+      place = "translate({x}) rotate({F64(tilt) / 10.0})"
+      "<g fill='{color}' stroke='{color}' transform='{place}'>{textured(texture, amount)}</g>"
+    }
+  )
+
+  with_tool(() => {
+    plain = draw_alone(parts.join(""), "--detail 99 --turn {turn}").motif[0]
+    expect plain.fill == (if is_ink_more { "#0000ff" } else { "#ff0000" }) and plain.opacity == "1"
   })
 }
