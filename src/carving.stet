@@ -43,7 +43,7 @@ pub fn shown_edges(shapes: [Shape]) -> List<Shape>? {
           if span.length() <= clearance { continue }
           if max(span.length(), path.edge_length(span.middle())) < size * short {
             probe.move_to(path.beside(span.middle(), side * size * thin))
-            if top_color(shapes, probe.covering) is none { continue }
+            if top_color(shapes, probe.covering()) is none { continue }
           }
 
           spans.push(span)

@@ -3,6 +3,7 @@
 // where several shapes share one.
 import sorted
 import ./bounds { Bounds }
+import ./cover { Cover, Crossing }
 import ./motif { Shape }
 import ./outline
 import ./plane { Point, point }
@@ -10,9 +11,6 @@ import ./track { Span, Track }
 
 // Shapes are known by their positions in the list that the probe was made from.
 data Edge { start: Point, end: Point, shape: Size }
-
-// `share` is how far along the probe's move the edge is, and `turns` is added to the winding there.
-data Crossing { share: F64, shape: Size, turns: Int }
 
 // A node holds the edges in a range. Its first half is the next node, and its second is `second`.
 data Node { box: Bounds, band: Band, from: Size, to: Size, second: Size? = none }
@@ -47,14 +45,7 @@ const longest_piece = 1.0 / 24.0
 // Boxes are grown by this share of the largest coordinate, so that rounding can't hide an edge.
 const slack = 1e-14
 
-pub type Probe {
-  edges: List<Edge>,
-  nodes: List<Node> = [],
-  is_even_odd: List<Bool>,
-  at: Point,
-  windings: List<Int>,
-  pub readonly covering: List<Size> = [],  // the shapes over it, from back to front
-}
+pub type Probe { edges: List<Edge>, nodes: List<Node> = [], at: Point, over: Cover }
 
 // Makes a probe that notices only the shapes whose positions pass the test.
 pub fn Probe.new(shapes: [Shape], is_noticed: fn(Size) -> Bool) -> Probe {
@@ -70,13 +61,7 @@ pub fn Probe.new(shapes: [Shape], is_noticed: fn(Size) -> Bool) -> Probe {
     }
   }
 
-  var probe = Probe {
-    edges,
-    is_even_odd: shapes.map(shape => shape.is_even_odd),
-    at: plane.direction(1.0) * (2.0 * extent),
-    windings: List.filled(shapes.size, 0),
-  }
-
+  var probe = Probe { edges, at: plane.direction(1.0) * (2.0 * extent), over: Cover(shapes) }
   probe.add_node(0, probe.edges.size, extent * slack)
   probe
 }
@@ -106,6 +91,9 @@ fn Probe.add_node(edit self, from: Size, to: Size, margin: F64) {
   @nodes[number].second = @nodes.size
   @add_node(from + half, to, margin)
 }
+
+// Returns the shapes over the probe, from back to front.
+pub fn Probe.covering(self) -> [Size] { @over.shapes }
 
 pub fn Probe.move_to(edit self, end: Point) {
   @travel(end, (_, _) => {})
@@ -156,13 +144,13 @@ pub fn Probe.spans_where(
 fn Probe.travel(edit self, end: Point, arrive: fn(F64, [Size])) {
   var crossings = List<Crossing>()
   @find_crossings(0, end, edit crossings)
-  crossings.sort_by(crossing => crossing.share)
+  crossings.sort_by(crossing => crossing.at)
   for crossing in crossings {
-    arrive(crossing.share, @covering)
-    @cross(crossing)
+    arrive(crossing.at, @over.shapes)
+    @over.cross(crossing)
   }
 
-  arrive(1.0, @covering)
+  arrive(1.0, @over.shapes)
   @at = end
 }
 
@@ -187,16 +175,6 @@ fn Probe.find_crossings(self, number: Size, end: Point, edit found: List<Crossin
     if (before > 0.0) == (after > 0.0) { continue }
 
     turns = if after > 0.0 { 1 } else { -1 }
-    found.push(Crossing { share: before / (before - after), shape: edge.shape, turns })
+    found.push(Crossing { at: before / (before - after), shape: edge.shape, turns })
   }
-}
-
-fn Probe.cross(edit self, crossing: Crossing) {
-  shape = crossing.shape
-  @windings[shape] += crossing.turns
-  is_covered = outline.is_filled(@windings[shape], @is_even_odd[shape])
-  place = @covering.partition_point(other => other < shape)
-  was_covered = @covering.get(place) == shape
-  if is_covered and not was_covered { @covering.insert(place, shape) }
-  if was_covered and not is_covered { _ = @covering.remove(place) }
 }

@@ -44,5 +44,5 @@ test "a probe notices only the shapes that it's told to" {
   var white = Probe(shapes, number => number == 1), blind = Probe(shapes, _ => false)
   white.move_to(plane.origin)
   blind.move_to(plane.origin)
-  expect white.covering == [1] and blind.covering.is_empty()
+  expect white.covering() == [1] and blind.covering().is_empty()
 }

@@ -3,7 +3,8 @@ import math { pi, tau }
 import ./fading { Group }
 import ./motif { Paint, Shape }
 import ./outline { Ring }
-import ./plane { Point, point }
+import ./plane { Point }
+import ./survey
 
 const sectors = 120
 
@@ -18,7 +19,7 @@ const thinning = 0.25
 pub fn of(shapes: [Shape], shown: [Shape]) -> Shape {
   edge = outermost(shown.flat_map(motif.edge_points))
   ring = outline.simplify(edge, min(roughness, thinning * outline.breadth(edge)))
-  (paint, opacity) = overall_paint(shapes) else (shown[0].paint, opacity_alone(shown[0]))
+  (paint, opacity) = overall_paint(shapes, shown) else (shown[0].paint, opacity_alone(shown[0]))
   Shape { rings: [ring], paint, opacity }
 }
 
@@ -38,45 +39,52 @@ fn outermost(points: [Point]) -> Ring {
 }
 
 // Returns the paint that shows most, other than the ground, and how opaque the motif is on average
-// where it shows. Returns none if the motif is all hairlines.
-fn overall_paint(shapes: [Shape]) -> (Paint, F64)? {
-  var totals = Map<Paint, F64>(), spots = 0
-  for row in -12..=12 {
-    for column in -12..=12 {
-      here = shown_at(shapes, point(F64(column), F64(row)) / 12.5)
-      if not here.is_empty() { spots += 1 }
-      for (paint, share) in here { totals.get_or_insert(paint, 0.0) += share }
-    }
+// where it shows. Returns none if what shows is too thin to have any area.
+fn overall_paint(shapes: [Shape], shown: [Shape]) -> (Paint, F64)? {
+  first = shown[0].paint
+  is_solid = shapes.all(shape => shape.opacity == 1.0 and shape.groups.is_empty())
+  if is_solid and shapes.all(shape => shape.is_white() or shape.paint == first) {
+    return (first, 1.0)
   }
 
+  var amounts = List.filled(shapes.size, 0.0), shown_area = 0.0
+  survey.each_piece(shapes, shown, (area, covering) => {
+    var shows = false
+    each_share(shapes, covering, (number, share) => {
+      amounts[number] += area * share
+      shows = true
+    })
+
+    if shows { shown_area += area }
+  })
+
+  if shown_area == 0.0 { return none }
+
+  var totals = Map<Paint, F64>()
+  for number, shape in shapes { totals.get_or_insert(shape.paint, 0.0) += amounts[number] }
   most = try totals.entry_list().max_by(entry => entry.value)
-  (most.key, totals.values().sum() / F64(spots))
+  (most.key, min(totals.values().sum() / shown_area, 1.0))
 }
 
-// Returns each paint that shows at this point, other than the ground, with its share of the color.
-fn shown_at(shapes: [Shape], z: Point) -> List<(Paint, F64)> {
-  var shown = List<(Paint, F64)>(), uncovered = 1.0
-
+// Given the shapes over a spot, passes on each that shows there and isn't white, with its share of
+// the color.
+fn each_share(shapes: [Shape], covering: [Size], visit: fn(Size, F64)) {
   // Each group that we're in lets a share pass, to the shapes beneath it, whatever its own cover.
-  var open = List<Group>(), passing = List<F64>()
-  for shape in reverse shapes {
-    if not shape.covers(z) { continue }
-
+  var uncovered = 1.0, open: [Group] = [], passing = List<F64>()
+  for number in reverse covering {
+    shape = shapes[number]
     kept = fading.shared(open, shape.groups)
-    uncovered += passing.split_off(kept).sum()
+    uncovered += passing[kept..].sum()
+    passing.truncate(kept)
     for group in shape.groups[kept..] {
       passing.push(uncovered * (1.0 - group.opacity))
       uncovered *= group.opacity
     }
 
     open = shape.groups
-    if not shape.is_white() and uncovered > 0.0 {
-      shown.push((shape.paint, uncovered * shape.opacity))
-    }
+    if not shape.is_white() and uncovered > 0.0 { visit(number, uncovered * shape.opacity) }
 
     uncovered *= 1.0 - shape.opacity
     if uncovered == 0.0 and open.is_empty() { break }
   }
-
-  shown
 }

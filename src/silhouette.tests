@@ -1,4 +1,5 @@
 import colors
+import ./plane { point }
 
 const red = Paint.fixed(colors.rgb(255, 0, 0))
 
