@@ -172,8 +172,16 @@ fn showing(drawn: [Shape]) -> List<Shape> {
 pub fn points_of(shapes: [Shape]) -> List<Point> { shapes.flat_map(shape => shape.rings.join([])) }
 
 fn fitting_scale(shapes: [Shape], tile: CentralTile) -> F64 {
+  // The tile reaches least at the middle of a side, so most points can't be the first to touch it.
+  least_reach = tile.side_middles[0].length()
   var room = F64.infinity()
-  for z in shapes.flat_map(edge_points) { room = min(room, tile.reach(z.angle()) / z.length()) }
+  for shape in shapes {
+    for z in edge_points(shape) {
+      if z.length() * room < least_reach { continue }
+      room = min(room, tile.reach(z.angle()) / z.length())
+    }
+  }
+
   room * fullness
 }
 
@@ -202,8 +210,19 @@ fn View.normalized(self, shapes: [Shape]) -> List<Shape> {
 // Closes in on the center of the smallest circle around the points. A bounding box would put a
 // motif with three or five arms off center.
 fn center_of(points: [Point]) -> Point {
-  var center = points[0]
-  for step in 2..=1000 { center += (farthest(points, center) - center) / F64(step) }
+  var center = points[0], anchor = center, leash = -1.0, outer = List<Point>()
+  for step in 2..=1000 {
+    // While the center stays near the anchor, only the outer points can be the farthest.
+    if center.distance_to(anchor) > leash {
+      anchor = center
+      reach = farthest(points, anchor).distance_to(anchor)
+      leash = reach / 50.0
+      outer = points.filter(z => z.distance_to(anchor) >= reach - 3.0 * leash)
+    }
+
+    center += (farthest(outer, center) - center) / F64(step)
+  }
+
   center
 }
 
