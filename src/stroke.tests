@@ -1,3 +1,6 @@
+import ./printed
+import ./track { Track }
+
 fn covers(rings: [Ring], x: F64, y: F64) -> Bool { outline.winding(rings, point(x, y)) != 0 }
 
 type Coordinate = Int where 0 <= it <= 12
@@ -42,4 +45,38 @@ test "each join reaches as far as it should" {
 test "a line that doubles back is rounded at the turn" {
   rings = Stroke { width: 4.0, join: :round }.outline([point(0.0, 0.0), point(1.0, 0.0)], true)
   expect covers(rings, 2.9, 0.1) and covers(rings, -1.9, 0.1)
+}
+
+type Tenths = Int where 1 <= it <= 60
+type Quarters = Int where 1 <= it <= 4
+
+fn length_of(ring: [Point]) -> F64 { Track(copy ring).whole().length() }
+
+// A longer outline costs time and space in every tile, and shows nothing for it.
+test "a stroke around any bend covers what's near it, with an outline of about its own length" (
+  across: Tenths,
+  width: Tenths,
+  quarters: Quarters,
+  is_round: Bool,
+  is_reversed: Bool,
+) {
+  is_closed = quarters == 4
+  radii = point(F64(across) / 10.0, if is_round { F64(across) / 10.0 } else { 1.0 })
+  var line = List.filled_by(192 * quarters + 1, i => {
+    z = direction(pi / 2.0 * F64(i) / 192.0)
+    point(z.x * radii.x, z.y * radii.y)
+  })
+
+  if is_reversed { line.reverse() }
+
+  half = F64(width) / 10.0
+  rings = Stroke { width: 2.0 * half, cap: :round, join: :round }.outline(line, is_closed)
+  expect rings.sum(ring => length_of(ring)) < 8.0 * (length_of(line) + 2.0 * pi * half)
+
+  there_and_back = line + line.reversed()
+  for step in 0..300 {
+    z = direction(F64(step) * 2.4) * ((half + max(radii.x, radii.y)) * F64(step) / 290.0)
+    gap = printed.distance_to_edge([there_and_back], z)
+    if (gap - half).abs() > 0.01 * half { expect covers(rings, z.x, z.y) == (gap < half) }
+  }
 }
