@@ -13,10 +13,15 @@ pub data Stroke { width: F64 = 1.0, cap: Cap = :butt, join: Join = :miter, miter
 // A turn of less than this many radians is taken as part of a smooth curve.
 const gentle_turn = 0.1
 
+// Inside a bend there's no join to draw, so a polygon that stands for a curve can count as one too.
+const gentle_inner_turn = 0.3
+
+// Between points that are closer than this, a line's direction would be only rounding error.
+fn Stroke.nearest(self) -> F64 { @width * 1e-6 }
+
 // Returns rings that cover the stroke when they're filled by the nonzero rule.
 pub fn Stroke.outline(self, line: [Point], is_closed: Bool) -> List<Ring> {
-  // Between points that all but coincide, the line's direction would be only rounding error.
-  nearest = @width * 1e-6
+  nearest = @nearest()
   var points = Ring()
   for z in line {
     if points.is_empty() or z.distance_to(points[points.size - 1]) > nearest { points.push(z) }
@@ -35,27 +40,66 @@ pub fn Stroke.outline(self, line: [Point], is_closed: Bool) -> List<Ring> {
 }
 
 fn Stroke.closed_edge(self, points: [Point]) -> Ring {
-  var edge = Ring()
-  for i, z in points {
-    edge += @join_at(
-      z,
-      z - points[(i - 1).floor_mod(points.size)],
-      points[(i + 1) % points.size] - z,
-    )
+  joins = List.filled_by(points.size, i => {
+    z = points[i]
+    @join_at(z, z - points[(i - 1).floor_mod(points.size)], points[(i + 1) % points.size] - z)
+  })
+
+  edge = @connected(points + [points[0]], joins + [copy joins[0][..1]])
+  edge[..edge.size - 1]
+}
+
+// Follows the left edge of the line, and goes around its far end.
+fn Stroke.open_edge(self, points: [Point]) -> Ring {
+  last = points.size - 1
+  joins = List<List<Point>>.filled_by(points.size, i => {
+    z = points[i]
+    if i == 0 { return [z + @to_left(points[1] - z)] }
+    if i == last { return [z + @to_left(z - points[i - 1])] }
+    @join_at(z, z - points[i - 1], points[i + 1] - z)
+  })
+
+  // The caps have the two ends.
+  edge = @connected(points, joins)
+  edge[1..edge.size - 1] + @cap_at(points[last], points[last] - points[last - 1])
+}
+
+// Returns the left edge, given its points at each of the line's. Inside a bend that's tighter than
+// the stroke, the edge runs backward, and would empty what lies beyond the bend's centers. So there
+// it follows the centers, and makes a loop the other way round, which fills that.
+fn Stroke.connected(self, points: [Point], joins: [List<Point>]) -> Ring {
+  var edge = Ring(), backward = Ring(), centers = Ring()
+  for i, join in joins {
+    exit = join[join.size - 1]
+    center = if i + 1 < points.size {
+      crossing(points[i], exit, points[i + 1], joins[i + 1][0])
+    } else {
+      none
+    }
+
+    if not backward.is_empty() and (center is none or join.size > 1) {
+      centers.push(join[0])
+      edge.push(backward[0])
+      for part in [centers[..], backward.reversed()[..], centers[..]] { edge.extend(part) }
+      backward.clear()
+      centers.clear()
+    }
+
+    if backward.is_empty() { edge += join }
+    if center is some(z) {
+      backward.push(exit)
+      if centers.last() is not some(last) or z.distance_to(last) > @nearest() { centers.push(z) }
+    }
   }
 
   edge
 }
 
-// Follows the left edge of the line, and goes around its far end.
-fn Stroke.open_edge(self, points: [Point]) -> Ring {
-  var edge = Ring()
-  last = points.size - 1
-  for i in 1..last {
-    edge += @join_at(points[i], points[i] - points[i - 1], points[i + 1] - points[i])
-  }
-
-  edge + @cap_at(points[last], points[last] - points[last - 1])
+// Returns where the ways from a segment's two ends to the stroke's edge cross, if they do.
+fn crossing(start: Point, from_start: Point, end: Point, from_end: Point) -> Point? {
+  along = end - start
+  progress = (from_end - from_start).dot(along) / along.dot(along)
+  if progress < 0.0 { start + (from_start - start) / (1.0 - progress) } else { none }
 }
 
 // Returns the way from the middle of the stroke to its left edge.
@@ -84,10 +128,12 @@ fn Stroke.join_at(self, corner: Point, before: Point, after: Point) -> List<Poin
   miter = corner + left * direction(turn / 2.0) * miter_ratio
 
   if turn < 0.0 {
-    // If the edges don't cross near the corner, a detour through it keeps the overlap filled.
+    // If the edges don't cross near the corner, a detour through it keeps the overlap filled. A
+    // curve would need hundreds of those, so `connected` fills its overlaps all at once.
     overlap = @width / 2.0 * (turn / 2.0).tan().abs()
     is_near = 2.0 * overlap <= min(before.length(), after.length())
-    return if is_near { [miter] } else { [corner + left, corner, corner + next_left] }
+    is_curve = -turn < gentle_inner_turn and max(before.length(), after.length()) < @width / 2.0
+    return if is_near or is_curve { [miter] } else { [corner + left, corner, corner + next_left] }
   }
 
   if turn < gentle_turn { return [miter] }

@@ -80,3 +80,15 @@ test "a stroke around any bend covers what's near it, with an outline of about i
     if (gap - half).abs() > 0.01 * half { expect covers(rings, z.x, z.y) == (gap < half) }
   }
 }
+
+test "a stroke that's wider than its bend is solid beyond the bend's center" {
+  arch = List.filled_by(193, i => direction(pi * F64(i) / 192.0) * 5.0)
+  rings = Stroke { width: 30.0 }.outline(arch, is_closed: false)
+
+  // Each end is square to its last short line, and so is half a degree out.
+  for step in 3..=297 {
+    z = direction(pi * F64(step) / 300.0)
+    expect [19.9, -9.9].all(far => covers(rings, z.x * far, z.y * far))
+    expect not [20.1, -10.1].any(far => covers(rings, z.x * far, z.y * far))
+  }
+}
