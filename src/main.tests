@@ -1318,3 +1318,35 @@ test "the plain shape takes the paint with more area, in any texture and at any 
     expect plain.fill == (if is_ink_more { "#0000ff" } else { "#ff0000" }) and plain.opacity == "1"
   })
 }
+
+test "the parts of a path that cover nothing change nothing" with scenarios {
+  (built, plain) = each(
+    (`fill-rule="evenodd" d="M0 0H50V30H0Z M10 0H50V30H10Z"`, `d="M0 0H10V30H0Z"`),
+    (`d="M0 0H10H100H10V10H0Z"`, `d="M0 0H10V10H0Z"`),
+  )
+  detail = each("--detail 1", "--detail 99")
+  with_tool(() => {
+    expect draw_alone("<path {built}/>", detail) == draw_alone("<path {plain}/>", detail)
+  })
+}
+
+test "a path that cancels itself is refused, as a motif or as a tracing" with scenarios {
+  with_tool(() => {
+    write_page("void.svg", `<path fill-rule="evenodd" d="M0 0H50V30H0Z M0 0H50V30H0Z"/>`)
+    expect run_command("{each("", "--plain")} void.svg --smallest 90")
+      == refusal(1, "void.svg: it draws nothing, or only white")
+  })
+}
+
+test "a tracing lands on a square as if its spike weren't there" with scenarios {
+  with_tool(() => {
+    write_page("motif.svg", `<path d="M0 0H10H100H10V10H0Z"/>`)
+    write_page(
+      "plain.svg",
+      `<rect x="2" y="2" width="6" height="6" fill="blue"/>`
+        + `<rect x="50" y="-5" width="10" height="10" fill="red"/>`,
+    )
+    design = "motif.svg --plain plain.svg --smallest 90 --detail 200 --ink black --ground white"
+    expect run_command("{design} --plates out") == listing("#0000ff")
+  })
+}
