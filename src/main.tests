@@ -10,6 +10,7 @@ import ./pattern { Count }
 import ./plane { direction, point }
 import ./printed { Mix, Print, mix_at, pure_colors }
 import ./sketch { Mark, Sketch }
+import ./splines { Nodes, Spline }
 
 const wedge = `<svg><path fill="red" d="M0 0L9 2L0 4Z"/></svg>`
 
@@ -1348,5 +1349,71 @@ test "a tracing lands on a square as if its spike weren't there" with scenarios 
     )
     design = "motif.svg --plain plain.svg --smallest 90 --detail 200 --ink black --ground white"
     expect run_command("{design} --plates out") == listing("#0000ff")
+  })
+}
+
+type Stop = Int where 0 <= it <= 4
+type Tour = List<(Stop, Stop)> where 2 <= it.size <= 4
+
+// Each tour goes across and then down to each of its stops, so its edges often run over others.
+test "a path prints as just what it covers, however it's built" (
+  tours: List<Tour>,
+  is_even_odd: Bool,
+  degrees: i8,
+) with scenarios {
+  rings = tours.map(tour => {
+    List
+      .filled_by(tour.size, i => [tour[i], (tour[(i + 1) % tour.size].0, tour[i].1)])
+      .flat_map(pair => pair.map(((x, y)) => point(F64(x), F64(y))))
+  })
+
+  steps = rings.map(ring => "M{ring.map(z => "{z.x} {z.y}").join(" ")}Z").join("")
+  rule = if is_even_odd { "evenodd" } else { "nonzero" }
+  built = turned(degrees, "<path fill-rule='{rule}' d='{steps}'/>")
+  filled = printed.Outline { rings, fill: "", opacity: "1", is_even_odd }
+  cells = sketch.cells().filter(z => filled.covers(z))
+  squares = cells.map(z => "<path d='M{z.x - 0.5} {z.y - 0.5}h1v1h-1z'/>").join("")
+  with_tool(() => {
+    if cells.is_empty() {
+      write_page("void.svg", built)
+      expect run_command("void.svg") == refusal(1, "void.svg: it draws nothing, or only white")
+      return
+    }
+
+    // The same spots are filled, and no edge is left anywhere else, for a browser to show.
+    [path] = draw_alone(built).motif else panic("there's one path")
+    expected = draw_alone(turned(degrees, squares)).motif.flat_map(square => square.rings)
+    is_near = 0.003
+    for z in path.rings.flat_map(ring => outline.subdivided(ring, 0.01)) {
+      expect printed.distance_to_edge(expected, z) < is_near
+    }
+
+    for step in 0..200 {
+      z = direction(F64(step) * 2.4) * (F64(step) / 500.0)
+      if printed.distance_to_edge(expected, z) > is_near {
+        expect path.covers(z) == (outline.winding(expected, z) != 0)
+      }
+    }
+  })
+}
+
+test "a curve that a path goes over twice covers nothing, wherever its nodes are" (
+  curve: Spline,
+  first: Nodes,
+  second: Nodes,
+  is_spike: Bool,
+  degrees: i8,
+) with scenarios {
+  wedge_steps = "M0 0L-9 2L-1 6Z"
+  path = if is_spike {
+    "d='M0 0{curve.steps(first)}{curve.steps(second, is_reversed: true)}L-9 2L-1 6Z'"
+  } else {
+    "fill-rule='evenodd' d='{wedge_steps}M0 0{curve.steps(first)}ZM0 0{curve.steps(second)}Z'"
+  }
+
+  detail = each("--detail 1", "--detail 99")
+  with_tool(() => {
+    expect draw_alone(turned(degrees, "<path {path}/>"), detail).motif.map(own => copy own.rings)
+      == [[only_ring(draw_alone(turned(degrees, "<path d='{wedge_steps}'/>"), detail))]]
   })
 }
