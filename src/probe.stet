@@ -1,42 +1,13 @@
 // A point that moves over some shapes, and keeps track of which ones cover it, by counting the
 // edges that it crosses. It follows an outline a hair to one side, so it's never on an edge, even
 // where several shapes share one.
-import sorted
-import ./bounds { Bounds }
+import ./bounds
 import ./cover { Cover, Crossing }
+import ./edge_tree { Edge, EdgeTree }
 import ./motif { Shape }
 import ./outline
 import ./plane { Point, point }
 import ./track { Span, Track }
-
-// Shapes are known by their positions in the list that the probe was made from.
-data Edge { start: Point, end: Point, shape: Size }
-
-// A node holds the edges in a range. Its first half is the next node, and its second is `second`.
-data Node { box: Bounds, band: Band, from: Size, to: Size, second: Size? = none }
-
-// The points whose cross product with `along` is in a range. It fits slanting hatching as no box
-// can.
-data Band { along: Point, low: F64, high: F64 }
-
-fn Band.around(edges: [Edge], margin: F64) -> Band {
-  along = if edges.first() is some(edge) { edge.end - edge.start } else { plane.origin }
-  var low = F64.infinity(), high = -F64.infinity()
-  for edge in edges {
-    (start, end) = (along.cross(edge.start), along.cross(edge.end))
-    low = min(low, min(start, end))
-    high = max(high, max(start, end))
-  }
-
-  Band { along, low: low - margin * along.length(), high: high + margin * along.length() }
-}
-
-fn Band.meets(self, start: Point, end: Point) -> Bool {
-  (first, last) = (@along.cross(start), @along.cross(end))
-  max(first, last) >= @low and min(first, last) <= @high
-}
-
-const edges_per_leaf = 8
 
 // A long, slanting edge would have a box that's mostly empty, so it's cut into pieces that are at
 // most this share of its ring's size.
@@ -45,7 +16,8 @@ const longest_piece = 1.0 / 24.0
 // Boxes are grown by this share of the largest coordinate, so that rounding can't hide an edge.
 const slack = 1e-14
 
-pub type Probe { edges: List<Edge>, nodes: List<Node> = [], at: Point, over: Cover }
+// Shapes are known by their positions in the list that the probe was made from.
+pub type Probe { edges: EdgeTree, at: Point, over: Cover }
 
 // Makes a probe that notices only the shapes whose positions pass the test.
 pub fn Probe.new(shapes: [Shape], is_noticed: fn(Size) -> Bool) -> Probe {
@@ -55,41 +27,17 @@ pub fn Probe.new(shapes: [Shape], is_noticed: fn(Size) -> Bool) -> Probe {
     for ring in shape.rings {
       points = outline.subdivided(ring, bounds.around(ring).diagonal() * longest_piece)
       for i, start in points {
-        edges.push(Edge { start, end: points[(i + 1) % points.size], shape: number })
+        edges.push(Edge { start, end: points[(i + 1) % points.size], owner: number })
         extent = max(extent, start.length())
       }
     }
   }
 
-  var probe = Probe { edges, at: plane.direction(1.0) * (2.0 * extent), over: Cover(shapes) }
-  probe.add_node(0, probe.edges.size, extent * slack)
-  probe
-}
-
-fn Probe.add_node(edit self, from: Size, to: Size, margin: F64) {
-  var box = bounds.empty, starts = bounds.empty
-  for edge in @edges[from..to] {
-    box = box.with(edge.start).with(edge.end)
-    starts = starts.with(edge.start)
+  Probe {
+    edges: EdgeTree(edges, List.filled(shapes.size, extent * slack)),
+    at: plane.direction(1.0) * (2.0 * extent),
+    over: Cover(shapes),
   }
-
-  number = @nodes.size
-  @nodes.push(Node {
-    box: box.grown(margin),
-    band: Band.around(@edges[from..to], margin),
-    from,
-    to,
-  })
-
-  if to - from <= edges_per_leaf { return }
-
-  size = starts.high - starts.low
-  axis = if size.x > size.y { point(1.0, 0.0) } else { point(0.0, 1.0) }
-  half = (to - from) / 2
-  sorted.select_nth(edit @edges[from..to], half, (a, b) => a.start.dot(axis) < b.start.dot(axis))
-  @add_node(from, from + half, margin)
-  @nodes[number].second = @nodes.size
-  @add_node(from + half, to, margin)
 }
 
 // Returns the shapes over the probe, from back to front.
@@ -142,8 +90,7 @@ pub fn Probe.spans_where(
 
 // Calls `arrive` just before each crossing, and at the end, with the share of the way that's done.
 fn Probe.travel(edit self, end: Point, arrive: fn(F64, [Size])) {
-  var crossings = List<Crossing>()
-  @find_crossings(0, end, edit crossings)
+  var crossings = @crossings_to(end)
   crossings.sort_by(crossing => crossing.at)
   for crossing in crossings {
     arrive(crossing.at, @over.shapes)
@@ -154,27 +101,22 @@ fn Probe.travel(edit self, end: Point, arrive: fn(F64, [Size])) {
   @at = end
 }
 
-fn Probe.find_crossings(self, number: Size, end: Point, edit found: List<Crossing>) {
-  node = @nodes[number]
-  if not (node.band.meets(@at, end) and node.box.meets(@at, end)) { return }
-
-  if node.second is some(second) {
-    @find_crossings(number + 1, end, edit found)
-    @find_crossings(second, end, edit found)
-    return
-  }
+fn Probe.crossings_to(self, end: Point) -> List<Crossing> {
+  var found = List<Crossing>()
 
   // Each point is put on one side of a line or the other, and never on it. So if the probe passes
   // right through a corner, or stops right on an edge, that still counts just once.
   way = end - @at
-  for edge in @edges[node.from..node.to] {
-    if (way.cross(edge.start - @at) > 0.0) == (way.cross(edge.end - @at) > 0.0) { continue }
+  @edges.each_near(@at, end, edge => {
+    if (way.cross(edge.start - @at) > 0.0) == (way.cross(edge.end - @at) > 0.0) { return }
 
     along = edge.end - edge.start
     (before, after) = (along.cross(@at - edge.start), along.cross(end - edge.start))
-    if (before > 0.0) == (after > 0.0) { continue }
+    if (before > 0.0) == (after > 0.0) { return }
 
     turns = if after > 0.0 { 1 } else { -1 }
-    found.push(Crossing { at: before / (before - after), shape: edge.shape, turns })
-  }
+    found.push(Crossing { at: before / (before - after), shape: edge.owner, turns })
+  })
+
+  found
 }

@@ -1,0 +1,86 @@
+// Straight edges, sorted into a tree of boxes so that those near a line can be found quickly.
+import sorted
+import ./bounds { Bounds }
+import ./plane { Point, point }
+
+// `owner` says what the edge belongs to, in whatever way suits the caller.
+pub data Edge { start: Point, end: Point, owner: Size }
+
+// A node holds the edges in a range. Its first half is the next node, and its second is `second`.
+data Node { box: Bounds, band: Band, from: Size, to: Size, second: Size? = none }
+
+// The points whose cross product with `along` is in a range. It fits slanting hatching as no box
+// can.
+data Band { along: Point, low: F64, high: F64 }
+
+fn Band.around(edges: [Edge], margin: F64) -> Band {
+  along = if edges.first() is some(edge) { edge.end - edge.start } else { plane.origin }
+  var low = F64.infinity(), high = -F64.infinity()
+  for edge in edges {
+    (start, end) = (along.cross(edge.start), along.cross(edge.end))
+    low = min(low, min(start, end))
+    high = max(high, max(start, end))
+  }
+
+  Band { along, low: low - margin * along.length(), high: high + margin * along.length() }
+}
+
+fn Band.meets(self, start: Point, end: Point) -> Bool {
+  (first, last) = (@along.cross(start), @along.cross(end))
+  max(first, last) >= @low and min(first, last) <= @high
+}
+
+const edges_per_leaf = 8
+
+pub type EdgeTree { edges: List<Edge>, nodes: List<Node> = [] }
+
+// An edge is to be found by any line that comes within its owner's margin of it.
+pub fn EdgeTree.new(take edges: List<Edge>, margins: [F64]) -> EdgeTree {
+  var tree = EdgeTree { edges }
+  tree.add_node(0, tree.edges.size, margins)
+  tree
+}
+
+fn EdgeTree.add_node(edit self, from: Size, to: Size, margins: [F64]) {
+  var box = bounds.empty, starts = bounds.empty, margin = 0.0
+  for edge in @edges[from..to] {
+    box = box.with(edge.start).with(edge.end)
+    starts = starts.with(edge.start)
+    margin = max(margin, margins[edge.owner])
+  }
+
+  number = @nodes.size
+  @nodes.push(Node {
+    box: box.grown(margin),
+    band: Band.around(@edges[from..to], margin),
+    from,
+    to,
+  })
+
+  if to - from <= edges_per_leaf { return }
+
+  size = starts.high - starts.low
+  axis = if size.x > size.y { point(1.0, 0.0) } else { point(0.0, 1.0) }
+  half = (to - from) / 2
+  sorted.select_nth(edit @edges[from..to], half, (a, b) => a.start.dot(axis) < b.start.dot(axis))
+  @add_node(from, from + half, margins)
+  @nodes[number].second = @nodes.size
+  @add_node(from + half, to, margins)
+}
+
+// Passes on each edge that's near the line between two points, and some others.
+pub fn EdgeTree.each_near(self, start: Point, end: Point, visit: fn(Edge)) {
+  @search(0, start, end, visit)
+}
+
+fn EdgeTree.search(self, number: Size, start: Point, end: Point, visit: fn(Edge)) {
+  node = @nodes[number]
+  if not (node.band.meets(start, end) and node.box.meets(start, end)) { return }
+
+  if node.second is some(second) {
+    @search(number + 1, start, end, visit)
+    @search(second, start, end, visit)
+  } else {
+    for edge in @edges[node.from..node.to] { visit(edge) }
+  }
+}
