@@ -81,6 +81,9 @@ const grain = 5e-5
 // Rounding can move a point by this share of the drawing's largest coordinate.
 pub const rounding = 1e-12
 
+// Beyond this, squared distances could overflow. It also catches what has overflowed already.
+pub fn is_workable(z: Point) -> Bool { z.length() < 1e150 }
+
 // Centers what shows of the shapes in the tile, turns it clockwise, and scales it to fill the tile.
 pub fn Motif.fit(drawn: [Shape], tile: CentralTile, turn_in_degrees: F64) -> Motif {
   kept = showing(drawn)
@@ -154,8 +157,7 @@ fn confined(take shapes: List<Shape>, tile: CentralTile, filled: F64) -> List<Sh
 // Leaves out what would take up room in the tile and show nothing: outlines that have no area, such
 // as an editor's stray points, and white that has nothing under it, such as a page's background.
 fn showing(drawn: [Shape]) -> List<Shape> {
-  // Beyond this, squared distances could overflow. It also catches what has overflowed already.
-  if not points_of(drawn).all(z => z.length() < 1e150) { fail Unfit.too_large }
+  if not points_of(drawn).all(is_workable) { fail Unfit.too_large }
 
   points = points_of(colored(drawn))
   extent = points.map(z => z.length()).max_by(length => length) else fail Unfit.blank

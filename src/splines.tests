@@ -13,7 +13,8 @@ pub type Spline = cubic(Handle, Handle) | arc(Radius, is_large: Bool)
 // Returns the path's steps, with a node at each of these percents of the way. They're rounded to
 // four places, as an editor might.
 pub fn Spline.steps(self, nodes: [Percent], is_reversed: Bool = false) -> Text {
-  var stops = Set.of(nodes.map(node => Int(node)) + [0, 100]).keys().sorted().map(n => F64(n) / 100.0)
+  var stops =
+    Set.of(nodes.map(node => Int(node)) + [0, 100]).keys().sorted().map(n => F64(n) / 100.0)
   if is_reversed { stops.reverse() }
   List.filled_by(stops.size - 1, i => @step(stops[i], stops[i + 1])).join("")
 }

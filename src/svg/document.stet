@@ -8,6 +8,7 @@ import ./style { Style }
 import ./xml_syntax { Namespaces }
 import ../fading
 import ../motif { Shape }
+import ../retracing
 
 // An element whose end tag is still to come. It has no style if nothing in it is drawn. A note is a
 // title, a description or metadata, or anything inside one of those.
@@ -107,7 +108,9 @@ fn painted(subpaths: [Subpath], own: Style) -> List<Shape> {
   var shapes = List<Shape>()
   if own.fill is some(source) {
     (paint, alpha) = own.paint_of(source)
-    rings = subpaths.filter(each => each.points.size > 2).map(each => copy each.points)
+    filled = subpaths.filter(each => each.points.size > 2)
+    rings = retracing.removed(filled.map(each => each.segments()), own.is_even_odd)
+      else filled.map(each => copy each.points)
     opacity = alpha * own.fill_opacity
     shapes.push(Shape { rings, paint, opacity, is_even_odd: own.is_even_odd })
   }

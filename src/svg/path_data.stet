@@ -3,8 +3,13 @@ import math { tau }
 import scan { Scanner }
 import ./numbers { Unreadable }
 import ../plane { Point, direction, origin, point }
+import ../segment { Segment }
 
-pub data Subpath { points: List<Point>, is_closed: Bool = false }
+// `bulges` has one for each line, as far as the last that's part of a curve.
+pub data Subpath { points: List<Point>, is_closed: Bool = false, bulges: List<Point> = [] }
+
+// Returns its lines, ending with the one that goes back to its start.
+pub fn Subpath.segments(self) -> List<Segment> { segment.around(@points, @bulges) }
 
 // With this many lines, a curve as large as the page strays by about a hundredth of a millimeter.
 const lines_per_curve = 48
@@ -98,6 +103,16 @@ fn Reader.line_to(edit self, end: Point) {
   @at = end
 }
 
+// Draws lines to every second point of a curve, and notes how far each is from the point it skips.
+fn Reader.follow(edit self, curve: [Point]) {
+  for end in 2..curve.size by 2 {
+    @line_to(curve[end])
+    edit current = @subpaths[@subpaths.size - 1]
+    current.bulges.grow_to(current.points.size - 2, origin)
+    current.bulges.push(curve[end - 1] - (curve[end - 2] + curve[end]) / 2.0)
+  }
+}
+
 fn Reader.read_cubic(edit self, first: Point, base: Point) {
   second = @read_point(base)
   @curve_to(first, second, @read_point(base))
@@ -112,13 +127,11 @@ fn Reader.read_quadratic(edit self, control: Point, base: Point) {
 
 fn Reader.curve_to(edit self, first: Point, second: Point, end: Point) {
   start = @at
-  for line in 1..lines_per_curve {
-    t = F64(line) / F64(lines_per_curve)
+  @follow(List.filled_by(2 * lines_per_curve + 1, half => {
+    t = F64(half) / F64(2 * lines_per_curve)
     s = 1.0 - t
-    @line_to((start * s + first * (3.0 * t)) * (s * s) + (second * (3.0 * s) + end * t) * (t * t))
-  }
-
-  @line_to(end)
+    (start * s + first * (3.0 * t)) * (s * s) + (second * (3.0 * s) + end * t) * (t * t)
+  }))
 }
 
 fn Reader.read_arc(edit self, base: Point) {
@@ -137,10 +150,10 @@ fn Reader.read_arc(edit self, base: Point) {
   minor_sweep = 2.0 * min(half_chord.length(), 1.0).asin()
   sweep = if is_large { tau - minor_sweep } else { minor_sweep }
   half_angle = (if is_clockwise { sweep } else { -sweep }) / 2.0
-  for line in 1..lines_per_arc {
-    offset = plane.along_arc(half_chord * 2.0, half_angle, F64(line) / F64(lines_per_arc))
-    @line_to(start + point(offset.x * radii.x.abs(), offset.y * radii.y.abs()) * tilt)
-  }
+  between = List.filled_by(2 * lines_per_arc - 1, half => {
+    offset = plane.along_arc(half_chord * 2.0, half_angle, F64(half + 1) / F64(2 * lines_per_arc))
+    start + point(offset.x * radii.x.abs(), offset.y * radii.y.abs()) * tilt
+  })
 
-  @line_to(end)
+  @follow([start] + between + [end])
 }

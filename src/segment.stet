@@ -1,0 +1,40 @@
+// The short lines that curves are drawn as, with how far each falls from its curve.
+import ./outline
+import ./plane { Point, origin }
+
+// `bulge` is the way from the line's middle to the curve's. A straight edge has none.
+pub data Segment { start: Point, end: Point, bulge: Point = origin }
+
+// Returns a ring's segments. Those after the last of the bulges are straight.
+pub fn around(ring: [Point], bulges: [Point] = []) -> List<Segment> {
+  List.filled_by(ring.size, i => {
+    Segment { start: ring[i], end: ring[(i + 1) % ring.size], bulge: bulges.get(i) else origin }
+  })
+}
+
+pub fn Segment.is_curved(self) -> Bool { @bulge != origin }
+
+pub fn Segment.length(self) -> F64 { @start.distance_to(@end) }
+
+// Returns the point that's some share of the way along the curve. So short a piece is a parabola.
+pub fn Segment.at(self, share: F64) -> Point {
+  @start + (@end - @start) * share + @bulge * (4.0 * share * (1.0 - share))
+}
+
+// Returns how far the curve is from the line.
+pub fn Segment.stray(self) -> F64 {
+  if @is_curved() { outline.distance_to_segment(@at(0.5), @start, @end) } else { 0.0 }
+}
+
+// Returns the share of the way at which the curve comes nearest to a point that's close to it.
+pub fn Segment.share_nearest(self, z: Point) -> F64 {
+  var share = 0.5
+  for _ in 0..6 {
+    heading = @end - @start + @bulge * (4.0 - 8.0 * share)
+    speed = heading.dot(heading)
+    if speed == 0.0 { break }
+    share = (share + (z - @at(share)).dot(heading) / speed).clamp(0.0, 1.0)
+  }
+
+  share
+}
