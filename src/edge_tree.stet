@@ -7,14 +7,20 @@ import ./plane { Point, point }
 pub data Edge { start: Point, end: Point, owner: Size }
 
 // A node holds the edges in a range. Its first half is the next node, and its second is `second`.
-data Node { box: Bounds, band: Band, from: Size, to: Size, second: Size? = none }
+data Node {
+  from: Size,
+  to: Size,
+  box: Bounds = bounds.empty,
+  band: Band? = none,
+  second: Size? = none,
+}
 
 // The points whose cross product with `along` is in a range. It fits slanting hatching as no box
 // can.
 data Band { along: Point, low: F64, high: F64 }
 
 fn Band.around(edges: [Edge], margin: F64) -> Band {
-  along = if edges.first() is some(edge) { edge.end - edge.start } else { plane.origin }
+  along = edges[0].end - edges[0].start
   var low = F64.infinity(), high = -F64.infinity()
   for edge in edges {
     (start, end) = (along.cross(edge.start), along.cross(edge.end))
@@ -32,40 +38,56 @@ fn Band.meets(self, start: Point, end: Point) -> Bool {
 
 const edges_per_leaf = 8
 
+// A band is only worth finding for edges that are longer than this share of their box.
+const banded_from = 1.0 / 32.0
+
 pub type EdgeTree { edges: List<Edge>, nodes: List<Node> = [] }
 
 // An edge is to be found by any line that comes within its owner's margin of it.
 pub fn EdgeTree.new(take edges: List<Edge>, margins: [F64]) -> EdgeTree {
   var tree = EdgeTree { edges }
-  tree.add_node(0, tree.edges.size, margins)
+  _ = tree.add_node(0, tree.edges.size, margins)
   tree
 }
 
-fn EdgeTree.add_node(edit self, from: Size, to: Size, margins: [F64]) {
-  var box = bounds.empty, starts = bounds.empty, margin = 0.0
-  for edge in @edges[from..to] {
-    box = box.with(edge.start).with(edge.end)
-    starts = starts.with(edge.start)
-    margin = max(margin, margins[edge.owner])
+// Returns the largest margin among the node's edges.
+fn EdgeTree.add_node(edit self, from: Size, to: Size, margins: [F64]) -> F64 {
+  number = @nodes.size
+  @nodes.push(Node { from, to })
+  var box = bounds.empty, margin = 0.0
+  if to - from <= edges_per_leaf {
+    for edge in @edges[from..to] {
+      box = box.with(edge.start).with(edge.end)
+      margin = max(margin, margins[edge.owner])
+    }
+
+    box = box.grown(margin)
+  } else {
+    axis = longer_axis(@edges[from..to])
+    half = (to - from) / 2
+    sorted.select_nth(edit @edges[from..to], half, (a, b) => a.start.dot(axis) < b.start.dot(axis))
+    margin = @add_node(from, from + half, margins)
+    second = @nodes.size
+    margin = max(margin, @add_node(from + half, to, margins))
+    @nodes[number].second = second
+    box = @nodes[number + 1].box.with(@nodes[second].box.low).with(@nodes[second].box.high)
   }
 
-  number = @nodes.size
-  @nodes.push(Node {
-    box: box.grown(margin),
-    band: Band.around(@edges[from..to], margin),
-    from,
-    to,
-  })
+  edit node = @nodes[number]
+  node.box = box
+  if from < to and @edges[from].start.distance_to(@edges[from].end) > box.diagonal() * banded_from {
+    node.band = Band.around(@edges[from..to], margin)
+  }
 
-  if to - from <= edges_per_leaf { return }
+  margin
+}
 
+// A few of the edges are enough to tell which way they're spread.
+fn longer_axis(edges: [Edge]) -> Point {
+  var starts = bounds.empty
+  for sample in 0..16 { starts = starts.with(edges[sample * edges.size / 16].start) }
   size = starts.high - starts.low
-  axis = if size.x > size.y { point(1.0, 0.0) } else { point(0.0, 1.0) }
-  half = (to - from) / 2
-  sorted.select_nth(edit @edges[from..to], half, (a, b) => a.start.dot(axis) < b.start.dot(axis))
-  @add_node(from, from + half, margins)
-  @nodes[number].second = @nodes.size
-  @add_node(from + half, to, margins)
+  if size.x > size.y { point(1.0, 0.0) } else { point(0.0, 1.0) }
 }
 
 // Passes on each edge that's near the line between two points, and some others.
@@ -75,7 +97,8 @@ pub fn EdgeTree.each_near(self, start: Point, end: Point, visit: fn(Edge)) {
 
 fn EdgeTree.search(self, number: Size, start: Point, end: Point, visit: fn(Edge)) {
   node = @nodes[number]
-  if not (node.band.meets(start, end) and node.box.meets(start, end)) { return }
+  if node.band is some(band) and not band.meets(start, end) { return }
+  if not node.box.meets(start, end) { return }
 
   if node.second is some(second) {
     @search(number + 1, start, end, visit)

@@ -1322,7 +1322,10 @@ test "the plain shape takes the paint with more area, in any texture and at any 
 
 test "the parts of a path that cover nothing change nothing" with scenarios {
   (built, plain) = each(
-    (`fill-rule="evenodd" d="M0 0H50V30H0Z M10 0H50V30H10Z"`, `fill-rule="evenodd" d="M0 0H10V30H0Z"`),
+    (
+      `fill-rule="evenodd" d="M0 0H50V30H0Z M10 0H50V30H10Z"`,
+      `fill-rule="evenodd" d="M0 0H10V30H0Z"`,
+    ),
     (`d="M0 0H10H100H10V10H0Z"`, `d="M0 0H10V10H0Z"`),
   )
   detail = each("--detail 1", "--detail 99")
