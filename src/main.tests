@@ -1420,3 +1420,26 @@ test "a curve that a path goes over twice covers nothing, wherever its nodes are
       == [[only_ring(draw_alone(turned(degrees, "<path d='{wedge_steps}'/>"), detail))]]
   })
 }
+
+const hidden_bowl = `<path d="M0 0C0 30 22.5 45 45 45C67.5 45 90 30 90 0Z"/>`
+  + `<path d="M0 0C0 60 90 60 90 0Z" fill="white"/>`
+
+test "a bowl that's hidden by itself with one node less counts for nothing" with scenarios {
+  dot = `<circle cx="45" cy="10" r="8"/>`
+  detail = each("--detail 1", "--detail 99")
+  with_tool(() => {
+    expect draw_alone(hidden_bowl + dot, detail).motif.last() == draw_alone(dot, detail).motif[0]
+
+    write_page("bowl.svg", hidden_bowl)
+    expect run_command("bowl.svg --smallest 90")
+      == refusal(1, "bowl.svg: it draws nothing, or only white")
+  })
+}
+
+test "a thin rim that really shows gets its plate" with scenarios {
+  with_tool(() => {
+    write_page("rim.svg", `<circle r="50"/><circle r="49.8" fill="white"/>`)
+    expect run_command("rim.svg --smallest 90 --ink black --ground white --plates out")
+      == listing("#000000")
+  })
+}
