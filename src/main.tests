@@ -3,6 +3,7 @@ import math
 import server/scenarios {
   CommandResult, check_all_or_nothing, check_concurrent, read_file, run_command, write_file,
 }
+import ./bounds
 import ./marks as margin_marks
 import ./model
 import ./outline { Ring }
@@ -1441,5 +1442,110 @@ test "a thin rim that really shows gets its plate" with scenarios {
     write_page("rim.svg", `<circle r="50"/><circle r="49.8" fill="white"/>`)
     expect run_command("rim.svg --smallest 90 --ink black --ground white --plates out")
       == listing("#000000")
+  })
+}
+
+table Covering | attributes: Str {
+  filled       | "stroke='none'"
+  thin_line    | "fill='none' stroke-width='.5'"
+  broad_line   | "fill='none' stroke-width='6'"
+  rounded      | "stroke-width='9' stroke-linecap='round' stroke-linejoin='round'"
+}
+
+fn painted_curve(curve: Spline, nodes: Nodes, covering: Covering, color: Str) -> Text {
+  path = "<path {covering.attributes} d='M0 0{curve.steps(nodes)}'/>"
+  "<g fill='{color}' stroke='{color}'>{path}</g>"
+}
+
+test "a curve that white hides counts for nothing, wherever the nodes of either are" (
+  curve: Spline,
+  under: Nodes,
+  over: Nodes,
+  covering: Covering,
+  dot: (u8, i8),
+  degrees: i8,
+) with scenarios {
+  // Around a sharp bend a stroke gets its join, so there its outline does depend on the nodes.
+  if covering != :filled and not curve.is_gentle() { return }
+
+  hidden =
+    painted_curve(curve, under, covering, "red") + painted_curve(curve, over, covering, "white")
+  spot = "<path d='M{dot.0 / 2} {dot.1 / 2}l9 2-8 4z'/>"
+  detail = each("--detail 1", "--detail 99")
+  with_tool(() => {
+    alone = draw_alone(turned(degrees, spot), detail).motif
+    beside = draw_alone(turned(degrees, hidden + spot), detail).motif
+    expect beside.filter(path => path.fill == alone[0].fill) == alone
+    expect run_command("motif.svg --smallest 90 --ground white --plates out") == listing("#f2794b")
+
+    write_page("hidden.svg", turned(degrees, hidden))
+    expect run_command("hidden.svg") == refusal(1, "hidden.svg: it draws nothing, or only white")
+  })
+}
+
+type Degrees = Int where 0 <= it < 360
+
+test "a dot that touches the inside of a white circle is hidden, whatever its size" (
+  size: Radius,
+  at: Degrees,
+  is_stroke: Bool,
+) with scenarios {
+  radius = F64(size * size) / 4.0
+  center = direction(F64(at).to_radians()) * (50.0 - radius)
+  over = if is_stroke {
+    "<path d='M0 0z' stroke='white' stroke-width='100' stroke-linecap='round'/>"
+  } else {
+    "<circle r='50' fill='white'/>"
+  }
+
+  with_tool(() => {
+    write_page("hidden.svg", "<circle cx='{center.x}' cy='{center.y}' r='{radius}'/>{over}")
+    expect run_command("hidden.svg") == refusal(1, "hidden.svg: it draws nothing, or only white")
+  })
+}
+
+// Returns the width and height of what the central tile's plain shape covers, in millimeters.
+fn plain_size(body: Str) -> plane.Point {
+  box = bounds.around(only_ring(draw_alone(body, "--detail 99")))
+  (box.high - box.low) * 150.0
+}
+
+test "the part of a curve that white hides counts for nothing, though the rest shows" (
+  under: Nodes,
+  over: Nodes,
+  curve_is_round: Bool,
+) with scenarios {
+  curve: Spline = if curve_is_round { :arc(50, true) } else { :cubic((0, 6), (9, 6)) }
+  base = if curve_is_round { "l-9 6H9Z" } else { "l-9-6H9Z" }
+  ink = "<path d='M0 0{curve.steps(under)}{base}'/>"
+  white = "<path d='M0 0{curve.steps(over)}Z' fill='white'/>"
+  with_tool(() => {
+    expect plain_size(ink + white).distance_to(plain_size("<path d='M0 0H90{base}'/>")) < 1.5
+  })
+}
+
+test "a rim counts if it's as thick as README.md says, and a hairline however thin" with scenarios {
+  bowl = "d='M0 0C0 60 90 60 90 0'"
+  (thin, solid) = each(
+    ("{round}<circle r='49.98' fill='white'/>", round),
+    (
+      "<path {bowl} stroke='black' stroke-width='.4'/><path {bowl} fill='white'/>",
+      "<path {bowl}/>",
+    ),
+    ("<path {bowl} fill='white' stroke='black' stroke-width='.01'/>", "<path {bowl}/>"),
+    (
+      "<rect width='99' height='9'/><path d='M.001 0H98.999V8.999H.001' fill='white'/>",
+      "<rect width='99' height='9'/>",
+    ),
+  )
+  dot = "<circle cx='20' cy='5' r='2'/><circle cx='20' cy='5' r='1' fill='white'/>"
+  with_tool(() => {
+    // The dot's size shows the scale.
+    sizes = [thin, solid].map(body => {
+      [.., ink, _] = draw_alone(body + dot).motif else panic("the dot is missing")
+      bounds.around(ink.rings[0]).diagonal()
+    })
+
+    expect (sizes[0] / sizes[1]).is_near(1.0, 0.02)
   })
 }

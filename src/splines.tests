@@ -55,3 +55,13 @@ fn blossom(first: Handle, second: Handle, shares: [F64]) -> Point {
 }
 
 fn written(z: Point) -> Text { "{z.x.to_fixed(4)} {z.y.to_fixed(4)}" }
+
+// Whether it has no bend with a radius under 10.
+pub fn Spline.is_gentle(self) -> Bool {
+  :cubic(first, second) = self else return true
+  points = List.filled_by(501, i => blossom(first, second, [F64(i) / 500.0; 3]))
+  every i in 1..500 {
+    (before, after) = (points[i] - points[i - 1], points[i + 1] - points[i])
+    (after / before).angle().abs() * 10.0 < before.length()
+  }
+}
