@@ -1,31 +1,38 @@
 // Finds the outline of what a motif's solid white leaves showing.
 import ./bounds
 import ./fading
+import ./fringe { Fringe }
 import ./motif { Shape }
 import ./outline { Ring }
 import ./probe { Probe }
+import ./retracing
 import ./track { Span, Track }
 import ./white
 
-// Curves are drawn as short lines, so two copies of one curve can leave slivers between them that
-// the drawing doesn't have. As shares of the ring's size, such lines and slivers are shorter than
-// the first of these, and the slivers are thinner than the second.
-const short = 0.05
-const thin = 1e-4
+// These are shares of a ring's size. Where what shows tapers to a point, its tip is as thin as a
+// sliver, but is taken to be shorter than the first. A thin stretch is measured at steps of the
+// second.
+const longest_tip = 1.0 / 4.0
+const fine_step = 1.0 / 64.0
 
 // Gaps up to this share of what shows of a ring are ignored. Fine crosshatching has millions.
 const negligible_gap = 1.0 / 500.0
 
 fn is_solid_white(shape: Shape) -> Bool { shape.is_white() and shape.opacity == 1.0 }
 
-// Returns the parts of the shapes' edges that border on something that shows, or none if no white
-// could hide anything. They're only for measuring: a part of a ring goes there and back, and fills
-// nothing. Each has the paint of the farthest back shape that it borders on.
-pub fn shown_edges(shapes: [Shape]) -> List<Shape>? {
+// `edges` are the parts of the shapes' edges that border on something that shows. They're only for
+// measuring: a part of a ring goes there and back, and fills nothing. Each has the paint of the
+// farthest back shape that it borders on. `slivered` are the shapes that are in front only in
+// slivers.
+pub data Carving { edges: List<Shape>, slivered: Set<Size> }
+
+// Returns none if no white could hide anything.
+pub fn of(shapes: [Shape], fringe: Fringe) -> Carving? {
   if not shapes.any(is_solid_white) { return none }
 
   clearance = white.clearance(shapes)
   var probe = Probe(shapes, number => matters(shapes[number])), edges = List<Shape>()
+  var beside = Set<Size>(), shown = Set<Size>()
   for shape in shapes {
     if not matters(shape) { continue }
     for ring in shape.rings {
@@ -33,20 +40,14 @@ pub fn shown_edges(shapes: [Shape]) -> List<Shape>? {
       size = bounds.around(ring).diagonal()
       var spans = List<Span>(), seen = shapes.size
       for side in [1.0, -1.0] {
-        found = probe.spans_where(path, side * clearance, covering => {
-          top = top_color(shapes, covering) else return false
-          seen = min(seen, top)
-          true
-        })
+        runs = shown_runs(edit probe, shapes, path, side * clearance)
+        for run in runs { beside.add(run.top) }
 
-        for span in found {
-          if span.length() <= clearance { continue }
-          if max(span.length(), path.edge_length(span.middle())) < size * short {
-            probe.move_to(path.beside(span.middle(), side * size * thin))
-            if top_color(shapes, probe.covering()) is none { continue }
-          }
-
-          spans.push(span)
+        gauge = Gauge { shapes, fringe, path, size, side }
+        for run in gauge.without_slivers(edit probe, runs) {
+          spans.push(run.span)
+          shown.add(run.top)
+          seen = min(seen, run.top)
         }
       }
 
@@ -54,7 +55,117 @@ pub fn shown_edges(shapes: [Shape]) -> List<Shape>? {
     }
   }
 
-  edges
+  Carving { edges, slivered: beside.difference(shown) }
+}
+
+// Returns the shapes without those that white hides but for slivers, or none if there are no such.
+pub fn Carving.without_slivered(self, shapes: [Shape], fringe: Fringe) -> List<Shape>? {
+  if @slivered.is_empty() { return none }
+
+  var rest = List<Shape>(), alone = List<Shape>()
+  for number, shape in shapes {
+    if not @slivered.has(number) { rest.push(shape) }
+    if @slivered.has(number) or shape.is_white() { alone.push(shape) }
+  }
+
+  // They may yet show from under another color, if that's see-through.
+  if (try of(alone, fringe)).edges.is_empty() { rest } else { none }
+}
+
+// A span of a ring, beside which one shape is the front one whose color can be seen.
+data Run { span: Span, top: Size }
+
+fn shown_runs(edit probe: Probe, shapes: [Shape], path: Track, offset: F64) -> List<Run> {
+  var runs = List<Run>()
+  probe.follow(path, offset, (span, covering) => {
+    top = top_color(shapes, covering) else return
+    if runs.last() is some(last) and last.top == top and last.span.to == span.from {
+      runs[runs.size - 1].span.to = span.to
+    } else {
+      runs.push(Run { span, top })
+    }
+  })
+
+  runs.retain(run => run.span.length() > offset.abs())
+  runs
+}
+
+// Measures how thick what shows is, on one side of a ring of this size.
+data Gauge { shapes: [Shape], fringe: read Fringe, path: read Track, size: F64, side: F64 }
+
+// Returns the parts of the runs that aren't beside slivers.
+fn Gauge.without_slivers(self, edit probe: Probe, runs: [Run]) -> List<Run> {
+  var kept = List<Run>(), at = 0
+  while at < runs.size {
+    if not @is_thick(edit probe, runs[at]) {
+      kept += @thick_parts(edit probe, runs[at])
+      at += 1
+      continue
+    }
+
+    // Crosshatching has millions of runs, and those between two that are close needn't be measured.
+    reach = runs[at].span.to + @size * fine_step
+    far = runs.partition_point(run => run.span.from <= reach) - 1
+    last = if far > at + 1 and @is_thick(edit probe, runs[far]) { far } else { at }
+    kept.extend(runs[at..=last])
+    at = last + 1
+  }
+
+  kept
+}
+
+// Whether a few spots show that a run has no sliver.
+fn Gauge.is_thick(self, edit probe: Probe, run: Run) -> Bool {
+  var holds = true
+  run.span.each_part(@size * longest_tip / 2.0, part => {
+    holds = holds and not @is_thin(edit probe, run, part)
+  })
+
+  holds
+}
+
+fn Gauge.thick_parts(self, edit probe: Probe, run: Run) -> List<Run> {
+  var thin = List<Span>()
+  @path.each_edge(run.span, edge => edge.each_part(@size * fine_step, part => {
+    if @is_thin(edit probe, run, part) { track.add_span(edit thin, part, bridging: 0.0) }
+  }))
+
+  var parts = List<Span>(), from = run.span.from
+  for sliver in thin {
+    if sliver != run.span and sliver.length() < @size * longest_tip { continue }
+    parts.push(Span { from, to: sliver.from })
+    from = sliver.to
+  }
+
+  parts.push(Span { from, to: run.span.to })
+  parts.filter(span => span.length() > 0.0).map(span => Run { span, top: run.top })
+}
+
+fn Gauge.is_thin(self, edit probe: Probe, run: Run, part: Span) -> Bool {
+  // The odd number keeps the probe from moving along an edge, as it might at the very middle.
+  at = part.from + part.length() * 0.471_39
+  by_curve = @fringe.thickness_at(@path.at(at), @size)
+  thickness = by_curve else @size * retracing.straight_slack
+
+  // The ring may be going across a sliver, and not along it.
+  if run.span.length() <= thickness { return true }
+
+  // Straight edges only leave slivers where they run together, and crosshatching has many that
+  // don't.
+  if by_curve is none and run.span.length() < @path.edge_length(at) / 4.0 { return false }
+
+  // A hairline that's drawn as one has no white to hide it.
+  var is_carved = false
+  for offset in [@side * thickness, -@side * thickness] {
+    probe.move_to(@path.beside(at, offset))
+    if offset * @side > 0.0 and top_color(@shapes, probe.covering()) is not none { return false }
+
+    is_carved = is_carved or probe.covering().any(over => {
+      over > run.top and top_color(@shapes, [run.top, over]) is none
+    })
+  }
+
+  is_carved
 }
 
 // See-through white hides nothing.

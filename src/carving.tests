@@ -20,6 +20,8 @@ fn read_placed(drawn: Sketch, degrees: i8) -> List<Shape> {
   })
 }
 
+fn shown_edges(shapes: [Shape]) -> List<Shape>? { of(shapes, Fringe.of(shapes))?.edges }
+
 const corners = [point(-0.5, -0.5), point(0.5, -0.5), point(0.5, 0.5), point(-0.5, 0.5)]
 
 fn squares(cells: [Point], degrees: i8) -> List<Ring> {

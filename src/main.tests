@@ -1471,11 +1471,14 @@ test "a curve that white hides counts for nothing, wherever the nodes of either 
   hidden =
     painted_curve(curve, under, covering, "red") + painted_curve(curve, over, covering, "white")
   spot = "<path d='M{dot.0 / 2} {dot.1 / 2}l9 2-8 4z'/>"
-  detail = each("--detail 1", "--detail 99")
+
+  // The center leans a hair toward wherever the first edge that shows begins.
+  (detail, error) = each(("--detail 1", 0.002), ("--detail 99", roughness))
   with_tool(() => {
-    alone = draw_alone(turned(degrees, spot), detail).motif
-    beside = draw_alone(turned(degrees, hidden + spot), detail).motif
-    expect beside.filter(path => path.fill == alone[0].fill) == alone
+    alone = only_ring(draw_alone(turned(degrees, spot), detail))
+    paths = draw_alone(turned(degrees, hidden + spot), detail).motif
+    [inked] = paths.filter(path => path.fill == "#0000ff") else panic("the spot is missing")
+    expect printed.is_same_outline(inked.rings[0], alone, error)
     expect run_command("motif.svg --smallest 90 --ground white --plates out") == listing("#f2794b")
 
     write_page("hidden.svg", turned(degrees, hidden))

@@ -4,9 +4,11 @@ import ./bounds
 import ./carving
 import ./disk { CentralTile }
 import ./fading { Group }
+import ./fringe { Fringe }
 import ./outline { Ring }
 import ./paper { Detail }
 import ./plane { Point, direction }
+import ./segment { Segment }
 import ./silhouette
 import ./white
 import ./window { Window }
@@ -19,7 +21,8 @@ pub data Shape {
   paint: Paint,
   opacity: F64 = 1.0,
   is_even_odd: Bool = false,
-  groups: List<Group> = [],  // the see-through groups around it, from the outermost in
+  groups: List<Group> = [],    // the see-through groups around it, from the outermost in
+  curves: List<Segment> = [],  // the edges that stand for curves, until its rings are changed
 }
 
 pub fn Shape.is_white(self) -> Bool { @paint == :ground }
@@ -86,8 +89,7 @@ pub fn is_workable(z: Point) -> Bool { z.length() < 1e150 }
 
 // Centers what shows of the shapes in the tile, turns it clockwise, and scales it to fill the tile.
 pub fn Motif.fit(drawn: [Shape], tile: CentralTile, turn_in_degrees: F64) -> Motif {
-  kept = showing(drawn)
-  carved = carving.shown_edges(kept)
+  (kept, carved) = carved_out(showing(drawn), Fringe.of(drawn))
   view = View.around(carved else colored(kept), turn_in_degrees)
   shapes = view.normalized(kept)
   shown = if carved is some(edges) { view.normalized(edges) } else { colored(shapes) }
@@ -121,11 +123,22 @@ pub fn Motif.with_tracing(self, drawn: [Shape], tile: CentralTile) -> Motif {
 
   // It may be any distance away, so what's off the whole disk goes first. That may be all of it.
   around_disk = bounds.around([@view.center]).grown(@view.radius / @radius)
-  kept = showing(with_rings(drawn, ring => around_disk.clip(ring))) catch :blank { List<Shape>() }
-  shown = @view.normalized(carving.shown_edges(kept) else colored(kept))
+  near = showing(with_rings(drawn, ring => around_disk.clip(ring))) catch :blank { List<Shape>() }
+  (kept, carved) = carved_out(near, Fringe.of(drawn))
+  shown = @view.normalized(carved else colored(kept))
   filled = fullness * @radius / fitting_scale(shown, tile)
   placed = with_rings(@view.normalized(kept), ring => ring.map(z => z * @radius))
   Motif { ..self, plain: confined(placed, tile, filled) }
+}
+
+// Returns the shapes to draw, and the edges of what shows of them if white could hide any. A shape
+// that white hides but for slivers is left out, since the motif's scale could make those print.
+fn carved_out(take shapes: List<Shape>, fringe: Fringe) -> (List<Shape>, List<Shape>?) {
+  carved = carving.of(shapes, fringe) else return (shapes, none)
+  if carved.edges.is_empty() { return (shapes, carved.edges) }
+
+  rest = showing(carved.without_slivered(shapes, fringe) else return (shapes, carved.edges))
+  (rest, carving.of(rest, fringe)?.edges)
 }
 
 pub fn colored(shapes: [Shape]) -> List<Shape> { shapes.filter(shape => not shape.is_white()) }

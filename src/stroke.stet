@@ -1,8 +1,10 @@
 // Turns a stroked line into the outline of the ink that it lays down. An SVG stroke has one width
 // all along, but an outline can be bent, and so it tapers with its tile.
 import math { pi }
+import ./bounds
 import ./outline { Ring }
 import ./plane { Point, direction, point }
+import ./segment { Segment }
 
 pub type Cap = butt | round | square
 pub type Join = miter | round | bevel
@@ -15,6 +17,13 @@ const gentle_turn = 0.1
 
 // Inside a bend there's no join to draw, so a polygon that stands for a curve can count as one too.
 const gentle_inner_turn = 0.3
+
+// A round cap or join is drawn as this many lines.
+const swing_steps = 24
+
+// An end or a corner of a curve is square to its last short line, and so is a little askew. That's
+// allowed for, up to this share of the outline's size.
+const greatest_skew = 1e-3
 
 // Between points that are closer than this, a line's direction would be only rounding error.
 fn Stroke.nearest(self) -> F64 { @width * 1e-6 }
@@ -37,6 +46,33 @@ pub fn Stroke.outline(self, line: [Point], is_closed: Bool) -> List<Ring> {
     _ if is_closed => [@closed_edge(points), @closed_edge(points.reversed())]
     else => [@open_edge(points) + @open_edge(points.reversed())]
   }
+}
+
+// Returns the edges of a line's outline that stand for curves, each bulging by as much as it may
+// stray.
+pub fn Stroke.curves(self, rings: [Ring], line: [Segment]) -> List<Segment> {
+  half = @width / 2.0
+  var stray = 0.0, skew = 0.0
+  for piece in line {
+    stray = max(stray, piece.stray())
+    if piece.length() > 0.0 { skew = max(skew, 4.0 * piece.stray() / piece.length()) }
+  }
+
+  step = if @cap == :round or @join == :round { pi / F64(swing_steps) } else { 0.0 }
+  rounding = half * step * step / 8.0
+  var curves = List<Segment>()
+  for ring in rings {
+    by_line = stray + min(half * skew, bounds.around(ring).diagonal() * greatest_skew)
+    for edge in segment.around(ring) {
+      bulge = by_line + if edge.length() <= half * step { rounding } else { 0.0 }
+      if bulge > 0.0 and edge.length() > 0.0 {
+        across = (edge.end - edge.start) * point(0.0, bulge / edge.length())
+        curves.push(Segment { ..edge, bulge: across })
+      }
+    }
+  }
+
+  curves
 }
 
 fn Stroke.closed_edge(self, points: [Point]) -> Ring {
@@ -147,6 +183,7 @@ fn Stroke.join_at(self, corner: Point, before: Point, after: Point) -> List<Poin
 
 // Returns the points that the end of an arm passes as it turns about `center`.
 fn swing(center: Point, arm: Point, angle: F64) -> List<Point> {
-  steps = 24
-  List.filled_by(steps + 1, step => center + arm * direction(angle * F64(step) / F64(steps)))
+  List.filled_by(swing_steps + 1, step => {
+    center + arm * direction(angle * F64(step) / F64(swing_steps))
+  })
 }

@@ -10,6 +10,20 @@ pub data Span { from: F64, to: F64 }
 pub fn Span.length(self) -> F64 { @to - @from }
 pub fn Span.middle(self) -> F64 { (@from + @to) / 2.0 }
 
+// Cuts it into equal parts that are no longer than `longest`, and passes them on.
+pub fn Span.each_part(self, longest: F64, visit: fn(Span)) {
+  var from = @from
+  if @length() > longest {
+    parts = (@length() / longest).ceil().to_int() else panic("a span is finite")
+    for part in 1..parts {
+      to = @from + @length() * (F64(part) / F64(parts))
+      visit(Span { from: replace(edit from, to), to })
+    }
+  }
+
+  visit(Span { from, to: @to })
+}
+
 pub fn Track.new(ring: Ring) -> Track {
   var distances: List<F64> = [0.0]
   for i, start in ring {
@@ -31,6 +45,14 @@ pub fn Track.points(self, span: Span) -> List<Point> {
 
   corners = @ring[@edge_at(span.from) + 1..@edge_at(span.to) + 1]
   [@at(span.from)] + corners + [@at(span.to)]
+}
+
+// Cuts a span at the track's corners, and passes on the parts.
+pub fn Track.each_edge(self, span: Span, visit: fn(Span)) {
+  for edge in @edge_at(span.from)..=@edge_at(span.to) {
+    part = Span { from: max(span.from, @distances[edge]), to: min(span.to, @distances[edge + 1]) }
+    if part.from < part.to { visit(part) }
+  }
 }
 
 pub fn Track.at(self, distance: F64) -> Point {

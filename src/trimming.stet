@@ -3,6 +3,7 @@
 // little of them through, as a hairline around the tile.
 import math { tau }
 import ./carving
+import ./fringe { Fringe }
 import ./motif { Shape }
 import ./outline { Ring }
 import ./plane
@@ -19,9 +20,10 @@ const core = 0.1
 
 // Returns shapes that show the same picture, given a motif that's fitted to its tile.
 pub fn without_buried_color(take shapes: List<Shape>, radius: F64) -> List<Shape> {
+  if not shapes.any(shape => shape.is_white()) { return shapes }
   if motif.points_of(motif.colored(shapes)).is_empty() { return shapes }
 
-  shown = carving.shown_edges(shapes) else return shapes
+  shown = carving.of(shapes, Fringe.of_fitted(shapes))?.edges else return shapes
   var around = Window.of(outskirts(shown, radius))
   for edit shape in shapes {
     if shape.is_white() { continue }

@@ -109,22 +109,30 @@ fn painted(subpaths: [Subpath], own: Style) -> List<Shape> {
   if own.fill is some(source) {
     (paint, alpha) = own.paint_of(source)
     filled = subpaths.filter(each => each.points.size > 2)
-    rings = retracing.removed(filled.map(each => each.segments()), own.is_even_odd)
-      else filled.map(each => copy each.points)
+    outlines = filled.map(each => each.segments())
+    rings = retracing.removed(outlines, own.is_even_odd) else filled.map(each => copy each.points)
+    curves = outlines.flat_map(lines => lines.filter(line => line.is_curved()))
     opacity = alpha * own.fill_opacity
-    shapes.push(Shape { rings, paint, opacity, is_even_odd: own.is_even_odd })
+    shapes.push(Shape { rings, paint, opacity, is_even_odd: own.is_even_odd, curves })
   }
 
   if own.stroke is some(source) and own.pen.width > 0.0 {
     (paint, alpha) = own.paint_of(source)
-    rings = subpaths.flat_map(each => own.pen.outline(each.points, each.is_closed))
-    shapes.push(Shape { rings, paint, opacity: alpha * own.stroke_opacity })
+    var shape = Shape { rings: [], paint, opacity: alpha * own.stroke_opacity }
+    for each in subpaths {
+      rings = own.pen.outline(each.points, each.is_closed)
+      shape.curves += own.pen.curves(rings, each.segments())
+      shape.rings += rings
+    }
+
+    shapes.push(shape)
   }
 
   if own.is_stroke_first { shapes.reverse() }
   for edit shape in shapes {
     shape.groups = own.groups
     shape.rings = shape.rings.map(ring => ring.map(z => own.transform.apply(z)))
+    for edit line in shape.curves { line = own.transform.carry(line) }
   }
 
   is_visible = own.is_visible and own.groups.all(group => group.opacity > 0.0)

@@ -1,6 +1,7 @@
 // SVG's `transform` attribute.
 import ./numbers { Unreadable }
 import ../plane { Point, direction, origin, point }
+import ../segment { Segment }
 
 // An affine map, given by where it takes the two axes and the origin.
 pub data Transform { x_axis: Point, y_axis: Point, shift: Point = origin }
@@ -8,6 +9,10 @@ pub data Transform { x_axis: Point, y_axis: Point, shift: Point = origin }
 pub const unchanged = scaling(1.0, 1.0)
 
 pub fn Transform.apply(self, z: Point) -> Point { @turn(z) + @shift }
+
+pub fn Transform.carry(self, line: Segment) -> Segment {
+  Segment { start: @apply(line.start), end: @apply(line.end), bulge: @turn(line.bulge) }
+}
 
 fn Transform.turn(self, z: Point) -> Point { @x_axis * z.x + @y_axis * z.y }
 
