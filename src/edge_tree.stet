@@ -6,14 +6,8 @@ import ./plane { Point, point }
 // `owner` says what the edge belongs to, in whatever way suits the caller.
 pub data Edge { start: Point, end: Point, owner: Size }
 
-// A node holds the edges in a range. Its first half is the next node, and its second is `second`.
-data Node {
-  from: Size,
-  to: Size,
-  box: Bounds = bounds.empty,
-  band: Band? = none,
-  second: Size? = none,
-}
+// A node holds the edges in a range. The nodes for its halves follow it, as far as `after`.
+data Node { from: Size, to: Size, box: Bounds = bounds.empty, band: Band? = none, after: Size = 0 }
 
 // The points whose cross product with `along` is in a range. It fits slanting hatching as no box
 // can.
@@ -69,10 +63,10 @@ fn EdgeTree.add_node(edit self, from: Size, to: Size, margins: [F64]) -> F64 {
     margin = @add_node(from, from + half, margins)
     second = @nodes.size
     margin = max(margin, @add_node(from + half, to, margins))
-    @nodes[number].second = second
     box = @nodes[number + 1].box.with(@nodes[second].box.low).with(@nodes[second].box.high)
   }
 
+  @nodes[number].after = @nodes.size
   edit node = @nodes[number]
   node.box = box
   if from < to and @edges[from].start.distance_to(@edges[from].end) > box.diagonal() * banded_from {
@@ -92,18 +86,22 @@ fn longer_axis(edges: [Edge]) -> Point {
 
 // Passes on each edge that's near the line between two points, and some others.
 pub fn EdgeTree.each_near(self, start: Point, end: Point, visit: fn(Edge)) {
-  @search(0, start, end, visit)
+  var number = 0
+  while number < @nodes.size {
+    node = @nodes[number]
+    if not node.meets(start, end) {
+      number = node.after
+      continue
+    }
+
+    number += 1
+    if number == node.after {
+      for edge in @edges[node.from..node.to] { visit(edge) }
+    }
+  }
 }
 
-fn EdgeTree.search(self, number: Size, start: Point, end: Point, visit: fn(Edge)) {
-  node = @nodes[number]
-  if node.band is some(band) and not band.meets(start, end) { return }
-  if not node.box.meets(start, end) { return }
-
-  if node.second is some(second) {
-    @search(number + 1, start, end, visit)
-    @search(second, start, end, visit)
-  } else {
-    for edge in @edges[node.from..node.to] { visit(edge) }
-  }
+fn Node.meets(self, start: Point, end: Point) -> Bool {
+  if @band is some(band) and not band.meets(start, end) { return false }
+  @box.meets(start, end)
 }
