@@ -1552,3 +1552,37 @@ test "a rim counts if it's as thick as README.md says, and a hairline however th
     expect (sizes[0] / sizes[1]).is_near(1.0, 0.02)
   })
 }
+
+// A browser shows a trace of any edge, even one with nothing on either side. So each edge of a
+// plate's black has to be where the proof has ink, or else be under white.
+fn expect_no_scratches(arguments: Str) {
+  made = make("{arguments} --ink black --ground white")
+  print = printed.read(read_file("out/proof.svg") else panic("the proof is missing"))
+  drawn = print.tiles.flat_map(tile => tile.motif.filter(path => path.fill != "#ffffff"))
+  near = 3.0 * print.unit
+  for (_, plate) in made {
+    // The first four are the page, the crosses, the number and the disk.
+    paths = plate.layers.filter_map(layer => if layer is :path(path) { path } else { none })
+    for at, path in paths[4..] {
+      if path.fill != "#000000" { continue }
+      for z in path.rings.flat_map(ring => outline.subdivided(ring, 2.0)) {
+        spot = z / 150.0
+        expect paths[4 + at..].any(over => over.fill == "#ffffff" and over.covers(z))
+          or drawn.any(ink => ink.covers(spot) or printed.distance_to_edge(ink.rings, spot) < near)
+      }
+    }
+  }
+}
+
+test "a plate is clean inside a ring that white has cut a gap in" with scenarios {
+  with_tool(() => {
+    write_page(
+      "motif.svg",
+      `<circle r="50" fill="none" stroke="black" stroke-width="6"/>`
+        + `<rect x="20" y="-30" width="50" height="60" fill="white"/>`,
+    )
+    expect_no_scratches("motif.svg --smallest 50")
+    expect run_command("motif.svg --ink black --ground white --smallest 3 --plates fine")
+      == listing("#000000")
+  })
+}
