@@ -1586,3 +1586,29 @@ test "a plate is clean inside a ring that white has cut a gap in" with scenarios
       == listing("#000000")
   })
 }
+
+table Hollow | tag: Str {
+  stroked    | "<circle cx='4' cy='4' r='4' fill='none' stroke='black'/>"
+  even_odd   | "<path fill-rule='evenodd' d='M0 0H8V8H0ZM1 1H7V7H1Z'/>"
+  nonzero    | "<path d='M0 0H8V8H0ZM1 1V7H7V1Z'/>"
+  hooked     | "<path fill='none' stroke='black' d='M0 0H8V8H0V2H6V6H2'/>"
+  looped     | "<path fill-rule='evenodd' d='M0 0H8V8H0V1H7V7H1V0.5Z'/>"
+}
+
+test "a plate has no edge where the proof is bare, whatever white hides" (
+  hollow: Hollow,
+  gap: (Stop, Stop),
+  marks: List<Mark>,
+  under: Under?,
+  degrees: i8,
+) with scenarios {
+  cut = "<rect x='{3 * gap.0 - 4}' y='{3 * gap.1 - 4}' width='4' height='4' fill='white'/>"
+  kept = "<circle cx='2' cy='2' r='.1'/>"
+  with_tool(() => {
+    write_page("drawn.svg", hollow.tag + cut + Sketch.of(marks).source() + kept)
+    if under is some(motif_shape) { write_page("motif.svg", motif_shape.body) }
+
+    files = if under is none { "drawn.svg" } else { "motif.svg --plain drawn.svg --detail 99" }
+    expect_no_scratches("{files} --turn {degrees} --smallest 90")
+  })
+}
