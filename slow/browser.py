@@ -18,9 +18,9 @@ SVG = "{http://www.w3.org/2000/svg}"
 PIXELS, PAGE, WIDTH = 1320, 330, 300
 
 
-def screenshot(plate):
+def screenshot(plate, margin=0):
     """Returns the rows of the plate's pixels, from 0 for black to 255 for white."""
-    Path("page.html").write_text(f"<body style='margin:0'><img src='{plate}' width={PIXELS}>")
+    Path("page.html").write_text(f"<body style='margin:{margin}px'><img src='{plate}' width={PIXELS - 2 * margin}>")
     options = f"--headless --no-sandbox --window-size={PIXELS + 50},{PIXELS + 200} --screenshot=shot.png"
     subprocess.run(["chromium", *options.split(), "page.html"], check=True, capture_output=True)
 
@@ -110,6 +110,20 @@ def check_buried_ink(kind, before_file):
     print(f"buried in a {kind}: no hairline in {len(bare)} pixels")
 
 
+def check_scratches():
+    """A plate is pure white wherever the proof is, though its buried ink is cut back across bare ground."""
+    ring = '<circle r="50" fill="none" stroke="black" stroke-width="6"/>'
+    Path("gap.svg").write_text(f'<svg>{ring}<rect x="20" y="-30" width="50" height="60" fill="white"/></svg>')
+    subprocess.check_output([os.environ["PROGRAM"], *"gap.svg --ink black --ground white --smallest 3 --plates gap".split()])
+    margin = PIXELS * (PAGE - WIDTH) // PAGE // 2
+    proof, plate = screenshot("gap/proof.svg", margin), screenshot("gap/plate-1.svg")
+    around = list(itertools.product(range(-2, 3), repeat=2))
+    for x, y in itertools.product(range(margin, PIXELS - margin), repeat=2):
+        assert plate[y][x] == 255 or any(proof[y + j][x + i] < 255 for i, j in around), (x, y)
+    print("gap: no scratches")
+
+
+check_scratches()
 check_buried_ink("motif", "")
 check_buried_ink("tracing", "cut.svg --detail 999 --plain")
 Path("eye.svg").write_text('<svg><circle r="500"/><path d="M-600-600H600V600H-600ZM0 0L1 6L9 2Z" fill="white"/></svg>')

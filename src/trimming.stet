@@ -7,6 +7,8 @@ import ./fringe { Fringe }
 import ./motif { Shape }
 import ./outline { Ring }
 import ./plane
+import ./retracing
+import ./segment
 import ./window { Window }
 
 const sectors = 720
@@ -27,7 +29,14 @@ pub fn without_buried_color(take shapes: List<Shape>, radius: F64) -> List<Shape
   var around = Window.of(outskirts(shown, radius))
   for edit shape in shapes {
     if shape.is_white() { continue }
-    shape.rings = shape.rings.filter(ring => ring.size > 2).map(ring => around.clip(ring))
+    shape.rings.retain(ring => ring.size > 2)
+    cut = shape.rings.map(ring => around.clip(ring))
+    if cut == shape.rings { continue }
+
+    // Outlines that were outside now run along the cut, which may cross bare ground. There they
+    // cancel, but a browser would still show them.
+    lines = cut.map(ring => segment.around(ring))
+    shape.rings = retracing.removed(lines, shape.is_even_odd, window.error) else cut
   }
 
   shapes

@@ -14,6 +14,9 @@ const tolerance = 2e-5
 // Outlines are followed at this distance, which is far too little to print.
 const clearance = 1e-9
 
+// So a clipped ring may come to the window's edge a little way off it, though by less than this.
+pub const error = 10.0 * clearance
+
 // All of its ring can be seen from the origin, so the `angles` of its points rise from 0 to tau.
 pub type Window { pub readonly ring: Ring, angles: List<F64>, probe: Probe }
 
