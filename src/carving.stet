@@ -4,6 +4,7 @@ import ./fading
 import ./fringe { Fringe }
 import ./motif { Shape }
 import ./outline { Ring }
+import ./plane { Point }
 import ./probe { Probe }
 import ./retracing
 import ./track { Span, Track }
@@ -166,6 +167,13 @@ fn Gauge.is_thin(self, edit probe: Probe, run: Run, part: Span) -> Bool {
   }
 
   is_carved
+}
+
+// Whether some ink or color can be seen at a spot.
+pub fn shows_at(shapes: [Shape], z: Point) -> Bool {
+  numbers: List<Size> = List.filled_by(shapes.size, number => number)
+  covering = numbers.filter(number => matters(shapes[number]) and shapes[number].covers(z))
+  top_color(shapes, covering) is not none
 }
 
 // See-through white hides nothing.

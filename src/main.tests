@@ -1129,6 +1129,9 @@ table Under | body: Str {
   tiny      | "<circle cx='2' cy='2' r='.2'/>"
 }
 
+// This is in all of their tiles, so a tracing that has it is never refused for missing them.
+const speck = "<circle cx='2' cy='2' r='.05'/>"
+
 test "a tracing changes only what's drawn in the plain tiles, and stays inside them" (
   marks: List<Mark>,
   under: Under,
@@ -1138,7 +1141,7 @@ test "a tracing changes only what's drawn in the plain tiles, and stays inside t
   design = "motif.svg -p {counts.sides} -q {counts.meet} --turn {degrees} --smallest 20"
   with_tool(() => {
     write_page("motif.svg", under.body)
-    write_page("plain.svg", landmark + Sketch.of(marks).source())
+    write_page("plain.svg", landmark + Sketch.of(marks).source() + speck)
     (without, traced) =
       (draw("{design} --detail 40"), draw("{design} --detail 40 --plain plain.svg"))
     expect without.tiles[0].is_detailed and without.tiles.any(tile => not tile.is_detailed)
@@ -1169,7 +1172,8 @@ test "a tracing prints as SVG paints it, at the motif's points, even if it's cut
     [first, second, _] =
       only_ring(draw_alone(motif_body, "--turn {degrees}")) else panic("the motif is a triangle")
 
-    write_page("plain.svg", landmark + drawn.source())
+    // The dot is between the cells' middles, and keeps the tracing from missing the tile.
+    write_page("plain.svg", landmark + drawn.source() + "<circle cx='4' cy='4' r='.05'/>")
     tile = draw_alone(motif_body, "--turn {degrees} --detail 99 --plain plain.svg")
     for z in sketch.cells() {
       on_page = first + (z - point(F64(4 - radius), 4.0)) * (second - first) / F64(2 * radius)
@@ -1204,7 +1208,6 @@ test "a tracing's own color gets a plate just if it shows" with scenarios {
     ),
     ("--plain gold.svg --detail 200 --smallest 5", "#ffd700 #175066 #10263f"),
     ("fish.svg --plain spilling.svg --detail 200 --smallest 5", "#ffd700 #175066 #10263f"),
-    ("fish.svg --plain astray.svg --detail 200 --smallest 5", "#175066 #10263f"),
   )
   with_tool(() => {
     write_page("fish.svg", fish_body + fish_tail + fish_eye)
@@ -1215,7 +1218,6 @@ test "a tracing's own color gets a plate just if it shows" with scenarios {
     outside = "<circle cx='57' cy='50' r='90' fill='none' stroke='blue'/>"
       + "<circle cx='-20' cy='50' r='9' fill='lime'/>"
     write_page("spilling.svg", "<circle r='999' fill='gold'/>{outside}")
-    write_page("astray.svg", outside)
     expect run_command("{design} --plates out") == listing(codes)
     expect read_file("out/proof.svg") == run_command(design).stdout
   })
@@ -1232,7 +1234,7 @@ test "the plates make the proof, whatever the tracing" (
     "motif.svg --plain plain.svg -p {counts.sides} -q {counts.meet} --detail 99 --smallest 25"
   with_tool(() => {
     write_page("motif.svg", under.body)
-    write_page("plain.svg", "{Sketch.of(marks).source()}<g fill='teal'>{landmark}</g>")
+    write_page("plain.svg", "{Sketch.of(marks).source()}<g fill='teal'>{landmark}{speck}</g>")
     expect_plates_make_proof(design, sheet.code, 150)
   })
 }
@@ -1603,12 +1605,66 @@ test "a plate has no edge where the proof is bare, whatever white hides" (
   degrees: i8,
 ) with scenarios {
   cut = "<rect x='{3 * gap.0 - 4}' y='{3 * gap.1 - 4}' width='4' height='4' fill='white'/>"
-  kept = "<circle cx='2' cy='2' r='.1'/>"
   with_tool(() => {
-    write_page("drawn.svg", hollow.tag + cut + Sketch.of(marks).source() + kept)
+    write_page("drawn.svg", hollow.tag + cut + Sketch.of(marks).source() + speck)
     if under is some(motif_shape) { write_page("motif.svg", motif_shape.body) }
 
     files = if under is none { "drawn.svg" } else { "motif.svg --plain drawn.svg --detail 99" }
     expect_no_scratches("{files} --turn {degrees} --smallest 90")
+  })
+}
+
+const astray = "it's outside the tile, so none of it would print"
+
+test "a tracing that misses the built-in fish is refused, even if no tile is plain" with scenarios {
+  with_tool(() => {
+    write_page("plain.svg", `<ellipse cx="400" cy="560" rx="60" ry="40"/>`)
+    output = each("--smallest 90", "-o design.svg", "--plates out")
+    expect run_command("--plain plain.svg {output}") == refusal(1, "plain.svg: {astray}")
+    expect read_file("design.svg") is none and read_file("out/proof.svg") is none
+  })
+}
+
+// Over this disk, the tile's left side is 52.1 from the origin, and a tracing is cut off at 50.3.
+test "a tracing is refused just if nothing of it would print" with scenarios {
+  (body, prints) = each(
+    ("<circle r='90' fill='none' stroke='blue'/><circle cx='-70' r='9'/>", false),
+    ("<path d='M-99-1H-50.5V1H-99Z'/>", false),
+    ("<path d='M-99-1H-50.1V1H-99Z'/>", true),
+    ("<path d='M-51.5-1H-50.5V1H-51.5Z'/>", true),
+    ("<circle r='999'/>", true),
+    ("<circle r='999'/><circle r='80' fill='white'/>", false),
+    ("<circle r='999'/><circle r='80' fill='white' opacity='.9'/>", true),
+    ("<circle r='999'/><circle r='60' fill='white'/>", true),
+    ("<circle r='9'/><circle r='10' fill='white'/><circle cx='99' r='9'/>", false),
+    ("<path d='M0 0H90L99 5V-5L90 0Z'/>", false),
+    ("<path d='M0-999H1V999H0Z'/>", true),
+  )
+  with_tool(() => {
+    write_page("plain.svg", body)
+    if prints {
+      tile = draw_alone(round, "--detail 99 --plain plain.svg")
+      expect tile.motif.any(path => path.fill == "#0000ff")
+    } else {
+      write_page("motif.svg", round)
+      expect run_command("motif.svg --plain plain.svg") == refusal(1, "plain.svg: {astray}")
+    }
+  })
+}
+
+// The tiny motif's tile has a corner of each of the four cells around it, and nothing of any other.
+test "any tracing is refused just if none of what shows is in the tile" (
+  marks: List<Mark>,
+  counts: Counts,
+  degrees: i16,
+) with scenarios {
+  drawn = Sketch.of(marks)
+  prints = drawn.shown_cells().any(z => z.distance_to(point(2.0, 2.0)) < 1.0)
+  with_tool(() => {
+    write_page("motif.svg", Under.tiny.body)
+    write_page("plain.svg", landmark + drawn.source())
+    design = "-p {counts.sides} -q {counts.meet} --turn {degrees} --smallest 40 -o design.svg"
+    expect run_command("motif.svg --plain plain.svg {design}")
+      == if prints { CommandResult {} } else { refusal(1, "plain.svg: {astray}") }
   })
 }

@@ -54,6 +54,7 @@ pub fn Motif.version(self, detail: Detail) -> [Shape] {
 pub table Unfit | reason: Str {
   blank         | "it draws nothing, or only white"
   too_large     | "its coordinates are too large to work with"
+  outside       | "it's outside the tile, so none of it would print"
 }
 
 // The motif grows to this share of the size at which it would touch its tile's edge.
@@ -118,7 +119,7 @@ pub fn Motif.with_tracing(self, drawn: [Shape], tile: CentralTile) -> Motif {
     identical(result.detailed, @detailed) and identical(result.radius, @radius)
   }
 
-  // It's refused just if it would be as a motif.
+  // It's refused if it would be as a motif.
   _ = Motif.fit(drawn, tile, 0.0)
 
   // It may be any distance away, so what's off the whole disk goes first. That may be all of it.
@@ -128,7 +129,26 @@ pub fn Motif.with_tracing(self, drawn: [Shape], tile: CentralTile) -> Motif {
   shown = @view.normalized(carved else colored(kept))
   filled = fullness * @radius / fitting_scale(shown, tile)
   placed = with_rings(@view.normalized(kept), ring => ring.map(z => z * @radius))
+  edges = with_rings(shown, ring => ring.map(z => z * @radius))
+  if (shown.is_empty() or filled > greatest_fullness) and not shows_in_frame(placed, edges, tile) {
+    fail Unfit.outside
+  }
+
   Motif { ..self, plain: confined(placed, tile, filled) }
+}
+
+// Whether anything shows of shapes that are cut off at the tile's edge, given the edges of what
+// shows of them whole. If none of those comes inside the frame, it's the same all over.
+fn shows_in_frame(shapes: [Shape], edges: [Shape], tile: CentralTile) -> Bool {
+  var frame = Window(tile, Cuts.beyond(fullness).frame_from)
+  for shape in edges {
+    for ring in shape.rings {
+      if frame.meets(ring) { return true }
+    }
+  }
+
+  // The odd numbers keep this spot off any hidden edge.
+  carving.shows_at(shapes, tile.side_middles[0] * plane.point(0.371_9, 0.061_37))
 }
 
 // Returns the shapes to draw, and the edges of what shows of them if white could hide any. A shape

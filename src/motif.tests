@@ -186,7 +186,8 @@ test "any tracing stays inside its tile, and is as it was drawn away from the ed
   [first, second, _] = fitted.detailed[0].rings[0] else panic("the motif is a triangle")
   expected = ring.map(z => first + z * (second - first) / 30.0)
 
-  plain = fitted.with_tracing([inked(ring)], tile).plain
+  // If it's refused, none of it may have been in the tile.
+  plain = fitted.with_tracing([inked(ring)], tile).plain catch :outside { List<Shape>() }
   expect plain.flat_map(shape => shape.rings).flat_map(along_edge).all(z => is_inside(tile, z))
   for step in 1..200 {
     z = direction(F64(step)) * (tile.reach(F64(step)) * 0.96 * F64(step) / 200.0)
@@ -213,11 +214,11 @@ test "a tracing that's larger than the motif is whole if it fits, even if it's c
   }
 }
 
-test "what a tracing has far off the tile changes nothing, and may be all that it has" {
+test "what a tracing has far off the tile changes nothing, but can't be all that it has" {
   tile = CentralTile(Pattern(5, 4))
   (whole, part) = (regular(5, origin, 1.0), regular(3, origin, 0.5))
   distance = each(50.0, 1e30, 1e149)
   remote = regular(3, point(distance, 0.0), distance / 9.0)
   expect traced([whole], [part, remote], tile) == traced([whole], [part], tile)
-  expect traced([whole], [remote], tile).is_empty()
+  expect traced([whole], [remote], tile) fails :outside
 }

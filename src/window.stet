@@ -54,6 +54,15 @@ pub fn Window.clip(edit self, ring: Ring) -> Ring {
   kept
 }
 
+// Whether any of the ring's own edge is in the window.
+pub fn Window.meets(edit self, ring: Ring) -> Bool {
+  @probe.move_to(ring[0])
+  not @probe.covering().is_empty()
+    or not @probe
+      .spans_where(Track(ring), clearance, covering => not covering.is_empty())
+      .is_empty()
+}
+
 // Returns the window's points that go as far around it as this line outside it does.
 fn Window.detour(self, line: [Point]) -> List<Point> {
   var angle = line[0].angle()
