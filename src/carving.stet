@@ -126,9 +126,15 @@ fn Gauge.is_thick(self, edit probe: Probe, run: Run) -> Bool {
 }
 
 fn Gauge.thick_parts(self, edit probe: Probe, run: Run) -> List<Run> {
+  // A sliver may have a blunt end, and measuring from that would go along it.
   var thin = List<Span>()
   @path.each_edge(run.span, edge => edge.each_part(@size * fine_step, part => {
-    if @is_thin(edit probe, run, part) { track.add_span(edit thin, part, bridging: 0.0) }
+    if not @is_thin(edit probe, run, part) { return }
+
+    blunt = @thickness_at(part.middle())
+    from = if part.from - run.span.from <= blunt { run.span.from } else { part.from }
+    to = if run.span.to - part.to <= blunt { run.span.to } else { part.to }
+    track.add_span(edit thin, Span { from, to }, bridging: blunt)
   }))
 
   var parts = List<Span>(), from = run.span.from
@@ -142,32 +148,57 @@ fn Gauge.thick_parts(self, edit probe: Probe, run: Run) -> List<Run> {
   parts.filter(span => span.length() > 0.0).map(span => Run { span, top: run.top })
 }
 
+// Returns how thick a sliver can be at a point of the ring.
+fn Gauge.thickness_at(self, at: F64) -> F64 {
+  @fringe.thickness_at(@path.at(at), @size) else @straight_thickness()
+}
+
+fn Gauge.straight_thickness(self) -> F64 { @size * retracing.straight_slack }
+
 fn Gauge.is_thin(self, edit probe: Probe, run: Run, part: Span) -> Bool {
   // The odd number keeps the probe from moving along an edge, as it might at the very middle.
   at = part.from + part.length() * 0.471_39
-  by_curve = @fringe.thickness_at(@path.at(at), @size)
-  thickness = by_curve else @size * retracing.straight_slack
+  thickness = @thickness_at(at)
 
   // The ring may be going across a sliver, and not along it.
   if run.span.length() <= thickness { return true }
 
   // Straight edges only leave slivers where they run together, and crosshatching has many that
   // don't.
-  if by_curve is none and run.span.length() < @path.edge_length(at) / 4.0 { return false }
+  if thickness == @straight_thickness() and run.span.length() < @path.edge_length(at) / 4.0 {
+    return false
+  }
 
-  // A hairline that's drawn as one has no white to hide it.
+  // Where a shape is slender, one spot could be in the sliver on its other side.
+  beyond = @path.beside(at, @side * thickness)
+  probe.move_to(beyond)
+  if @shows(probe.covering()) {
+    probe.move_to(@path.beside(at, 2.0 * @side * thickness))
+    if @shows(probe.covering()) { return false }
+
+    probe.move_to(beyond)
+    var is_unbroken = true
+    probe.travel(@path.beside(at, @side * thickness / 64.0), (_, covering) => {
+      is_unbroken = is_unbroken and @shows(covering)
+    })
+
+    if is_unbroken { return false }
+  }
+
+  // A hairline that's drawn as one has no white nearby to hide it.
+  around = List.filled_by(6, i => @path.at(at) + plane.direction(F64(i) + 0.5) * thickness)
+  probe.move_to(around[5])
   var is_carved = false
-  for offset in [@side * thickness, -@side * thickness] {
-    probe.move_to(@path.beside(at, offset))
-    if offset * @side > 0.0 and top_color(@shapes, probe.covering()) is not none { return false }
-
-    is_carved = is_carved or probe.covering().any(over => {
-      over > run.top and top_color(@shapes, [run.top, over]) is none
+  for z in around {
+    probe.travel(z, (_, covering) => {
+      is_carved = is_carved or covering.any(over => over > run.top and not @shows([run.top, over]))
     })
   }
 
   is_carved
 }
+
+fn Gauge.shows(self, covering: [Size]) -> Bool { top_color(@shapes, covering) is not none }
 
 // Whether some ink or color can be seen at a spot.
 pub fn shows_at(shapes: [Shape], z: Point) -> Bool {

@@ -1668,3 +1668,37 @@ test "any tracing is refused just if none of what shows is in the tile" (
       == if prints { CommandResult {} } else { refusal(1, "plain.svg: {astray}") }
   })
 }
+
+// Each has a tip that stays thinner than a curve's lines stray, for several of them.
+test "a slender tip is hidden by itself with other nodes" with scenarios {
+  (ink, white) = each(
+    (
+      "M0 20C81 10 62 7 73 6C73 6 30 14 0 20Z",
+      "M0 20C30 14 73 6 73 6C67.5 6.5 69.5 7.5 62.75 9.625C56 11.75 40.5 15 0 20Z",
+    ),
+    (
+      "M17 94C95 90 34 20 18 21C18 21 44 93 17 94Z",
+      "M17 94C30.5 93.5 30.75 75.25 27.625 57.125C24.5 39 18 21 18 21C34 20 95 90 17 94Z",
+    ),
+  )
+  with_tool(() => {
+    write_page("hidden.svg", "<path d='{ink}'/><path d='{white}' fill='white'/>")
+    expect run_command("hidden.svg") == refusal(1, "hidden.svg: it draws nothing, or only white")
+  })
+}
+
+test "a stroke with corners is hidden by itself with other nodes, and shows if it's a little wider"
+    with scenarios {
+  (whole, split) = ("M0 0C0 60 90 60 90 0", "M0 0C0 30 22.5 45 45 45C67.5 45 90 30 90 0")
+  (under, over) = each((whole, split), (split, whole))
+  (close, width) = (each("", "Z"), each(1.0, 6.0, 12.0))
+  (extra, exit_code) = each((0.0, 1), (0.2, 0))
+  with_tool(() => {
+    write_page(
+      "motif.svg",
+      "<path d='{under}{close}' fill='none' stroke='black' stroke-width='{width + extra}'/>"
+        + "<path d='{over}{close}' fill='none' stroke='white' stroke-width='{width}'/>",
+    )
+    expect run_command("motif.svg --smallest 90").exit_code == exit_code
+  })
+}

@@ -89,7 +89,7 @@ pub fn Probe.spans_where(
 }
 
 // Calls `arrive` just before each crossing, and at the end, with the share of the way that's done.
-fn Probe.travel(edit self, end: Point, arrive: fn(F64, [Size])) {
+pub fn Probe.travel(edit self, end: Point, arrive: fn(F64, [Size])) {
   var crossings = @crossings_to(end)
   crossings.sort_by(crossing => crossing.at)
   for crossing in crossings {

@@ -12,7 +12,10 @@ import ./segment { Segment }
 // Editors round their coordinates. So a corner is on a straight edge if it's within the first of
 // these shares of its length, and on a curve if it's within the second of its outline's size.
 pub const straight_slack = 5e-6
-const curved_slack = 2e-5
+const curved_slack = 5e-5
+
+// Curves that run together for fewer steps than this only graze each other, as at a slender tip.
+const shortest_retracing = 24
 
 // `slack` is how far it may be from an edge that it's meant to be on.
 data Corner { at: Point, slack: F64 }
@@ -20,7 +23,7 @@ data Corner { at: Point, slack: F64 }
 // A segment, with the numbers of its two corners.
 data Side { line: Segment, slack: F64, from: Size, to: Size }
 
-data Step { from: Size, to: Size }
+data Step { from: Size, to: Size, is_curved: Bool }
 
 // Returns rings that fill the same area, all of whose edges border on it. Returns none if nothing
 // cancels. Any point may be out by `error`.
@@ -87,12 +90,15 @@ fn divided(corners: [Corner], sides: [Side]) -> List<Step> {
     stops.sort_by(((share, _)) => share)
     stops.push((1.0, side.to))
     var from = side.from
-    for (_, to) in stops { steps.push(Step { from: replace(edit from, to), to }) }
+    for (_, to) in stops {
+      steps.push(Step { from: replace(edit from, to), to, is_curved: line.is_curved() })
+    }
+
     stops.clear()
   }
 
   steps
-    .map(step => Step { from: same.find(step.from), to: same.find(step.to) })
+    .map(step => Step { ..step, from: same.find(step.from), to: same.find(step.to) })
     .filter(step => step.from != step.to)
 }
 
@@ -101,17 +107,24 @@ fn uncanceled(steps: [Step], is_even_odd: Bool) -> List<Step> {
   var net = Map<(Size, Size), Int>()
   for step in steps { net.get_or_insert(step.ends(), 0) += step.sign() }
 
-  var kept = List<Step>()
-  for step in steps {
+  marked = steps.map(step => {
     edit left = net.get_or_insert(step.ends(), 0)
     is_needed = if is_even_odd { left % 2 != 0 } else { left * step.sign() > 0 }
-    if is_needed {
-      left -= step.sign()
-      kept.push(step)
+    if is_needed { left -= step.sign() }
+    (step, is_needed)
+  })
+
+  var grazing = Set<(Size, Size)>()
+  for run in marked.chunks_by(((_, is_needed)) => is_needed) {
+    if run.size < shortest_retracing
+        and run.all(((step, is_needed)) => step.is_curved and not is_needed) {
+      for (step, _) in run { grazing.add(step.ends()) }
     }
   }
 
-  kept
+  marked
+    .filter(((step, is_needed)) => is_needed or grazing.has(step.ends()))
+    .map(((step, _)) => step)
 }
 
 fn Step.ends(self) -> (Size, Size) { (min(@from, @to), max(@from, @to)) }

@@ -23,7 +23,11 @@ pub fn Segment.at(self, share: F64) -> Point {
 
 // Returns how far the curve is from the line.
 pub fn Segment.stray(self) -> F64 {
-  if @is_curved() { outline.distance_to_segment(@at(0.5), @start, @end) } else { 0.0 }
+  if not @is_curved() { return 0.0 }
+
+  // At a hairpin the curve turns back, and may go beyond the line's end.
+  is_hairpin = 4.0 * @bulge.length() > @length()
+  if is_hairpin { @bulge.length() } else { outline.distance_to_segment(@at(0.5), @start, @end) }
 }
 
 // Returns the share of the way at which the curve comes nearest to a point that's close to it.

@@ -62,9 +62,14 @@ pub fn Stroke.curves(self, rings: [Ring], line: [Segment]) -> List<Segment> {
   rounding = half * step * step / 8.0
   var curves = List<Segment>()
   for ring in rings {
-    by_line = stray + min(half * skew, bounds.around(ring).diagonal() * greatest_skew)
-    for edge in segment.around(ring) {
-      bulge = by_line + if edge.length() <= half * step { rounding } else { 0.0 }
+    at_corner = min(half * skew, bounds.around(ring).diagonal() * greatest_skew)
+    edges = segment.around(ring)
+    for i, edge in edges {
+      is_at_corner = is_corner(edges[(i - 1).floor_mod(edges.size)], edge)
+        or is_corner(edge, edges[(i + 1) % edges.size])
+      bulge = stray
+        + (if is_at_corner { at_corner } else { min(at_corner, half * skew * skew / 2.0) })
+        + (if edge.length() <= half * step { rounding } else { 0.0 })
       if bulge > 0.0 and edge.length() > 0.0 {
         across = (edge.end - edge.start) * point(0.0, bulge / edge.length())
         curves.push(Segment { ..edge, bulge: across })
@@ -73,6 +78,11 @@ pub fn Stroke.curves(self, rings: [Ring], line: [Segment]) -> List<Segment> {
   }
 
   curves
+}
+
+fn is_corner(before: Segment, after: Segment) -> Bool {
+  turn = (after.end - after.start) * (before.end - before.start).conjugate()
+  turn.y.abs() >= turn.x * gentle_turn
 }
 
 fn Stroke.closed_edge(self, points: [Point]) -> Ring {
