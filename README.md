@@ -35,6 +35,8 @@ The counts are hyperbolic when (sides − 2) × (meet − 2) is more than 4. A t
 
 Draw as for a woodblock: **black takes the tile's ink, and white shows its ground.** Both can be partly transparent, and other colors print as they are. Solid white carves what's beneath it, just as cutting the paths would, and an `opacity` fades a group as one picture. What shows is centered and scaled to fill the central tile, with its right-hand side toward a corner, so a motif that reaches into the tile's corners fills it best.
 
+Only what shows decides the size, the center and the plain shape. Ink that white hides doesn't count, and nor do spikes or other parts of a path that cover nothing. Curves are drawn as short lines, so **a rim that white leaves has to be thicker than those lines stray, or it doesn't count.** Beside a circle, a 4,000th of its width is enough, such as 0.025 on a circle of radius 50. Beside most other curves it's about a 2,000th of their size, and up to a 300th at a hairpin or the end of a stroke. Between straight edges, a 100,000th is enough. A hairline with no white over it always counts.
+
 Paths, basic shapes, groups, transforms, fills and strokes are read, and so are lengths in percent, if the file has a viewBox or a page of a fixed size. Text, images, clones, gradients, clipping, dashes, blend modes, style sheets and XML entities are refused with the line that they're on, so convert those to plain paths first.
 
 ## Drawing the plain shape yourself
@@ -43,7 +45,7 @@ Trace a simpler picture over your motif, save it as a file of its own, and pass 
 
 It gets the motif's center, scale and turn, so each point prints where the motif's point with the same coordinates does, whatever either file's page or viewBox says. Without a `MOTIF`, trace over motifs/fish.svg. The motif nearly touches its tile, so stay within it: a tracing that reaches the tile's edge is cut off just inside.
 
-The command exits with 1 if the file is missing or would be refused as a motif, even if no tile is plain, and with 2 if `-o` would overwrite it.
+The command exits with 1 if the file is missing, if it would be refused as a motif, or if none of it would print because it's outside the tile or cut off, even if no tile is plain. It exits with 2 if `-o` would overwrite it.
 
 ## Printing one color at a time
 
@@ -54,6 +56,19 @@ Each color that shows in the proof gets one plate, apart from the paper's, which
 `--mirror` flips the plates with their numbers, but not the proof. `--reduction` is for one block that's cut further between colors: each plate is black wherever its own color or a later plate's shows, and bare paper stays white.
 
 The command exits with 2 if anything already exists at FOLDER, if only the paper's color shows, if `--plates` comes with `-o`, or if `--paper`, `--mirror` or `--reduction` comes without it.
+
+## Known limits
+
+None of these gives a warning. REVIEWS.md has an example of each of the first eight.
+- A page that stretches its drawing, by `preserveAspectRatio="none"`, prints unstretched.
+- A `background` in the page's style is dropped, and so is white that's drawn only on it. Use a `<rect>`.
+- `mask-image`, `-webkit-clip-path` and `-webkit-transform` in a style are dropped, and not refused.
+- A shape that a browser hides is printed if it's inside another shape, or is hidden by `systemLanguage` or by an `xmlns` of its own.
+- A scrap that's left off the page counts, and so shrinks the motif.
+- A tracing that reaches the tile's edge is cut off.
+- Ink that's buried under white out to the tile's edge can leave faint hairlines around the design's smaller detailed tiles. The plates don't have them.
+- A stroke around a tight, smooth bend gets corners on the outside, or a spike.
+- At such a bend or a very sharp corner, a stroke's outline depends on where its nodes are. So the same stroke in white, with other nodes, may leave a speck that counts. Make the white a little wider. A fill can leave one too, where its curve doubles straight back on itself.
 
 ## How sure it is
 
@@ -79,12 +94,15 @@ The proofs cover which tiles and colors are chosen, and when files are saved. Tw
 - In the SVG, the central tile shows the supplied motif, centered, turned and scaled, and every other tile shows its largest neighbor's, reflected. The motif stays inside its tile, and keeps its holes, paints, opacities and order.
 - A motif that's carved with white gets the size, center and plain shape of the same picture with its paths cut, and its white stays in the tile. That's compared for some curves and slivers. For generated boxes in nested groups, the size and center are compared, and the plain shape is set against what shows. NOTES.md says how far two plain shapes of one picture can differ. White that touches no color leaves the file the same, and 2,000 white strokes are drawn in seconds.
 - See-through shapes and groups print in the colors that SVG's rules give, for generated boxes.
-- Marks that cover nothing don't affect the motif's size. The plain shape has the paint that shows most, and a slender motif has one too. A long hatching line is drawn in seconds.
-- A tracing prints at the motif's points, in the colors that SVG's rules give, stays inside its tile and changes only the plain tiles. That's tried with generated boxes that fit and that spill over, and so are its plates.
+- A curve that white hides counts for nothing, wherever its nodes are. That's tried with generated curves, filled and stroked, and a few thin rims are checked to count.
+- Marks and parts of paths that cover nothing don't affect the motif's size, and leave no edge in the design. That's tried with generated paths that run over their own lines and curves.
+- The plain shape has the paint with the most area, for generated spots, lines, hatching and stipple at any turn. A slender motif has a plain shape too.
+- A long hatching line is drawn in seconds, and so are 200 spots whose strokes are wider than they are.
+- A tracing prints at the motif's points, in the colors that SVG's rules give, stays inside its tile and changes only the plain tiles. That's tried with generated boxes that fit and that spill over, and so are its plates, and that it's refused just if none of it would print.
 - Neighbors take the inks and grounds in turn, and a wider or finer print only adds tiles.
 - The motif is read as SVG defines it, apart from the differences in NOTES.md. The tests use hand-written files, with many spellings of each color and keyword, every length in percent and generated notes, and don't compare with another program.
 - A kill, a power loss or a failing disk leaves the old design or the new one, and the motif and the tracing are recognized through a link.
 - A color gets a plate just if it shows. That's compared with SVG's rules for generated boxes, and tried on shared curves, specks, hairlines and tiles that leave shapes out.
 - Each plate's gray is its color's share of the proof, and with the paper's they add up to one, or in a reduction they add up from the last plate. That's measured at spots all over the disk, away from edges, for the fish and for generated motifs and colors.
-- Plates have the right page, crosses and number, their tiles fit together exactly, and `--mirror` flips all of it. There's no edge between tiles that are both black or both white, and slow/browser.py looks for hairlines in Chromium.
+- Plates have the right page, crosses and number, their tiles fit together exactly, and `--mirror` flips all of it. There's no edge between tiles that are both black or both white, or where the proof is bare, and slow/browser.py looks for hairlines and scratches in Chromium.
 - A kill, a power loss, a failing disk or a second run leaves the whole folder of plates or none of it. Whatever already has its name is left alone, and a run that fails prints no list. The finest plates allowed are made in slow/.
