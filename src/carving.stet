@@ -1,5 +1,6 @@
 // Finds the outline of what a motif's solid white leaves showing.
 import ./bounds
+import ./edge_tree { Edge, EdgeTree }
 import ./fading
 import ./fringe { Fringe }
 import ./motif { Shape }
@@ -33,6 +34,7 @@ pub fn of(shapes: [Shape], fringe: Fringe) -> Carving? {
 
   clearance = white.clearance(shapes)
   var probe = Probe(shapes, number => matters(shapes[number])), edges = List<Shape>()
+  whites = white_edges(shapes, fringe)
   var beside = Set<Size>(), shown = Set<Size>()
   for shape in shapes {
     if not matters(shape) { continue }
@@ -44,7 +46,7 @@ pub fn of(shapes: [Shape], fringe: Fringe) -> Carving? {
         runs = shown_runs(edit probe, shapes, path, side * clearance)
         for run in runs { beside.add(run.top) }
 
-        gauge = Gauge { shapes, fringe, path, size, side }
+        gauge = Gauge { shapes, fringe, whites, path, size, side }
         for run in gauge.without_slivers(edit probe, runs) {
           spans.push(run.span)
           shown.add(run.top)
@@ -73,6 +75,21 @@ pub fn Carving.without_slivered(self, shapes: [Shape], fringe: Fringe) -> List<S
   if (try of(alone, fringe)).edges.is_empty() { rest } else { none }
 }
 
+// Returns the solid white's edges, so that they can be found from any sliver.
+fn white_edges(shapes: [Shape], fringe: Fringe) -> EdgeTree {
+  var edges = List<Edge>()
+  for shape in shapes {
+    if not is_solid_white(shape) { continue }
+    for ring in shape.rings {
+      for i, start in ring {
+        edges.push(Edge { start, end: ring[(i + 1) % ring.size], owner: 0 })
+      }
+    }
+  }
+
+  EdgeTree(edges, [fringe.greatest_thickness(bounds.around(motif.points_of(shapes)).diagonal())])
+}
+
 // A span of a ring, beside which one shape is the front one whose color can be seen.
 data Run { span: Span, top: Size }
 
@@ -92,7 +109,14 @@ fn shown_runs(edit probe: Probe, shapes: [Shape], path: Track, offset: F64) -> L
 }
 
 // Measures how thick what shows is, on one side of a ring of this size.
-data Gauge { shapes: [Shape], fringe: read Fringe, path: read Track, size: F64, side: F64 }
+data Gauge {
+  shapes: [Shape],
+  fringe: read Fringe,
+  whites: read EdgeTree,
+  path: read Track,
+  size: F64,
+  side: F64,
+}
 
 // Returns the parts of the runs that aren't beside slivers.
 fn Gauge.without_slivers(self, edit probe: Probe, runs: [Run]) -> List<Run> {
@@ -158,6 +182,8 @@ fn Gauge.straight_thickness(self) -> F64 { @size * retracing.straight_slack }
 fn Gauge.is_thin(self, edit probe: Probe, run: Run, part: Span) -> Bool {
   // The odd number keeps the probe from moving along an edge, as it might at the very middle.
   at = part.from + part.length() * 0.471_39
+  if not @whites.may_be_near(@path.at(at)) { return false }
+
   thickness = @thickness_at(at)
 
   // The ring may be going across a sliver, and not along it.

@@ -86,19 +86,30 @@ fn longer_axis(edges: [Edge]) -> Point {
 
 // Passes on each edge that's near the line between two points, and some others.
 pub fn EdgeTree.each_near(self, start: Point, end: Point, visit: fn(Edge)) {
-  var number = 0
+  var from = 0
+  while @next_leaf(from, start, end) is some(leaf) {
+    for edge in @edges[@nodes[leaf].from..@nodes[leaf].to] { visit(edge) }
+    from = leaf + 1
+  }
+}
+
+// Returns false only if no edge is near the point.
+pub fn EdgeTree.may_be_near(self, z: Point) -> Bool { @next_leaf(0, z, z) is not none }
+
+fn EdgeTree.next_leaf(self, from: Size, start: Point, end: Point) -> Size? {
+  var number = from
   while number < @nodes.size {
     node = @nodes[number]
     if not node.meets(start, end) {
       number = node.after
-      continue
-    }
-
-    number += 1
-    if number == node.after {
-      for edge in @edges[node.from..node.to] { visit(edge) }
+    } else if node.after == number + 1 {
+      return number
+    } else {
+      number += 1
     }
   }
+
+  none
 }
 
 fn Node.meets(self, start: Point, end: Point) -> Bool {

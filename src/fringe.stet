@@ -66,3 +66,8 @@ pub fn Fringe.thickness_at(self, z: Point, size: F64) -> F64? {
 
   if stray < 0.0 { none } else { thickness(stray, size) }
 }
+
+// Returns how thick a sliver can be anywhere in a drawing of this size.
+pub fn Fringe.greatest_thickness(self, size: F64) -> F64 {
+  thickness(@strays.max_by(stray => stray) else 0.0, size)
+}
