@@ -198,14 +198,14 @@ fn Gauge.is_thin(self, edit probe: Probe, run: Run, part: Span) -> Bool {
   // Where a shape is slender, one spot could be in the sliver on its other side.
   beyond = @path.beside(at, @side * thickness)
   probe.move_to(beyond)
-  if @shows(probe.covering()) {
+  if @is_front(run.top, probe.covering()) {
     probe.move_to(@path.beside(at, 2.0 * @side * thickness))
-    if @shows(probe.covering()) { return false }
+    if @is_front(run.top, probe.covering()) { return false }
 
     probe.move_to(beyond)
     var is_unbroken = true
     probe.travel(@path.beside(at, @side * thickness / 64.0), (_, covering) => {
-      is_unbroken = is_unbroken and @shows(covering)
+      is_unbroken = is_unbroken and @is_front(run.top, covering)
     })
 
     if is_unbroken { return false }
@@ -217,14 +217,18 @@ fn Gauge.is_thin(self, edit probe: Probe, run: Run, part: Span) -> Bool {
   var is_carved = false
   for z in around {
     probe.travel(z, (_, covering) => {
-      is_carved = is_carved or covering.any(over => over > run.top and not @shows([run.top, over]))
+      is_carved = is_carved
+        or covering.any(over => over > run.top and top_color(@shapes, [run.top, over]) is none)
     })
   }
 
   is_carved
 }
 
-fn Gauge.shows(self, covering: [Size]) -> Bool { top_color(@shapes, covering) is not none }
+// Another shape that shows beside a sliver doesn't make it any thicker.
+fn Gauge.is_front(self, shape: Size, covering: [Size]) -> Bool {
+  top_color(@shapes, covering) == shape
+}
 
 // Whether some ink or color can be seen at a spot.
 pub fn shows_at(shapes: [Shape], z: Point) -> Bool {

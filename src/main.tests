@@ -1702,3 +1702,11 @@ test "a stroke with corners is hidden by itself with other nodes, and shows if i
     expect run_command("motif.svg --smallest 90").exit_code == exit_code
   })
 }
+
+test "a sliver doesn't count for running beside something that shows" with scenarios {
+  curve: Spline = :cubic((0, 5), (5, 5))
+  hidden =
+    painted_curve(curve, [1], :broad_line, "red") + painted_curve(curve, [], :broad_line, "white")
+  spot = "<path d='M3 5l9 2-8 4z'/>"
+  with_tool(() => { expect draw_alone(hidden + spot) == draw_alone(spot) })
+}
