@@ -17,6 +17,9 @@ import ./white
 const longest_tip = 1.0 / 4.0
 const fine_step = 1.0 / 64.0
 
+// What seems thick at a sliver's blunt end is at most this many times as long as a sliver is thick.
+const longest_end = 4.0
+
 // Gaps up to this share of what shows of a ring are ignored. Fine crosshatching has millions.
 const negligible_gap = 1.0 / 500.0
 
@@ -47,9 +50,8 @@ pub fn of(shapes: [Shape], fringe: Fringe) -> Carving? {
         for run in runs { beside.add(run.top) }
 
         gauge = Gauge { shapes, fringe, whites, path, size, side }
-        for run in gauge.without_slivers(edit probe, runs) {
+        for run in gauge.without_slivers(edit probe, runs, edit shown) {
           spans.push(run.span)
-          shown.add(run.top)
           seen = min(seen, run.top)
         }
       }
@@ -118,19 +120,24 @@ data Gauge {
   side: F64,
 }
 
-// Returns the parts of the runs that aren't beside slivers.
-fn Gauge.without_slivers(self, edit probe: Probe, runs: [Run]) -> List<Run> {
+// Returns the parts of the runs that aren't beside slivers, and adds their front shapes to `shown`.
+fn Gauge.without_slivers(self, edit probe: Probe, runs: [Run], edit shown: Set<Size>) -> List<Run> {
   var kept = List<Run>(), at = 0
   while at < runs.size {
     if not @is_thick(edit probe, runs[at]) {
-      kept += @thick_parts(edit probe, runs[at])
+      parts = @thick_parts(edit probe, runs[at])
+      if not parts.is_empty() { shown.add(runs[at].top) }
+      kept += parts
       at += 1
       continue
     }
 
-    // Crosshatching has millions of runs, and those between two that are close needn't be measured.
+    // Crosshatching has millions of runs. Those between two that are close needn't be measured, if
+    // their shapes are known to show.
+    shown.add(runs[at].top)
     reach = runs[at].span.to + @size * fine_step
-    far = runs.partition_point(run => run.span.from <= reach) - 1
+    close = runs[at..].find_where(run => run.span.from > reach or not shown.has(run.top))
+    far = at + (close else runs.size - at) - 1
     last = if far > at + 1 and @is_thick(edit probe, runs[far]) { far } else { at }
     kept.extend(runs[at..=last])
     at = last + 1
@@ -139,10 +146,10 @@ fn Gauge.without_slivers(self, edit probe: Probe, runs: [Run]) -> List<Run> {
   kept
 }
 
-// Whether a few spots show that a run has no sliver.
+// Whether a few spots show that a run has no sliver. One alone could be at a blunt end.
 fn Gauge.is_thick(self, edit probe: Probe, run: Run) -> Bool {
   var holds = true
-  run.span.each_part(@size * longest_tip / 2.0, part => {
+  run.span.each_part(min(@size * longest_tip, run.span.length()) / 2.0, part => {
     holds = holds and not @is_thin(edit probe, run, part)
   })
 
@@ -155,7 +162,7 @@ fn Gauge.thick_parts(self, edit probe: Probe, run: Run) -> List<Run> {
   @path.each_edge(run.span, edge => edge.each_part(@size * fine_step, part => {
     if not @is_thin(edit probe, run, part) { return }
 
-    blunt = @thickness_at(part.middle())
+    blunt = longest_end * @thickness_at(part.middle())
     from = if part.from - run.span.from <= blunt { run.span.from } else { part.from }
     to = if run.span.to - part.to <= blunt { run.span.to } else { part.to }
     track.add_span(edit thin, Span { from, to }, bridging: blunt)

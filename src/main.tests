@@ -1417,10 +1417,12 @@ test "a curve that a path goes over twice covers nothing, wherever its nodes are
     "fill-rule='evenodd' d='{wedge_steps}M0 0{curve.steps(first)}ZM0 0{curve.steps(second)}Z'"
   }
 
-  detail = each("--detail 1", "--detail 99")
+  // If the curve sets off along the wedge's edge, the outline may start elsewhere, and so lean.
+  (detail, error) = each(("--detail 1", 0.002), ("--detail 99", roughness))
   with_tool(() => {
-    expect draw_alone(turned(degrees, "<path {path}/>"), detail).motif.map(own => copy own.rings)
-      == [[only_ring(draw_alone(turned(degrees, "<path d='{wedge_steps}'/>"), detail))]]
+    built = only_ring(draw_alone(turned(degrees, "<path {path}/>"), detail))
+    alone = only_ring(draw_alone(turned(degrees, "<path d='{wedge_steps}'/>"), detail))
+    expect printed.is_same_outline(built, alone, error)
   })
 }
 
@@ -1470,8 +1472,7 @@ test "a curve that white hides counts for nothing, wherever the nodes of either 
   // Around a sharp bend a stroke gets its join, so there its outline does depend on the nodes.
   if covering != :filled and not curve.is_gentle() { return }
 
-  hidden =
-    painted_curve(curve, under, covering, "red") + painted_curve(curve, over, covering, "white")
+  hidden = hidden_curve(curve, under, over, covering)
   spot = "<path d='M{dot.0 / 2} {dot.1 / 2}l9 2-8 4z'/>"
 
   // The center leans a hair toward wherever the first edge that shows begins.
@@ -1704,9 +1705,36 @@ test "a stroke with corners is hidden by itself with other nodes, and shows if i
 }
 
 test "a sliver doesn't count for running beside something that shows" with scenarios {
-  curve: Spline = :cubic((0, 5), (5, 5))
-  hidden =
-    painted_curve(curve, [1], :broad_line, "red") + painted_curve(curve, [], :broad_line, "white")
-  spot = "<path d='M3 5l9 2-8 4z'/>"
+  (curve, node, covering, corner) = each(
+    (Spline.cubic((0, 5), (5, 5)), 1, Covering.broad_line, "3 5"),
+    (Spline.cubic((-4, 3), (3, 14)), 3, Covering.thin_line, "0 63"),
+  )
+  hidden = hidden_curve(curve, [node], [], covering)
+  spot = "<path d='M{corner}l9 2-8 4z'/>"
   with_tool(() => { expect draw_alone(hidden + spot) == draw_alone(spot) })
+}
+
+fn hidden_curve(curve: Spline, under: Nodes, over: Nodes, covering: Covering) -> Text {
+  painted_curve(curve, under, covering, "red") + painted_curve(curve, over, covering, "white")
+}
+
+fn canceled_curve(curve: Spline, first: Nodes, second: Nodes) -> Text {
+  "<path fill-rule='evenodd' d='M0 0{curve.steps(first)}ZM0 0{curve.steps(second)}Z'/>"
+}
+
+test "awkward curves leave nothing that counts, when they're hidden or canceled" with scenarios {
+  body = each(
+    // A stroke's end is askew.
+    hidden_curve(:arc(53, true), [5], [], :broad_line),
+    hidden_curve(:arc(96, true), [33], [], :broad_line),
+    // A curve grazes the line that closes it.
+    hidden_curve(:cubic((0, 1), (0, 0)), [], [82], :filled),
+    hidden_curve(:cubic((0, 1), (0, 0)), [], [99], :filled),
+    // These have a cusp, double back, and start off straight.
+    canceled_curve(:cubic((15, 6), (6, 6)), [1], []),
+    canceled_curve(:cubic((-6, -6), (10, 11)), [], [46]),
+    canceled_curve(:cubic((2, 1), (4, 2)), [1], [2]),
+  )
+  spot = "<path d='M0-30l9 2-8 4z'/>"
+  with_tool(() => { expect draw_alone(body + spot) == draw_alone(spot) })
 }

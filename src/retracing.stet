@@ -14,8 +14,14 @@ import ./segment { Segment }
 pub const straight_slack = 5e-6
 const curved_slack = 5e-5
 
-// Curves that run together for fewer steps than this only graze each other, as at a slender tip.
-const shortest_retracing = 24
+// Curves only graze each other, as at a slender tip, if they run together for fewer steps than half
+// a curve has, or for less than this many times their slack, which is a 20th of their outline's
+// size.
+const few_steps = 24
+const longest_graze = 1000.0
+
+// A curve's lines stray from it by less than this many times its slack.
+const broadest_scrap = 40.0
 
 // `slack` is how far it may be from an edge that it's meant to be on.
 data Corner { at: Point, slack: F64 }
@@ -32,9 +38,7 @@ pub fn removed(outlines: [List<Segment>], is_even_odd: Bool, error: F64 = 0.0) -
 
   (corners, sides) = numbered(outlines, error)
   steps = divided(corners, sides)
-  kept = uncanceled(steps, is_even_odd)
-  if kept.size == steps.size { return none }
-  linked(kept, corners, is_even_odd)
+  linked(try uncanceled(steps, corners, is_even_odd), corners, is_even_odd)
 }
 
 fn numbered(outlines: [List<Segment>], error: F64) -> (List<Corner>, List<Side>) {
@@ -48,7 +52,7 @@ fn numbered(outlines: [List<Segment>], error: F64) -> (List<Corner>, List<Side>)
 
     size = bounds.around(lines.map(line => line.start)).diagonal()
     for i, line in lines {
-      own = if line.is_curved() { size * curved_slack } else { line.length() * straight_slack }
+      own = if line.is_curved { size * curved_slack } else { line.length() * straight_slack }
       slack = own + error + line.start.length() * motif.rounding
       side = Side { line, slack, from: ends[i], to: ends[(i + 1) % ends.size] }
       for end in [side.from, side.to] { corners[end].slack = max(corners[end].slack, slack) }
@@ -91,7 +95,7 @@ fn divided(corners: [Corner], sides: [Side]) -> List<Step> {
     stops.push((1.0, side.to))
     var from = side.from
     for (_, to) in stops {
-      steps.push(Step { from: replace(edit from, to), to, is_curved: line.is_curved() })
+      steps.push(Step { from: replace(edit from, to), to, is_curved: line.is_curved })
     }
 
     stops.clear()
@@ -102,29 +106,37 @@ fn divided(corners: [Corner], sides: [Side]) -> List<Step> {
     .filter(step => step.from != step.to)
 }
 
+// The steps between two corners. `net` counts those that go one way, less those that come back.
+data Tally { net: Int = 0, has_curve: Bool = false }
+
 // A step is canceled by one that comes back, and under the even-odd rule by one that repeats it.
-fn uncanceled(steps: [Step], is_even_odd: Bool) -> List<Step> {
-  var net = Map<(Size, Size), Int>()
-  for step in steps { net.get_or_insert(step.ends(), 0) += step.sign() }
+// Returns none if no step is, or if curves only graze each other.
+fn uncanceled(steps: [Step], corners: [Corner], is_even_odd: Bool) -> List<Step>? {
+  var tallies = Map<(Size, Size), Tally>()
+  for step in steps {
+    edit tally = tallies.get_or_insert(step.ends(), Tally {})
+    tally.net += step.sign()
+    if step.is_curved { tally.has_curve = true }
+  }
 
-  marked = steps.map(step => {
-    edit left = net.get_or_insert(step.ends(), 0)
-    is_needed = if is_even_odd { left % 2 != 0 } else { left * step.sign() > 0 }
-    if is_needed { left -= step.sign() }
-    (step, is_needed)
-  })
-
-  var grazing = Set<(Size, Size)>()
-  for run in marked.chunks_by(((_, is_needed)) => is_needed) {
-    if run.size < shortest_retracing
-        and run.all(((step, is_needed)) => step.is_curved and not is_needed) {
-      for (step, _) in run { grazing.add(step.ends()) }
+  var kept = List<Step>(), in_a_row = 0, length = 0.0, is_retraced = false
+  for step in steps {
+    edit tally = tallies.get_or_insert(step.ends(), Tally {})
+    is_needed = if is_even_odd { tally.net % 2 != 0 } else { tally.net * step.sign() > 0 }
+    if is_needed {
+      tally.net -= step.sign()
+      kept.push(step)
+      in_a_row = 0
+      length = 0.0
+    } else {
+      in_a_row += 1
+      length += corners[step.from].at.distance_to(corners[step.to].at)
+      is_long = in_a_row >= few_steps and length > longest_graze * corners[step.to].slack
+      if is_long or not tally.has_curve { is_retraced = true }
     }
   }
 
-  marked
-    .filter(((step, is_needed)) => is_needed or grazing.has(step.ends()))
-    .map(((step, _)) => step)
+  if is_retraced { kept } else { none }
 }
 
 fn Step.ends(self) -> (Size, Size) { (min(@from, @to), max(@from, @to)) }
@@ -144,16 +156,21 @@ fn linked(steps: [Step], corners: [Corner], is_even_odd: Bool) -> List<Ring> {
   for first, step in steps {
     if replace(edit is_taken[first], true) { continue }
 
-    var ring: Ring = [corners[step.from].at], at = step.to
+    var ring: Ring = [corners[step.from].at], at = step.to, is_curved = step.is_curved
     while at != step.from {
       next = exits[at].pop() else panic("a corner has as many ways out as in")
       if replace(edit is_taken[next], true) { continue }
 
       ring.push(corners[at].at)
+      is_curved = is_curved and steps[next].is_curved
       at = if steps[next].from == at { steps[next].to } else { steps[next].from }
     }
 
-    rings.push(ring)
+    // Where a curve that's canceled also grazes itself, a few of its steps may not match up.
+    is_scrap = is_curved
+      and ring.size < few_steps
+      and outline.breadth(ring) < broadest_scrap * corners[step.from].slack
+    if not is_scrap { rings.push(ring) }
   }
 
   rings

@@ -2,17 +2,17 @@
 import ./outline
 import ./plane { Point, origin }
 
-// `bulge` is the way from the line's middle to the curve's. A straight edge has none.
-pub data Segment { start: Point, end: Point, bulge: Point = origin }
+// `bulge` is the way from the line's middle to the curve's.
+pub data Segment { start: Point, end: Point, is_curved: Bool, bulge: Point }
 
-// Returns a ring's segments. Those after the last of the bulges are straight.
-pub fn around(ring: [Point], bulges: [Point] = []) -> List<Segment> {
+// Returns a ring's segments. Those that have no bulge are straight.
+pub fn around(ring: [Point], bulges: [Point?] = []) -> List<Segment> {
   List.filled_by(ring.size, i => {
-    Segment { start: ring[i], end: ring[(i + 1) % ring.size], bulge: bulges.get(i) else origin }
+    bulge = if i < bulges.size { bulges[i] } else { none }
+    end = ring[(i + 1) % ring.size]
+    Segment { start: ring[i], end, is_curved: bulge is not none, bulge: bulge else origin }
   })
 }
-
-pub fn Segment.is_curved(self) -> Bool { @bulge != origin }
 
 pub fn Segment.length(self) -> F64 { @start.distance_to(@end) }
 
@@ -23,7 +23,7 @@ pub fn Segment.at(self, share: F64) -> Point {
 
 // Returns how far the curve is from the line.
 pub fn Segment.stray(self) -> F64 {
-  if not @is_curved() { return 0.0 }
+  if not @is_curved { return 0.0 }
 
   // At a hairpin the curve turns back, and may go beyond the line's end.
   is_hairpin = 4.0 * @bulge.length() > @length()

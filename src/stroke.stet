@@ -72,7 +72,7 @@ pub fn Stroke.curves(self, rings: [Ring], line: [Segment]) -> List<Segment> {
         + (if edge.length() <= half * step { rounding } else { 0.0 })
       if bulge > 0.0 and edge.length() > 0.0 {
         across = (edge.end - edge.start) * point(0.0, bulge / edge.length())
-        curves.push(Segment { ..edge, bulge: across })
+        curves.push(Segment { ..edge, is_curved: true, bulge: across })
       }
     }
   }

@@ -111,7 +111,7 @@ fn painted(subpaths: [Subpath], own: Style) -> List<Shape> {
     filled = subpaths.filter(each => each.points.size > 2)
     outlines = filled.map(each => each.segments())
     rings = retracing.removed(outlines, own.is_even_odd) else filled.map(each => copy each.points)
-    curves = outlines.flat_map(lines => lines.filter(line => line.is_curved()))
+    curves = outlines.flat_map(lines => lines.filter(line => line.is_curved))
     opacity = alpha * own.fill_opacity
     shapes.push(Shape { rings, paint, opacity, is_even_odd: own.is_even_odd, curves })
   }

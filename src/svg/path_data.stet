@@ -6,7 +6,7 @@ import ../plane { Point, direction, origin, point }
 import ../segment { Segment }
 
 // `bulges` has one for each line, as far as the last that's part of a curve.
-pub data Subpath { points: List<Point>, is_closed: Bool = false, bulges: List<Point> = [] }
+pub data Subpath { points: List<Point>, is_closed: Bool = false, bulges: List<Point?> = [] }
 
 // Returns its lines, ending with the one that goes back to its start.
 pub fn Subpath.segments(self) -> List<Segment> { segment.around(@points, @bulges) }
@@ -108,7 +108,7 @@ fn Reader.follow(edit self, curve: [Point]) {
   for end in 2..curve.size by 2 {
     @line_to(curve[end])
     edit current = @subpaths[@subpaths.size - 1]
-    current.bulges.grow_to(current.points.size - 2, origin)
+    current.bulges.grow_to(current.points.size - 2, none)
     current.bulges.push(curve[end - 1] - (curve[end - 2] + curve[end]) / 2.0)
   }
 }
