@@ -1738,3 +1738,12 @@ test "awkward curves leave nothing that counts, when they're hidden or canceled"
   spot = "<path d='M0-30l9 2-8 4z'/>"
   with_tool(() => { expect draw_alone(body + spot) == draw_alone(spot) })
 }
+
+test "thin dashes in a row have a plain shape, at any turn" (turn: i16, rise: i8) with scenarios {
+  with_tool(() => {
+    for (degrees, y) in [(-1, 0.0), (Int(turn), F64(rise) / 100.0)] {
+      dashes = "<path d='M0 0H40M62 0l40 {y}' stroke='black' stroke-width='.1'/>"
+      expect draw_alone(dashes, "--detail 99 --turn {degrees}").motif.size == 1
+    }
+  })
+}
