@@ -17,7 +17,13 @@ const thinning = 0.25
 // Returns one outline in one paint, given the shapes and the edges of what shows of them, which
 // is centered in the circle of radius 1.
 pub fn of(shapes: [Shape], shown: [Shape]) -> Shape {
-  edge = outermost(shown.flat_map(motif.edge_points))
+  points = shown.flat_map(motif.edge_points)
+  var edge = outermost(points)
+
+  // Thin dashes in a row lie in so few directions that their outermost points may be in line.
+  breadth = outline.breadth(edge)
+  if breadth < roughness and breadth < thinning * outline.breadth(points) { edge = kite(points) }
+
   ring = outline.simplify(edge, min(roughness, thinning * outline.breadth(edge)))
   (paint, opacity) = overall_paint(shapes, shown) else (shown[0].paint, opacity_alone(shown[0]))
   Shape { rings: [ring], paint, opacity }
@@ -36,6 +42,15 @@ fn outermost(points: [Point]) -> Ring {
   }
 
   farthest.filter_map(z => z)
+}
+
+// Returns the two ends of a slender motif, with its farthest point on each side.
+fn kite(points: [Point]) -> Ring {
+  start = points.max_by(z => z.length()) else return []
+  end = points.max_by(z => z.distance_to(start)) else start
+  left = points.min_by(z => (end - start).cross(z)) else start
+  right = points.max_by(z => (end - start).cross(z)) else start
+  [start, left, end, right]
 }
 
 // Returns the paint that shows most, other than the ground, and how opaque the motif is on average
