@@ -17,6 +17,9 @@ import ./white
 const longest_tip = 1.0 / 4.0
 const fine_step = 1.0 / 64.0
 
+// Runs are close if they're within this share of their ring's size.
+const close_runs = 1.0 / 32.0
+
 // What seems thick at a sliver's blunt end is at most this many times as long as a sliver is thick.
 const longest_end = 4.0
 
@@ -38,7 +41,7 @@ pub fn of(shapes: [Shape], fringe: Fringe) -> Carving? {
   clearance = white.clearance(shapes)
   var probe = Probe(shapes, number => matters(shapes[number])), edges = List<Shape>()
   whites = white_edges(shapes, fringe)
-  var beside = Set<Size>(), shown = Set<Size>()
+  var is_beside = List.filled(shapes.size, false), is_shown = List.filled(shapes.size, false)
   for shape in shapes {
     if not matters(shape) { continue }
     for ring in shape.rings {
@@ -47,10 +50,10 @@ pub fn of(shapes: [Shape], fringe: Fringe) -> Carving? {
       var spans = List<Span>(), seen = shapes.size
       for side in [1.0, -1.0] {
         runs = shown_runs(edit probe, shapes, path, side * clearance)
-        for run in runs { beside.add(run.top) }
+        for run in runs { is_beside[run.top] = true }
 
         gauge = Gauge { shapes, fringe, whites, path, size, side }
-        for run in gauge.without_slivers(edit probe, runs, edit shown) {
+        for run in gauge.without_slivers(edit probe, runs, edit is_shown) {
           spans.push(run.span)
           seen = min(seen, run.top)
         }
@@ -60,7 +63,12 @@ pub fn of(shapes: [Shape], fringe: Fringe) -> Carving? {
     }
   }
 
-  Carving { edges, slivered: beside.difference(shown) }
+  var slivered = Set<Size>()
+  for number in 0..shapes.size {
+    if is_beside[number] and not is_shown[number] { slivered.add(number) }
+  }
+
+  Carving { edges, slivered }
 }
 
 // Returns the shapes without those that white hides but for slivers, or none if there are no such.
@@ -120,13 +128,13 @@ data Gauge {
   side: F64,
 }
 
-// Returns the parts of the runs that aren't beside slivers, and adds their front shapes to `shown`.
-fn Gauge.without_slivers(self, edit probe: Probe, runs: [Run], edit shown: Set<Size>) -> List<Run> {
+// Returns the parts of the runs that aren't beside slivers, and marks their front shapes as shown.
+fn Gauge.without_slivers(self, edit probe: Probe, runs: [Run], edit is_shown: [Bool]) -> List<Run> {
   var kept = List<Run>(), at = 0
   while at < runs.size {
     if not @is_thick(edit probe, runs[at]) {
       parts = @thick_parts(edit probe, runs[at])
-      if not parts.is_empty() { shown.add(runs[at].top) }
+      if not parts.is_empty() { is_shown[runs[at].top] = true }
       kept += parts
       at += 1
       continue
@@ -134,9 +142,9 @@ fn Gauge.without_slivers(self, edit probe: Probe, runs: [Run], edit shown: Set<S
 
     // Crosshatching has millions of runs. Those between two that are close needn't be measured, if
     // their shapes are known to show.
-    shown.add(runs[at].top)
-    reach = runs[at].span.to + @size * fine_step
-    close = runs[at..].find_where(run => run.span.from > reach or not shown.has(run.top))
+    is_shown[runs[at].top] = true
+    reach = runs[at].span.to + @size * close_runs
+    close = runs[at..].find_where(run => run.span.from > reach or not is_shown[run.top])
     far = at + (close else runs.size - at) - 1
     last = if far > at + 1 and @is_thick(edit probe, runs[far]) { far } else { at }
     kept.extend(runs[at..=last])

@@ -91,7 +91,9 @@ pub fn Probe.spans_where(
 // Calls `arrive` just before each crossing, and at the end, with the share of the way that's done.
 pub fn Probe.travel(edit self, end: Point, arrive: fn(F64, [Size])) {
   var crossings = @crossings_to(end)
-  crossings.sort_by(crossing => crossing.at)
+
+  // A share is never negative, so its bits are in the same order, and those sort faster.
+  crossings.sort_by_int(crossing => Int(crossing.at.abs().bits()))
   for crossing in crossings {
     arrive(crossing.at, @over.shapes)
     @over.cross(crossing)
