@@ -1,16 +1,23 @@
 # Fish Toward the Rim
 
-`fishrim` makes a round design in which fish dwindle toward the border. It fits a motif into one tile of a hyperbolic disk, reflects that tile across its curved sides again and again, and writes an SVG. Tiles that print small get a plain shape in place of the detailed motif.
+`fishrim` is a command for a printmaker who wants a round design in which fish dwindle endlessly toward the border. It writes the design as an SVG file, or as one plate for each color.
+
+- The **motif** is the picture that's repeated. You can supply your own as an SVG file, or use the built-in fish.
+- A **tile** is one of the cells that the disk is divided into, and it holds one copy of the motif. The command reflects the central tile across its curved sides again and again, so the tiles bend and shrink toward the rim. That's called a hyperbolic tiling.
+- A tile's **ground** is its background color, and its **ink** is the color that the motif is drawn in.
+- A **plain shape** is a simple outline that takes the motif's place in tiles that are too small to print its detail.
 
 ## Running it
 
-    stet release -o out/fishrim
+From the top of a checkout, build the command, and then make a design with the built-in fish. The build runs the proofs and tests too, so it takes a few minutes.
 
+    stet release -o out/fishrim
     out/fishrim -o fish.svg
+
+Open fish.svg in a browser to see it. The next command names a motif's file, and makes a larger print with seven-sided tiles. The one after it makes a design in black and white.
+
     out/fishrim motifs/fish.svg --sides 7 --meet 3 --width 500 --detail 5 -o poster.svg
     out/fishrim -p 6 -q 4 --ink black --ink white --ground white --ground black > woodcut.svg
-    out/fishrim carp.svg --plain simple-carp.svg -o pond.svg
-    out/fishrim -p 7 -q 3 --paper ivory --plates screens
 
 | Option | Meaning | Default |
 |-|-|-|
@@ -29,7 +36,9 @@
 | `--mirror` | flip each plate from left to right, for a block | |
 | `--reduction` | make each plate black for the later plates' colors too | |
 
-The counts are hyperbolic when (sides − 2) × (meet − 2) is more than 4. A tile's printed size is the width of the largest circle that fits inside it. The command exits with 1 for a motif or a tracing that it can't use, 2 for refused options and 3 if it can't write.
+The two counts make a hyperbolic tiling when (sides − 2) × (meet − 2) is more than 4, and other counts are refused. So is a count above 1,000, or a `--width` that's more than 1,000,000 times `--smallest`. A tile's printed size is the width of the largest circle that fits inside it.
+
+The command exits with 1 if it can't use a file that you drew, with 2 if it refuses the options, and with 3 if it can't write.
 
 ## Drawing a motif
 
@@ -41,68 +50,61 @@ Paths, basic shapes, groups, transforms, fills and strokes are read, and so are 
 
 ## Drawing the plain shape yourself
 
-Trace a simpler picture over your motif, save it as a file of its own, and pass that to `--plain`. Plain tiles then show the tracing, and nothing else changes. It's read like a motif, and keeps its holes, pieces, colors and opacities.
+Trace a simpler picture over your motif, save it as a file of its own, and pass that **tracing** to `--plain`. Plain tiles then show the tracing, and nothing else changes. It's read like a motif, and keeps its holes, pieces, colors and opacities. Without a `MOTIF`, trace over motifs/fish.svg. These commands trace that fish's body as an oval.
 
-It gets the motif's center, scale and turn, so each point prints where the motif's point with the same coordinates does, whatever either file's page or viewBox says. Without a `MOTIF`, trace over motifs/fish.svg. The motif nearly touches its tile, so stay within it: a tracing that reaches the tile's edge is cut off just inside.
+    echo '<svg><ellipse cx="25" rx="40" ry="25"/></svg>' > oval.svg
+    out/fishrim --plain oval.svg --detail 20 -o pond.svg
 
-The command exits with 1 if the file is missing, if it would be refused as a motif, or if none of it would print because it's outside the tile or cut off, even if no tile is plain. It exits with 2 if `-o` would overwrite it.
+A tracing gets the motif's center, scale and turn, so each point prints where the motif's point with the same coordinates does, whatever either file's page or viewBox says. It's never moved or shrunk to fit. The motif nearly touches its tile, so stay within it.
+
+The command exits with 1 if the tracing's file is missing, if it would be refused as a motif, or if none of it would print because it's outside the tile or cut off, even if no tile is plain. It exits with 2 if `-o` would overwrite it.
 
 ## Printing one color at a time
 
-`--plates FOLDER` makes a new folder that holds `plate-1.svg`, `plate-2.svg` and so on, and `proof.svg`, which is what `-o` would have saved. It prints a line for each plate, such as `plate-1.svg #f6e7c1`. You get the whole folder or none of it.
+A **plate** is a black and white picture of where one color goes, from which you make a screen or a block. This command makes the plates for ivory paper.
+
+    out/fishrim -p 7 -q 3 --paper ivory --plates screens
+
+`--plates` makes a new folder that holds `plate-1.svg`, `plate-2.svg` and so on, and `proof.svg`, which is the design that `-o` would have saved. It prints a line for each plate, such as `plate-1.svg #f6e7c1`. You get the whole folder or none of it.
 
 Each color that shows in the proof gets one plate, apart from the paper's, which has to be opaque. They go from light to dark, by 299 × red + 587 × green + 114 × blue, and in a tie the lower hex code is first. A plate is black where its color shows and white elsewhere, or gray by its share where colors mix. Its page is 30 mm wider and taller than the disk, with four registration crosses, and its number in the bottom left corner.
 
 `--mirror` flips the plates with their numbers, but not the proof. `--reduction` is for one block that's cut further between colors: each plate is black wherever its own color or a later plate's shows, and bare paper stays white.
 
-The command exits with 2 if anything already exists at FOLDER, if only the paper's color shows, if `--plates` comes with `-o`, or if `--paper`, `--mirror` or `--reduction` comes without it.
+The command exits with 2 if anything already has the folder's name, even a broken link, if only the paper's color shows, if `--plates` comes with `-o`, or if `--paper`, `--mirror` or `--reduction` comes without it.
 
 ## Known limits
 
-None of these gives a warning. REVIEWS.md has an example of each of the first eight.
-- A page that stretches its drawing, by `preserveAspectRatio="none"`, prints unstretched.
-- A `background` in the page's style is dropped, and so is white that's drawn only on it. Use a `<rect>`.
+None of these gives a warning.
+- A page that stretches its drawing, by `preserveAspectRatio="none"`, prints unstretched. A circle that a browser shows as an oval is still a circle.
+- A `background` in the page's style is dropped, and so is white that's drawn only on it. Of a white fish on a black background, only its black eye prints. Use a `<rect>`.
 - `mask-image`, `-webkit-clip-path` and `-webkit-transform` in a style are dropped, and not refused.
-- A shape that a browser hides is printed if it's inside another shape, or is hidden by `systemLanguage` or by an `xmlns` of its own.
-- A scrap that's left off the page counts, and so shrinks the motif.
-- A tracing that reaches the tile's edge is cut off.
-- Ink that's buried under white out to the tile's edge can leave faint hairlines around the design's smaller detailed tiles. The plates don't have them.
-- A stroke around a tight, smooth bend gets corners on the outside, or a spike.
+- A shape that a browser hides is printed if it's inside another shape, as in `<rect …><circle …/></rect>`, or is hidden by `systemLanguage` or by an `xmlns` of its own.
+- The page crops nothing, so a scrap that's left off it counts, and shrinks the motif. If a disk fills a page that's 100 wide, a dot at x = 500 leaves it about a fifth of its size.
+- A tracing that reaches the tile's edge is cut off just inside. Over a circle of radius 50, a traced circle of 51.5 prints whole, and one of 51.9 is cut.
+- Ink that's buried under white out to the tile's edge can leave faint hairlines around the design's smaller detailed tiles. A disk with a white rectangle over all but its bottom fifth does that. The plates don't have them.
+- A stroke around a tight, smooth bend gets corners on the outside, or a spike. At a width of 6, the narrow U of `M0 0C0 60 4 60 4 0` comes to a point.
 - At such a bend or a very sharp corner, a stroke's outline depends on where its nodes are. So the same stroke in white, with other nodes, may leave a speck that counts. Make the white a little wider. A fill can leave one too, where its curve doubles straight back on itself.
 
 ## How sure it is
 
-The proofs cover which tiles and colors are chosen, and when files are saved. Two jobs are only tested, for every rule below: working out a tile's size and place, and drawing what was chosen as SVG, in the design and on the plates.
+The proofs cover which tiles and colors are chosen, and when files are saved. Working out a tile's size and place, and drawing what was chosen, are only tested, and every rule below relies on them.
 
-**Proved**
-- The check on `--sides` and `--meet` accepts counts up to 1,000 exactly when they make a hyperbolic tiling. A design is made with the counts and sizes that were asked for.
-- No two tiles are recorded at the same place, and the design draws each recorded tile exactly once. That the plates do too, and that rounding never takes one tile for two or two for one, are only tested.
-- No recorded tile is under `--smallest`. There's a tile at the center, and a neighbor joined to each side of every tile, unless it would be under that size. That this reaches every large enough tile is only tested.
-- Size alone chooses whether a tile is detailed: it is if it's at least `--detail` wide. So no tile is plain while a smaller one is detailed. Rounding can split tiles whose size matches `--detail` to ten digits.
-- Adding a tracing leaves the motif's detailed shapes exactly as they were. Where the tracing lands is only tested.
-- Neighbors never get the same turn in the lists of inks and grounds. A short list starts again, so their colors can still match.
-- The only change to files is one save, to `--out` or to `--plates`, after the design has been made and checked. A run that tries to save exits with 0 exactly if the save succeeded. That a failed save leaves the old file, or no part of a folder, is only tested.
-- A save to `--out` happens only once the system has said that it isn't the motif's file or the tracing's. A save to `--plates` is never allowed to replace a folder, even an empty one.
-- The list of plates has each color that was found to show, apart from the paper's, exactly once, from light to dark. Finding the colors, and writing a file for each, are only tested.
-- A plate is chosen to be black for its own color, and with `--reduction` for the later plates' colors too, but for no other color, and never for the paper's. So the last plate to ink a color's place is its own, and a reduction never needs what an earlier plate has cut away.
+**These are proved.**
+- Counts up to 1,000 pass the check just if they make a hyperbolic tiling, and a design has the counts and sizes that were asked for.
+- No two tiles are recorded at one place, and the design draws each recorded tile once. None is under `--smallest`. There's one at the center, and one across every side of each, unless it would be too small.
+- Size alone chooses whether a tile is detailed, and adding a tracing leaves the detailed motif as it was.
+- Neighbors never take the same turn in the lists of colors, though a short list can still give them the same color.
+- The only change to files is one save, after the design has been made and checked, and the run then exits with 0 just if that succeeded. It never saves a design over a file that the system says is the motif or the tracing, and never asks to replace a folder.
+- The list of plates has each color that was found to show, apart from the paper's, once and from light to dark. A plate is chosen to be black just for its own color, and with `--reduction` for the later ones.
 
-**Checked on every run,** before anything is written: the tiles are joined into one piece, every completed corner has exactly the requested number of tiles, and every unfinished one has fewer. It's proved that the check can't be skipped, and that it misses no corner where tiles are joined. That every allowed design passes it is only tested.
+**The corners are checked on every run,** before anything is written: the tiles form one piece, a completed corner has exactly the requested number, and an unfinished one has fewer. It's proved that the check can't be skipped, and misses no corner where tiles are joined. That every allowed design passes it is only tested.
 
-**Only tested**
-- No tile is missing or doubled, and each has the right size. That's compared with a slow model, for every pair of counts up to 12, the largest counts, and generated counts and sizes. It's also compared with the known counts of five tilings. At the finest size allowed, the written tiles are counted a second way, for the default counts in test/ and for six more pairs in slow/.
-- In the SVG itself, each tile appears once, tiles neither overlap nor leave gaps, and corners have the right number of tiles. For generated counts and sizes, each tile is measured, and set against `--detail` and `--smallest` in millimeters.
-- In the SVG, the central tile shows the supplied motif, centered, turned and scaled, and every other tile shows its largest neighbor's, reflected. The motif stays inside its tile, and keeps its holes, paints, opacities and order.
-- A motif that's carved with white gets the size, center and plain shape of the same picture with its paths cut, and its white stays in the tile. That's compared for some curves and slivers. For generated boxes in nested groups, the size and center are compared, and the plain shape is set against what shows. NOTES.md says how far two plain shapes of one picture can differ. White that touches no color leaves the file the same, and 2,000 white strokes are drawn in seconds.
-- See-through shapes and groups print in the colors that SVG's rules give, for generated boxes.
-- A curve that white hides counts for nothing, wherever its nodes are. That's tried with generated curves, filled and stroked, and a few thin rims are checked to count.
-- Marks and parts of paths that cover nothing don't affect the motif's size, and leave no edge in the design. That's tried with generated paths that run over their own lines and curves.
-- The plain shape has the paint with the most area, for generated spots, lines, hatching and stipple at any turn. A slender motif has a plain shape too.
-- A long hatching line is drawn in seconds, and so are 200 spots whose strokes are wider than they are.
-- A tracing prints at the motif's points, in the colors that SVG's rules give, stays inside its tile and changes only the plain tiles. That's tried with generated boxes that fit and that spill over, and so are its plates, and that it's refused just if none of it would print.
-- Neighbors take the inks and grounds in turn, and a wider or finer print only adds tiles.
-- The motif is read as SVG defines it, apart from the differences in NOTES.md. The tests use hand-written files, with many spellings of each color and keyword, every length in percent and generated notes, and don't compare with another program.
-- A kill, a power loss or a failing disk leaves the old design or the new one, and the motif and the tracing are recognized through a link.
-- A color gets a plate just if it shows. That's compared with SVG's rules for generated boxes, and tried on shared curves, specks, hairlines and tiles that leave shapes out.
-- Each plate's gray is its color's share of the proof, and with the paper's they add up to one, or in a reduction they add up from the last plate. That's measured at spots all over the disk, away from edges, for the fish and for generated motifs and colors.
-- Plates have the right page, crosses and number, their tiles fit together exactly, and `--mirror` flips all of it. There's no edge between tiles that are both black or both white, or where the proof is bare, and slow/browser.py looks for hairlines and scratches in Chromium.
-- A kill, a power loss, a failing disk or a second run leaves the whole folder of plates or none of it. Whatever already has its name is left alone, and a run that fails prints no list. The finest plates allowed are made in slow/.
+**The rest is only tested,** mostly on generated inputs, against slow models and by reading back the SVG.
+- Every tile that's large enough appears once, at the right size, with no gaps or overlaps, even at the largest counts and the finest size.
+- A motif or a tracing is read as SVG defines it, lands in the right place, and stays inside its tile. The tests don't compare that reading with another program's.
+- Only what shows decides the motif's size, center and plain shape, and heavy hatching is drawn in seconds.
+- A color gets a plate just if it shows, and the plates line up and make the proof, without hairlines.
+- A kill, a power loss or a failing disk leaves the old design or the new one, and the whole folder of plates or none.
+
+To check all that, run `stet prove --thorough` and `stet test --thorough --scripts`. The scripts in slow/ take longer, and are run by hand.
