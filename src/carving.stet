@@ -3,11 +3,11 @@ import ./bounds
 import ./edge_tree { Edge, EdgeTree }
 import ./fading
 import ./fringe { Fringe }
-import ./motif { Shape }
 import ./outline { Ring }
 import ./plane { Point }
 import ./probe { Probe }
 import ./retracing
+import ./shape { Shape, points_of }
 import ./track { Span, Track }
 import ./white
 
@@ -97,7 +97,7 @@ fn white_edges(shapes: [Shape], fringe: Fringe) -> EdgeTree {
     }
   }
 
-  EdgeTree(edges, [fringe.greatest_thickness(bounds.around(motif.points_of(shapes)).diagonal())])
+  EdgeTree(edges, [fringe.greatest_thickness(bounds.around(points_of(shapes)).diagonal())])
 }
 
 // A span of a ring, beside which one shape is the front one whose color can be seen.

@@ -1,6 +1,6 @@
 // Keeps track of which shapes are over a moving point, as it crosses their edges.
-import ./motif { Shape }
 import ./outline
+import ./shape { Shape }
 
 // Shapes are known by their positions in the list that this was made from.
 pub type Cover {

@@ -3,11 +3,12 @@ import colors { Color }
 import ./atlas { Tile }
 import ./disk { CentralTile, Motion }
 import ./fading { Group }
-import ./motif { Motif, Shape }
+import ./motif { Motif }
 import ./outline { Ring }
 import ./palette { Palette }
 import ./paper { Paper }
 import ./plane { Point }
+import ./shape { Shape }
 import ./tiling { Tiling }
 
 // How far a line may stray from the curve that it stands for, in the drawing's units.

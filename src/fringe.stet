@@ -2,10 +2,10 @@
 // one curve can leave slivers between them that the drawing doesn't have.
 import ./bounds
 import ./edge_tree { Edge, EdgeTree }
-import ./motif { Shape }
 import ./outline
 import ./plane { Point }
 import ./segment { Segment }
+import ./shape { Shape }
 
 // A sliver may be this many times as thick as the lines stray from their curve, which allows for an
 // edge that crosses it at a slant.

@@ -7,12 +7,13 @@ import io
 import system
 import ./disk { CentralTile }
 import ./drawing { Design }
-import ./motif { Motif, Shape }
+import ./motif { Motif }
 import ./palette { Ground, Palette }
 import ./paper { Millimeters, Paper }
 import ./pattern { Pattern }
 import ./plates { Plates }
 import ./separation { Separation }
+import ./shape { Shape }
 import ./svg/document
 import ./swatches
 import ./tiling { Tiling }

@@ -1,39 +1,15 @@
 // The picture that's repeated in every tile, as filled outlines.
-import colors { Color }
 import ./bounds
 import ./carving
 import ./disk { CentralTile }
-import ./fading { Group }
 import ./fringe { Fringe }
 import ./outline { Ring }
 import ./paper { Detail }
 import ./plane { Point, direction }
-import ./segment { Segment }
+import ./shape { Shape, colored, points_of, reshaped, without_lone_groups }
 import ./silhouette
 import ./white
 import ./window { Window }
-
-// As on a woodblock, a motif's black takes the tile's ink, and its white shows the tile's ground.
-pub type Paint = ink | ground | fixed(Color)
-
-pub data Shape {
-  rings: List<Ring>,
-  paint: Paint,
-  opacity: F64 = 1.0,
-  is_even_odd: Bool = false,
-  groups: List<Group> = [],    // the see-through groups around it, from the outermost in
-  curves: List<Segment> = [],  // the edges that stand for curves, until its rings are changed
-}
-
-pub fn Shape.is_white(self) -> Bool { @paint == :ground }
-
-pub fn Shape.with_rings(self, take rings: List<Ring>) -> Shape {
-  Shape { rings, paint: @paint, opacity: @opacity, is_even_odd: @is_even_odd, groups: @groups }
-}
-
-pub fn Shape.covers(self, z: Point) -> Bool {
-  outline.is_filled(outline.winding(@rings, z), @is_even_odd)
-}
 
 // Two versions of the picture as it lies in the central tile, each with its shapes from back to
 // front. What shows of the detailed one is within `radius` of the center.
@@ -82,12 +58,6 @@ expect Cuts.beyond(fullness) == Cuts { frame_from: 0.965, colors_at: 0.975, whit
 // Details finer than this share of the motif's radius are smoothed away.
 const grain = 5e-5
 
-// Rounding can move a point by this share of the drawing's largest coordinate.
-pub const rounding = 1e-12
-
-// Beyond this, squared distances could overflow. It also catches what has overflowed already.
-pub fn is_workable(z: Point) -> Bool { z.length() < 1e150 }
-
 // Centers what shows of the shapes in the tile, turns it clockwise, and scales it to fill the tile.
 pub fn Motif.fit(drawn: [Shape], tile: CentralTile, turn_in_degrees: F64) -> Motif {
   (kept, carved) = carved_out(showing(drawn), Fringe.of(drawn))
@@ -101,12 +71,8 @@ pub fn Motif.fit(drawn: [Shape], tile: CentralTile, turn_in_degrees: F64) -> Mot
   detailed_scale = fitting_scale(shown, tile)
   plain_scale = min(detailed_scale, fitting_scale(plain, tile))
   Motif {
-    detailed: confined(
-      with_rings(shapes, ring => ring.map(z => z * detailed_scale)),
-      tile,
-      fullness,
-    ),
-    plain: with_rings(plain, ring => ring.map(z => z * plain_scale)),
+    detailed: confined(reshaped(shapes, ring => ring.map(z => z * detailed_scale)), tile, fullness),
+    plain: reshaped(plain, ring => ring.map(z => z * plain_scale)),
     radius: detailed_scale,
     view,
   }
@@ -124,12 +90,12 @@ pub fn Motif.with_tracing(self, drawn: [Shape], tile: CentralTile) -> Motif {
 
   // It may be any distance away, so what's off the whole disk goes first. That may be all of it.
   around_disk = bounds.around([@view.center]).grown(@view.radius / @radius)
-  near = showing(with_rings(drawn, ring => around_disk.clip(ring))) catch :blank { List<Shape>() }
+  near = showing(reshaped(drawn, ring => around_disk.clip(ring))) catch :blank { List<Shape>() }
   (kept, carved) = carved_out(near, Fringe.of(drawn))
   shown = @view.normalized(carved else colored(kept))
   filled = fullness * @radius / fitting_scale(shown, tile)
-  placed = with_rings(@view.normalized(kept), ring => ring.map(z => z * @radius))
-  edges = with_rings(shown, ring => ring.map(z => z * @radius))
+  placed = reshaped(@view.normalized(kept), ring => ring.map(z => z * @radius))
+  edges = reshaped(shown, ring => ring.map(z => z * @radius))
   if (shown.is_empty() or filled > greatest_fullness) and not shows_in_frame(placed, edges, tile) {
     fail Unfit.outside
   }
@@ -161,8 +127,6 @@ fn carved_out(take shapes: List<Shape>, fringe: Fringe) -> (List<Shape>, List<Sh
   (rest, carving.of(rest, fringe)?.edges)
 }
 
-pub fn colored(shapes: [Shape]) -> List<Shape> { shapes.filter(shape => not shape.is_white()) }
-
 // Cuts off what would leave the tile. What shows reaches the share `filled` of the way to its edge.
 fn confined(take shapes: List<Shape>, tile: CentralTile, filled: F64) -> List<Shape> {
   fits = filled <= greatest_fullness
@@ -190,21 +154,19 @@ fn confined(take shapes: List<Shape>, tile: CentralTile, filled: F64) -> List<Sh
 // Leaves out what would take up room in the tile and show nothing: outlines that have no area, such
 // as an editor's stray points, and white that has nothing under it, such as a page's background.
 fn showing(drawn: [Shape]) -> List<Shape> {
-  if not points_of(drawn).all(is_workable) { fail Unfit.too_large }
+  if not points_of(drawn).all(plane.is_workable) { fail Unfit.too_large }
 
   points = points_of(colored(drawn))
   extent = points.map(z => z.length()).max_by(length => length) else fail Unfit.blank
   var shapes = List<Shape>()
   for shape in drawn {
-    rings = shape.rings.filter(ring => outline.breadth(ring) > extent * rounding)
+    rings = shape.rings.filter(ring => outline.breadth(ring) > extent * plane.rounding)
     if not rings.is_empty() { shapes.push(shape.with_rings(rings)) }
   }
 
   if shapes.all(shape => shape.is_white()) { fail Unfit.blank }
-  fading.without_lone_groups(white.without_idle(white.trimmed(shapes)))
+  without_lone_groups(white.without_idle(white.trimmed(shapes)))
 }
-
-pub fn points_of(shapes: [Shape]) -> List<Point> { shapes.flat_map(shape => shape.rings.join([])) }
 
 fn fitting_scale(shapes: [Shape], tile: CentralTile) -> F64 {
   // The tile reaches least at the middle of a side, so most points can't be the first to touch it.
@@ -236,10 +198,7 @@ fn View.around(shown: [Shape], turn_in_degrees: F64) -> View {
 
 // Returns the shapes turned, and moved so that the circle has radius 1 and is around the origin.
 fn View.normalized(self, shapes: [Shape]) -> List<Shape> {
-  with_rings(
-    shapes,
-    ring => outline.simplify(ring.map(z => (z - @center) / @radius * @turn), grain),
-  )
+  reshaped(shapes, ring => outline.simplify(ring.map(z => (z - @center) / @radius * @turn), grain))
 }
 
 // Closes in on the center of the smallest circle around the points. A bounding box would put a
@@ -278,8 +237,4 @@ pub fn edge_points(shape: Shape) -> List<Point> {
   }
 
   points
-}
-
-fn with_rings(shapes: [Shape], change: fn(Ring) -> Ring) -> List<Shape> {
-  shapes.map(shape => shape.with_rings(shape.rings.map(change)))
 }

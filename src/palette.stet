@@ -1,6 +1,6 @@
 // Colors the tiles so that neighbors differ.
 import colors { Color }
-import ./motif { Paint }
+import ./shape { Paint }
 import ./tiling { Tiling }
 
 // Returns a shade for each tile, numbered from 0, which none of its neighbors has. When an even

@@ -5,6 +5,12 @@ pub Point is vector
 
 pub const origin = Point { x: 0.0, y: 0.0 }
 
+// Rounding can move a point by this share of the drawing's largest coordinate.
+pub const rounding = 1e-12
+
+// Beyond this, squared distances could overflow. It also catches what has overflowed already.
+pub fn is_workable(z: Point) -> Bool { z.length() < 1e150 }
+
 pub fn point(x: F64, y: F64) -> Point { Point { x, y } }
 
 // Returns the point at distance 1 from the origin, at an angle in radians from the x axis.

@@ -3,13 +3,13 @@
 import colors { Color }
 import ./drawing { Design, fill }
 import ./marks
-import ./motif { Shape }
 import ./outline { Ring }
 import ./palette
 import ./paper { Detail }
 import ./patches
 import ./plane { point }
 import ./separation { Separation }
+import ./shape { Shape }
 import ./trimming
 
 const black = colors.rgb(0, 0, 0)

@@ -4,9 +4,9 @@
 import ./bounds
 import ./cover { Cover, Crossing }
 import ./edge_tree { Edge, EdgeTree }
-import ./motif { Shape }
 import ./outline
 import ./plane { Point, point }
+import ./shape { Shape }
 import ./track { Span, Track }
 
 // A long, slanting edge would have a box that's mostly empty, so it's cut into pieces that are at

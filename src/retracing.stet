@@ -4,7 +4,6 @@
 import graph { UnionFind }
 import ./bounds
 import ./edge_tree { Edge, EdgeTree }
-import ./motif
 import ./outline { Ring }
 import ./plane { Point }
 import ./segment { Segment }
@@ -34,7 +33,7 @@ data Step { from: Size, to: Size, is_curved: Bool }
 // Returns rings that fill the same area, all of whose edges border on it. Returns none if nothing
 // cancels. Any point may be out by `error`.
 pub fn removed(outlines: [List<Segment>], is_even_odd: Bool, error: F64 = 0.0) -> List<Ring>? {
-  if not outlines.all(lines => lines.all(line => motif.is_workable(line.start))) { return none }
+  if not outlines.all(lines => lines.all(line => plane.is_workable(line.start))) { return none }
 
   (corners, sides) = numbered(outlines, error)
   steps = divided(corners, sides)
@@ -53,7 +52,7 @@ fn numbered(outlines: [List<Segment>], error: F64) -> (List<Corner>, List<Side>)
     size = bounds.around(lines.map(line => line.start)).diagonal()
     for i, line in lines {
       own = if line.is_curved { size * curved_slack } else { line.length() * straight_slack }
-      slack = own + error + line.start.length() * motif.rounding
+      slack = own + error + line.start.length() * plane.rounding
       side = Side { line, slack, from: ends[i], to: ends[(i + 1) % ends.size] }
       for end in [side.from, side.to] { corners[end].slack = max(corners[end].slack, slack) }
       sides.push(side)

@@ -1,9 +1,10 @@
 // The plain shape that stands in for a motif where it's too small for its detail to print.
 import math { pi, tau }
 import ./fading { Group }
-import ./motif { Paint, Shape }
+import ./motif
 import ./outline { Ring }
 import ./plane { Point }
+import ./shape { Paint, Shape, without_lone_groups }
 import ./survey
 
 const sectors = 120
@@ -29,7 +30,7 @@ pub fn of(shapes: [Shape], shown: [Shape]) -> Shape {
   Shape { rings: [ring], paint, opacity }
 }
 
-fn opacity_alone(shape: Shape) -> F64 { fading.without_lone_groups([shape])[0].opacity }
+fn opacity_alone(shape: Shape) -> F64 { without_lone_groups([shape])[0].opacity }
 
 // Returns the farthest point in each direction from the center. That works however a motif is
 // divided into shapes, and fills in its holes.

@@ -2,8 +2,8 @@
 // exactly from edge to edge, so it can't slip past a thin mark that it crosses.
 import math { pi }
 import ./cover { Cover, Crossing }
-import ./motif { Shape }
 import ./plane { Point }
+import ./shape { Shape, points_of }
 
 // There are as many lines as would cross edges this often, within these limits. Where edges are
 // crowded, fewer lines are enough to average them out.
@@ -20,7 +20,7 @@ data Line { y: F64, width: F64 }
 // of what matters, which is in the circle of radius 1.
 pub fn each_piece(shapes: [Shape], shown: [Shape], visit: fn(F64, [Size])) {
   level = rarest_heading(shown).conjugate()
-  lines = lines_across(motif.points_of(shown).map(z => (z * level).y), line_count(shapes, level))
+  lines = lines_across(points_of(shown).map(z => (z * level).y), line_count(shapes, level))
   var crossings = List.filled(lines.size, List<Crossing>())
   each_edge(shapes, level, (shape, start, end) => {
     first = lines.partition_point(line => line.y < min(start.y, end.y))

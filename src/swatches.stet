@@ -2,9 +2,9 @@
 import colors { Color }
 import ./atlas { Tile }
 import ./drawing { Design }
-import ./motif { Paint, Shape }
 import ./palette
 import ./paper { Detail }
+import ./shape { Paint, Shape }
 import ./visibility
 
 // Returns them as opaque colors, since a see-through one is printed as a tint of that.

@@ -4,11 +4,11 @@
 import math { tau }
 import ./carving
 import ./fringe { Fringe }
-import ./motif { Shape }
 import ./outline { Ring }
 import ./plane
 import ./retracing
 import ./segment
+import ./shape { Shape, colored, points_of }
 import ./window { Window }
 
 const sectors = 720
@@ -23,7 +23,7 @@ const core = 0.1
 // Returns shapes that show the same picture, given a motif that's fitted to its tile.
 pub fn without_buried_color(take shapes: List<Shape>, radius: F64) -> List<Shape> {
   if not shapes.any(shape => shape.is_white()) { return shapes }
-  if motif.points_of(motif.colored(shapes)).is_empty() { return shapes }
+  if points_of(colored(shapes)).is_empty() { return shapes }
 
   shown = carving.of(shapes, Fringe.of_fitted(shapes))?.edges else return shapes
   var around = Window.of(outskirts(shown, radius))

@@ -1,9 +1,9 @@
 // Finds which of a motif's paints can be seen, and which other shapes hide completely.
 import math { tau }
 import ./fading
-import ./motif { Paint, Shape }
 import ./plane { Point }
 import ./probe { Probe }
+import ./shape { Paint, Shape, colored }
 import ./track { Track }
 
 // Curves are drawn as short lines, so a shape can peep out from under another that follows the same
@@ -16,7 +16,7 @@ const clearance = 1e-9
 // Returns the paints that show, other than the ground, given a motif that's fitted to its tile.
 // Whatever shows of a shape is bordered by its own edges, or by those of solid shapes.
 pub fn paints(shapes: [Shape], radius: F64) -> Set<Paint> {
-  var shown = Set<Paint>(), unseen = Set.of(motif.colored(shapes).map(shape => shape.paint))
+  var shown = Set<Paint>(), unseen = Set.of(colored(shapes).map(shape => shape.paint))
   var walker = Probe(shapes, _ => true), gauge = copy walker
   width = sliver * radius
   for shape in shapes {

@@ -1,19 +1,20 @@
 // What a motif's white does to the colors beneath it. Here the ink counts as a color.
 import ./bounds { Bounds }
-import ./motif { Shape }
+import ./plane
 import ./probe { Probe }
+import ./shape { Shape, colored, points_of }
 import ./track { Track }
 
 // White is kept this far beyond the colors, as a share of their size, to cover their edges cleanly.
 const overhang = 0.1
 
-fn color_bounds(shapes: [Shape]) -> Bounds { bounds.around(motif.points_of(motif.colored(shapes))) }
+fn color_bounds(shapes: [Shape]) -> Bounds { bounds.around(points_of(colored(shapes))) }
 
 // Returns how far a probe keeps from an edge. That's far more than rounding can move one, and far
 // less than anyone could draw.
 pub fn clearance(shapes: [Shape]) -> F64 {
   box = color_bounds(shapes)
-  box.diagonal() * 1e-9 + max(box.low.length(), box.high.length()) * motif.rounding
+  box.diagonal() * 1e-9 + max(box.low.length(), box.high.length()) * plane.rounding
 }
 
 // Cuts off white that's far from every color, where rounding would be more than the clearance.

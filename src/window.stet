@@ -1,10 +1,10 @@
 // A shape to which outlines can be cut, such as a slightly smaller copy of the central tile.
 import math { tau }
 import ./disk { CentralTile }
-import ./motif { Shape }
 import ./outline { Ring }
 import ./plane { Point }
 import ./probe { Probe }
+import ./shape { Shape }
 import ./track { Span, Track }
 
 // How far a window's sides may stray from their arcs. Even in the sharpest corner, that keeps them

@@ -6,9 +6,8 @@ import ./page { Page }
 import ./path_data { Subpath }
 import ./style { Style }
 import ./xml_syntax { Namespaces }
-import ../fading
-import ../motif { Shape }
 import ../retracing
+import ../shape { Shape, without_lone_groups }
 
 // An element whose end tag is still to come. It has no style if nothing in it is drawn. A note is a
 // title, a description or metadata, or anything inside one of those.
@@ -58,7 +57,7 @@ pub fn read(text: Str) -> List<Shape> {
   }
 
   if not has_root or not open.is_empty() { fail not_svg() }
-  fading.without_lone_groups(shapes)
+  without_lone_groups(shapes)
 }
 
 const no_entities = "entities aren't supported, so export with inline styles"

@@ -1,7 +1,7 @@
 import colors
-import ../motif { Paint }
 import ../outline
 import ../plane { point }
+import ../shape { Paint }
 
 const triangle = `points="0 0 4 0 4 3"`
 const red = Paint.fixed(colors.rgb(255, 0, 0))

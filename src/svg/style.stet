@@ -5,7 +5,7 @@ import ./numbers { Unreadable }
 import ./page { Page }
 import ./transform { Transform }
 import ../fading { Group }
-import ../motif { Paint }
+import ../shape { Paint }
 import ../stroke { Cap, Join, Stroke }
 
 // `current` is inherited as it is, and stands for the `color` of whichever shape it ends up on.
