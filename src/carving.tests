@@ -1,3 +1,4 @@
+import ./artwork { Artwork }
 import ./plane { Point, direction, point }
 import ./printed
 import ./silhouette
@@ -15,12 +16,12 @@ fn placed(z: Point, degrees: i8) -> Point {
 const hair = 0.02 * cell_size
 
 fn read_placed(drawn: Sketch, degrees: i8) -> List<Shape> {
-  document.read("<svg>{drawn.source()}</svg>").map(shape => {
+  document.read("<svg>{drawn.source()}</svg>").shapes.map(shape => {
     shape.with_rings(shape.rings.map(ring => ring.map(z => placed(z, degrees))))
   })
 }
 
-fn shown_edges(shapes: [Shape]) -> List<Shape>? { of(shapes, Fringe.of(shapes))?.edges }
+fn shown_edges(shapes: [Shape]) -> List<Shape>? { of(shapes, Fringe.of(Artwork { shapes }))?.edges }
 
 const corners = [point(-0.5, -0.5), point(0.5, -0.5), point(0.5, 0.5), point(-0.5, 0.5)]
 

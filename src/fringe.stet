@@ -1,10 +1,11 @@
 // Says how thick a sliver can be at each spot. Curves are drawn as short lines, so two copies of
 // one curve can leave slivers between them that the drawing doesn't have.
+import ./artwork { Artwork }
 import ./bounds
 import ./edge_tree { Edge, EdgeTree }
 import ./outline
 import ./plane { Point }
-import ./segment { Segment }
+import ./segment { RoughEdge }
 import ./shape { Shape }
 
 // A sliver may be this many times as thick as the lines stray from their curve, which allows for an
@@ -21,30 +22,27 @@ const short = 0.05
 // For each edge, `strays` has how far it is from its curve, and `reaches` how far off that matters.
 pub type Fringe { edges: EdgeTree, strays: List<F64>, reaches: List<F64> }
 
-pub fn Fringe.of(drawn: [Shape]) -> Fringe {
+pub fn Fringe.of(drawn: Artwork) -> Fringe {
   // Only white leaves slivers that matter.
-  carved = if drawn.any(shape => shape.is_white()) { drawn } else { drawn[..0] }
-  Fringe.along(carved.map(shape => shape.curves[..]))
+  Fringe.along(if drawn.shapes.any(shape => shape.is_white()) { drawn.curves[..] } else { [] })
 }
 
 // Once a motif is fitted, its curves are no longer known. This allows for smoothing them.
 pub fn Fringe.of_fitted(shapes: [Shape]) -> Fringe {
-  outlines = shapes.flat_map(shape => shape.rings.map(ring => {
+  Fringe.along(shapes.flat_map(shape => shape.rings.map(ring => {
     longest = bounds.around(ring).diagonal() * short
-    segment.around(ring).filter(line => line.length() < longest)
-  }))
-
-  Fringe.along(outlines.map(lines => lines[..]))
+    segment.around(ring).filter(line => line.length() < longest).map(line => line.rough())
+  })))
 }
 
-fn Fringe.along(outlines: [[Segment]]) -> Fringe {
+fn Fringe.along(outlines: [List<RoughEdge>]) -> Fringe {
   var edges = List<Edge>(), strays = List<F64>(), reaches = List<F64>()
   for lines in outlines {
     size = bounds.around(lines.map(line => line.start)).diagonal()
     for line in lines {
       edges.push(Edge { start: line.start, end: line.end, owner: edges.size })
-      strays.push(line.stray())
-      reaches.push(thickness(line.stray(), size))
+      strays.push(line.stray)
+      reaches.push(thickness(line.stray, size))
     }
   }
 

@@ -5,6 +5,7 @@ import error
 import file_trees
 import io
 import system
+import ./artwork { Artwork, Unfit }
 import ./disk { CentralTile }
 import ./drawing { Design }
 import ./motif { Motif }
@@ -13,7 +14,6 @@ import ./paper { Millimeters, Paper }
 import ./pattern { Pattern }
 import ./plates { Plates }
 import ./separation { Separation }
-import ./shape { Shape }
 import ./svg/document
 import ./swatches
 import ./tiling { Tiling }
@@ -108,22 +108,19 @@ fn read_source(file: cli.File) -> Text {
   io.read(file.path()).utf8_lossy() catch e { fail Failure.bad_motif("{e.unquoted()}") }
 }
 
-fn read_shapes(name: Str, source: Str) -> List<Shape> {
+fn read_artwork(name: Str, source: Str) -> Artwork {
   document.read(source) catch e { fail Failure.bad_motif("{name}: {e.message}") }
 }
 
 fn read_motif(options: Options, tile: CentralTile) -> Motif {
   name = options.motif?.text() else "the built-in fish"
   source = if options.motif is some(file) { read_source(file) } else { copy fish }
-  fitted = Motif.fit(read_shapes(name, source), tile, options.turn) catch motif.Unfit(e) {
+  fitted = Motif.fit(read_artwork(name, source), tile, options.turn) catch Unfit(e) {
     fail Failure.bad_motif("{name}: {e.reason}")
   }
 
   tracing = options.plain else return fitted
-  fitted.with_tracing(
-    read_shapes(tracing.text(), read_source(tracing)),
-    tile,
-  ) catch motif.Unfit(e) {
+  fitted.with_tracing(read_artwork(tracing.text(), read_source(tracing)), tile) catch Unfit(e) {
     fail Failure.bad_motif("{tracing.text()}: {e.reason}")
   }
 }

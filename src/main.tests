@@ -357,12 +357,12 @@ const sampler = """
   """
 
 fn expect_drawn_or_refused(source: Str) {
-  shapes = document.read(source) catch e {
+  drawn = document.read(source) catch e {
     expect not e.message.is_empty()
     return
   }
 
-  fitted = Motif.fit(shapes, CentralTile(Pattern(5, 4)), 0.0) catch _ { return }
+  fitted = Motif.fit(drawn, CentralTile(Pattern(5, 4)), 0.0) catch _ { return }
   sheet = Paper(300.0, 80.0, 60.0)
   tiles = Tiling(Pattern(5, 4), sheet.smallest)
   design = Design { tiling: tiles, motif: fitted, paper: sheet, palette: palette.deep_water }

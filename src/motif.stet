@@ -1,4 +1,5 @@
 // The picture that's repeated in every tile, as filled outlines.
+import ./artwork { Artwork, Unfit }
 import ./bounds
 import ./carving
 import ./disk { CentralTile }
@@ -27,12 +28,6 @@ pub fn Motif.version(self, detail: Detail) -> [Shape] {
   }
 }
 
-pub table Unfit | reason: Str {
-  blank         | "it draws nothing, or only white"
-  too_large     | "its coordinates are too large to work with"
-  outside       | "it's outside the tile, so none of it would print"
-}
-
 // The motif grows to this share of the size at which it would touch its tile's edge.
 const fullness = 0.96
 
@@ -59,8 +54,8 @@ expect Cuts.beyond(fullness) == Cuts { frame_from: 0.965, colors_at: 0.975, whit
 const grain = 5e-5
 
 // Centers what shows of the shapes in the tile, turns it clockwise, and scales it to fill the tile.
-pub fn Motif.fit(drawn: [Shape], tile: CentralTile, turn_in_degrees: F64) -> Motif {
-  (kept, carved) = carved_out(showing(drawn), Fringe.of(drawn))
+pub fn Motif.fit(drawn: Artwork, tile: CentralTile, turn_in_degrees: F64) -> Motif {
+  (kept, carved) = carved_out(showing(drawn.shapes), Fringe.of(drawn))
   view = View.around(carved else colored(kept), turn_in_degrees)
   shapes = view.normalized(kept)
   shown = if carved is some(edges) { view.normalized(edges) } else { colored(shapes) }
@@ -80,7 +75,7 @@ pub fn Motif.fit(drawn: [Shape], tile: CentralTile, turn_in_degrees: F64) -> Mot
 
 // Returns the motif with a tracing as its plain version. That's drawn in the motif's coordinates,
 // and gets its center, scale and turn.
-pub fn Motif.with_tracing(self, drawn: [Shape], tile: CentralTile) -> Motif {
+pub fn Motif.with_tracing(self, drawn: Artwork, tile: CentralTile) -> Motif {
   claim if succeeds {
     identical(result.detailed, @detailed) and identical(result.radius, @radius)
   }
@@ -90,7 +85,10 @@ pub fn Motif.with_tracing(self, drawn: [Shape], tile: CentralTile) -> Motif {
 
   // It may be any distance away, so what's off the whole disk goes first. That may be all of it.
   around_disk = bounds.around([@view.center]).grown(@view.radius / @radius)
-  near = showing(reshaped(drawn, ring => around_disk.clip(ring))) catch :blank { List<Shape>() }
+  near = showing(reshaped(drawn.shapes, ring => around_disk.clip(ring))) catch :blank {
+    List<Shape>()
+  }
+
   (kept, carved) = carved_out(near, Fringe.of(drawn))
   shown = @view.normalized(carved else colored(kept))
   filled = fullness * @radius / fitting_scale(shown, tile)

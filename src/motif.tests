@@ -10,8 +10,16 @@ fn regular(corners: Size, center: Point, radius: F64) -> Shape {
   inked(List.filled_by(corners, i => center + direction(tau * F64(i) / F64(corners)) * radius))
 }
 
+fn fit(shapes: [Shape], tile: CentralTile, turn: F64) -> Motif {
+  Motif.fit(Artwork { shapes }, tile, turn)
+}
+
 fn fit_in_pentagon(shapes: [Shape], turn: F64 = 0.0) -> Motif {
-  Motif.fit(shapes, CentralTile(Pattern(5, 4)), turn)
+  fit(shapes, CentralTile(Pattern(5, 4)), turn)
+}
+
+fn fit_source(body: Str) -> Motif {
+  Motif.fit(document.read("<svg>{body}</svg>"), CentralTile(Pattern(5, 4)), 0.0)
 }
 
 // A point is on the tile's side of a mirror if its reflection is farther from the center.
@@ -47,11 +55,11 @@ test "any motif stays inside its tile, and nearly touches it" (
   points = spots.map(((x, y)) => point(F64(x), F64(y)))
   drawn = inked(points)
   if points.all(a => points.all(b => (a - points[0]).cross(b - points[0]) == 0.0)) {
-    expect Motif.fit([drawn], tile, F64(turn)) fails :blank
+    expect fit([drawn], tile, F64(turn)) fails :blank
     return
   }
 
-  fitted = Motif.fit([drawn], tile, F64(turn))
+  fitted = fit([drawn], tile, F64(turn))
   expect along_edge(fitted.detailed[0].rings[0]).all(z => is_inside(tile, z))
   expect along_edge(fitted.plain[0].rings[0]).all(z => is_inside(tile, z))
   expect along_edge(fitted.detailed[0].rings[0]).any(z => not is_inside(tile, z * 1.1))
@@ -62,7 +70,7 @@ test "the plain shape of a motif in separate parts stays inside its tile" {
   kind = each(Tile.all)
   tile = CentralTile(Pattern(kind.sides, kind.meet))
   dots = regular(kind.sides, origin, 1.0).rings[0].map(center => regular(8, center, 0.01))
-  edge = along_edge(Motif.fit(dots, tile, 0.0).plain[0].rings[0])
+  edge = along_edge(fit(dots, tile, 0.0).plain[0].rings[0])
   expect edge.all(z => is_inside(tile, z)) and edge.any(z => not is_inside(tile, z * 1.1))
 }
 
@@ -125,12 +133,12 @@ test "a mark counts as part of the motif exactly if it covers something" (
   is_behind: Bool,
 ) {
   picture = "<rect width='99' height='99' fill='white'/><path d='M0 0L9 2L0 4Z'/>"
-  alone = fit_in_pentagon(document.read("<svg>{picture}</svg>"))
+  alone = fit_source(picture)
   for (attributes, is_shown) in [(mark.to_hide(), false), (mark.to_show, true)] {
     place = "translate({x} {y}) rotate({degrees})"
     added = "<g transform='{place}'><path d='{mark.path}' {attributes}/></g>"
     body = if is_behind { added + picture } else { picture + added }
-    expect (fit_in_pentagon(document.read("<svg>{body}</svg>")) != alone) == is_shown
+    expect (fit_source(body) != alone) == is_shown
   }
 }
 
@@ -154,7 +162,7 @@ test "the plain shape keeps much of a solid motif's area, however slender that i
 }
 
 fn traced(drawn: [Shape], tracing: [Shape], tile: CentralTile, turn: F64 = 0.0) -> List<Shape> {
-  Motif.fit(drawn, tile, turn).with_tracing(tracing, tile).plain
+  fit(drawn, tile, turn).with_tracing(Artwork { shapes: tracing }, tile).plain
 }
 
 // Whether the front shape over a spot is ink.
@@ -165,7 +173,7 @@ fn is_inked(shapes: [Shape], z: Point) -> Bool {
 test "a tracing of a part of the motif is where that part is" (kind: Tile, turn: i16) {
   tile = CentralTile(Pattern(kind.sides, kind.meet))
   parts = [regular(5, point(900.0, -40.0), 7.0), regular(3, point(880.0, -35.0), 2.0)]
-  detailed = Motif.fit(parts, tile, F64(turn)).detailed
+  detailed = fit(parts, tile, F64(turn)).detailed
   for at, part in parts {
     expect traced(parts, [part], tile, F64(turn)) == [detailed[at]]
   }
@@ -182,12 +190,15 @@ test "any tracing stays inside its tile, and is as it was drawn away from the ed
   if outline.breadth(ring) == 0.0 { return }
 
   // The motif's first two corners show where the tile has put its coordinates.
-  fitted = Motif.fit([inked([origin, point(30.0, 0.0), point(10.0, 20.0)])], tile, F64(turn))
+  fitted = fit([inked([origin, point(30.0, 0.0), point(10.0, 20.0)])], tile, F64(turn))
   [first, second, _] = fitted.detailed[0].rings[0] else panic("the motif is a triangle")
   expected = ring.map(z => first + z * (second - first) / 30.0)
 
   // If it's refused, none of it may have been in the tile.
-  plain = fitted.with_tracing([inked(ring)], tile).plain catch :outside { List<Shape>() }
+  plain = fitted.with_tracing(Artwork { shapes: [inked(ring)] }, tile).plain catch :outside {
+    List<Shape>()
+  }
+
   expect plain.flat_map(shape => shape.rings).flat_map(along_edge).all(z => is_inside(tile, z))
   for step in 1..200 {
     z = direction(F64(step)) * (tile.reach(F64(step)) * 0.96 * F64(step) / 200.0)

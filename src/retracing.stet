@@ -51,7 +51,7 @@ fn numbered(outlines: [List<Segment>], error: F64) -> (List<Corner>, List<Side>)
 
     size = bounds.around(lines.map(line => line.start)).diagonal()
     for i, line in lines {
-      own = if line.is_curved { size * curved_slack } else { line.length() * straight_slack }
+      own = if line.is_curved() { size * curved_slack } else { line.length() * straight_slack }
       slack = own + error + line.start.length() * plane.rounding
       side = Side { line, slack, from: ends[i], to: ends[(i + 1) % ends.size] }
       for end in [side.from, side.to] { corners[end].slack = max(corners[end].slack, slack) }
@@ -74,7 +74,7 @@ fn divided(corners: [Corner], sides: [Side]) -> List<Step> {
   var same = UnionFind(), steps = List<Step>(), stops = List<(F64, Size)>()
   for side in sides {
     line = side.line
-    near = bounds.around([line.start, line.end]).grown(side.slack + line.bulge.length())
+    near = bounds.around([line.start, line.end]).grown(side.slack + (line.bulge?.length() else 0.0))
     tree.each_near(line.start, line.end, edge => {
       (z, number) = (edge.start, edge.owner)
       if number == side.from or number == side.to or not near.meets(z, z) { return }
@@ -94,7 +94,7 @@ fn divided(corners: [Corner], sides: [Side]) -> List<Step> {
     stops.push((1.0, side.to))
     var from = side.from
     for (_, to) in stops {
-      steps.push(Step { from: replace(edit from, to), to, is_curved: line.is_curved })
+      steps.push(Step { from: replace(edit from, to), to, is_curved: line.is_curved() })
     }
 
     stops.clear()

@@ -3,7 +3,6 @@ import colors { Color }
 import ./fading { Group }
 import ./outline { Ring }
 import ./plane { Point }
-import ./segment { Segment }
 
 // As on a woodblock, a motif's black takes the tile's ink, and its white shows the tile's ground.
 pub type Paint = ink | ground | fixed(Color)
@@ -13,8 +12,7 @@ pub data Shape {
   paint: Paint,
   opacity: F64 = 1.0,
   is_even_odd: Bool = false,
-  groups: List<Group> = [],    // the see-through groups around it, from the outermost in
-  curves: List<Segment> = [],  // the edges that stand for curves, until its rings are changed
+  groups: List<Group> = [],  // the see-through groups around it, from the outermost in
 }
 
 pub fn Shape.is_white(self) -> Bool { @paint == :ground }

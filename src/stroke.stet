@@ -4,7 +4,7 @@ import math { pi }
 import ./bounds
 import ./outline { Ring }
 import ./plane { Point, direction, point }
-import ./segment { Segment }
+import ./segment { RoughEdge, Segment }
 
 pub type Cap = butt | round | square
 pub type Join = miter | round | bevel
@@ -48,9 +48,9 @@ pub fn Stroke.outline(self, line: [Point], is_closed: Bool) -> List<Ring> {
   }
 }
 
-// Returns the edges of a line's outline that stand for curves, each bulging by as much as it may
-// stray.
-pub fn Stroke.curves(self, rings: [Ring], line: [Segment]) -> List<Segment> {
+// Returns the edges of a line's outline that may stray from the true stroke's. They do so where the
+// line is curved, and around a round cap or join.
+pub fn Stroke.rough_edges(self, rings: [Ring], line: [Segment]) -> List<RoughEdge> {
   half = @width / 2.0
   var stray = 0.0, skew = 0.0
   for piece in line {
@@ -60,24 +60,23 @@ pub fn Stroke.curves(self, rings: [Ring], line: [Segment]) -> List<Segment> {
 
   step = if @cap == :round or @join == :round { pi / F64(swing_steps) } else { 0.0 }
   rounding = half * step * step / 8.0
-  var curves = List<Segment>()
+  var rough = List<RoughEdge>()
   for ring in rings {
     at_corner = min(half * skew, bounds.around(ring).diagonal() * greatest_skew)
     edges = segment.around(ring)
     for i, edge in edges {
       is_at_corner = is_corner(edges[(i - 1).floor_mod(edges.size)], edge)
         or is_corner(edge, edges[(i + 1) % edges.size])
-      bulge = stray
+      allowance = stray
         + (if is_at_corner { at_corner } else { min(at_corner, half * skew * skew / 2.0) })
         + (if edge.length() <= half * step { rounding } else { 0.0 })
-      if bulge > 0.0 and edge.length() > 0.0 {
-        across = (edge.end - edge.start) * point(0.0, bulge / edge.length())
-        curves.push(Segment { ..edge, is_curved: true, bulge: across })
+      if allowance > 0.0 and edge.length() > 0.0 {
+        rough.push(RoughEdge { start: edge.start, end: edge.end, stray: allowance })
       }
     }
   }
 
-  curves
+  rough
 }
 
 fn is_corner(before: Segment, after: Segment) -> Bool {

@@ -6,16 +6,17 @@ import ./page { Page }
 import ./path_data { Subpath }
 import ./style { Style }
 import ./xml_syntax { Namespaces }
+import ../artwork { Artwork }
 import ../retracing
+import ../segment { Segment }
 import ../shape { Shape, without_lone_groups }
 
 // An element whose end tag is still to come. It has no style if nothing in it is drawn. A note is a
 // title, a description or metadata, or anything inside one of those.
 data Open { name: Text, namespaces: Namespaces, is_note: Bool, style: Style? }
 
-// Returns the shapes from back to front, in the file's own coordinates.
-pub fn read(text: Str) -> List<Shape> {
-  var shapes = List<Shape>(), open = List<Open>(), has_root = false, offset = 0
+pub fn read(text: Str) -> Artwork {
+  var drawn = Artwork {}, open = List<Open>(), has_root = false, offset = 0
   while xml_syntax.first_token(text[offset..]) is some((token, size)) {
     written = text[offset..offset + size]
     is_in_note = open.last()?.is_note else false
@@ -29,7 +30,7 @@ pub fn read(text: Str) -> List<Shape> {
         own = if is_note {
           none
         } else {
-          enter(tag, open.last(), edit shapes) catch e {
+          enter(tag, open.last(), edit drawn) catch e {
             fail on_line(text, offset, "<{tag.name}>: {e.message}")
           }
         }
@@ -57,7 +58,8 @@ pub fn read(text: Str) -> List<Shape> {
   }
 
   if not has_root or not open.is_empty() { fail not_svg() }
-  without_lone_groups(shapes)
+  drawn.shapes = without_lone_groups(take drawn.shapes)
+  drawn
 }
 
 const no_entities = "entities aren't supported, so export with inline styles"
@@ -71,7 +73,7 @@ fn on_line(text: Str, offset: Size, problem: Str) -> Unreadable {
 fn not_svg() -> Unreadable { Unreadable { message: "this isn't a complete SVG file" } }
 
 // Adds the element's own shapes, and returns the style for its children.
-fn enter(tag: Tag, parent: read Open?, edit shapes: List<Shape>) -> Style? {
+fn enter(tag: Tag, parent: read Open?, edit drawn: Artwork) -> Style? {
   // A style sheet has its effect even where nothing is drawn.
   if tag.name == "style" { fail Unreadable { message: no_style_sheets } }
 
@@ -85,14 +87,14 @@ fn enter(tag: Tag, parent: read Open?, edit shapes: List<Shape>) -> Style? {
     fail Unreadable { message: no_entities }
   }
 
-  own = inherited.with_properties(properties, group_id: shapes.size)
+  own = inherited.with_properties(properties, group_id: drawn.shapes.size)
   if parent is none or tag.name is "g" | "a" { return own }
 
   // A style can set a shape's size and place too.
   attributes = properties.map((name, value) => (copy name, copy value))
   subpaths = elements.subpaths(Tag { name: tag.name, attributes }, own.page)
     else fail Unreadable { message: "this isn't supported, so convert it to plain paths" }
-  shapes += painted(subpaths, own)
+  add_painted(edit drawn, subpaths, own)
   own
 }
 
@@ -103,37 +105,49 @@ fn is_never_drawn(name: Str) -> Bool {
     or name is "pattern" | "radialgradient" | "symbol"
 }
 
-fn painted(subpaths: [Subpath], own: Style) -> List<Shape> {
-  var shapes = List<Shape>()
-  if own.fill is some(source) {
-    (paint, alpha) = own.paint_of(source)
-    filled = subpaths.filter(each => each.points.size > 2)
-    outlines = filled.map(each => each.segments())
-    rings = retracing.removed(outlines, own.is_even_odd) else filled.map(each => copy each.points)
-    curves = outlines.flat_map(lines => lines.filter(line => line.is_curved))
-    opacity = alpha * own.fill_opacity
-    shapes.push(Shape { rings, paint, opacity, is_even_odd: own.is_even_odd, curves })
-  }
+// An element's fill or its stroke, before its transform. `curves` are the true outline's, or for a
+// stroke, the farthest that those may be from its rings.
+data Coat { shape: Shape, curves: List<Segment> }
 
-  if own.stroke is some(source) and own.pen.width > 0.0 {
-    (paint, alpha) = own.paint_of(source)
-    var shape = Shape { rings: [], paint, opacity: alpha * own.stroke_opacity }
-    for each in subpaths {
-      rings = own.pen.outline(each.points, each.is_closed)
-      shape.curves += own.pen.curves(rings, each.segments())
-      shape.rings += rings
+fn add_painted(edit drawn: Artwork, subpaths: [Subpath], own: Style) {
+  if not (own.is_visible and own.groups.all(group => group.opacity > 0.0)) { return }
+
+  var coats = List<Coat>()
+  if fill_of(subpaths, own) is some(coat) { coats.push(coat) }
+  if stroke_of(subpaths, own) is some(coat) { coats.push(coat) }
+  if own.is_stroke_first { coats.reverse() }
+  for Coat { shape, curves } in coats {
+    if shape.opacity > 0.0 and not shape.rings.is_empty() {
+      rings = shape.rings.map(ring => ring.map(z => own.transform.apply(z)))
+      drawn.shapes.push(shape.with_rings(rings))
+      drawn.curves.push(curves.map(line => own.transform.carry(line).rough()))
     }
+  }
+}
 
-    shapes.push(shape)
+fn fill_of(subpaths: [Subpath], own: Style) -> Coat? {
+  (paint, alpha) = own.paint_of(try own.fill)
+  filled = subpaths.filter(each => each.points.size > 2)
+  outlines = filled.map(each => each.segments())
+  rings = retracing.removed(outlines, own.is_even_odd) else filled.map(each => copy each.points)
+  opacity = alpha * own.fill_opacity
+  Coat {
+    shape: Shape { rings, paint, opacity, is_even_odd: own.is_even_odd, groups: own.groups },
+    curves: outlines.flat_map(lines => lines.filter(line => line.is_curved())),
+  }
+}
+
+fn stroke_of(subpaths: [Subpath], own: Style) -> Coat? {
+  if not own.pen.width > 0.0 { return none }
+
+  (paint, alpha) = own.paint_of(try own.stroke)
+  var shape = Shape { rings: [], paint, opacity: alpha * own.stroke_opacity, groups: own.groups }
+  var curves = List<Segment>()
+  for each in subpaths {
+    rings = own.pen.outline(each.points, each.is_closed)
+    for edge in own.pen.rough_edges(rings, each.segments()) { curves.push(edge.farthest_curve()) }
+    shape.rings += rings
   }
 
-  if own.is_stroke_first { shapes.reverse() }
-  for edit shape in shapes {
-    shape.groups = own.groups
-    shape.rings = shape.rings.map(ring => ring.map(z => own.transform.apply(z)))
-    for edit line in shape.curves { line = own.transform.carry(line) }
-  }
-
-  is_visible = own.is_visible and own.groups.all(group => group.opacity > 0.0)
-  shapes.filter(shape => is_visible and shape.opacity > 0.0 and not shape.rings.is_empty())
+  Coat { shape, curves }
 }

@@ -6,7 +6,7 @@ import ../shape { Paint }
 const triangle = `points="0 0 4 0 4 3"`
 const red = Paint.fixed(colors.rgb(255, 0, 0))
 
-fn paints(body: Str) -> List<Paint> { read("<svg>{body}</svg>").map(shape => shape.paint) }
+fn paints(body: Str) -> List<Paint> { read("<svg>{body}</svg>").shapes.map(shape => shape.paint) }
 
 test "black is the tile's ink, white is its ground, and other colors stay" {
   expect paints("<polygon {triangle}/>") == [:ink]
@@ -41,13 +41,14 @@ test "a style may have comments, capitals in its names, and !important" {
 expect paints("<polygon {triangle} style='display:none !important'/>").is_empty()
 
 test "transforms and opacities build up through groups" {
-  shapes = read("""
+  drawn = read("""
     <svg><g transform="translate(10 0)" opacity="0.5" fill-rule="evenodd">
       <polygon {triangle} transform="scale(2)" fill-opacity="50%"/>
     </g></svg>
     """)
   ring: List<plane.Point> = [point(10.0, 0.0), point(18.0, 0.0), point(18.0, 6.0)]
-  expect shapes == [Shape { rings: [ring], paint: :ink, opacity: 0.25, is_even_odd: true }]
+  shape = Shape { rings: [ring], paint: :ink, opacity: 0.25, is_even_odd: true }
+  expect drawn == Artwork { shapes: [shape], curves: [[]] }
 }
 
 // The line runs right to (0, 0), where it turns down. Each spot is just inside or outside its ink.
@@ -65,12 +66,12 @@ test "a stroke's width, caps and joins come from its attributes" {
     ("", -4.5, 4.5, false),
   )
   line = "<path d='M-9 0H0V9' {attributes}/>"
-  shapes = read("<svg fill='none' stroke='red' stroke-width='2'>{line}</svg>")
+  shapes = read("<svg fill='none' stroke='red' stroke-width='2'>{line}</svg>").shapes
   expect shapes is [ink] and (outline.winding(ink.rings, point(x, y)) != 0) == is_inked
 }
 
 test "a closed shape is stroked along its last side too" {
-  shapes = read("<svg><polygon {triangle} fill='none' stroke='red'/></svg>")
+  shapes = read("<svg><polygon {triangle} fill='none' stroke='red'/></svg>").shapes
   expect outline.winding(shapes[0].rings, point(2.0, 1.5)) != 0
 }
 
@@ -89,7 +90,7 @@ test "an editor's notes, definitions and hidden layers draw nothing" {
       <polygon {triangle} style="fill:#ff0000;stroke-dasharray:none;"/>
     </svg>
     """
-  expect read(source).map(shape => shape.paint) == [red]
+  expect read(source).shapes.map(shape => shape.paint) == [red]
 }
 
 test "what can't be drawn faithfully is refused, with its line" {
@@ -154,7 +155,7 @@ test "a shape's paint and opacity don't depend on how its color is written" (hue
       ("{part}='currentColor' color='blue'", "color='{color}'"),
     ]
     for (outer, inner) in spellings {
-      shapes = read("<svg fill='none'><g {outer}><polygon {triangle} {inner}/></g></svg>")
+      shapes = read("<svg fill='none'><g {outer}><polygon {triangle} {inner}/></g></svg>").shapes
       expect shapes.size == if alpha == 0 { 0 } else { 1 }
       expect shapes.all(shape => shape.paint == paint and shape.opacity == cover)
     }
@@ -164,13 +165,13 @@ test "a shape's paint and opacity don't depend on how its color is written" (hue
 test "a keyword in capitals still hides a layer, shows one or cuts a hole" {
   expect paints("<polygon {triangle} style='display:NONE'/>").is_empty()
   expect paints("<polygon {triangle} style='visibility:Visible'/>") == [:ink]
-  expect read("<svg><polygon {triangle} fill-rule='evenOdd'/></svg>")[0].is_even_odd
+  expect read("<svg><polygon {triangle} fill-rule='evenOdd'/></svg>").shapes[0].is_even_odd
 }
 
 test "a circle's size may be in its style" { expect paints("<circle style='r:6px'/>") == [:ink] }
 
 // This has a fill with a hole, and a stroke with corners and ends, so every keyword can change it.
-fn frame(attributes: Str) -> List<Shape> {
+fn frame(attributes: Str) -> Artwork {
   read("<svg stroke='red'><path d='M0 0H9V9H0ZM3 3H6V6' {attributes}/></svg>")
 }
 
@@ -231,7 +232,7 @@ test "a style's other ways to place or size a shape are read or refused, and nev
 const svg_namespace = "http://www.w3.org/2000/svg"
 
 test "a shape whose name has SVG's own prefix is drawn" {
-  expect read("<svg xmlns:svg='{svg_namespace}'><svg:polygon {triangle}/></svg>").size == 1
+  expect read("<svg xmlns:svg='{svg_namespace}'><svg:polygon {triangle}/></svg>").shapes.size == 1
 }
 
 // Illustrator writes styles like this if it's told to use entity references.
@@ -253,7 +254,7 @@ test "a name's namespace, and not its prefix, decides whether it's part of the p
   expect read(with_prefix("{root}{body}</svg>", prefix)) == expected
   expect read("{root}<{prefix}:text/></svg>") fails Unreadable { .. }
   expect read("{root}<defs><{prefix}:style/></defs></svg>") fails Unreadable { .. }
-  expect read("<svg xmlns:{prefix}='urn:notes'>{with_prefix(body, prefix)}</svg>").is_empty()
+  expect read("<svg xmlns:{prefix}='urn:notes'>{with_prefix(body, prefix)}</svg>").shapes.is_empty()
 }
 
 test "whatever a file's prolog adds to the picture is refused, with its line" {
@@ -278,7 +279,7 @@ test "entities and notes that don't affect the picture are let through" {
     <svg xmlns="&ns_svg;" xmlns:i="&ns_ai;"><metadata>&ns_ai;</metadata>&#10;
     <g id="a&amp;b;"><circle r="1" style="font-family:&quot;A &amp; B&quot;;fill:red"/></g></svg>
     """
-  expect read("{each("", "\u{feff}")}{source}").map(shape => shape.paint) == [red]
+  expect read("{each("", "\u{feff}")}{source}").shapes.map(shape => shape.paint) == [red]
 }
 
 test "a paragraph in the metadata doesn't make the file incomplete" {

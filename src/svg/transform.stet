@@ -11,7 +11,7 @@ pub const unchanged = scaling(1.0, 1.0)
 pub fn Transform.apply(self, z: Point) -> Point { @turn(z) + @shift }
 
 pub fn Transform.carry(self, line: Segment) -> Segment {
-  Segment { ..line, start: @apply(line.start), end: @apply(line.end), bulge: @turn(line.bulge) }
+  Segment { start: @apply(line.start), end: @apply(line.end), bulge: line.bulge.map(z => @turn(z)) }
 }
 
 fn Transform.turn(self, z: Point) -> Point { @x_axis * z.x + @y_axis * z.y }
