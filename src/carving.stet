@@ -1,4 +1,5 @@
 // Finds the outline of what a motif's solid white leaves showing.
+import ./border { Border }
 import ./bounds
 import ./edge_tree { Edge, EdgeTree }
 import ./fading
@@ -28,18 +29,16 @@ const negligible_gap = 1.0 / 500.0
 
 fn is_solid_white(shape: Shape) -> Bool { shape.is_white() and shape.opacity == 1.0 }
 
-// `edges` are the parts of the shapes' edges that border on something that shows. They're only for
-// measuring: a part of a ring goes there and back, and fills nothing. Each has the paint of the
-// farthest back shape that it borders on. `slivered` are the shapes that are in front only in
-// slivers.
-pub data Carving { edges: List<Shape>, slivered: Set<Size> }
+// The border has the parts of the shapes' edges that are beside something that shows. `slivered`
+// are the shapes that are in front only in slivers.
+pub data Carving { border: Border, slivered: Set<Size> }
 
 // Returns none if no white could hide anything.
 pub fn of(shapes: [Shape], fringe: Fringe) -> Carving? {
   if not shapes.any(is_solid_white) { return none }
 
   clearance = white.clearance(shapes)
-  var probe = Probe(shapes, number => matters(shapes[number])), edges = List<Shape>()
+  var probe = Probe(shapes, number => matters(shapes[number])), found = Border {}
   whites = white_edges(shapes, fringe)
   var is_beside = List.filled(shapes.size, false), is_shown = List.filled(shapes.size, false)
   for shape in shapes {
@@ -59,7 +58,7 @@ pub fn of(shapes: [Shape], fringe: Fringe) -> Carving? {
         }
       }
 
-      if not spans.is_empty() { edges.push(shapes[seen].with_rings(joined(path, spans))) }
+      if not spans.is_empty() { found.add(joined(path, spans), beside: seen) }
     }
   }
 
@@ -68,7 +67,7 @@ pub fn of(shapes: [Shape], fringe: Fringe) -> Carving? {
     if is_beside[number] and not is_shown[number] { slivered.add(number) }
   }
 
-  Carving { edges, slivered }
+  Carving { border: found, slivered }
 }
 
 // Returns the shapes without those that white hides but for slivers, or none if there are no such.
@@ -82,7 +81,7 @@ pub fn Carving.without_slivered(self, shapes: [Shape], fringe: Fringe) -> List<S
   }
 
   // They may yet show from under another color, if that's see-through.
-  if (try of(alone, fringe)).edges.is_empty() { rest } else { none }
+  if (try of(alone, fringe)).border.is_empty() { rest } else { none }
 }
 
 // Returns the solid white's edges, so that they can be found from any sliver.

@@ -21,7 +21,7 @@ fn read_placed(drawn: Sketch, degrees: i8) -> List<Shape> {
   })
 }
 
-fn shown_edges(shapes: [Shape]) -> List<Shape>? { of(shapes, Fringe.of(Artwork { shapes }))?.edges }
+fn border_of(shapes: [Shape]) -> Border? { of(shapes, Fringe.of(Artwork { shapes }))?.border }
 
 const corners = [point(-0.5, -0.5), point(0.5, -0.5), point(0.5, 0.5), point(-0.5, 0.5)]
 
@@ -38,7 +38,7 @@ test "the edges that are found go all around what shows, and nowhere else" (
   degrees: i8,
 ) {
   drawn = Sketch.of(marks)
-  edges = (shown_edges(read_placed(drawn, degrees)) else return).flat_map(shape => shape.rings)
+  edges = border_of(read_placed(drawn, degrees))?.rings else return
   cells = drawn.shown_cells()
   shown = squares(cells, degrees)
   for ring in edges {
@@ -62,10 +62,10 @@ test "the plain shape's corners are on what shows, and it reaches all of that" (
 ) {
   drawn = Sketch.of(marks)
   shapes = read_placed(drawn, degrees)
-  edges = shown_edges(shapes) else return
-  if edges.is_empty() { return }
+  found = border_of(shapes) else return
+  if found.is_empty() { return }
 
-  plain = silhouette.of(shapes, edges).rings[0]
+  plain = silhouette.of(shapes, found).rings[0]
   shown = squares(drawn.shown_cells(), degrees)
   expect plain.all(z => is_on(shown, z))
 

@@ -3,13 +3,12 @@ import ./artwork { Artwork, Unfit }
 import ./bounds
 import ./carving
 import ./disk { CentralTile }
-import ./fringe { Fringe }
 import ./outline { Ring }
 import ./paper { Detail }
+import ./picture { Picture }
 import ./plane { Point, direction }
-import ./shape { Shape, colored, points_of, reshaped, without_lone_groups }
+import ./shape { Shape, reshaped }
 import ./silhouette
-import ./white
 import ./window { Window }
 
 // Two versions of the picture as it lies in the central tile, each with its shapes from back to
@@ -55,19 +54,22 @@ const grain = 5e-5
 
 // Centers what shows of the shapes in the tile, turns it clockwise, and scales it to fill the tile.
 pub fn Motif.fit(drawn: Artwork, tile: CentralTile, turn_in_degrees: F64) -> Motif {
-  (kept, carved) = carved_out(showing(drawn.shapes), Fringe.of(drawn))
-  view = View.around(carved else colored(kept), turn_in_degrees)
-  shapes = view.normalized(kept)
-  shown = if carved is some(edges) { view.normalized(edges) } else { colored(shapes) }
-
-  plain: List<Shape> = [silhouette.of(shapes, shown)]
+  whole = Picture.of(drawn)
+  view = View.around(whole, turn_in_degrees)
+  centered = view.normalized(whole)
+  shown = centered.border()
+  plain = silhouette.of(centered.shapes, shown)
 
   // The plain shape cuts across the motif's hollows, so it may need to be a little smaller.
-  detailed_scale = fitting_scale(shown, tile)
-  plain_scale = min(detailed_scale, fitting_scale(plain, tile))
+  detailed_scale = fitting_scale(shown.rings, tile)
+  plain_scale = min(detailed_scale, fitting_scale(plain.rings, tile))
   Motif {
-    detailed: confined(reshaped(shapes, ring => ring.map(z => z * detailed_scale)), tile, fullness),
-    plain: reshaped(plain, ring => ring.map(z => z * plain_scale)),
+    detailed: confined(
+      reshaped(centered.shapes, ring => ring.map(z => z * detailed_scale)),
+      tile,
+      fullness,
+    ),
+    plain: reshaped([plain], ring => ring.map(z => z * plain_scale)),
     radius: detailed_scale,
     view,
   }
@@ -81,48 +83,32 @@ pub fn Motif.with_tracing(self, drawn: Artwork, tile: CentralTile) -> Motif {
   }
 
   // It's refused if it would be as a motif.
-  _ = Motif.fit(drawn, tile, 0.0)
+  _ = View.around(Picture.of(drawn), 0.0)
 
   // It may be any distance away, so what's off the whole disk goes first. That may be all of it.
   around_disk = bounds.around([@view.center]).grown(@view.radius / @radius)
-  near = showing(reshaped(drawn.shapes, ring => around_disk.clip(ring))) catch :blank {
-    List<Shape>()
-  }
-
-  (kept, carved) = carved_out(near, Fringe.of(drawn))
-  shown = @view.normalized(carved else colored(kept))
-  filled = fullness * @radius / fitting_scale(shown, tile)
-  placed = reshaped(@view.normalized(kept), ring => ring.map(z => z * @radius))
-  edges = reshaped(shown, ring => ring.map(z => z * @radius))
-  if (shown.is_empty() or filled > greatest_fullness) and not shows_in_frame(placed, edges, tile) {
+  near = Artwork { ..drawn, shapes: reshaped(drawn.shapes, ring => around_disk.clip(ring)) }
+  centered = @view.normalized(Picture.of(near))
+  shown = centered.border()
+  filled = fullness * @radius / fitting_scale(shown.rings, tile)
+  placed = centered.reshaped(ring => ring.map(z => z * @radius))
+  if (shown.is_empty() or filled > greatest_fullness) and not shows_in_frame(placed, tile) {
     fail Unfit.outside
   }
 
-  Motif { ..self, plain: confined(placed, tile, filled) }
+  Motif { ..self, plain: confined(placed.shapes, tile, filled) }
 }
 
-// Whether anything shows of shapes that are cut off at the tile's edge, given the edges of what
-// shows of them whole. If none of those comes inside the frame, it's the same all over.
-fn shows_in_frame(shapes: [Shape], edges: [Shape], tile: CentralTile) -> Bool {
+// Whether anything shows of a picture that's cut off at the tile's edge. If none of its border
+// comes inside the frame, it's the same all over.
+fn shows_in_frame(placed: Picture, tile: CentralTile) -> Bool {
   var frame = Window(tile, Cuts.beyond(fullness).frame_from)
-  for shape in edges {
-    for ring in shape.rings {
-      if frame.meets(ring) { return true }
-    }
+  for ring in placed.border().rings {
+    if frame.meets(ring) { return true }
   }
 
   // The odd numbers keep this spot off any hidden edge.
-  carving.shows_at(shapes, tile.side_middles[0] * plane.point(0.371_9, 0.061_37))
-}
-
-// Returns the shapes to draw, and the edges of what shows of them if white could hide any. A shape
-// that white hides but for slivers is left out, since the motif's scale could make those print.
-fn carved_out(take shapes: List<Shape>, fringe: Fringe) -> (List<Shape>, List<Shape>?) {
-  carved = carving.of(shapes, fringe) else return (shapes, none)
-  if carved.edges.is_empty() { return (shapes, carved.edges) }
-
-  rest = showing(carved.without_slivered(shapes, fringe) else return (shapes, carved.edges))
-  (rest, carving.of(rest, fringe)?.edges)
+  carving.shows_at(placed.shapes, tile.side_middles[0] * plane.point(0.371_9, 0.061_37))
 }
 
 // Cuts off what would leave the tile. What shows reaches the share `filled` of the way to its edge.
@@ -149,29 +135,15 @@ fn confined(take shapes: List<Shape>, tile: CentralTile, filled: F64) -> List<Sh
   shapes
 }
 
-// Leaves out what would take up room in the tile and show nothing: outlines that have no area, such
-// as an editor's stray points, and white that has nothing under it, such as a page's background.
-fn showing(drawn: [Shape]) -> List<Shape> {
-  if not points_of(drawn).all(plane.is_workable) { fail Unfit.too_large }
-
-  points = points_of(colored(drawn))
-  extent = points.map(z => z.length()).max_by(length => length) else fail Unfit.blank
-  var shapes = List<Shape>()
-  for shape in drawn {
-    rings = shape.rings.filter(ring => outline.breadth(ring) > extent * plane.rounding)
-    if not rings.is_empty() { shapes.push(shape.with_rings(rings)) }
-  }
-
-  if shapes.all(shape => shape.is_white()) { fail Unfit.blank }
-  without_lone_groups(white.without_idle(white.trimmed(shapes)))
-}
-
-fn fitting_scale(shapes: [Shape], tile: CentralTile) -> F64 {
+// Returns the scale at which rings in the circle of radius 1 have the motif's fullness. Their
+// corners alone wouldn't tell, since a tile's sides curve inward and can cut across a straight
+// edge.
+fn fitting_scale(rings: [Ring], tile: CentralTile) -> F64 {
   // The tile reaches least at the middle of a side, so most points can't be the first to touch it.
   least_reach = tile.side_middles[0].length()
   var room = F64.infinity()
-  for shape in shapes {
-    for z in edge_points(shape) {
+  for ring in rings {
+    for z in outline.edge_points(ring) {
       if z.length() * room < least_reach { continue }
       room = min(room, tile.reach(z.angle()) / z.length())
     }
@@ -183,8 +155,8 @@ fn fitting_scale(shapes: [Shape], tile: CentralTile) -> F64 {
 // The smallest circle around what shows, and the turn to give it.
 data View { center: Point, radius: F64, turn: Point }
 
-fn View.around(shown: [Shape], turn_in_degrees: F64) -> View {
-  points = points_of(shown)
+fn View.around(whole: Picture, turn_in_degrees: F64) -> View {
+  points = whole.border().corners()
   if points.is_empty() { fail Unfit.blank }
 
   center = center_of(points)
@@ -194,9 +166,9 @@ fn View.around(shown: [Shape], turn_in_degrees: F64) -> View {
   View { center, radius, turn: direction(turn_in_degrees.floor_mod(360.0).to_radians()) }
 }
 
-// Returns the shapes turned, and moved so that the circle has radius 1 and is around the origin.
-fn View.normalized(self, shapes: [Shape]) -> List<Shape> {
-  reshaped(shapes, ring => outline.simplify(ring.map(z => (z - @center) / @radius * @turn), grain))
+// Returns the picture turned, and moved so that the circle has radius 1 and is around the origin.
+fn View.normalized(self, whole: Picture) -> Picture {
+  whole.reshaped(ring => outline.simplify(ring.map(z => (z - @center) / @radius * @turn), grain))
 }
 
 // Closes in on the center of the smallest circle around the points. A bounding box would put a
@@ -220,19 +192,4 @@ fn center_of(points: [Point]) -> Point {
 
 fn farthest(points: [Point], from: Point) -> Point {
   points.max_by(z => (z - from).dot(z - from)) else panic("a shape has points")
-}
-
-// Returns closely spaced points along a normalized shape's edges. Its corners alone wouldn't do,
-// since a tile's sides curve inward and can cut across a straight edge.
-pub fn edge_points(shape: Shape) -> List<Point> {
-  var points = List<Point>()
-  for ring in shape.rings {
-    for i, start in ring {
-      along = ring[(i + 1) % ring.size] - start
-      steps = 1 + ((along.length() * 200.0).to_int() else panic("the shape is normalized"))
-      for step in 0..steps { points.push(start + along * (F64(step) / F64(steps))) }
-    }
-  }
-
-  points
 }

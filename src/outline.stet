@@ -114,3 +114,15 @@ pub fn distance_to_segment(z: Point, start: Point, end: Point) -> F64 {
   if progress >= along.dot(along) { return z.distance_to(end) }
   (z - start).cross(along).abs() / along.length()
 }
+
+// Returns closely spaced points along a ring that's in the circle of radius 1.
+pub fn edge_points(ring: [Point]) -> List<Point> {
+  var points = List<Point>()
+  for i, start in ring {
+    along = ring[(i + 1) % ring.size] - start
+    steps = 1 + ((along.length() * 200.0).to_int() else panic("the ring is in the circle"))
+    for step in 0..steps { points.push(start + along * (F64(step) / F64(steps))) }
+  }
+
+  points
+}

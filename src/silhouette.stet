@@ -1,7 +1,7 @@
 // The plain shape that stands in for a motif where it's too small for its detail to print.
 import math { pi, tau }
+import ./border { Border }
 import ./fading { Group }
-import ./motif
 import ./outline { Ring }
 import ./plane { Point }
 import ./shape { Paint, Shape, without_lone_groups }
@@ -15,10 +15,10 @@ const roughness = 0.02
 // Nor may it stray by more than this share of its breadth, or a slender one would be flattened.
 const thinning = 0.25
 
-// Returns one outline in one paint, given the shapes and the edges of what shows of them, which
-// is centered in the circle of radius 1.
-pub fn of(shapes: [Shape], shown: [Shape]) -> Shape {
-  points = shown.flat_map(motif.edge_points)
+// Returns one outline in one paint, given the shapes and their border, which is centered
+// in the circle of radius 1.
+pub fn of(shapes: [Shape], shown: Border) -> Shape {
+  points = shown.rings.flat_map(ring => outline.edge_points(ring))
   var edge = outermost(points)
 
   // Thin dashes in a row lie in so few directions that their outermost points may be in line.
@@ -26,7 +26,9 @@ pub fn of(shapes: [Shape], shown: [Shape]) -> Shape {
   if breadth < roughness and breadth < thinning * outline.breadth(points) { edge = kite(points) }
 
   ring = outline.simplify(edge, min(roughness, thinning * outline.breadth(edge)))
-  (paint, opacity) = overall_paint(shapes, shown) else (shown[0].paint, opacity_alone(shown[0]))
+  first = shapes[shown.first_shape else panic("something shows")]
+  (paint, opacity) =
+    overall_paint(shapes, shown, first.paint) else (first.paint, opacity_alone(first))
   Shape { rings: [ring], paint, opacity }
 }
 
@@ -56,8 +58,7 @@ fn kite(points: [Point]) -> Ring {
 
 // Returns the paint that shows most, other than the ground, and how opaque the motif is on average
 // where it shows. Returns none if what shows is too thin to have any area.
-fn overall_paint(shapes: [Shape], shown: [Shape]) -> (Paint, F64)? {
-  first = shown[0].paint
+fn overall_paint(shapes: [Shape], shown: Border, first: Paint) -> (Paint, F64)? {
   is_solid = shapes.all(shape => shape.opacity == 1.0 and shape.groups.is_empty())
   if is_solid and shapes.all(shape => shape.is_white() or shape.paint == first) {
     return (first, 1.0)

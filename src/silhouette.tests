@@ -1,6 +1,5 @@
 import colors
 import ./plane { point }
-import ./shape { colored }
 
 const red = Paint.fixed(colors.rgb(255, 0, 0))
 
@@ -9,7 +8,7 @@ fn box(left: F64, right: F64, half_height: F64, paint: Paint) -> Shape {
   Shape { rings: [corners.map(((x, y)) => point(x, y))], paint }
 }
 
-fn uncarved(shapes: [Shape]) -> Shape { of(shapes, colored(shapes)) }
+fn uncarved(shapes: [Shape]) -> Shape { of(shapes, Border.around(shapes)) }
 
 test "a motif in several parts becomes one outline around them all" {
   plain =

@@ -1,9 +1,10 @@
 // Measures the areas that a motif's shapes cover, along parallel lines. Each line is measured
 // exactly from edge to edge, so it can't slip past a thin mark that it crosses.
 import math { pi }
+import ./border { Border }
 import ./cover { Cover, Crossing }
 import ./plane { Point }
-import ./shape { Shape, points_of }
+import ./shape { Shape }
 
 // There are as many lines as would cross edges this often, within these limits. Where edges are
 // crowded, fewer lines are enough to average them out.
@@ -16,11 +17,11 @@ const headings = 36
 // Each line stands for a strip that's `width` wide.
 data Line { y: F64, width: F64 }
 
-// Passes on pieces of area, each with the shapes over it from back to front. `shown` has the edges
-// of what matters, which is in the circle of radius 1.
-pub fn each_piece(shapes: [Shape], shown: [Shape], visit: fn(F64, [Size])) {
+// Passes on pieces of area, each with the shapes over it from back to front. Only what's within
+// their border matters, and that is in the circle of radius 1.
+pub fn each_piece(shapes: [Shape], shown: Border, visit: fn(F64, [Size])) {
   level = rarest_heading(shown).conjugate()
-  lines = lines_across(points_of(shown).map(z => (z * level).y), line_count(shapes, level))
+  lines = lines_across(shown.corners().map(z => (z * level).y), line_count(shapes, level))
   var crossings = List.filled(lines.size, List<Crossing>())
   each_edge(shapes, level, (shape, start, end) => {
     first = lines.partition_point(line => line.y < min(start.y, end.y))
@@ -58,14 +59,16 @@ fn each_edge(shapes: [Shape], turn: Point, visit: fn(Size, Point, Point)) {
 }
 
 // A thin mark could lie between two lines if it ran their way, so they go where the least does.
-fn rarest_heading(shown: [Shape]) -> Point {
+fn rarest_heading(shown: Border) -> Point {
   var lengths = [0.0; headings]
-  each_edge(shown, plane.point(1.0, 0.0), (_, start, end) => {
-    heading = ((end - start).angle() / pi * F64(headings)).round()
-    lengths[
-      (heading.to_int() else panic("an angle is finite")).floor_mod(headings)
-    ] += start.distance_to(end)
-  })
+  for ring in shown.rings {
+    for i, start in ring {
+      along = ring[(i + 1) % ring.size] - start
+      nearest = (along.angle() / pi * F64(headings)).round()
+      heading = nearest.to_int() else panic("an angle is finite")
+      lengths[heading.floor_mod(headings)] += along.length()
+    }
+  }
 
   rarest = lengths.find_min_by(length => length) else panic("there are headings")
   plane.direction(pi * F64(rarest) / F64(headings))

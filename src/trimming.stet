@@ -2,6 +2,7 @@
 // tile's edge, and where the white's edge falls in the same pixel as theirs, a browser lets a
 // little of them through, as a hairline around the tile.
 import math { tau }
+import ./border { Border }
 import ./carving
 import ./fringe { Fringe }
 import ./outline { Ring }
@@ -25,7 +26,7 @@ pub fn without_buried_color(take shapes: List<Shape>, radius: F64) -> List<Shape
   if not shapes.any(shape => shape.is_white()) { return shapes }
   if points_of(colored(shapes)).is_empty() { return shapes }
 
-  shown = carving.of(shapes, Fringe.of_fitted(shapes))?.edges else return shapes
+  shown = carving.of(shapes, Fringe.of_fitted(shapes))?.border else return shapes
   var around = Window.of(outskirts(shown, radius))
   for edit shape in shapes {
     if shape.is_white() { continue }
@@ -42,11 +43,11 @@ pub fn without_buried_color(take shapes: List<Shape>, radius: F64) -> List<Shape
   shapes
 }
 
-// Returns a ring that's a little beyond the farthest of the edges in each direction.
-fn outskirts(shown: [Shape], radius: F64) -> Ring {
+// Returns a ring that's a little beyond the farthest of the border in each direction.
+fn outskirts(shown: Border, radius: F64) -> Ring {
   var reach = List.filled(sectors, core * radius)
-  for shape in shown {
-    for z in shape.rings.flat_map(ring => outline.subdivided(ring, spacing * radius)) {
+  for ring in shown.rings {
+    for z in outline.subdivided(ring, spacing * radius) {
       sector = (z.angle() / tau * F64(sectors)).floor().to_int() else panic("an angle is finite")
       for corner in sector - 1..=sector + 2 {
         edit farthest = reach[corner.floor_mod(sectors)]
