@@ -1,6 +1,7 @@
 import math { tau }
+import ./outline { Ring }
 import ./pattern { Pattern }
-import ./plane { origin, point }
+import ./plane { Point, direction, origin, point }
 import ./printed
 import ./svg/document
 

@@ -36,6 +36,8 @@ pub fn Picture.reshaped(self, change: fn(Ring) -> Ring) -> Picture {
   Picture { shapes: reshaped(@shapes, change), carved: @carved?.reshaped(change) }
 }
 
+pub fn Picture.scaled(self, scale: F64) -> Picture { @reshaped(ring => ring.map(z => z * scale)) }
+
 // Leaves out what would take up room in the tile and show nothing: outlines that have no area, such
 // as an editor's stray points, and white that has nothing under it, such as a page's background.
 fn without_blanks(drawn: [Shape]) -> List<Shape> {
