@@ -53,8 +53,7 @@ pub fn Bounds.clip(self, ring: [Point]) -> Ring {
 // This is the Sutherland-Hodgman method.
 fn left_of(ring: [Point], limit: F64) -> Ring {
   var kept = Ring()
-  for i, start in ring {
-    end = ring[(i + 1) % ring.size]
+  for (start, end) in outline.edges(ring) {
     if start.x <= limit { kept.push(start) }
     if (start.x <= limit) != (end.x <= limit) {
       // Measuring from the nearer end keeps the digits that a remote one would lose.

@@ -89,11 +89,7 @@ fn white_edges(shapes: [Shape], fringe: Fringe) -> EdgeTree {
   var edges = List<Edge>()
   for shape in shapes {
     if not is_solid_white(shape) { continue }
-    for ring in shape.rings {
-      for i, start in ring {
-        edges.push(Edge { start, end: ring[(i + 1) % ring.size], owner: 0 })
-      }
-    }
+    for ring in shape.rings { edge_tree.add_ring(edit edges, ring, owner: 0) }
   }
 
   EdgeTree(edges, [fringe.greatest_thickness(bounds.around(points_of(shapes)).diagonal())])

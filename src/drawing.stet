@@ -94,7 +94,7 @@ pub fn Design.side_line(self, tile: Tile, clockwise: Size) -> List<Point> {
   corners = @tiling.central.corners
   side = if tile.motion.is_mirrored { corners.size - 1 - clockwise } else { clockwise }
   middle = pen.place(@tiling.central.side_middles[side])
-  end = pen.place(corners[(side + 1) % corners.size])
+  end = pen.place(outline.after(corners, side))
   var line = List<Point>()
   outline.add_arc(edit line, pen.place(corners[side]), middle, end, tolerance)
   line.push(end)
@@ -143,7 +143,7 @@ fn Pen.trace_tile(self, central: CentralTile) -> Ring {
   corners = central.corners.map(corner => @place(corner))
   var ring = Ring()
   for side, middle in central.side_middles {
-    end = corners[(side + 1) % corners.size]
+    end = outline.after(corners, side)
     outline.add_arc(edit ring, corners[side], @place(middle), end, tolerance)
   }
 
@@ -155,9 +155,8 @@ fn Pen.trace(self, straight: Ring) -> Ring {
   corners = straight.map(corner => @place(corner))
   var ring = Ring()
   for i, start in straight {
-    next = (i + 1) % straight.size
-    middle = @place((start + straight[next]) / 2.0)
-    outline.add_arc(edit ring, corners[i], middle, corners[next], tolerance)
+    middle = @place((start + outline.after(straight, i)) / 2.0)
+    outline.add_arc(edit ring, corners[i], middle, outline.after(corners, i), tolerance)
   }
 
   ring

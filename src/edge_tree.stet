@@ -1,10 +1,15 @@
 // Straight edges, sorted into a tree of boxes so that those near a line can be found quickly.
 import sorted
 import ./bounds { Bounds }
+import ./outline
 import ./plane { Point, point }
 
 // `owner` says what the edge belongs to, in whatever way suits the caller.
 pub data Edge { start: Point, end: Point, owner: Size }
+
+pub fn add_ring(edit edges: List<Edge>, ring: [Point], owner: Size) {
+  for (start, end) in outline.edges(ring) { edges.push(Edge { start, end, owner }) }
+}
 
 // A node holds the edges in a range. The nodes for its halves follow it, as far as `after`.
 data Node { from: Size, to: Size, box: Bounds = bounds.empty, band: Band? = none, after: Size = 0 }
@@ -42,6 +47,13 @@ pub fn EdgeTree.new(take edges: List<Edge>, margins: [F64]) -> EdgeTree {
   var tree = EdgeTree { edges }
   _ = tree.add_node(0, tree.edges.size, margins)
   tree
+}
+
+// Makes a tree in which to find points. Each is held as an edge of no length, whose owner is the
+// point's position in the list, and has its own margin.
+pub fn EdgeTree.of_points(points: [Point], margins: [F64]) -> EdgeTree {
+  dots = List.filled_by(points.size, i => Edge { start: points[i], end: points[i], owner: i })
+  EdgeTree(dots, margins)
 }
 
 // Returns the largest margin among the node's edges.

@@ -4,6 +4,32 @@ import ./plane { Point }
 // A closed outline. Its last point is joined to its first.
 pub type Ring = List<Point>
 
+// Returns the item that follows the one at a position, where the first follows the last.
+pub fn after<T: Plain>(items: [T], at: Size) -> T {
+  items[if at + 1 == items.size { 0 } else { at + 1 }]
+}
+
+// Goes through the start and the end of each of a ring's edges, in order.
+pub fn edges(ring: [Point]) -> Edges { Edges { ring } }
+
+pub type Edges { ring: [Point], done: Size = 0 }
+
+pub Edges is Iterator {
+  fn next(edit self) -> (Point, Point)? {
+    if @done >= @ring.size { return none }
+
+    edge = (@ring[@done], after(@ring, @done))
+    @done += 1
+    edge
+  }
+}
+
+test "a ring's last edge goes back to its start" {
+  (a, b, c) = (plane.point(0.0, 0.0), plane.point(1.0, 0.0), plane.point(0.0, 1.0))
+  expect edges([a, b, c]).list() == [(a, b), (b, c), (c, a)]
+  expect edges([a]).list() == [(a, a)] and edges([]).count() == 0
+}
+
 // Adds points along the circular arc from `start` through `middle` to `end`, so that straight lines
 // between them stay within `tolerance` of it. It adds `start`, and leaves `end` for the next arc.
 pub fn add_arc(edit ring: Ring, start: Point, middle: Point, end: Point, tolerance: F64) {
@@ -77,8 +103,7 @@ pub fn breadth(ring: [Point]) -> F64 {
 pub fn winding(rings: [Ring], z: Point) -> Int {
   var turns = 0
   for ring in rings {
-    for i, start in ring {
-      end = ring[(i + 1) % ring.size]
+    for (start, end) in edges(ring) {
       side = (end - start).cross(z - start)
       if start.y <= z.y < end.y and side > 0.0 { turns += 1 }
       if end.y <= z.y < start.y and side < 0.0 { turns -= 1 }
@@ -95,8 +120,8 @@ pub fn is_filled(turns: Int, is_even_odd: Bool) -> Bool {
 // Returns the same outline, with its edges cut into pieces that are no longer than `longest`.
 pub fn subdivided(ring: [Point], longest: F64) -> Ring {
   var points = Ring()
-  for i, start in ring {
-    along = ring[(i + 1) % ring.size] - start
+  for (start, end) in edges(ring) {
+    along = end - start
     points.push(start)
     if along.length() <= longest { continue }
 
@@ -118,8 +143,8 @@ pub fn distance_to_segment(z: Point, start: Point, end: Point) -> F64 {
 // Returns closely spaced points along a ring that's in the circle of radius 1.
 pub fn edge_points(ring: [Point]) -> List<Point> {
   var points = List<Point>()
-  for i, start in ring {
-    along = ring[(i + 1) % ring.size] - start
+  for (start, end) in edges(ring) {
+    along = end - start
     steps = 1 + ((along.length() * 200.0).to_int() else panic("the ring is in the circle"))
     for step in 0..steps { points.push(start + along * (F64(step) / F64(steps))) }
   }

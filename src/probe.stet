@@ -26,10 +26,8 @@ pub fn Probe.new(shapes: [Shape], is_noticed: fn(Size) -> Bool) -> Probe {
     if not is_noticed(number) { continue }
     for ring in shape.rings {
       points = outline.subdivided(ring, bounds.around(ring).diagonal() * longest_piece)
-      for i, start in points {
-        edges.push(Edge { start, end: points[(i + 1) % points.size], owner: number })
-        extent = max(extent, start.length())
-      }
+      edge_tree.add_ring(edit edges, points, owner: number)
+      for z in points { extent = max(extent, z.length()) }
     }
   }
 
@@ -50,7 +48,7 @@ pub fn Probe.move_to(edit self, end: Point) {
 // Goes around the track, `offset` to its right, and passes on each span with the shapes over it.
 pub fn Probe.follow(edit self, path: Track, offset: F64, visit: fn(Span, [Size])) {
   for i, start in path.ring {
-    end = path.ring[(i + 1) % path.ring.size]
+    end = outline.after(path.ring, i)
     (from, to) = (path.distances[i], path.distances[i + 1])
     if from == to { continue }
 

@@ -3,7 +3,7 @@
 // size, and once they're bent and rounded they'd print as scratches.
 import graph { UnionFind }
 import ./bounds
-import ./edge_tree { Edge, EdgeTree }
+import ./edge_tree { EdgeTree }
 import ./outline { Ring }
 import ./plane { Point }
 import ./segment { Segment }
@@ -53,7 +53,7 @@ fn numbered(outlines: [List<Segment>], error: F64) -> (List<Corner>, List<Side>)
     for i, line in lines {
       own = if line.is_curved() { size * curved_slack } else { line.length() * straight_slack }
       slack = own + error + line.start.length() * plane.rounding
-      side = Side { line, slack, from: ends[i], to: ends[(i + 1) % ends.size] }
+      side = Side { line, slack, from: ends[i], to: outline.after(ends, i) }
       for end in [side.from, side.to] { corners[end].slack = max(corners[end].slack, slack) }
       sides.push(side)
     }
@@ -66,8 +66,8 @@ fn numbered(outlines: [List<Segment>], error: F64) -> (List<Corner>, List<Side>)
 // that run together have the very same steps, even if they're curves with different nodes.
 fn divided(corners: [Corner], sides: [Side]) -> List<Step> {
   stray = sides.map(side => side.line.stray()).max_by(x => x) else 0.0
-  tree = EdgeTree(
-    List.filled_by(corners.size, i => Edge { start: corners[i].at, end: corners[i].at, owner: i }),
+  tree = EdgeTree.of_points(
+    corners.map(corner => corner.at),
     corners.map(corner => corner.slack + 2.0 * stray),
   )
 
@@ -75,8 +75,8 @@ fn divided(corners: [Corner], sides: [Side]) -> List<Step> {
   for side in sides {
     line = side.line
     near = bounds.around([line.start, line.end]).grown(side.slack + (line.bulge?.length() else 0.0))
-    tree.each_near(line.start, line.end, edge => {
-      (z, number) = (edge.start, edge.owner)
+    tree.each_near(line.start, line.end, dot => {
+      (z, number) = (dot.start, dot.owner)
       if number == side.from or number == side.to or not near.meets(z, z) { return }
 
       slack = min(side.slack, corners[number].slack)

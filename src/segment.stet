@@ -9,7 +9,7 @@ pub data Segment { start: Point, end: Point, bulge: Point? }
 pub fn around(ring: [Point], bulges: [Point?] = []) -> List<Segment> {
   List.filled_by(ring.size, i => {
     bulge = if i < bulges.size { bulges[i] } else { none }
-    Segment { start: ring[i], end: ring[(i + 1) % ring.size], bulge }
+    Segment { start: ring[i], end: outline.after(ring, i), bulge }
   })
 }
 

@@ -66,7 +66,7 @@ pub fn Stroke.rough_edges(self, rings: [Ring], line: [Segment]) -> List<RoughEdg
     edges = segment.around(ring)
     for i, edge in edges {
       is_at_corner = is_corner(edges[(i - 1).floor_mod(edges.size)], edge)
-        or is_corner(edge, edges[(i + 1) % edges.size])
+        or is_corner(edge, outline.after(edges, i))
       allowance = stray
         + (if is_at_corner { at_corner } else { min(at_corner, half * skew * skew / 2.0) })
         + (if edge.length() <= half * step { rounding } else { 0.0 })
@@ -87,7 +87,7 @@ fn is_corner(before: Segment, after: Segment) -> Bool {
 fn Stroke.closed_edge(self, points: [Point]) -> Ring {
   joins = List.filled_by(points.size, i => {
     z = points[i]
-    @join_at(z, z - points[(i - 1).floor_mod(points.size)], points[(i + 1) % points.size] - z)
+    @join_at(z, z - points[(i - 1).floor_mod(points.size)], outline.after(points, i) - z)
   })
 
   edge = @connected(points + [points[0]], joins + [copy joins[0][..1]])

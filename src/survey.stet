@@ -3,6 +3,7 @@
 import math { pi }
 import ./border { Border }
 import ./cover { Cover, Crossing }
+import ./outline
 import ./plane { Point }
 import ./shape { Shape }
 
@@ -51,9 +52,7 @@ pub fn each_piece(shapes: [Shape], shown: Border, visit: fn(F64, [Size])) {
 fn each_edge(shapes: [Shape], turn: Point, visit: fn(Size, Point, Point)) {
   for number, shape in shapes {
     for ring in shape.rings {
-      for i, start in ring {
-        visit(number, start * turn, ring[(i + 1) % ring.size] * turn)
-      }
+      for (start, end) in outline.edges(ring) { visit(number, start * turn, end * turn) }
     }
   }
 }
@@ -62,8 +61,8 @@ fn each_edge(shapes: [Shape], turn: Point, visit: fn(Size, Point, Point)) {
 fn rarest_heading(shown: Border) -> Point {
   var lengths = [0.0; headings]
   for ring in shown.rings {
-    for i, start in ring {
-      along = ring[(i + 1) % ring.size] - start
+    for (start, end) in outline.edges(ring) {
+      along = end - start
       nearest = (along.angle() / pi * F64(headings)).round()
       heading = nearest.to_int() else panic("an angle is finite")
       lengths[heading.floor_mod(headings)] += along.length()

@@ -27,7 +27,7 @@ pub fn Span.each_part(self, longest: F64, visit: fn(Span)) {
 pub fn Track.new(ring: Ring) -> Track {
   var distances: List<F64> = [0.0]
   for i, start in ring {
-    distances.push(distances[i] + start.distance_to(ring[(i + 1) % ring.size]))
+    distances.push(distances[i] + start.distance_to(outline.after(ring, i)))
   }
 
   Track { ring, distances }
@@ -60,13 +60,13 @@ pub fn Track.at(self, distance: F64) -> Point {
   (from, to) = (@distances[edge], @distances[edge + 1])
   if from == to { return @ring[edge] }
 
-  @ring[edge] + (@ring[(edge + 1) % @ring.size] - @ring[edge]) * ((distance - from) / (to - from))
+  @ring[edge] + (outline.after(@ring, edge) - @ring[edge]) * ((distance - from) / (to - from))
 }
 
 // Returns the point that's `offset` to the right of the track, where it has an edge of some length.
 pub fn Track.beside(self, distance: F64, offset: F64) -> Point {
   edge = @edge_at(distance)
-  along = @ring[(edge + 1) % @ring.size] - @ring[edge]
+  along = outline.after(@ring, edge) - @ring[edge]
   @at(distance) + along * point(0.0, offset / along.length())
 }
 

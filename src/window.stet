@@ -23,7 +23,7 @@ pub type Window { pub readonly ring: Ring, angles: List<F64>, probe: Probe }
 pub fn Window.new(tile: CentralTile, scale: F64) -> Window {
   var edge = Ring()
   for side, middle in tile.side_middles {
-    end = tile.corners[(side + 1) % tile.corners.size]
+    end = outline.after(tile.corners, side)
     outline.add_arc(edit edge, tile.corners[side], middle, end, tolerance)
   }
 
