@@ -2,10 +2,9 @@
 import ./border { Border }
 import ./bounds
 import ./edge_tree { Edge, EdgeTree }
-import ./fading
 import ./fringe { Fringe }
 import ./outline { Ring }
-import ./plane { Point }
+import ./plane
 import ./probe { Probe }
 import ./retracing
 import ./shape { Shape, points_of }
@@ -27,28 +26,26 @@ const longest_end = 4.0
 // Gaps up to this share of what shows of a ring are ignored. Fine crosshatching has millions.
 const negligible_gap = 1.0 / 500.0
 
-fn is_solid_white(shape: Shape) -> Bool { shape.is_white() and shape.opacity == 1.0 }
-
 // The border has the parts of the shapes' edges that are beside something that shows. `slivered`
 // are the shapes that are in front only in slivers.
 pub data Carving { border: Border, slivered: Set<Size> }
 
 // Returns none if no white could hide anything.
 pub fn of(shapes: [Shape], fringe: Fringe) -> Carving? {
-  if not shapes.any(is_solid_white) { return none }
+  if not shapes.any(shape => shape.is_solid_white()) { return none }
 
-  clearance = white.clearance(shapes)
-  var probe = Probe(shapes, number => matters(shapes[number])), found = Border {}
+  offset = white.probing_offset(shapes)
+  var probe = Probe(shapes, number => white.matters(shapes[number])), found = Border {}
   whites = white_edges(shapes, fringe)
   var is_beside = List.filled(shapes.size, false), is_shown = List.filled(shapes.size, false)
   for shape in shapes {
-    if not matters(shape) { continue }
+    if not white.matters(shape) { continue }
     for ring in shape.rings {
       path = Track(ring)
       size = bounds.around(ring).diagonal()
       var spans = List<Span>(), seen = shapes.size
       for side in [1.0, -1.0] {
-        runs = shown_runs(edit probe, shapes, path, side * clearance)
+        runs = shown_runs(edit probe, shapes, path, side * offset)
         for run in runs { is_beside[run.top] = true }
 
         gauge = Gauge { shapes, fringe, whites, path, size, side }
@@ -88,7 +85,7 @@ pub fn Carving.without_slivered(self, shapes: [Shape], fringe: Fringe) -> List<S
 fn white_edges(shapes: [Shape], fringe: Fringe) -> EdgeTree {
   var edges = List<Edge>()
   for shape in shapes {
-    if not is_solid_white(shape) { continue }
+    if not shape.is_solid_white() { continue }
     for ring in shape.rings { edge_tree.add_ring(edit edges, ring, owner: 0) }
   }
 
@@ -101,7 +98,7 @@ data Run { span: Span, top: Size }
 fn shown_runs(edit probe: Probe, shapes: [Shape], path: Track, offset: F64) -> List<Run> {
   var runs = List<Run>()
   probe.follow(path, offset, (span, covering) => {
-    top = top_color(shapes, covering) else return
+    top = white.top_color(shapes, covering) else return
     if runs.last() is some(last) and last.top == top and last.span.to == span.from {
       runs[runs.size - 1].span.to = span.to
     } else {
@@ -228,7 +225,11 @@ fn Gauge.is_thin(self, edit probe: Probe, run: Run, part: Span) -> Bool {
   for z in around {
     probe.travel(z, (_, covering) => {
       is_carved = is_carved
-        or covering.any(over => over > run.top and top_color(@shapes, [run.top, over]) is none)
+        or covering.any(
+          over => over > run.top
+            and @shapes[over].is_white()
+            and @shapes[over].hides(@shapes[run.top])
+        )
     })
   }
 
@@ -237,32 +238,7 @@ fn Gauge.is_thin(self, edit probe: Probe, run: Run, part: Span) -> Bool {
 
 // Another shape that shows beside a sliver doesn't make it any thicker.
 fn Gauge.is_front(self, shape: Size, covering: [Size]) -> Bool {
-  top_color(@shapes, covering) == shape
-}
-
-// Whether some ink or color can be seen at a spot.
-pub fn shows_at(shapes: [Shape], z: Point) -> Bool {
-  numbers: List<Size> = List.filled_by(shapes.size, number => number)
-  covering = numbers.filter(number => matters(shapes[number]) and shapes[number].covers(z))
-  top_color(shapes, covering) is not none
-}
-
-// See-through white hides nothing.
-fn matters(shape: Shape) -> Bool { not shape.is_white() or is_solid_white(shape) }
-
-// Given the shapes over a spot, returns the front one whose color can be seen there. Solid white
-// hides what's beneath it in its own see-through group, and only veils the rest.
-fn top_color(shapes: [Shape], covering: [Size]) -> Size? {
-  var rest = covering
-  while rest.last() is some(top) {
-    if not shapes[top].is_white() { return top }
-
-    groups = shapes[top].groups
-    rest =
-      rest[..rest.partition_point(at => fading.shared(shapes[at].groups, groups) < groups.size)]
-  }
-
-  none
+  white.top_color(@shapes, covering) == shape
 }
 
 // A ring that shows all the way round is left as it is, so it's measured as if there were no white.

@@ -1,10 +1,10 @@
 // Keeps shapes inside the central tile, by scaling them or by cutting them off in its margin.
-import ./carving
 import ./disk { CentralTile }
 import ./outline { Ring }
 import ./picture { Picture }
 import ./plane
 import ./shape { Shape }
+import ./white
 import ./window { Window }
 
 // The motif grows to this share of the size at which it would touch its tile's edge.
@@ -79,5 +79,5 @@ pub fn shows_in_frame(placed: Picture, tile: CentralTile) -> Bool {
   }
 
   // The odd numbers keep this spot off any hidden edge.
-  carving.shows_at(placed.shapes, tile.side_middles[0] * plane.point(0.371_9, 0.061_37))
+  white.leaves_color_at(placed.shapes, tile.side_middles[0] * plane.point(0.371_9, 0.061_37))
 }

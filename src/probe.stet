@@ -9,6 +9,10 @@ import ./plane { Point, point }
 import ./shape { Shape }
 import ./track { Span, Track }
 
+// Outlines are followed at this distance, where shapes are about as large as the disk. It's far
+// more than rounding can move an edge, and far too little to draw or print.
+pub const clearance = 1e-9
+
 // A long, slanting edge would have a box that's mostly empty, so it's cut into pieces that are at
 // most this share of its ring's size.
 const longest_piece = 1.0 / 24.0

@@ -17,12 +17,20 @@ pub data Shape {
 
 pub fn Shape.is_white(self) -> Bool { @paint == :ground }
 
+pub fn Shape.is_solid_white(self) -> Bool { @is_white() and @opacity == 1.0 }
+
 pub fn Shape.with_rings(self, take rings: List<Ring>) -> Shape {
   Shape { rings, paint: @paint, opacity: @opacity, is_even_odd: @is_even_odd, groups: @groups }
 }
 
 pub fn Shape.covers(self, z: Point) -> Bool {
   outline.is_filled(outline.winding(@rings, z), @is_even_odd)
+}
+
+// Whether it hides a shape that's beneath it, where they overlap. A solid shape hides what's in its
+// own see-through group, and only veils the rest.
+pub fn Shape.hides(self, beneath: Shape) -> Bool {
+  @opacity == 1.0 and fading.shared(beneath.groups, @groups) == @groups.size
 }
 
 pub fn colored(shapes: [Shape]) -> List<Shape> { shapes.filter(shape => not shape.is_white()) }

@@ -1,8 +1,7 @@
 // Finds which of a motif's paints can be seen, and which other shapes hide completely.
 import math { tau }
-import ./fading
 import ./plane { Point }
-import ./probe { Probe }
+import ./probe { Probe, clearance }
 import ./shape { Paint, Shape, colored }
 import ./track { Track }
 
@@ -10,14 +9,11 @@ import ./track { Track }
 // curve. Such slivers are thinner than this share of the motif's radius.
 const sliver = 1.0 / 4000.0
 
-// Outlines are followed at this distance, which is far too little to print.
-const clearance = 1e-9
-
 // Returns the paints that show, other than the ground, given a motif that's fitted to its tile.
 // Whatever shows of a shape is bordered by its own edges, or by those of solid shapes.
 pub fn paints(shapes: [Shape], radius: F64) -> Set<Paint> {
   var shown = Set<Paint>(), unseen = Set.of(colored(shapes).map(shape => shape.paint))
-  var walker = Probe(shapes, _ => true), gauge = copy walker
+  var walker = Probe(shapes, _ => true), scout = copy walker
   width = sliver * radius
   for shape in shapes {
     for ring in shape.rings {
@@ -34,11 +30,11 @@ pub fn paints(shapes: [Shape], radius: F64) -> Set<Paint> {
 
             // It's no sliver if it's wide here, or if nothing that hides it is near.
             inside = path.beside(span.middle(), side * width * 0.51)
-            is_wide = holds_around(edit gauge, inside, width / 2.0, over => {
+            is_wide = holds_around(edit scout, inside, width / 2.0, over => {
               over.has(number) and not is_hidden(shapes, number, over)
             })
 
-            if is_wide or holds_around(edit gauge, path.at(span.middle()), width, over => {
+            if is_wide or holds_around(edit scout, path.at(span.middle()), width, over => {
               not is_hidden(shapes, number, over)
             }) {
               shown.add(paint)
@@ -53,25 +49,19 @@ pub fn paints(shapes: [Shape], radius: F64) -> Set<Paint> {
   shown
 }
 
-// Whether any of the shapes over a spot would hide this one there. A solid shape hides what's
-// beneath it in its own see-through group, and only veils the rest.
+// Whether any of the shapes over a spot would hide this one there.
 fn is_hidden(shapes: [Shape], number: Size, covering: [Size]) -> Bool {
   for other in reverse covering {
     if other <= number { break }
-
-    over = shapes[other]
-    if over.opacity == 1.0
-        and fading.shared(shapes[number].groups, over.groups) == over.groups.size {
-      return true
-    }
+    if shapes[other].hides(shapes[number]) { return true }
   }
 
   false
 }
 
 // Whether the shapes over each spot of a small circle pass the test.
-fn holds_around(edit gauge: Probe, center: Point, radius: F64, test: fn([Size]) -> Bool) -> Bool {
+fn holds_around(edit scout: Probe, center: Point, radius: F64, test: fn([Size]) -> Bool) -> Bool {
   circle = List.filled_by(8, i => center + plane.direction(tau * F64(i) / 8.0) * radius)
-  failing = gauge.spans_where(Track(circle), clearance, covering => not test(covering))
+  failing = scout.spans_where(Track(circle), clearance, covering => not test(covering))
   failing.all(span => span.length() <= clearance)
 }

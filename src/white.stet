@@ -1,6 +1,6 @@
 // What a motif's white does to the colors beneath it. Here the ink counts as a color.
 import ./bounds { Bounds }
-import ./plane
+import ./plane { Point }
 import ./probe { Probe }
 import ./shape { Shape, colored, points_of }
 import ./track { Track }
@@ -10,11 +10,34 @@ const overhang = 0.1
 
 fn color_bounds(shapes: [Shape]) -> Bounds { bounds.around(points_of(colored(shapes))) }
 
-// Returns how far a probe keeps from an edge. That's far more than rounding can move one, and far
-// less than anyone could draw.
-pub fn clearance(shapes: [Shape]) -> F64 {
+// Returns the probe's clearance for shapes of any size and place, such as those not yet fitted.
+pub fn probing_offset(shapes: [Shape]) -> F64 {
   box = color_bounds(shapes)
-  box.diagonal() * 1e-9 + max(box.low.length(), box.high.length()) * plane.rounding
+  box.diagonal() * probe.clearance + max(box.low.length(), box.high.length()) * plane.rounding
+}
+
+// Whether a shape has any effect on where color can be seen. See-through white hides nothing.
+pub fn matters(shape: Shape) -> Bool { not shape.is_white() or shape.is_solid_white() }
+
+// Given the shapes over a spot that matter, returns the front one whose color can be seen there.
+pub fn top_color(shapes: [Shape], covering: [Size]) -> Size? {
+  var rest = covering
+  while rest.last() is some(top) {
+    if not shapes[top].is_white() { return top }
+
+    // A group's shapes follow one another, so those that it hides are the last.
+    beneath = rest[..rest.size - 1]
+    rest = beneath[..beneath.partition_point(at => not shapes[top].hides(shapes[at]))]
+  }
+
+  none
+}
+
+// Whether some ink or color can be seen at a spot.
+pub fn leaves_color_at(shapes: [Shape], z: Point) -> Bool {
+  numbers: List<Size> = List.filled_by(shapes.size, number => number)
+  covering = numbers.filter(number => matters(shapes[number]) and shapes[number].covers(z))
+  top_color(shapes, covering) is not none
 }
 
 // Cuts off white that's far from every color, where rounding would be more than the clearance.
@@ -64,7 +87,7 @@ pub fn without_idle(take shapes: List<Shape>) -> List<Shape> {
 // Returns the positions of the white shapes that have some color beneath them. Where two shapes
 // overlap, one of them covers a part of the other's edge.
 fn over_color(shapes: [Shape]) -> Set<Size> {
-  offset = clearance(shapes)
+  offset = probing_offset(shapes)
   var found = Set<Size>(), colors = Probe(shapes, number => not shapes[number].is_white())
   for number, shape in shapes {
     if not shape.is_white() { continue }

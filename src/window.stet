@@ -3,7 +3,7 @@ import math { tau }
 import ./disk { CentralTile }
 import ./outline { Ring }
 import ./plane { Point }
-import ./probe { Probe }
+import ./probe { Probe, clearance }
 import ./shape { Shape }
 import ./track { Span, Track }
 
@@ -11,10 +11,7 @@ import ./track { Span, Track }
 // between the windows that are half a percent larger and smaller.
 const tolerance = 2e-5
 
-// Outlines are followed at this distance, which is far too little to print.
-const clearance = 1e-9
-
-// So a clipped ring may come to the window's edge a little way off it, though by less than this.
+// A probe keeps clear of a ring, so a clipped one may miss the window's edge, by less than this.
 pub const error = 10.0 * clearance
 
 // All of its ring can be seen from the origin, so the `angles` of its points rise from 0 to tau.
