@@ -7,10 +7,11 @@ import ./edge_tree { EdgeTree }
 import ./outline { Ring }
 import ./plane { Point }
 import ./segment { Segment }
+import ./sliver
 
-// Editors round their coordinates. So a corner is on a straight edge if it's within the first of
-// these shares of its length, and on a curve if it's within the second of its outline's size.
-pub const straight_slack = 5e-6
+// Editors round their coordinates. So a corner is on a straight edge if it's within
+// `sliver.straight_error` of its length, and on a curve if it's within this share of its outline's
+// size.
 const curved_slack = 5e-5
 
 // Curves only graze each other, as at a slender tip, if they run together for fewer steps than half
@@ -51,7 +52,12 @@ fn numbered(outlines: [List<Segment>], error: F64) -> (List<Corner>, List<Side>)
 
     size = bounds.around(lines.map(line => line.start)).diagonal()
     for i, line in lines {
-      own = if line.is_curved() { size * curved_slack } else { line.length() * straight_slack }
+      own = if line.is_curved() {
+        size * curved_slack
+      } else {
+        line.length() * sliver.straight_error
+      }
+
       slack = own + error + line.start.length() * plane.rounding
       side = Side { line, slack, from: ends[i], to: outline.after(ends, i) }
       for end in [side.from, side.to] { corners[end].slack = max(corners[end].slack, slack) }

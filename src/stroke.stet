@@ -5,6 +5,7 @@ import ./bounds
 import ./outline { Ring }
 import ./plane { Point, direction, point }
 import ./segment { RoughEdge, Segment }
+import ./sliver
 
 pub type Cap = butt | round | square
 pub type Join = miter | round | bevel
@@ -20,10 +21,6 @@ const gentle_inner_turn = 0.3
 
 // A round cap or join is drawn as this many lines.
 const swing_steps = 24
-
-// An end or a corner of a curve is square to its last short line, and so is a little askew. That's
-// allowed for, up to this share of the outline's size.
-const greatest_skew = 1e-3
 
 // Between points that are closer than this, a line's direction would be only rounding error.
 fn Stroke.nearest(self) -> F64 { @width * 1e-6 }
@@ -62,7 +59,7 @@ pub fn Stroke.rough_edges(self, rings: [Ring], line: [Segment]) -> List<RoughEdg
   rounding = half * step * step / 8.0
   var rough = List<RoughEdge>()
   for ring in rings {
-    at_corner = min(half * skew, bounds.around(ring).diagonal() * greatest_skew)
+    at_corner = min(half * skew, bounds.around(ring).diagonal() * sliver.greatest_skew)
     edges = segment.around(ring)
     for i, edge in edges {
       is_at_corner = is_corner(edges[(i - 1).floor_mod(edges.size)], edge)

@@ -1,20 +1,19 @@
-// Finds which of a motif's paints can be seen, and which other shapes hide completely.
+// Finds which of a motif's paints can be seen, and which other shapes hide completely. A shape can
+// peep out from under another that follows the same curve, and such a sliver doesn't count.
+// sliver.stet says why the rule for that isn't the one for a motif's size.
 import math { tau }
 import ./plane { Point }
 import ./probe { Probe, clearance }
 import ./shape { Paint, Shape, colored }
+import ./sliver
 import ./track { Track }
-
-// Curves are drawn as short lines, so a shape can peep out from under another that follows the same
-// curve. Such slivers are thinner than this share of the motif's radius.
-const sliver = 1.0 / 4000.0
 
 // Returns the paints that show, other than the ground, given a motif that's fitted to its tile.
 // Whatever shows of a shape is bordered by its own edges, or by those of solid shapes.
 pub fn paints(shapes: [Shape], radius: F64) -> Set<Paint> {
   var shown = Set<Paint>(), unseen = Set.of(colored(shapes).map(shape => shape.paint))
   var walker = Probe(shapes, _ => true), scout = copy walker
-  width = sliver * radius
+  width = sliver.thickness_on_plates(radius)
   for shape in shapes {
     for ring in shape.rings {
       if unseen.is_empty() { return shown }
