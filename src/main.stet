@@ -81,8 +81,9 @@ Options is cli.Cli {
   paper as "--paper COLOR"
 }
 
-// The ways that a run can fail. Each one holds the message for the user.
-type Failure = bad_motif(Text) | refused(Text) | write_failed(Text)
+// The ways that a run can fail. Each one holds the message for the user. Artwork is a motif or a
+// tracing.
+type Failure = bad_artwork(Text) | refused(Text) | write_failed(Text)
 
 fn read_pattern(options: Options) -> Pattern {
   Pattern(options.sides, options.meet) catch refusal {
@@ -105,24 +106,25 @@ fn read_palette(options: Options) -> Palette {
 }
 
 fn read_source(file: cli.File) -> Text {
-  io.read(file.path()).utf8_lossy() catch e { fail Failure.bad_motif("{e.unquoted()}") }
+  io.read(file.path()).utf8_lossy() catch e { fail Failure.bad_artwork("{e.unquoted()}") }
 }
 
 fn read_artwork(name: Str, source: Str) -> Artwork {
-  document.read(source) catch e { fail Failure.bad_motif("{name}: {e.message}") }
+  document.read(source) catch e { fail Failure.bad_artwork("{name}: {e.message}") }
 }
 
 fn read_motif(options: Options, tile: CentralTile) -> Motif {
   name = options.motif?.text() else "the built-in fish"
   source = if options.motif is some(file) { read_source(file) } else { copy fish }
-  fitted = Motif.fit(read_artwork(name, source), tile, options.turn) catch Unfit(e) {
-    fail Failure.bad_motif("{name}: {e.reason}")
+  Motif.fit(read_artwork(name, source), tile, options.turn) catch Unfit(e) {
+    fail Failure.bad_artwork("{name}: {e.reason}")
   }
+}
 
-  tracing = options.plain else return fitted
-  fitted.with_tracing(read_artwork(tracing.text(), read_source(tracing)), tile) catch Unfit(e) {
-    fail Failure.bad_motif("{tracing.text()}: {e.reason}")
-  }
+fn add_tracing(take fitted: Motif, options: Options, tile: CentralTile) -> Motif {
+  file = options.plain else return fitted
+  drawn = read_artwork(file.text(), read_source(file))
+  fitted.with_tracing(drawn, tile) catch e { fail Failure.bad_artwork("{file.text()}: {e.reason}") }
 }
 
 fn make_design(options: Options) -> Design {
@@ -141,7 +143,8 @@ fn make_design(options: Options) -> Design {
 
   counts = read_pattern(options)
   sheet = read_paper(options)
-  fitted = read_motif(options, CentralTile(counts))
+  central = CentralTile(counts)
+  fitted = add_tracing(read_motif(options, central), options, central)
   tiles = Tiling(counts, sheet.smallest)
   if tiles.atlas.tiles.is_empty() {
     fail Failure.refused("even the central tile is narrower than --smallest")
@@ -150,19 +153,17 @@ fn make_design(options: Options) -> Design {
   Design { tiling: tiles, motif: fitted, paper: sheet, palette: read_palette(options) }
 }
 
+fn refuse_to_overwrite(input: cli.File?, name: Str, options: Options) {
+  if input is some(source) and options.out is some(out) {
+    if io.is_same_file(source.path(), out.path()) {
+      fail Failure.refused("--out would overwrite {name}")
+    }
+  }
+}
+
 fn save(design: Design, options: Options) {
-  if options.motif is some(source) and options.out is some(out) {
-    if io.is_same_file(source.path(), out.path()) {
-      fail Failure.refused("--out would overwrite the motif")
-    }
-  }
-
-  if options.plain is some(source) and options.out is some(out) {
-    if io.is_same_file(source.path(), out.path()) {
-      fail Failure.refused("--out would overwrite the --plain file")
-    }
-  }
-
+  refuse_to_overwrite(options.motif, "the motif", options)
+  refuse_to_overwrite(options.plain, "the --plain file", options)
   io.save_or_print(options.out?.path(), add => design.write(add))
 }
 
@@ -258,7 +259,7 @@ fn main() -> u8 {
   options = cli.read<Options>("fishrim") catch e { return cli.report(e) }
   run(options) catch failure {
     return match failure {
-      :bad_motif(message) => report_error(1, message)
+      :bad_artwork(message) => report_error(1, message)
       :refused(message) => report_error(2, message)
       :write_failed(message) => report_error(3, message)
     }
