@@ -4,6 +4,7 @@ import server/scenarios {
   CommandResult, check_all_or_nothing, check_concurrent, read_file, run_command, write_file,
 }
 import ./bounds
+import ./fixtures { Counts, design_of, left_half, round, turned }
 import ./marks as margin_marks
 import ./model
 import ./outline { Ring }
@@ -205,15 +206,15 @@ test "the central tile shows the motif as supplied, centered, turned and enlarge
 
   // Since y points down, a positive angle is clockwise.
   turn = direction(degrees.to_radians())
-  turned = outline.subdivided(dart.map(((x, y)) => point(x, y) * turn), 0.2)
-  scale = 0.96 * model.touching_scale(model.mirrors(sides, meet), turned)
+  expected = outline.subdivided(dart.map(((x, y)) => point(x, y) * turn), 0.2)
+  scale = 0.96 * model.touching_scale(model.mirrors(sides, meet), expected)
 
   // A plain shape is only a rough copy. These errors are shares of the dart's radius.
   (detail, error) = each((1, 0.004), (999, 0.06))
   with_tool(() => {
     print = draw_darts(sides, meet, "--turn {degrees} --detail {detail} --smallest 30")
     ring = only_ring(print.tiles_at([plane.origin])[0])
-    expect printed.is_same_outline(ring, turned.map(z => z * scale), error * 10.0 * scale)
+    expect printed.is_same_outline(ring, expected.map(z => z * scale), error * 10.0 * scale)
   })
 }
 
@@ -362,10 +363,8 @@ fn expect_drawn_or_refused(source: Str) {
     return
   }
 
-  fitted = Motif.fit(drawn, CentralTile(Pattern(5, 4)), 0.0) catch _ { return }
-  sheet = Paper(300.0, 80.0, 60.0)
-  tiles = Tiling(Pattern(5, 4), sheet.smallest)
-  design = Design { tiling: tiles, motif: fitted, paper: sheet, palette: palette.deep_water }
+  fitted = Motif.fit(drawn, Counts.pentagons.tile(), 0.0) catch _ { return }
+  design = design_of(fitted, Paper(300.0, 80.0, 60.0))
   var written = List<u8>()
   design.write(piece => written.extend(piece))
   svg = written.utf8_lossy()
@@ -581,16 +580,6 @@ test "a motif that white hides completely is refused" with scenarios {
   })
 }
 
-table Counts | sides: Size | meet: Size {
-  pentagons  | 5           | 4
-  triangles  | 3           | 7
-  spikes     | 3           | 1000
-  heptagons  | 7           | 3
-}
-
-// A turned drawing's shared edges differ by rounding, which mustn't leave a sliver that counts.
-fn turned(degrees: i8, body: Str) -> Text { "<g transform='rotate({degrees})'>{body}</g>" }
-
 test "a carved motif has the size and center of what shows, and stays in its tile" (
   marks: List<Mark>,
   degrees: i8,
@@ -639,9 +628,6 @@ test "a carved motif's plain shape is as strong as what shows" (marks: List<Mark
     expect (strengths[0] - strengths[1]).abs() < 0.02
   })
 }
-
-const round = "<circle r='50'/>"
-const left_half = "M0-50A50 50 0 0 0 0 50Z"
 
 // Each has the ink, the white over it, and a path that shows the same.
 const carvings: List<(Text, Text, Text)> = [

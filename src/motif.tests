@@ -1,9 +1,8 @@
 import math { tau }
+import ./fixtures { Counts, fit }
 import ./outline { Ring }
-import ./pattern { Pattern }
 import ./plane { Point, direction, origin, point }
 import ./printed
-import ./svg/document
 
 fn inked(ring: [Point]) -> Shape { Shape { rings: [copy ring], paint: :ink } }
 
@@ -11,16 +10,12 @@ fn regular(corners: Size, center: Point, radius: F64) -> Shape {
   inked(List.filled_by(corners, i => center + direction(tau * F64(i) / F64(corners)) * radius))
 }
 
-fn fit(shapes: [Shape], tile: CentralTile, turn: F64) -> Motif {
+fn fit_shapes(shapes: [Shape], tile: CentralTile, turn: F64) -> Motif {
   Motif.fit(Artwork { shapes }, tile, turn)
 }
 
 fn fit_in_pentagon(shapes: [Shape], turn: F64 = 0.0) -> Motif {
-  fit(shapes, CentralTile(Pattern(5, 4)), turn)
-}
-
-fn fit_source(body: Str) -> Motif {
-  Motif.fit(document.read("<svg>{body}</svg>"), CentralTile(Pattern(5, 4)), 0.0)
+  fit_shapes(shapes, Counts.pentagons.tile(), turn)
 }
 
 // A point is on the tile's side of a mirror if its reflection is farther from the center.
@@ -40,27 +35,20 @@ fn along_edge(ring: Ring) -> List<Point> {
 
 type Spots = List<(i8, i8)> where 3 <= it.size <= 8
 
-table Tile | sides: Int | meet: Int {
-  triangle | 3          | 7
-  spiky    | 3          | 1000
-  pentagon | 5          | 4
-  roundish | 30         | 3
-}
-
 test "any motif stays inside its tile, and nearly touches it" (
   spots: Spots,
-  kind: Tile,
+  counts: Counts,
   turn: i16,
 ) {
-  tile = CentralTile(Pattern(kind.sides, kind.meet))
+  tile = counts.tile()
   points = spots.map(((x, y)) => point(F64(x), F64(y)))
   drawn = inked(points)
   if points.all(a => points.all(b => (a - points[0]).cross(b - points[0]) == 0.0)) {
-    expect fit([drawn], tile, F64(turn)) fails :blank
+    expect fit_shapes([drawn], tile, F64(turn)) fails :blank
     return
   }
 
-  fitted = fit([drawn], tile, F64(turn))
+  fitted = fit_shapes([drawn], tile, F64(turn))
   expect along_edge(fitted.detailed[0].rings[0]).all(z => is_inside(tile, z))
   expect along_edge(fitted.plain[0].rings[0]).all(z => is_inside(tile, z))
   expect along_edge(fitted.detailed[0].rings[0]).any(z => not is_inside(tile, z * 1.1))
@@ -68,10 +56,10 @@ test "any motif stays inside its tile, and nearly touches it" (
 
 // The plain shape joins the dots by straight lines, which the tile's sides would cut across.
 test "the plain shape of a motif in separate parts stays inside its tile" {
-  kind = each(Tile.all)
-  tile = CentralTile(Pattern(kind.sides, kind.meet))
-  dots = regular(kind.sides, origin, 1.0).rings[0].map(center => regular(8, center, 0.01))
-  edge = along_edge(fit(dots, tile, 0.0).plain[0].rings[0])
+  counts = each(Counts.all)
+  tile = counts.tile()
+  dots = regular(counts.sides, origin, 1.0).rings[0].map(center => regular(8, center, 0.01))
+  edge = along_edge(fit_shapes(dots, tile, 0.0).plain[0].rings[0])
   expect edge.all(z => is_inside(tile, z)) and edge.any(z => not is_inside(tile, z * 1.1))
 }
 
@@ -134,12 +122,12 @@ test "a mark counts as part of the motif exactly if it covers something" (
   is_behind: Bool,
 ) {
   picture = "<rect width='99' height='99' fill='white'/><path d='M0 0L9 2L0 4Z'/>"
-  alone = fit_source(picture)
+  alone = fit(picture)
   for (attributes, is_shown) in [(mark.to_hide(), false), (mark.to_show, true)] {
     place = "translate({x} {y}) rotate({degrees})"
     added = "<g transform='{place}'><path d='{mark.path}' {attributes}/></g>"
     body = if is_behind { added + picture } else { picture + added }
-    expect (fit_source(body) != alone) == is_shown
+    expect (fit(body) != alone) == is_shown
   }
 }
 
@@ -163,7 +151,7 @@ test "the plain shape keeps much of a solid motif's area, however slender that i
 }
 
 fn traced(drawn: [Shape], tracing: [Shape], tile: CentralTile, turn: F64 = 0.0) -> List<Shape> {
-  fit(drawn, tile, turn).with_tracing(Artwork { shapes: tracing }, tile).plain
+  fit_shapes(drawn, tile, turn).with_tracing(Artwork { shapes: tracing }, tile).plain
 }
 
 // Whether the front shape over a spot is ink.
@@ -171,10 +159,10 @@ fn is_inked(shapes: [Shape], z: Point) -> Bool {
   shapes.last_where(shape => shape.covers(z))?.paint == :ink
 }
 
-test "a tracing of a part of the motif is where that part is" (kind: Tile, turn: i16) {
-  tile = CentralTile(Pattern(kind.sides, kind.meet))
+test "a tracing of a part of the motif is where that part is" (counts: Counts, turn: i16) {
+  tile = counts.tile()
   parts = [regular(5, point(900.0, -40.0), 7.0), regular(3, point(880.0, -35.0), 2.0)]
-  detailed = fit(parts, tile, F64(turn)).detailed
+  detailed = fit_shapes(parts, tile, F64(turn)).detailed
   for at, part in parts {
     expect traced(parts, [part], tile, F64(turn)) == [detailed[at]]
   }
@@ -182,16 +170,16 @@ test "a tracing of a part of the motif is where that part is" (kind: Tile, turn:
 
 test "any tracing stays inside its tile, and is as it was drawn away from the edge" (
   spots: Spots,
-  kind: Tile,
+  counts: Counts,
   turn: i16,
   is_huge: Bool,
 ) {
-  tile = CentralTile(Pattern(kind.sides, kind.meet))
+  tile = counts.tile()
   ring = spots.map(((x, y)) => point(F64(x), F64(y)) * if is_huge { 1e6 } else { 1.0 })
   if outline.breadth(ring) == 0.0 { return }
 
   // The motif's first two corners show where the tile has put its coordinates.
-  fitted = fit([inked([origin, point(30.0, 0.0), point(10.0, 20.0)])], tile, F64(turn))
+  fitted = fit_shapes([inked([origin, point(30.0, 0.0), point(10.0, 20.0)])], tile, F64(turn))
   [first, second, _] = fitted.detailed[0].rings[0] else panic("the motif is a triangle")
   expected = ring.map(z => first + z * (second - first) / 30.0)
 
@@ -210,7 +198,7 @@ test "any tracing stays inside its tile, and is as it was drawn away from the ed
 }
 
 test "a tracing that's larger than the motif is whole if it fits, even if it's carved" {
-  tile = CentralTile(Pattern(5, 4))
+  tile = Counts.pentagons.tile()
   (filled, is_whole) = each((0.97, true), (0.98, true), (0.994, true), (0.996, false), (9.0, false))
   disk = regular(200, origin, filled / 0.96)
   field = regular(4, origin, 99.0)
@@ -227,7 +215,7 @@ test "a tracing that's larger than the motif is whole if it fits, even if it's c
 }
 
 test "what a tracing has far off the tile changes nothing, but can't be all that it has" {
-  tile = CentralTile(Pattern(5, 4))
+  tile = Counts.pentagons.tile()
   (whole, part) = (regular(5, origin, 1.0), regular(3, origin, 0.5))
   distance = each(50.0, 1e30, 1e149)
   remote = regular(3, point(distance, 0.0), distance / 9.0)

@@ -1,34 +1,15 @@
-import ./disk { CentralTile }
-import ./motif { Motif }
-import ./palette
+import ./fixtures { Counts, design_of, fit }
 import ./paper { Paper }
-import ./pattern { Count, Pattern }
 import ./printed
-import ./svg/document
 
-fn design_of(sides: Count, meet: Count) -> Design {
-  counts = Pattern(sides, meet) catch _ { panic("the counts are hyperbolic") }
-  sheet = Paper(300.0, 3.0, 10.0)
-  Design {
-    tiling: Tiling(counts, sheet.smallest),
-    motif: Motif.fit(document.read("<svg><circle r='1'/></svg>"), CentralTile(counts), 0.0),
-    paper: sheet,
-    palette: palette.deep_water,
-  }
+fn dotted(counts: Counts) -> Design {
+  design_of(fit("<circle r='1'/>", counts), Paper(300.0, 3.0, 10.0), counts)
 }
 
 fn rings_of(design: Design, is_chosen: [Bool]) -> List<Ring> {
   var all = List<Ring>()
   each_patch(design, is_chosen, rings => all.extend(rings))
   all
-}
-
-table Counts | sides: Count | meet: Count {
-  pentagons  | 5            | 4
-  heptagons  | 7            | 3
-  triangles  | 3            | 7
-  squares    | 4            | 5
-  round      | 40           | 3
 }
 
 // Each tile is chosen by one of the bits.
@@ -40,7 +21,7 @@ test "patches cover just the chosen tiles, with no edge between two of them" (
   counts: Counts,
   bits: u64,
 ) {
-  design = design_of(counts.sides, counts.meet)
+  design = dotted(counts)
   is_chosen = choose(design, bits)
   rings = rings_of(design, is_chosen)
   radius = design.paper.radius_in_units()
@@ -75,7 +56,7 @@ fn net_steps(rings: [Ring]) -> Map<(Int, Int, Int, Int), Int> {
 }
 
 test "the patches of some tiles and of the rest fit together exactly" (counts: Counts, bits: u64) {
-  design = design_of(counts.sides, counts.meet)
+  design = dotted(counts)
   parts = rings_of(design, choose(design, bits)) + rings_of(design, choose(design, ~bits))
   expect net_steps(parts) == net_steps(rings_of(design, choose(design, ~u64(0))))
 }

@@ -1,4 +1,4 @@
-fn color(name: Str) -> Color { colors.parse(name) else panic("the color is misspelled") }
+import ./fixtures { color }
 
 fn separate(shown: Str, paper: Str, is_reduction: Bool = false) -> Separation {
   Separation(Set.of(shown.words().map(color)), color(paper), is_reduction)

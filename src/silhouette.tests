@@ -1,7 +1,5 @@
-import colors
+import ./fixtures { red }
 import ./plane { point }
-
-const red = Paint.fixed(colors.rgb(255, 0, 0))
 
 fn box(left: F64, right: F64, half_height: F64, paint: Paint) -> Shape {
   corners = [(left, -half_height), (right, -half_height), (right, half_height), (left, half_height)]

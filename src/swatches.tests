@@ -1,28 +1,15 @@
-import ./disk { CentralTile }
-import ./motif { Motif }
+import ./fixtures { color, design_of, fit, round }
 import ./palette { Palette }
 import ./paper { Paper }
-import ./pattern { Pattern }
-import ./svg/document
-import ./tiling { Tiling }
-
-fn color(name: Str) -> Color { colors.parse(name) else panic("the color is misspelled") }
 
 fn named(names: Str) -> Set<Color> { Set.of(names.words().map(color)) }
 
 // The grounds are white, and the print is 300 mm wide. The largest tile is 91 mm, and the next 65.
 fn shown(body: Str, inks: Str, detail: F64 = 3.0, smallest: F64 = 20.0) -> Set<Color> {
-  counts = Pattern(5, 4)
-  sheet = Paper(300.0, detail, smallest)
-  of(Design {
-    tiling: Tiling(counts, sheet.smallest),
-    motif: Motif.fit(document.read("<svg>{body}</svg>"), CentralTile(counts), 0.0),
-    paper: sheet,
-    palette: Palette { inks: inks.words().map(color), grounds: [color("white")] },
-  })
+  paints = Palette { inks: inks.words().map(color), grounds: [color("white")] }
+  of(design_of(fit(body), Paper(300.0, detail, smallest), paints: paints))
 }
 
-const round = "<circle r='50'/>"
 const red_spot = "<circle r='9' fill='red'/>"
 
 test "an ink that no tile takes doesn't show" {

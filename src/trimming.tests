@@ -1,19 +1,12 @@
-import ./disk { CentralTile }
-import ./motif { Motif }
-import ./pattern { Pattern }
+import ./fixtures { fit, turned }
 import ./printed
 import ./sketch { Mark, Sketch }
-import ./svg/document
-
-fn fit(body: Str) -> Motif {
-  Motif.fit(document.read("<svg>{body}</svg>"), CentralTile(Pattern(7, 3)), 0.0)
-}
 
 test "color is cut only where solid white hides it" (marks: List<Mark>, degrees: i8) {
   drawn = Sketch.of(marks)
   if drawn.shown_cells().is_empty() { return }
 
-  fitted = fit("<g transform='rotate({degrees})'>{drawn.source()}</g>")
+  fitted = fit(turned(degrees, drawn.source()), :heptagons)
   trimmed = without_buried_color(fitted.detailed, fitted.radius)
   for i in 0..1000 {
     z = plane.direction(F64(i) * 2.4) * (fitted.radius * (F64(i) + 0.5) / 950.0)
@@ -32,7 +25,8 @@ test "color is cut only where solid white hides it" (marks: List<Mark>, degrees:
 }
 
 test "a field of ink that shows through a small opening is cut back to near that" {
-  fitted = fit("<circle r='99'/><path d='M-200-200H200V200H-200ZM-5-2V2L5 0Z' fill='white'/>")
+  fitted =
+    fit("<circle r='99'/><path d='M-200-200H200V200H-200ZM-5-2V2L5 0Z' fill='white'/>", :heptagons)
   opening = fitted.detailed[1].rings[1]
   ink = without_buried_color(fitted.detailed, fitted.radius)[0]
   expect opening.size == 3 and opening.all(z => ink.covers(z))

@@ -1,16 +1,9 @@
-import colors
-import ./disk { CentralTile }
-import ./motif { Motif }
-import ./pattern { Pattern }
+import ./fixtures { fit, left_half, red, round, turned }
 import ./printed
 import ./sketch { Mark, Sketch }
-import ./svg/document
-
-const red = Paint.fixed(colors.rgb(255, 0, 0))
 
 fn shown_in(body: Str, degrees: i8) -> Set<Paint> {
-  shapes = document.read("<svg><g transform='rotate({degrees})'>{body}</g></svg>")
-  fitted = Motif.fit(shapes, CentralTile(Pattern(5, 4)), 0.0)
+  fitted = fit(turned(degrees, body))
   paints(fitted.detailed, fitted.radius)
 }
 
@@ -28,8 +21,7 @@ test "a paint shows just if some spot of the motif has a share of it" (
   expect not shown.has(:ground)
 }
 
-const round = "<circle r='50'/>"
-const left_half = "<path d='M0-50A50 50 0 0 0 0 50Z'/>"
+const half_disk = "<path d='" + left_half + "'/>"
 const crescent = "<path d='M1-49.99A50 50 0 1 0 1 49.99A50 50 0 0 1 1-49.99'/>"
 const annulus = "M0-60a60 60 0 0 0 0 120a60 60 0 0 0 0-120M0-50a50 50 0 0 1 0 100a50 50 0 0 1 0-100"
 
@@ -37,8 +29,8 @@ test "a color is hidden by shapes that follow its own edges, however their curve
   (beneath, over) = each(
     (round, round),
     (round, "<circle r='50' transform='rotate(10)'/>"),
-    (left_half, round),
-    (round, "{left_half}<g transform='scale(-1)'>{left_half}</g>"),
+    (half_disk, round),
+    (round, "{half_disk}<g transform='scale(-1)'>{half_disk}</g>"),
     (round, "<circle r='25' stroke='black' stroke-width='50'/>"),
     (crescent, round),
     (crescent, "<path d='M1-49.99A50 50 0 0 0-50 0A50 50 0 0 0 1 49.99A50 50 0 0 1 1-49.99'/>"),

@@ -1,25 +1,19 @@
+import ./fixtures { Counts }
 import ./model
 import ./pattern { Pattern }
 import ./plane { point }
 import ./printed
 
-table Tile | sides: Size | meet: Size {
-  triangle | 3           | 7
-  spiky    | 3           | 1000
-  pentagon | 5           | 4
-  roundish | 30          | 3
-}
-
 test "a clipped ring winds as it did inside the window, and stays in the tile" (
   first: [(i8, i8); 3],
   rest: List<(i8, i8)>,
-  kind: Tile,
+  counts: Counts,
   is_huge: Bool,
 ) {
-  var window = Window(CentralTile(Pattern(kind.sides, kind.meet)), 0.98)
+  var window = Window(counts.tile(), 0.98)
   ring = (rest + first).map(((x, y)) => point(F64(x), F64(y)) * if is_huge { 1e4 } else { 0.01 })
   clipped = window.clip(ring)
-  mirrors = model.mirrors(kind.sides, kind.meet)
+  mirrors = model.mirrors(counts.sides, counts.meet)
   expect outline.subdivided(clipped, 0.01).all(z => model.is_in_central_tile(mirrors, z))
   for step in 1..200 {
     z = plane.direction(F64(step)) * (F64(step) / 200.0).powi(2)

@@ -1,10 +1,10 @@
 import colors
+import ../fixtures { red }
 import ../outline
 import ../plane { point }
 import ../shape { Paint }
 
 const triangle = `points="0 0 4 0 4 3"`
-const red = Paint.fixed(colors.rgb(255, 0, 0))
 
 fn paints(body: Str) -> List<Paint> { read("<svg>{body}</svg>").shapes.map(shape => shape.paint) }
 
