@@ -14,7 +14,8 @@ import ./printed { Mix, Print, mix_at, pure_colors }
 import ./sketch { Mark, Sketch }
 import ./splines { Nodes, Spline }
 
-const wedge = `<svg><path fill="red" d="M0 0L9 2L0 4Z"/></svg>`
+const wedge_body = `<path fill="red" d="M0 0L9 2L0 4Z"/>`
+const wedge = "<svg>" + wedge_body + "</svg>"
 
 fn with_tool(scene: fn()) {
   files = [("wedge.svg", wedge), ("text.svg", "<svg>\n<text/></svg>"), ("blank.svg", "<svg/>")]
@@ -28,6 +29,39 @@ fn with_tool(scene: fn()) {
 
 fn refusal(exit_code: u8, message: Str) -> CommandResult {
   CommandResult { exit_code, stderr: "fishrim: {message}\n" }
+}
+
+const nothing_drawn = "it draws nothing, or only white"
+
+fn draws_nothing(name: Str) -> CommandResult { refusal(1, "{name}: {nothing_drawn}") }
+
+// A page is a whole file, with BODY where its shapes go.
+const bare_page = "<svg>BODY</svg>"
+const editor_page = "<svg xmlns='http://www.w3.org/2000/svg' viewBox='0 0 120 100'>BODY</svg>\n"
+
+// Writes a motif or a tracing.
+fn write_svg(name: Str, body: Str, page: Str = bare_page) {
+  write_file(name, page.replace("BODY", body))
+}
+
+// Returns the SVG from a run that has to succeed.
+fn design_svg(arguments: Str) -> Text {
+  result = run_command(arguments)
+  expect result.exit_code == 0 and result.stderr == ""
+  result.stdout
+}
+
+fn draw(arguments: Str) -> Print { printed.read(design_svg(arguments)) }
+
+// Saves a motif as motif.svg, and returns the SVG that has only its central tile.
+fn central_svg(body: Str, options: Str = "", page: Str = bare_page) -> Text {
+  write_svg("motif.svg", body, page)
+  design_svg("motif.svg --smallest 90 {options}")
+}
+
+// Returns that central tile, drawn in pure colors.
+fn draw_alone(body: Str, options: Str = "") -> printed.Tile {
+  printed.read(central_svg(body, "{pure_colors} {options}")).tiles[0]
 }
 
 test "counts that aren't hyperbolic are refused, with the reason" with scenarios {
@@ -80,8 +114,7 @@ test "a supplied motif is drawn once in each tile" with scenarios {
 test "a motif that can't be used is reported, and nothing is saved" with scenarios {
   with_tool(() => {
     expect run_command("none.svg -o disk.svg") == refusal(1, "none.svg: no such file or folder")
-    expect run_command("blank.svg -o disk.svg")
-      == refusal(1, "blank.svg: it draws nothing, or only white")
+    expect run_command("blank.svg -o disk.svg") == draws_nothing("blank.svg")
     expect run_command("text.svg -o disk.svg")
       == refusal(1, "text.svg: line 2: <text>: this isn't supported, so convert it to plain paths")
     expect read_file("disk.svg") is none
@@ -124,12 +157,6 @@ test "detail stops, and tiles stop, at the printed sizes that were asked for" wi
     design = run_command(sizes).stdout
     expect (design.count(`class="detailed"`), design.count(`class="plain"`)) == (detailed, plain)
   })
-}
-
-fn draw(arguments: Str) -> Print {
-  result = run_command(arguments)
-  expect result.exit_code == 0 and result.stderr == ""
-  printed.read(result.stdout)
 }
 
 // The design has to hold the model's tiles and no others. Each one has to measure what the model
@@ -187,7 +214,7 @@ const dart = [(10.0, 0.0), (-4.0, 3.0), (-10.0, 0.0), (-3.0, -8.0), (1.0, -3.0)]
 // The dart is drawn far from its page's corner, which mustn't matter.
 fn draw_darts(sides: Count, meet: Count, options: Str) -> Print {
   points = dart.map(((x, y)) => "{x + 40.0},{y + 70.0}").join(" ")
-  write_file("dart.svg", "<svg><polygon points='{points}'/></svg>")
+  write_svg("dart.svg", "<polygon points='{points}'/>")
   draw("dart.svg -p {sides} -q {meet} {options}")
 }
 
@@ -305,11 +332,11 @@ test "neighbors differ in ground and in ink, and a short list starts again" with
 
 test "a motif's shapes keep their order, paints and opacities in every tile" with scenarios {
   layers = """
-    <svg><circle r="9"/><circle r="7" fill="white" stroke="lime" stroke-opacity=".25"/>
-    <circle r="4" fill="#ff00ff80" opacity=".5"/></svg>
+    <circle r="9"/><circle r="7" fill="white" stroke="lime" stroke-opacity=".25"/>
+    <circle r="4" fill="#ff00ff80" opacity=".5"/>
     """
   with_tool(() => {
-    write_file("layers.svg", layers)
+    write_svg("layers.svg", layers)
     tiles = draw("layers.svg -p 7 -q 3 --smallest 20 {color_options(4, 4)}").tiles
     expect tiles.any(tile => tile.ground.fill == grounds[2])
     for tile in tiles {
@@ -333,7 +360,7 @@ test "a motif's holes stay open in detailed tiles, and are filled in plain ones"
   )
   centers = model.tiles(5, 4, 10.0 / 300.0).map(place => place.center)
   with_tool(() => {
-    write_file("holes.svg", "<svg>{shape}</svg>")
+    write_svg("holes.svg", shape)
     for at, tile in draw("holes.svg --detail 25 --smallest 10").tiles_at(centers) {
       expect tile.motif.size == 1
       expect tile.motif[0].covers(centers[at]) == not (has_hole and tile.is_detailed)
@@ -385,27 +412,32 @@ test "a damaged motif is drawn or refused, without a panic" (position: u16, new_
   expect_drawn_or_refused(source.utf8_lossy())
 }
 
-test "a motif with an extreme number anywhere is drawn or refused, without a panic" {
-  set_time_limit(120s)
+// Puts each of some extreme numbers in place of each digit in turn.
+fn try_extreme_numbers(source: Str) {
   for number in ["0", "-1", "1e-320", "1e-160", "1e17", "1e149", "1e308"] {
-    for at, byte in sampler.bytes {
+    for at, byte in source.bytes {
       if byte.is_digit() {
-        expect_drawn_or_refused("{sampler[..at]}{number}{sampler[at + 1..]}")
+        expect_drawn_or_refused("{source[..at]}{number}{source[at + 1..]}")
       }
     }
   }
 }
 
+test "a motif with an extreme number anywhere is drawn or refused, without a panic" {
+  set_time_limit(120s)
+  try_extreme_numbers(sampler)
+}
+
 test "a stray point that draws nothing doesn't shrink the motif" with scenarios {
   with_tool(() => {
-    write_file("stray.svg", wedge.replace("</svg>", `<path d="M900 900z" stroke="black"/></svg>`))
+    write_svg("stray.svg", wedge_body + `<path d="M900 900z" stroke="black"/>`)
     expect draw("stray.svg --smallest 90") == draw("wedge.svg --smallest 90")
   })
 }
 
 test "a faint wash over the motif doesn't take over its plain shape" with scenarios {
   with_tool(() => {
-    write_file("wash.svg", `<svg><circle r="9"/><circle r="9" fill="red" opacity=".05"/></svg>`)
+    write_svg("wash.svg", `<circle r="9"/><circle r="9" fill="red" opacity=".05"/>`)
     plain = draw("wash.svg --detail 99 --smallest 90 --ink navy").tiles[0].motif[0]
     expect plain.fill == "#000080" and plain.opacity == "1"
   })
@@ -413,16 +445,10 @@ test "a faint wash over the motif doesn't take over its plain shape" with scenar
 
 test "a slender motif has a plain shape" with scenarios {
   with_tool(() => {
-    write_file("eel.svg", `<svg><rect width="100" height="1"/></svg>`)
+    write_svg("eel.svg", `<rect width="100" height="1"/>`)
     tile = draw("eel.svg --detail 99 --smallest 90").tiles[0]
     expect tile.motif.size == 1 and tile.motif[0].covers(plane.origin)
   })
-}
-
-// Returns the central tile, drawn in pure colors.
-fn draw_alone(body: Str, options: Str = "") -> printed.Tile {
-  write_file("motif.svg", "<svg>{body}</svg>")
-  draw("motif.svg --smallest 90 {pure_colors} {options}").tiles[0]
 }
 
 test "a white eye on a half-faded fish is bare ground" with scenarios {
@@ -475,27 +501,17 @@ test "an opacity that's inherited fades a group's child a second time" with scen
   })
 }
 
-// Returns the SVG that has only the central tile.
-fn central_svg(source: Str) -> Text {
-  write_file("motif.svg", source)
-  result = run_command("motif.svg --smallest 90")
-  expect result.exit_code == 0
-  result.stdout
-}
-
 const triangle = `<path d="M0 0L9 2L1 6Z"/>`
 
 test "a white dot away from a triangle, or a white page behind it, changes nothing" with scenarios {
-  source = each(
-    `<svg>` + triangle + `<circle cx="40" cy="40" r="1" fill="white"/></svg>`,
-    `<svg viewBox="0 0 10 10"><rect width="100%" height="100%" fill="white"/>`
-      + triangle
-      + `</svg>`,
+  page = each(
+    `<svg>BODY<circle cx="40" cy="40" r="1" fill="white"/></svg>`,
+    `<svg viewBox="0 0 10 10"><rect width="100%" height="100%" fill="white"/>BODY</svg>`,
   )
   with_tool(() => {
-    svg = central_svg(source)
+    svg = central_svg(triangle, page: page)
     expect svg.ends_with(`d="M-5629 -3198l 12082 2685-10740 5370z"/></g>` + "\n</svg>\n")
-    expect svg == central_svg("<svg>{triangle}</svg>")
+    expect svg == central_svg(triangle)
   })
 }
 
@@ -514,7 +530,7 @@ test "a bar that's placed in percent is printed beside the triangle" with scenar
     ),
   )
   with_tool(() => {
-    expect central_svg("{opening}{triangle}</svg>")
+    expect central_svg(triangle, page: "{opening}BODY</svg>")
       .ends_with("d=\"{bar}\"/><path fill=\"#f2794b\" d=\"{corner}\"/></g>\n</svg>\n")
   })
 }
@@ -539,17 +555,17 @@ test "white that touches no color changes nothing in the file, wherever it's add
   var tags = Sketch.of(marks).tags
   tags.insert(0, landmark)
   with_tool(() => {
-    without = central_svg("<svg>{tags.join("")}</svg>")
+    without = central_svg(tags.join(""))
     tags.insert(Int(position) % (tags.size + 1), "<g fill='white'>{stray.tag}</g>")
-    expect central_svg("<svg>{tags.join("")}</svg>") == without
+    expect central_svg(tags.join("")) == without
   })
 }
 
 test "the parts of a white path that touch no color change nothing either" with scenarios {
   (paint, stray) = (each("fill='white'", "fill='none' stroke='white'"), each("M7 5", "M70 50"))
   with_tool(() => {
-    expect central_svg("<svg>{triangle}<path {paint} d='M2 2h1v1z {stray}h1v1z'/></svg>")
-      == central_svg("<svg>{triangle}<path {paint} d='M2 2h1v1z'/></svg>")
+    expect central_svg("{triangle}<path {paint} d='M2 2h1v1z {stray}h1v1z'/>")
+      == central_svg("{triangle}<path {paint} d='M2 2h1v1z'/>")
   })
 }
 
@@ -574,9 +590,8 @@ test "a crescent that's carved with white is as large as one that's drawn as a p
 
 test "a motif that white hides completely is refused" with scenarios {
   with_tool(() => {
-    write_file("hidden.svg", `<svg><circle r="50"/><circle r="60" fill="white"/></svg>`)
-    expect run_command("hidden.svg --smallest 90")
-      == refusal(1, "hidden.svg: it draws nothing, or only white")
+    write_svg("hidden.svg", `<circle r="50"/><circle r="60" fill="white"/>`)
+    expect run_command("hidden.svg --smallest 90") == draws_nothing("hidden.svg")
   })
 }
 
@@ -587,12 +602,11 @@ test "a carved motif has the size and center of what shows, and stays in its til
 ) with scenarios {
   drawn = Sketch.of(marks)
   with_tool(() => {
-    write_file("carved.svg", "<svg>{turned(degrees, drawn.source())}</svg>")
-    write_file("cut.svg", "<svg>{turned(degrees, drawn.cut_source())}</svg>")
+    write_svg("carved.svg", turned(degrees, drawn.source()))
+    write_svg("cut.svg", turned(degrees, drawn.cut_source()))
     options = "-p {counts.sides} -q {counts.meet} --smallest 40 {pure_colors}"
     first_cell = drawn.shown_cells().first() else {
-      expect run_command("carved.svg {options}")
-        == refusal(1, "carved.svg: it draws nothing, or only white")
+      expect run_command("carved.svg {options}") == draws_nothing("carved.svg")
       return
     }
 
@@ -706,12 +720,8 @@ test "a motif is refused however white hides it, even with no room to spare" wit
   )
   with_tool(() => {
     body = "{ink}<g fill='white'>{white}</g>"
-    write_file(
-      "hidden.svg",
-      "<svg>{turned(each(0, 37), "<g opacity='{each(1.0, 0.5)}'>{body}</g>")}</svg>",
-    )
-    expect run_command("hidden.svg --smallest 90")
-      == refusal(1, "hidden.svg: it draws nothing, or only white")
+    write_svg("hidden.svg", turned(each(0, 37), "<g opacity='{each(1.0, 0.5)}'>{body}</g>"))
+    expect run_command("hidden.svg --smallest 90") == draws_nothing("hidden.svg")
   })
 }
 
@@ -731,19 +741,13 @@ test "a carved motif with an extreme number anywhere is drawn or refused, withou
   set_time_limit(120s)
   carved =
     "<svg><g transform='scale(1)'><path d='M0 0H8V8z'/><path d='M4 2H9V5z' fill='white'/></g></svg>"
-  for number in ["0", "-1", "1e-320", "1e-160", "1e17", "1e149", "1e308"] {
-    for at, byte in carved.bytes {
-      if byte.is_digit() {
-        expect_drawn_or_refused("{carved[..at]}{number}{carved[at + 1..]}")
-      }
-    }
-  }
+  try_extreme_numbers(carved)
 }
 
 const koi = """
-  <svg xmlns="http://www.w3.org/2000/svg"><circle cx="-20" r="8" fill="lime"/>
+  <circle cx="-20" r="8" fill="lime"/>
   <circle cx="10" r="5" fill="blue"/><ellipse rx="50" ry="30"/><circle cx="25" r="10" fill="white"/>
-  <circle cx="25" r="5" fill="red"/><circle cx="-25" r="4" fill="#f6e7c1"/></svg>
+  <circle cx="25" r="5" fill="red"/><circle cx="-25" r="4" fill="#f6e7c1"/>
   """
 
 fn listing(codes: Str) -> CommandResult {
@@ -769,7 +773,7 @@ test "each color that shows gets a plate, from light to dark, beside the proof" 
     ),
   )
   with_tool(() => {
-    write_file("koi.svg", koi)
+    write_svg("koi.svg", koi, `<svg xmlns="http://www.w3.org/2000/svg">BODY</svg>`)
     expect run_command("{design} {printing} --plates out") == listing(codes)
     expect read_file("out/proof.svg") == run_command(design).stdout
     count = codes.words().count()
@@ -858,7 +862,7 @@ test "the plates make the proof, whatever its colors, groups and opacities" (
   }
 
   with_tool(() => {
-    write_file("motif.svg", "<svg>{Sketch.of(marks).source()}<g fill='teal'>{landmark}</g></svg>")
+    write_svg("motif.svg", "{Sketch.of(marks).source()}<g fill='teal'>{landmark}</g>")
 
     // The landmark's color is no paper's, but it needn't show if every tile is plain.
     paths = draw(design).tiles.flat_map(tile => tile.motif + [tile.ground])
@@ -874,7 +878,7 @@ test "the plates make the proof, whatever its colors, groups and opacities" (
 test "ink at 30% is 30% black on its own plate, and 70% on its ground's" with scenarios {
   with_tool(() => {
     made = make("wedge.svg --smallest 90 --ground navy", "solid")
-    write_file("tint.svg", "<svg><circle r='9' opacity='.3'/></svg>")
+    write_svg("tint.svg", "<circle r='9' opacity='.3'/>")
     tinted = make("tint.svg --smallest 90 --ink red --ground navy")
     expect made.map(((_, plate)) => plate.black_at(plane.origin)) == [1.0, 0.0]
     expect tinted.map(((_, plate)) => plate.black_at(plane.origin)) == [0.3, 0.7]
@@ -1001,7 +1005,7 @@ test "a plate has no edge between tiles that are both black, or both white" with
 test "there's nothing to print if every tile is plain, and all in the paper's color"
     with scenarios {
   with_tool(() => {
-    write_file("spot.svg", "<svg><circle r='9' fill='red'/><circle r='1' fill='teal'/></svg>")
+    write_svg("spot.svg", "<circle r='9' fill='red'/><circle r='1' fill='teal'/>")
     design = "spot.svg --smallest 30 --ground red --paper red --plates out"
     expect run_command("{design} --detail 92")
       == refusal(2, "only the paper's color shows, so there's nothing to print")
@@ -1022,13 +1026,9 @@ const spotted_body = fish_body
   + `<circle cx="70" cy="50" r="10" fill="blue"/><circle cx="50" cy="50" r="3" fill="lime"/>`
   + `<circle cx="50" cy="50" r="6" fill="white"/>`
 
-fn write_page(name: Str, body: Str, view_box: Str = "0 0 120 100") {
-  write_file(name, "<svg xmlns='http://www.w3.org/2000/svg' viewBox='{view_box}'>{body}</svg>\n")
-}
-
 // The design has to be the central tile alone, with just these paths over its ground.
 fn expect_central_tile(arguments: Str, class: Str, paths: Str) {
-  (opening, _) = central_svg(wedge).cut_text(`<path fill="#ff0000"`)
+  (opening, _) = central_svg(wedge_body).cut_text(`<path fill="#ff0000"`)
   stdout = "{opening.replace("detailed", class)}{paths}</g>\n</svg>\n"
   expect run_command("{arguments} --smallest 90") == CommandResult { stdout }
 }
@@ -1037,11 +1037,11 @@ const printed_body = `<path fill="#f2794b" d="M-2998 2l 4529-2831 4529 2831-4529
 
 test "a tracing of the body stays where the body was, and only in plain tiles" with scenarios {
   with_tool(() => {
-    write_page("fish.svg", fish_body + fish_tail + fish_eye)
-    write_page("plain.svg", fish_body)
+    write_svg("fish.svg", fish_body + fish_tail + fish_eye, editor_page)
+    write_svg("plain.svg", fish_body, editor_page)
     expect_central_tile("fish.svg --plain plain.svg --detail 200", "plain", printed_body)
 
-    write_page("plain.svg", spotted_body)
+    write_svg("plain.svg", spotted_body, editor_page)
     expect_central_tile(
       "fish.svg --plain plain.svg",
       "detailed",
@@ -1055,8 +1055,12 @@ test "a tracing of the body stays where the body was, and only in plain tiles" w
 test "a tracing keeps its hole and its eye, and turns with the motif, whatever its page"
     with scenarios {
   with_tool(() => {
-    write_page("fish.svg", hollow_body + fish_tail + fish_eye)
-    write_page("plain.svg", hollow_body + fish_eye, "30 20 80 60")
+    write_svg("fish.svg", hollow_body + fish_tail + fish_eye, editor_page)
+    write_svg(
+      "plain.svg",
+      hollow_body + fish_eye,
+      editor_page.replace("0 0 120 100", "30 20 80 60"),
+    )
     expect_central_tile(
       "fish.svg --plain plain.svg --detail 200 --turn 90",
       "plain",
@@ -1082,18 +1086,18 @@ test "a tracing that can't be used is reported by name, even if no tile is plain
   (name, reason) = each(
     ("none.svg", "no such file or folder"),
     ("lettered.svg", "line 2: <text>: this isn't supported, so convert it to plain paths"),
-    ("blank.svg", "it draws nothing, or only white"),
-    ("white.svg", "it draws nothing, or only white"),
-    ("hidden.svg", "it draws nothing, or only white"),
+    ("blank.svg", nothing_drawn),
+    ("white.svg", nothing_drawn),
+    ("hidden.svg", nothing_drawn),
     ("vast.svg", "its coordinates are too large to work with"),
   )
   output = each("--smallest 90", "-o design.svg", "--plates out")
   with_tool(() => {
-    write_page("fish.svg", fish_body + fish_tail + fish_eye)
-    write_page("lettered.svg", fish_body + "\n<text x='60' y='50'>fish</text>")
-    write_page("white.svg", `<circle cx="70" cy="50" r="10" fill="white"/>`)
-    write_page("hidden.svg", fish_body + `<circle r="200" fill="white"/>`)
-    write_page("vast.svg", fish_body + `<circle r="1e200"/>`)
+    write_svg("fish.svg", fish_body + fish_tail + fish_eye, editor_page)
+    write_svg("lettered.svg", fish_body + "\n<text x='60' y='50'>fish</text>", editor_page)
+    write_svg("white.svg", `<circle cx="70" cy="50" r="10" fill="white"/>`, editor_page)
+    write_svg("hidden.svg", fish_body + `<circle r="200" fill="white"/>`, editor_page)
+    write_svg("vast.svg", fish_body + `<circle r="1e200"/>`, editor_page)
     expect run_command("fish.svg --plain {name} {output}") == refusal(1, "{name}: {reason}")
     expect run_command("{name} --plain fish.svg {output}") == refusal(1, "{name}: {reason}")
     expect read_file("design.svg") is none and read_file("out/proof.svg") is none
@@ -1126,8 +1130,8 @@ test "a tracing changes only what's drawn in the plain tiles, and stays inside t
 ) with scenarios {
   design = "motif.svg -p {counts.sides} -q {counts.meet} --turn {degrees} --smallest 20"
   with_tool(() => {
-    write_page("motif.svg", under.body)
-    write_page("plain.svg", landmark + Sketch.of(marks).source() + speck)
+    write_svg("motif.svg", under.body, editor_page)
+    write_svg("plain.svg", landmark + Sketch.of(marks).source() + speck, editor_page)
     (without, traced) =
       (draw("{design} --detail 40"), draw("{design} --detail 40 --plain plain.svg"))
     expect without.tiles[0].is_detailed and without.tiles.any(tile => not tile.is_detailed)
@@ -1159,7 +1163,11 @@ test "a tracing prints as SVG paints it, at the motif's points, even if it's cut
       only_ring(draw_alone(motif_body, "--turn {degrees}")) else panic("the motif is a triangle")
 
     // The dot is between the cells' middles, and keeps the tracing from missing the tile.
-    write_page("plain.svg", landmark + drawn.source() + "<circle cx='4' cy='4' r='.05'/>")
+    write_svg(
+      "plain.svg",
+      landmark + drawn.source() + "<circle cx='4' cy='4' r='.05'/>",
+      editor_page,
+    )
     tile = draw_alone(motif_body, "--turn {degrees} --detail 99 --plain plain.svg")
     for z in sketch.cells() {
       on_page = first + (z - point(F64(4 - radius), 4.0)) * (second - first) / F64(2 * radius)
@@ -1174,8 +1182,12 @@ test "a tracing of any size, over a motif of any size, is drawn without a panic"
   (over, under) = (each("1e-150", "1e-9", "1", "1e9", "1e148"), each("1e-150", "1", "1e148"))
   carving = each("", "<path d='M2-9H3V9z' fill='white'/>")
   with_tool(() => {
-    write_page("motif.svg", "<g transform='scale({under})'>{triangle}</g>")
-    write_page("plain.svg", "<g transform='scale({over})'><path d='M-5-5H9V20z'/>{carving}</g>")
+    write_svg("motif.svg", "<g transform='scale({under})'>{triangle}</g>", editor_page)
+    write_svg(
+      "plain.svg",
+      "<g transform='scale({over})'><path d='M-5-5H9V20z'/>{carving}</g>",
+      editor_page,
+    )
     design = "motif.svg --plain plain.svg --detail 99 --smallest 90"
     expect_inside_tile(draw(design).tiles[0], :pentagons)
     expect run_command("{design} --plates out").exit_code == 0
@@ -1196,14 +1208,14 @@ test "a tracing's own color gets a plate just if it shows" with scenarios {
     ("fish.svg --plain spilling.svg --detail 200 --smallest 5", "#ffd700 #175066 #10263f"),
   )
   with_tool(() => {
-    write_page("fish.svg", fish_body + fish_tail + fish_eye)
-    write_page("spotted.svg", spotted_body)
-    write_file("gold.svg", `<svg><ellipse cx="25" rx="40" ry="25" fill="gold"/></svg>`)
+    write_svg("fish.svg", fish_body + fish_tail + fish_eye, editor_page)
+    write_svg("spotted.svg", spotted_body, editor_page)
+    write_svg("gold.svg", `<ellipse cx="25" rx="40" ry="25" fill="gold"/>`)
 
     // The ring goes all around the tile, and the dot is beside it.
     outside = "<circle cx='57' cy='50' r='90' fill='none' stroke='blue'/>"
       + "<circle cx='-20' cy='50' r='9' fill='lime'/>"
-    write_page("spilling.svg", "<circle r='999' fill='gold'/>{outside}")
+    write_svg("spilling.svg", "<circle r='999' fill='gold'/>{outside}", editor_page)
     expect run_command("{design} --plates out") == listing(codes)
     expect read_file("out/proof.svg") == run_command(design).stdout
   })
@@ -1219,8 +1231,12 @@ test "the plates make the proof, whatever the tracing" (
   design =
     "motif.svg --plain plain.svg -p {counts.sides} -q {counts.meet} --detail 99 --smallest 25"
   with_tool(() => {
-    write_page("motif.svg", under.body)
-    write_page("plain.svg", "{Sketch.of(marks).source()}<g fill='teal'>{landmark}{speck}</g>")
+    write_svg("motif.svg", under.body, editor_page)
+    write_svg(
+      "plain.svg",
+      "{Sketch.of(marks).source()}<g fill='teal'>{landmark}{speck}</g>",
+      editor_page,
+    )
     expect_plates_make_proof(design, sheet.code, 150)
   })
 }
@@ -1228,10 +1244,11 @@ test "the plates make the proof, whatever the tracing" (
 // Ink that's buried out to the tile's edge is what a browser would show as a hairline.
 test "a plate cuts back the ink that's buried under a tracing's white" with scenarios {
   with_tool(() => {
-    write_page("motif.svg", "<circle r='9'/>")
-    write_page(
+    write_svg("motif.svg", "<circle r='9'/>", editor_page)
+    write_svg(
       "plain.svg",
       "<circle r='50'/><path d='M-60-60H60V60H-60ZM-3-2V2L3 0Z' fill='white'/>",
+      editor_page,
     )
     made = make("motif.svg --plain plain.svg --detail 99 --smallest 90 --ink red --ground white")
     [(_, plate)] = made else panic("there's one color")
@@ -1250,7 +1267,7 @@ test "a small eye doesn't color the plain shape of a thin outline" with scenario
   eyed = `<rect width="80" height="50" fill="none" stroke="black" stroke-width="2"/>`
     + `<circle cx="60" cy="17" r="3" fill="red"/>`
   with_tool(() => {
-    write_page("motif.svg", eyed)
+    write_svg("motif.svg", eyed, editor_page)
     expect run_command("motif.svg --smallest 90 --detail 200 --plates out")
       == listing("#f2794b #10263f")
   })
@@ -1325,19 +1342,23 @@ test "the parts of a path that cover nothing change nothing" with scenarios {
 
 test "a path that cancels itself is refused, as a motif or as a tracing" with scenarios {
   with_tool(() => {
-    write_page("void.svg", `<path fill-rule="evenodd" d="M0 0H50V30H0Z M0 0H50V30H0Z"/>`)
-    expect run_command("{each("", "--plain")} void.svg --smallest 90")
-      == refusal(1, "void.svg: it draws nothing, or only white")
+    write_svg(
+      "void.svg",
+      `<path fill-rule="evenodd" d="M0 0H50V30H0Z M0 0H50V30H0Z"/>`,
+      editor_page,
+    )
+    expect run_command("{each("", "--plain")} void.svg --smallest 90") == draws_nothing("void.svg")
   })
 }
 
 test "a tracing lands on a square as if its spike weren't there" with scenarios {
   with_tool(() => {
-    write_page("motif.svg", `<path d="M0 0H10H100H10V10H0Z"/>`)
-    write_page(
+    write_svg("motif.svg", `<path d="M0 0H10H100H10V10H0Z"/>`, editor_page)
+    write_svg(
       "plain.svg",
       `<rect x="2" y="2" width="6" height="6" fill="blue"/>`
         + `<rect x="50" y="-5" width="10" height="10" fill="red"/>`,
+      editor_page,
     )
     design = "motif.svg --plain plain.svg --smallest 90 --detail 200 --ink black --ground white"
     expect run_command("{design} --plates out") == listing("#0000ff")
@@ -1367,8 +1388,8 @@ test "a path prints as just what it covers, however it's built" (
   squares = cells.map(z => "<path d='M{z.x - 0.5} {z.y - 0.5}h1v1h-1z'/>").join("")
   with_tool(() => {
     if cells.is_empty() {
-      write_page("void.svg", built)
-      expect run_command("void.svg") == refusal(1, "void.svg: it draws nothing, or only white")
+      write_svg("void.svg", built, editor_page)
+      expect run_command("void.svg") == draws_nothing("void.svg")
       return
     }
 
@@ -1421,15 +1442,14 @@ test "a bowl that's hidden by itself with one node less counts for nothing" with
   with_tool(() => {
     expect draw_alone(hidden_bowl + dot, detail).motif.last() == draw_alone(dot, detail).motif[0]
 
-    write_page("bowl.svg", hidden_bowl)
-    expect run_command("bowl.svg --smallest 90")
-      == refusal(1, "bowl.svg: it draws nothing, or only white")
+    write_svg("bowl.svg", hidden_bowl, editor_page)
+    expect run_command("bowl.svg --smallest 90") == draws_nothing("bowl.svg")
   })
 }
 
 test "a thin rim that really shows gets its plate" with scenarios {
   with_tool(() => {
-    write_page("rim.svg", `<circle r="50"/><circle r="49.8" fill="white"/>`)
+    write_svg("rim.svg", `<circle r="50"/><circle r="49.8" fill="white"/>`, editor_page)
     expect run_command("rim.svg --smallest 90 --ink black --ground white --plates out")
       == listing("#000000")
   })
@@ -1470,8 +1490,8 @@ test "a curve that white hides counts for nothing, wherever the nodes of either 
     expect printed.is_same_outline(inked.rings[0], alone, error)
     expect run_command("motif.svg --smallest 90 --ground white --plates out") == listing("#f2794b")
 
-    write_page("hidden.svg", turned(degrees, hidden))
-    expect run_command("hidden.svg") == refusal(1, "hidden.svg: it draws nothing, or only white")
+    write_svg("hidden.svg", turned(degrees, hidden), editor_page)
+    expect run_command("hidden.svg") == draws_nothing("hidden.svg")
   })
 }
 
@@ -1491,8 +1511,12 @@ test "a dot that touches the inside of a white circle is hidden, whatever its si
   }
 
   with_tool(() => {
-    write_page("hidden.svg", "<circle cx='{center.x}' cy='{center.y}' r='{radius}'/>{over}")
-    expect run_command("hidden.svg") == refusal(1, "hidden.svg: it draws nothing, or only white")
+    write_svg(
+      "hidden.svg",
+      "<circle cx='{center.x}' cy='{center.y}' r='{radius}'/>{over}",
+      editor_page,
+    )
+    expect run_command("hidden.svg") == draws_nothing("hidden.svg")
   })
 }
 
@@ -1565,10 +1589,11 @@ fn expect_no_scratches(arguments: Str) {
 
 test "a plate is clean inside a ring that white has cut a gap in" with scenarios {
   with_tool(() => {
-    write_page(
+    write_svg(
       "motif.svg",
       `<circle r="50" fill="none" stroke="black" stroke-width="6"/>`
         + `<rect x="20" y="-30" width="50" height="60" fill="white"/>`,
+      editor_page,
     )
     expect_no_scratches("motif.svg --smallest 50")
     expect run_command("motif.svg --ink black --ground white --smallest 3 --plates fine")
@@ -1593,8 +1618,8 @@ test "a plate has no edge where the proof is bare, whatever white hides" (
 ) with scenarios {
   cut = "<rect x='{3 * gap.0 - 4}' y='{3 * gap.1 - 4}' width='4' height='4' fill='white'/>"
   with_tool(() => {
-    write_page("drawn.svg", hollow.tag + cut + Sketch.of(marks).source() + speck)
-    if under is some(motif_shape) { write_page("motif.svg", motif_shape.body) }
+    write_svg("drawn.svg", hollow.tag + cut + Sketch.of(marks).source() + speck, editor_page)
+    if under is some(motif_shape) { write_svg("motif.svg", motif_shape.body, editor_page) }
 
     files = if under is none { "drawn.svg" } else { "motif.svg --plain drawn.svg --detail 99" }
     expect_no_scratches("{files} --turn {degrees} --smallest 90")
@@ -1605,7 +1630,7 @@ const astray = "it's outside the tile, so none of it would print"
 
 test "a tracing that misses the built-in fish is refused, even if no tile is plain" with scenarios {
   with_tool(() => {
-    write_page("plain.svg", `<ellipse cx="400" cy="560" rx="60" ry="40"/>`)
+    write_svg("plain.svg", `<ellipse cx="400" cy="560" rx="60" ry="40"/>`, editor_page)
     output = each("--smallest 90", "-o design.svg", "--plates out")
     expect run_command("--plain plain.svg {output}") == refusal(1, "plain.svg: {astray}")
     expect read_file("design.svg") is none and read_file("out/proof.svg") is none
@@ -1628,12 +1653,12 @@ test "a tracing is refused just if nothing of it would print" with scenarios {
     ("<path d='M0-999H1V999H0Z'/>", true),
   )
   with_tool(() => {
-    write_page("plain.svg", body)
+    write_svg("plain.svg", body, editor_page)
     if prints {
       tile = draw_alone(round, "--detail 99 --plain plain.svg")
       expect tile.motif.any(path => path.fill == "#0000ff")
     } else {
-      write_page("motif.svg", round)
+      write_svg("motif.svg", round, editor_page)
       expect run_command("motif.svg --plain plain.svg") == refusal(1, "plain.svg: {astray}")
     }
   })
@@ -1648,8 +1673,8 @@ test "any tracing is refused just if none of what shows is in the tile" (
   drawn = Sketch.of(marks)
   prints = drawn.shown_cells().any(z => z.distance_to(point(2.0, 2.0)) < 1.0)
   with_tool(() => {
-    write_page("motif.svg", Under.tiny.body)
-    write_page("plain.svg", landmark + drawn.source())
+    write_svg("motif.svg", Under.tiny.body, editor_page)
+    write_svg("plain.svg", landmark + drawn.source(), editor_page)
     design = "-p {counts.sides} -q {counts.meet} --turn {degrees} --smallest 40 -o design.svg"
     expect run_command("motif.svg --plain plain.svg {design}")
       == if prints { CommandResult {} } else { refusal(1, "plain.svg: {astray}") }
@@ -1669,8 +1694,8 @@ test "a slender tip is hidden by itself with other nodes" with scenarios {
     ),
   )
   with_tool(() => {
-    write_page("hidden.svg", "<path d='{ink}'/><path d='{white}' fill='white'/>")
-    expect run_command("hidden.svg") == refusal(1, "hidden.svg: it draws nothing, or only white")
+    write_svg("hidden.svg", "<path d='{ink}'/><path d='{white}' fill='white'/>", editor_page)
+    expect run_command("hidden.svg") == draws_nothing("hidden.svg")
   })
 }
 
@@ -1681,10 +1706,11 @@ test "a stroke with corners is hidden by itself with other nodes, and shows if i
   (close, width) = (each("", "Z"), each(1.0, 6.0, 12.0))
   (extra, exit_code) = each((0.0, 1), (0.2, 0))
   with_tool(() => {
-    write_page(
+    write_svg(
       "motif.svg",
       "<path d='{under}{close}' fill='none' stroke='black' stroke-width='{width + extra}'/>"
         + "<path d='{over}{close}' fill='none' stroke='white' stroke-width='{width}'/>",
+      editor_page,
     )
     expect run_command("motif.svg --smallest 90").exit_code == exit_code
   })
