@@ -1,23 +1,28 @@
-// These tests run the real main on a simulated machine.
+// These tests run the real main on a simulated machine. They're about its options, its refusals and
+// saving the design. What it draws is tested in scenes/, which has a file for each subject.
 import math
 import server/scenarios {
   CommandResult, check_all_or_nothing, check_concurrent, read_file, run_command, write_file,
 }
 import ./bounds
-import ./fixtures { Counts, design_of, left_half, round, turned }
+import ./fixtures { Counts, left_half, round, turned }
 import ./marks as margin_marks
 import ./model
-import ./outline { Ring }
-import ./pattern { Count }
+import ./outline
 import ./plane { direction, point }
 import ./printed { Mix, Print, mix_at, pure_colors }
+import ./scenes/helpers {
+  Radius, Stop, Under, central_svg, draw, draw_alone, draws_nothing, editor_page,
+  expect_inside_tile, landmark, listing, nothing_drawn, only_ring, refusal, roughness, some_counts,
+  speck, triangle, write_svg,
+}
 import ./sketch { Mark, Sketch }
 import ./splines { Nodes, Spline }
 
-const wedge_body = `<path fill="red" d="M0 0L9 2L0 4Z"/>`
-const wedge = "<svg>" + wedge_body + "</svg>"
+pub const wedge_body = `<path fill="red" d="M0 0L9 2L0 4Z"/>`
+pub const wedge = "<svg>" + wedge_body + "</svg>"
 
-fn with_tool(scene: fn()) {
+pub fn with_tool(scene: fn()) {
   files = [("wedge.svg", wedge), ("text.svg", "<svg>\n<text/></svg>"), ("blank.svg", "<svg/>")]
   scenarios.run(
     main,
@@ -25,43 +30,6 @@ fn with_tool(scene: fn()) {
     files: files.map(((name, text)) => (name, text.bytes)),
     scene,
   )
-}
-
-fn refusal(exit_code: u8, message: Str) -> CommandResult {
-  CommandResult { exit_code, stderr: "fishrim: {message}\n" }
-}
-
-const nothing_drawn = "it draws nothing, or only white"
-
-fn draws_nothing(name: Str) -> CommandResult { refusal(1, "{name}: {nothing_drawn}") }
-
-// A page is a whole file, with BODY where its shapes go.
-const bare_page = "<svg>BODY</svg>"
-const editor_page = "<svg xmlns='http://www.w3.org/2000/svg' viewBox='0 0 120 100'>BODY</svg>\n"
-
-// Writes a motif or a tracing.
-fn write_svg(name: Str, body: Str, page: Str = bare_page) {
-  write_file(name, page.replace("BODY", body))
-}
-
-// Returns the SVG from a run that has to succeed.
-fn design_svg(arguments: Str) -> Text {
-  result = run_command(arguments)
-  expect result.exit_code == 0 and result.stderr == ""
-  result.stdout
-}
-
-fn draw(arguments: Str) -> Print { printed.read(design_svg(arguments)) }
-
-// Saves a motif as motif.svg, and returns the SVG that has only its central tile.
-fn central_svg(body: Str, options: Str = "", page: Str = bare_page) -> Text {
-  write_svg("motif.svg", body, page)
-  design_svg("motif.svg --smallest 90 {options}")
-}
-
-// Returns that central tile, drawn in pure colors.
-fn draw_alone(body: Str, options: Str = "") -> printed.Tile {
-  printed.read(central_svg(body, "{pure_colors} {options}")).tiles[0]
 }
 
 test "counts that aren't hyperbolic are refused, with the reason" with scenarios {
@@ -104,13 +72,6 @@ test "whatever fails, the saved design is the old one or the new one" with scena
   })
 }
 
-test "a supplied motif is drawn once in each tile" with scenarios {
-  with_tool(() => {
-    design = run_command("wedge.svg -p 7 -q 3 --smallest 50").stdout
-    expect design.count("</g>") == 8 and design.count("#ff0000") == 8
-  })
-}
-
 test "a motif that can't be used is reported, and nothing is saved" with scenarios {
   with_tool(() => {
     expect run_command("none.svg -o disk.svg") == refusal(1, "none.svg: no such file or folder")
@@ -144,209 +105,6 @@ test "a run that's refused leaves an earlier design as it was" with scenarios {
   })
 }
 
-// The central pentagon is 91.1 mm wide. Then come 5 of 64.8 mm, 5 of 50.3 mm and 10 of 29.1 mm.
-test "detail stops, and tiles stop, at the printed sizes that were asked for" with scenarios {
-  (sizes, detailed, plain) = each(
-    ("--detail 92 --smallest 91", 0, 1),
-    ("--detail 65 --smallest 30", 1, 10),
-    ("--detail 64 --smallest 29", 6, 15),
-    ("--detail 1 --smallest 48", 11, 0),
-    ("--width 600 --detail 65 --smallest 58", 11, 10),
-  )
-  with_tool(() => {
-    design = run_command(sizes).stdout
-    expect (design.count(`class="detailed"`), design.count(`class="plain"`)) == (detailed, plain)
-  })
-}
-
-// The design has to hold the model's tiles and no others. Each one has to measure what the model
-// says, and be detailed just if that's at least `detail`. The sizes are in millimeters.
-fn expect_drawn_by_size(sides: Count, meet: Count, width: F64, detail: F64, smallest: F64) {
-  arguments =
-    "wedge.svg -p {sides} -q {meet} --width {width} --detail {detail} --smallest {smallest}"
-  expected = model.tiles(sides, meet, smallest / width)
-  if expected.is_empty() {
-    expect run_command(arguments) == refusal(2, "even the central tile is narrower than --smallest")
-    return
-  }
-
-  print = draw(arguments)
-  expect print.width_in_mm == width and print.tiles.size == expected.size
-  for at, tile in print.tiles_at(expected.map(each => each.center)) {
-    circle = expected[at].inscribed
-    measured = printed.distance_to_edge(tile.ground.rings, circle.center)
-    expect (measured - circle.radius).abs() <= 3.0 * print.unit
-    expect tile.is_detailed == (circle.radius * width >= detail)
-    expect tile.motif.size == 1
-  }
-}
-
-type Width = Int where 20 <= it <= 2000
-type Shrinkage = Int where 1 <= it <= 100
-
-test "printed size decides what each tile gets, for any counts and sizes" (
-  sides: Count,
-  meet: Count,
-  width: Width,
-  to_detail: Shrinkage,
-  to_smallest: Shrinkage,
-) with scenarios {
-  _ = Pattern(sides, meet) catch _ { return }
-  mm = F64(width)
-  with_tool(() => expect_drawn_by_size(sides, meet, mm, mm / F64(to_detail), mm / F64(to_smallest)))
-}
-
-test "a millionth of a tile's printed size is enough to change what it gets" with scenarios {
-  (sides, meet) = each((5, 4), (4, 5), (7, 3), (3, 7), (6, 4), (4, 6), (5, 5), (3, 12), (12, 3))
-  width = 420.0
-  sizes =
-    model.tiles(sides, meet, 0.02).map(tile => tile.inscribed.radius * width).sorted_by(x => x)
-  nudge = each(0.999_999, 1.000_001)
-  with_tool(() => {
-    expect_drawn_by_size(sides, meet, width, sizes[sizes.size - 2] * nudge, sizes[0] * nudge)
-  })
-}
-
-// No turn or reflection of this shape matches it. Its tips at (-10, 0) and (10, 0) are on the
-// smallest circle around it, and all of its outline can be seen from that circle's center.
-const dart = [(10.0, 0.0), (-4.0, 3.0), (-10.0, 0.0), (-3.0, -8.0), (1.0, -3.0)]
-
-// The dart is drawn far from its page's corner, which mustn't matter.
-fn draw_darts(sides: Count, meet: Count, options: Str) -> Print {
-  points = dart.map(((x, y)) => "{x + 40.0},{y + 70.0}").join(" ")
-  write_svg("dart.svg", "<polygon points='{points}'/>")
-  draw("dart.svg -p {sides} -q {meet} {options}")
-}
-
-fn some_counts() -> (Count, Count) {
-  each((5, 4), (4, 5), (7, 3), (3, 7), (4, 6), (8, 3), (3, 12))
-}
-
-fn only_ring(tile: printed.Tile) -> Ring {
-  expect tile.motif.size == 1 and tile.motif[0].rings.size == 1
-  tile.motif[0].rings[0]
-}
-
-test "the central tile shows the motif as supplied, centered, turned and enlarged" with scenarios {
-  (sides, meet) = some_counts()
-  degrees = each(0.0, 25.0, -100.0, 450.0)
-
-  // Since y points down, a positive angle is clockwise.
-  turn = direction(degrees.to_radians())
-  expected = outline.subdivided(dart.map(((x, y)) => point(x, y) * turn), 0.2)
-  scale = 0.96 * model.touching_scale(model.mirrors(sides, meet), expected)
-
-  // A plain shape is only a rough copy. These errors are shares of the dart's radius.
-  (detail, error) = each((1, 0.004), (999, 0.06))
-  with_tool(() => {
-    print = draw_darts(sides, meet, "--turn {degrees} --detail {detail} --smallest 30")
-    ring = only_ring(print.tiles_at([plane.origin])[0])
-    expect printed.is_same_outline(ring, expected.map(z => z * scale), error * 10.0 * scale)
-  })
-}
-
-// With the test above, this ties the motif in every tile to the one that was supplied.
-test "each motif is its largest neighbor's, bent across the side that they share" with scenarios {
-  (sides, meet) = some_counts()
-  detail = each(1, 999)
-  places = model.tiles(sides, meet, 9.0 / 300.0)
-  with_tool(() => {
-    print = draw_darts(sides, meet, "--turn 25 --detail {detail} --smallest 9")
-    rings = print.tiles_at(places.map(place => place.center)).map(only_ring)
-    for at in 1..places.size {
-      neighbors = places[at].neighbors(places)
-      size = places[at].inscribed.radius
-      no_smaller = neighbors.filter(other => places[other].inscribed.radius > size - 1e-9)
-      mirrored = no_smaller.filter(other => {
-        // A line bends as it's reflected, so only short ones can be carried by their ends.
-        source = outline.subdivided(rings[other], 0.005)
-        bent = source.map(z => places[other].reflect_into(places[at], z))
-        printed.is_same_outline(rings[at], bent, 4.0 * print.unit)
-      })
-
-      expect mirrored.any(best => neighbors.all(other => {
-        places[other].inscribed.radius < places[best].inscribed.radius + 1e-9
-      }))
-
-      expect meet % 2 == 1 or mirrored == no_smaller
-    }
-  })
-}
-
-test "where detail stops changes only which version of the motif a tile gets" with scenarios {
-  with_tool(() => {
-    [detailed, mixed, plain] = [1, 40, 999].map(mm => draw("--detail {mm} --smallest 20").tiles)
-      else panic("there are three designs")
-    expect mixed.size == 31 and mixed.count(tile => tile.is_detailed) == 11
-    for at, tile in mixed {
-      expect tile == if tile.is_detailed { detailed[at] } else { plain[at] }
-    }
-  })
-}
-
-test "a plain tile holds only its ground and one shape" with scenarios {
-  with_tool(() => {
-    for line in run_command("--detail 40 --smallest 10").stdout.lines() {
-      if line.contains(`class="plain"`) { expect line.count("<path") == 2 }
-      if line.contains(`class="detailed"`) { expect line.count("<path") > 20 }
-    }
-  })
-}
-
-test "neighbors take the inks and grounds in turn" with scenarios {
-  with_tool(() => {
-    design = run_command("--detail 99 --smallest 60 --ink red --ink #00f --ground white").stdout
-    expect (design.count("#ff0000"), design.count("#0000ff"), design.count("#ffffff")) == (1, 5, 7)
-    expect run_command("--ink fishy").exit_code == 2
-    expect run_command("--ground transparent").stderr.contains("has to be opaque")
-  })
-}
-
-const inks: List<Text> = ["#aa0000", "#bb0000", "#cc0000", "#dd0000"]
-const grounds: List<Text> = ["#000011", "#000022", "#000033", "#000044"]
-
-fn color_options(ink_count: Size, ground_count: Size) -> Text {
-  "--ink {inks[..ink_count].join(" --ink ")} --ground {grounds[..ground_count].join(" --ground ")}"
-}
-
-test "neighbors differ in ground and in ink, and a short list starts again" with scenarios {
-  (sides, meet) = some_counts()
-  places = model.tiles(sides, meet, 9.0 / 300.0)
-  centers = places.map(place => place.center)
-  with_tool(() => {
-    full = draw_darts(sides, meet, "--detail 20 --smallest 9 {color_options(4, 4)}")
-    short = draw_darts(sides, meet, "--detail 20 --smallest 9 {color_options(3, 2)}")
-    expect full.rim == grounds[0] and short.rim == grounds[0]
-
-    tiles = full.tiles_at(centers)
-    for at, repeated in short.tiles_at(centers) {
-      shade = grounds.find(tiles[at].ground.fill) else panic("a ground is one of those given")
-      expect shade < if at == 0 { 1 } else if meet % 2 == 0 { 2 } else { 4 }
-      expect tiles[at].motif[0].fill == inks[shade] and tiles[at].ground.opacity == "1"
-      expect repeated.motif[0].fill == inks[shade % 3]
-        and repeated.ground.fill == grounds[shade % 2]
-      expect places[at].neighbors(places).all(other => tiles[other].ground.fill != grounds[shade])
-    }
-  })
-}
-
-test "a motif's shapes keep their order, paints and opacities in every tile" with scenarios {
-  layers = """
-    <circle r="9"/><circle r="7" fill="white" stroke="lime" stroke-opacity=".25"/>
-    <circle r="4" fill="#ff00ff80" opacity=".5"/>
-    """
-  with_tool(() => {
-    write_svg("layers.svg", layers)
-    tiles = draw("layers.svg -p 7 -q 3 --smallest 20 {color_options(4, 4)}").tiles
-    expect tiles.any(tile => tile.ground.fill == grounds[2])
-    for tile in tiles {
-      shade = grounds.find(tile.ground.fill) else panic("a ground is one of those given")
-      expect tile.motif.map(path => "{path.fill} {path.opacity}").join(", ")
-        == "{inks[shade]} 1, {grounds[shade]} 1, #00ff00 0.250, #ff00ff 0.251"
-    }
-  })
-}
-
 test "a motif's holes stay open in detailed tiles, and are filled in plain ones" with scenarios {
   (shape, has_hole) = each(
     (`<path d="M-9-9H9V9H-9Z M-5-5H5V5H-5Z" fill-rule="evenodd"/>`, true),
@@ -366,66 +124,6 @@ test "a motif's holes stay open in detailed tiles, and are filled in plain ones"
       expect tile.motif[0].covers(centers[at]) == not (has_hole and tile.is_detailed)
     }
   })
-}
-
-test "a wider or finer print only adds tiles, and changes none that were there" with scenarios {
-  (sides, meet) = some_counts()
-  larger = each("--smallest 3", "--width 1100 --smallest 12")
-  with_tool(() => {
-    before = draw_darts(sides, meet, "--smallest 12").tiles
-    after = draw_darts(sides, meet, larger).tiles
-    expect after.size > before.size and before.all(tile => after.has(tile))
-  })
-}
-
-const sampler = """
-  <svg><g transform="matrix(1 0 0 2 3 4)" style="stroke:red;stroke-width:2;stroke-linejoin:round">
-  <path d="M1 1c1 2 3 4 5 1s1 1 2 2q1 1 2 0t2 2a3 2 9 0 1 4 4h1v1zl2 2" opacity=".5"/>
-  <rect x="1" width="8" height="3" rx="1"/><polygon points="0 0 4 0 4 3"/></g></svg>
-  """
-
-fn expect_drawn_or_refused(source: Str) {
-  drawn = document.read(source) catch e {
-    expect not e.message.is_empty()
-    return
-  }
-
-  fitted = Motif.fit(drawn, Counts.pentagons.tile(), 0.0) catch _ { return }
-  design = design_of(fitted, Paper(300.0, 80.0, 60.0))
-  var written = List<u8>()
-  design.write(piece => written.extend(piece))
-  svg = written.utf8_lossy()
-  expect svg.count("<g class=") == 6 and svg.count("</g>") == svg.count("<g ")
-
-  // The first plate of a reduction is black for every color but the paper's, here the first ground.
-  chosen = Separation(swatches.of(design), palette.deep_water.grounds[0], true)
-  written.clear()
-  Plates(design, chosen, false).write(0, piece => written.extend(piece))
-  plate = written.utf8_lossy()
-  expect plate.count("</g>") == plate.count("<g")
-}
-
-test "a damaged motif is drawn or refused, without a panic" (position: u16, new_byte: u8?) {
-  var source = copy sampler.bytes
-  at = Int(position) % source.size
-  if new_byte is some(byte) { source[at] = byte } else { source.truncate(at) }
-  expect_drawn_or_refused(source.utf8_lossy())
-}
-
-// Puts each of some extreme numbers in place of each digit in turn.
-fn try_extreme_numbers(source: Str) {
-  for number in ["0", "-1", "1e-320", "1e-160", "1e17", "1e149", "1e308"] {
-    for at, byte in source.bytes {
-      if byte.is_digit() {
-        expect_drawn_or_refused("{source[..at]}{number}{source[at + 1..]}")
-      }
-    }
-  }
-}
-
-test "a motif with an extreme number anywhere is drawn or refused, without a panic" {
-  set_time_limit(120s)
-  try_extreme_numbers(sampler)
 }
 
 test "a stray point that draws nothing doesn't shrink the motif" with scenarios {
@@ -460,9 +158,6 @@ test "a white eye on a half-faded fish is bare ground" with scenarios {
     expect mix_at(fish.layers, point(-0.16, 0.0)) == Mix { ground: 0.5, ink: 0.5 }
   })
 }
-
-// This is clear of a sketch's cells. Its first two corners show where the print has put them.
-const landmark = "<path d='M-2-2H11L0-3Z'/>"
 
 test "a motif prints as SVG paints it, whatever its groups and opacities" (marks: List<Mark>)
     with scenarios {
@@ -500,8 +195,6 @@ test "an opacity that's inherited fades a group's child a second time" with scen
       == draw_alone("<circle r='9' opacity='.25'/>")
   })
 }
-
-const triangle = `<path d="M0 0L9 2L1 6Z"/>`
 
 test "a white dot away from a triangle, or a white page behind it, changes nothing" with scenarios {
   page = each(
@@ -624,13 +317,6 @@ test "a carved motif has the size and center of what shows, and stays in its til
   })
 }
 
-fn expect_inside_tile(central: printed.Tile, counts: Counts) {
-  mirrors = model.mirrors(counts.sides, counts.meet)
-  for ring in central.motif.flat_map(path => path.rings) {
-    expect outline.subdivided(ring, 0.005).all(z => model.is_in_central_tile(mirrors, z))
-  }
-}
-
 test "a carved motif's plain shape is as strong as what shows" (marks: List<Mark>, degrees: i8)
     with scenarios {
   drawn = Sketch.of(marks)
@@ -680,9 +366,6 @@ const carvings: List<(Text, Text, Text)> = [
     "M0 0L9 2L1 6Z M20 0h.001v.001z",
   ),
 ]
-
-// The plain shape is only a rough copy, so it may choose other corners along the same outline.
-const roughness = 0.012
 
 test "curves and slivers that are carved with white print as if they were cut" with scenarios {
   (ink, white, path) = carvings[each(0..carvings.size)]
@@ -737,24 +420,11 @@ test "white that's see-through, however slightly, hides nothing" with scenarios 
   })
 }
 
-test "a carved motif with an extreme number anywhere is drawn or refused, without a panic" {
-  set_time_limit(120s)
-  carved =
-    "<svg><g transform='scale(1)'><path d='M0 0H8V8z'/><path d='M4 2H9V5z' fill='white'/></g></svg>"
-  try_extreme_numbers(carved)
-}
-
 const koi = """
   <circle cx="-20" r="8" fill="lime"/>
   <circle cx="10" r="5" fill="blue"/><ellipse rx="50" ry="30"/><circle cx="25" r="10" fill="white"/>
   <circle cx="25" r="5" fill="red"/><circle cx="-25" r="4" fill="#f6e7c1"/>
   """
-
-fn listing(codes: Str) -> CommandResult {
-  var stdout = ""
-  for at, code in codes.words().list() { stdout.add("plate-{at + 1}.svg {code}\n") }
-  CommandResult { stdout }
-}
 
 test "each color that shows gets a plate, from light to dark, beside the proof" with scenarios {
   (design, printing, codes) = each(
@@ -1112,16 +782,6 @@ test "the design never overwrites its tracing" with scenarios {
   })
 }
 
-// A sketch fits in the tile of the first of these, and spills out of the others'.
-table Under | body: Str {
-  wide      | "<circle cx='4' cy='5' r='9'/>"
-  snug      | "<circle cx='4' cy='5' r='4'/>"
-  tiny      | "<circle cx='2' cy='2' r='.2'/>"
-}
-
-// This is in all of their tiles, so a tracing that has it is never refused for missing them.
-const speck = "<circle cx='2' cy='2' r='.05'/>"
-
 test "a tracing changes only what's drawn in the plain tiles, and stays inside them" (
   marks: List<Mark>,
   under: Under,
@@ -1146,8 +806,6 @@ test "a tracing changes only what's drawn in the plain tiles, and stays inside t
     expect_inside_tile(draw("{design} --detail 999 --plain plain.svg").tiles[0], counts)
   })
 }
-
-type Radius = Int where 1 <= it <= 12
 
 test "a tracing prints as SVG paints it, at the motif's points, even if it's cut off" (
   marks: List<Mark>,
@@ -1365,7 +1023,6 @@ test "a tracing lands on a square as if its spike weren't there" with scenarios 
   })
 }
 
-type Stop = Int where 0 <= it <= 4
 type Tour = List<(Stop, Stop)> where 2 <= it.size <= 4
 
 // Each tour goes across and then down to each of its stops, so its edges often run over others.
