@@ -1,6 +1,5 @@
 // These tests run the real main on a simulated machine. They're about its options, its refusals and
 // saving the design. What it draws is tested in scenes/, which has a file for each subject.
-import math
 import server/scenarios {
   CommandResult, check_all_or_nothing, check_concurrent, read_file, run_command, write_file,
 }
@@ -105,94 +104,10 @@ test "a run that's refused leaves an earlier design as it was" with scenarios {
   })
 }
 
-test "a motif's holes stay open in detailed tiles, and are filled in plain ones" with scenarios {
-  (shape, has_hole) = each(
-    (`<path d="M-9-9H9V9H-9Z M-5-5H5V5H-5Z" fill-rule="evenodd"/>`, true),
-    (`<path d="M-9-9H9V9H-9Z M-5-5H5V5H-5Z"/>`, false),
-    (`<path d="M-9-9H9V9H-9Z M-5-5V5H5V-5Z"/>`, true),
-    (`<path d="M0-9L5 7-9-3H9L-5 7Z" fill-rule="evenodd"/>`, true),
-    (`<path d="M0-9L5 7-9-3H9L-5 7Z"/>`, false),
-    (`<circle r="7" fill="none" stroke="black" stroke-width="4"/>`, true),
-    // Where two strokes cross, the rule for fills mustn't cut a hole.
-    (`<path d="M-9 0H9M0-9V9" stroke="black" stroke-width="4" fill-rule="evenodd"/>`, false),
-  )
-  centers = model.tiles(5, 4, 10.0 / 300.0).map(place => place.center)
-  with_tool(() => {
-    write_svg("holes.svg", shape)
-    for at, tile in draw("holes.svg --detail 25 --smallest 10").tiles_at(centers) {
-      expect tile.motif.size == 1
-      expect tile.motif[0].covers(centers[at]) == not (has_hole and tile.is_detailed)
-    }
-  })
-}
-
 test "a stray point that draws nothing doesn't shrink the motif" with scenarios {
   with_tool(() => {
     write_svg("stray.svg", wedge_body + `<path d="M900 900z" stroke="black"/>`)
     expect draw("stray.svg --smallest 90") == draw("wedge.svg --smallest 90")
-  })
-}
-
-test "a faint wash over the motif doesn't take over its plain shape" with scenarios {
-  with_tool(() => {
-    write_svg("wash.svg", `<circle r="9"/><circle r="9" fill="red" opacity=".05"/>`)
-    plain = draw("wash.svg --detail 99 --smallest 90 --ink navy").tiles[0].motif[0]
-    expect plain.fill == "#000080" and plain.opacity == "1"
-  })
-}
-
-test "a slender motif has a plain shape" with scenarios {
-  with_tool(() => {
-    write_svg("eel.svg", `<rect width="100" height="1"/>`)
-    tile = draw("eel.svg --detail 99 --smallest 90").tiles[0]
-    expect tile.motif.size == 1 and tile.motif[0].covers(plane.origin)
-  })
-}
-
-test "a white eye on a half-faded fish is bare ground" with scenarios {
-  with_tool(() => {
-    fish = draw_alone(
-      `<g opacity=".5"><ellipse rx="50" ry="30"/><circle cx="25" r="10" fill="white"/></g>`
-    )
-    expect mix_at(fish.layers, point(0.16, 0.0)) == Mix { ground: 1.0 }
-    expect mix_at(fish.layers, point(-0.16, 0.0)) == Mix { ground: 0.5, ink: 0.5 }
-  })
-}
-
-test "a motif prints as SVG paints it, whatever its groups and opacities" (marks: List<Mark>)
-    with scenarios {
-  drawn = Sketch.of(marks)
-  with_tool(() => {
-    tile = draw_alone(landmark + drawn.source())
-    [first, second, _] = tile.motif[0].rings[0] else panic("the landmark is a triangle")
-    for z in sketch.cells() {
-      on_page = first + (z - point(-2.0, -2.0)) * (second - first) / 13.0
-      expect mix_at(tile.layers, on_page).is_near(mix_at(drawn.layers, z))
-    }
-  })
-}
-
-test "the plain shape is as strong as a motif's groups leave it" (marks: List<Mark>)
-    with scenarios {
-  drawn = Sketch.of(marks.map(mark => mark.on_one_area()))
-  seen = mix_at(drawn.layers, point(0.5, 0.5))
-  if seen.ink + seen.red == 0.0 { return }
-
-  with_tool(() => {
-    plain = mix_at(draw_alone(drawn.source(), "--detail 99").layers, plane.origin)
-    expect (plain.ground - seen.ground).abs() < 0.001
-    expect if plain.red > 0.0 {
-      seen.red > seen.ink - 1e-9
-    } else {
-      plain.ink == 0.0 or seen.ink > seen.red - 1e-9
-    }
-  })
-}
-
-test "an opacity that's inherited fades a group's child a second time" with scenarios {
-  with_tool(() => {
-    expect draw_alone("<g opacity='.5'><circle r='9' opacity='inherit'/></g>")
-      == draw_alone("<circle r='9' opacity='.25'/>")
   })
 }
 
@@ -205,26 +120,6 @@ test "a white dot away from a triangle, or a white page behind it, changes nothi
     svg = central_svg(triangle, page: page)
     expect svg.ends_with(`d="M-5629 -3198l 12082 2685-10740 5370z"/></g>` + "\n</svg>\n")
     expect svg == central_svg(triangle)
-  })
-}
-
-test "a bar that's placed in percent is printed beside the triangle" with scenarios {
-  (opening, bar, corner) = each(
-    (
-      `<svg width="30mm" height="12mm" viewBox="0 0 40 16"><metadata><p>Carp</p></metadata><title/>`
-        + `<rect x="25%" width="50%" height="25%"/>`,
-      "M-1949 -778l 7780 0 0 1556-7780 0z",
-      "M-5839 -778l 3501 778-3112 1556z",
-    ),
-    (
-      `<svg width="32" height="16">` + `<rect y="50%" width="50%" height="25%"/>`,
-      "M-4665 1162l 9330 0 0 2332-9330 0z",
-      "M-4665 -3504l 5248 1167-4665 2332z",
-    ),
-  )
-  with_tool(() => {
-    expect central_svg(triangle, page: "{opening}BODY</svg>")
-      .ends_with("d=\"{bar}\"/><path fill=\"#f2794b\" d=\"{corner}\"/></g>\n</svg>\n")
   })
 }
 
@@ -921,69 +816,6 @@ test "a plate cuts back the ink that's buried under a tracing's white" with scen
   })
 }
 
-test "a small eye doesn't color the plain shape of a thin outline" with scenarios {
-  eyed = `<rect width="80" height="50" fill="none" stroke="black" stroke-width="2"/>`
-    + `<circle cx="60" cy="17" r="3" fill="red"/>`
-  with_tool(() => {
-    write_svg("motif.svg", eyed, editor_page)
-    expect run_command("motif.svg --smallest 90 --detail 200 --plates out")
-      == listing("#f2794b #10263f")
-  })
-}
-
-type Texture = spot | line | frame | hatching | stipple | rim | grille
-
-// Returns marks of which just this much area shows, within 30 of the origin.
-fn textured(texture: Texture, area: F64) -> Text {
-  box = "x='-20' y='-20' width='40' height='40'"
-  match texture {
-    :spot => "<circle r='{(area / math.pi).sqrt()}' stroke='none'/>"
-    :line => "<path d='M-20 0H20' stroke-width='{area / 40.0}'/>"
-    :frame => "<rect {box} fill='none' stroke-width='{area / 160.0}'/>"
-    :hatching => {
-      lines = List.filled_by(10, i => "M-20 {4 * i - 20}h40")
-      "<path d='{lines.join("")}' stroke-width='{area / 400.0}'/>"
-    }
-    :stipple => {
-      side = area.sqrt() / 10.0
-      dots = List.filled_by(100, i => "M{i % 10 * 4 - 20} {i / 10 * 4 - 20}h{side}v{side}h-{side}z")
-      "<path d='{dots.join("")}' stroke='none'/>"
-    }
-    :rim => {
-      inner = (1.0 - area / 1600.0).sqrt()
-      "<g stroke='none'><rect {box}/><rect {box} fill='white' transform='scale({inner})'/></g>"
-    }
-    :grille => {
-      bars = List.filled_by(10, i => "M-21 {4 * i - 20}h42v{4.0 - area / 400.0}h-42z")
-      "<g stroke='none'><rect {box}/><path d='{bars.join("")}' fill='white'/></g>"
-    }
-  }
-}
-
-type Area = Int where 1 <= it <= 10
-
-test "the plain shape takes the paint with more area, in any texture and at any turn" (
-  more: (Texture, i16),
-  less: (Texture, i16),
-  size: Area,
-  is_ink_more: Bool,
-  turn: i16,
-) with scenarios {
-  area = 4.0 * F64(size * size)
-  (winner, loser) = if is_ink_more { ("black", "red") } else { ("red", "black") }
-  parts = [(winner, more, 1.11 * area, 0), (loser, less, area, 62)].map(
-    ((color, (texture, tilt), amount, x)) => {
-      place = "translate({x}) rotate({F64(tilt) / 10.0})"
-      "<g fill='{color}' stroke='{color}' transform='{place}'>{textured(texture, amount)}</g>"
-    }
-  )
-
-  with_tool(() => {
-    plain = draw_alone(parts.join(""), "--detail 99 --turn {turn}").motif[0]
-    expect plain.fill == (if is_ink_more { "#0000ff" } else { "#ff0000" }) and plain.opacity == "1"
-  })
-}
-
 test "the parts of a path that cover nothing change nothing" with scenarios {
   (built, plain) = each(
     (
@@ -1406,13 +1238,4 @@ test "awkward curves leave nothing that counts, when they're hidden or canceled"
   )
   spot = "<path d='M0-30l9 2-8 4z'/>"
   with_tool(() => { expect draw_alone(body + spot) == draw_alone(spot) })
-}
-
-test "thin dashes in a row have a plain shape, at any turn" (turn: i16, rise: i8) with scenarios {
-  with_tool(() => {
-    for (degrees, y) in [(-1, 0.0), (Int(turn), F64(rise) / 100.0)] {
-      dashes = "<path d='M0 0H40M62 0l40 {y}' stroke='black' stroke-width='.1'/>"
-      expect draw_alone(dashes, "--detail 99 --turn {degrees}").motif.size == 1
-    }
-  })
 }
