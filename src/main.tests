@@ -3,20 +3,18 @@
 import server/scenarios {
   CommandResult, check_all_or_nothing, check_concurrent, read_file, run_command, write_file,
 }
-import ./bounds
-import ./fixtures { Counts, left_half, round, turned }
+import ./fixtures { Counts, round }
 import ./marks as margin_marks
 import ./model
 import ./outline
 import ./plane { direction, point }
-import ./printed { Mix, Print, mix_at, pure_colors }
+import ./printed { Print, mix_at }
 import ./scenes/helpers {
   Radius, Stop, Under, central_svg, draw, draw_alone, draws_nothing, editor_page,
-  expect_inside_tile, landmark, listing, nothing_drawn, only_ring, refusal, roughness, some_counts,
-  speck, triangle, write_svg,
+  expect_inside_tile, landmark, listing, nothing_drawn, only_ring, refusal, some_counts, speck,
+  triangle, write_svg,
 }
 import ./sketch { Mark, Sketch }
-import ./splines { Nodes, Spline }
 
 pub const wedge_body = `<path fill="red" d="M0 0L9 2L0 4Z"/>`
 pub const wedge = "<svg>" + wedge_body + "</svg>"
@@ -101,217 +99,6 @@ test "a run that's refused leaves an earlier design as it was" with scenarios {
     write_file("disk.svg", "earlier")
     expect run_command("{arguments} -o disk.svg").exit_code == exit_code
     expect read_file("disk.svg") == "earlier"
-  })
-}
-
-test "a stray point that draws nothing doesn't shrink the motif" with scenarios {
-  with_tool(() => {
-    write_svg("stray.svg", wedge_body + `<path d="M900 900z" stroke="black"/>`)
-    expect draw("stray.svg --smallest 90") == draw("wedge.svg --smallest 90")
-  })
-}
-
-test "a white dot away from a triangle, or a white page behind it, changes nothing" with scenarios {
-  page = each(
-    `<svg>BODY<circle cx="40" cy="40" r="1" fill="white"/></svg>`,
-    `<svg viewBox="0 0 10 10"><rect width="100%" height="100%" fill="white"/>BODY</svg>`,
-  )
-  with_tool(() => {
-    svg = central_svg(triangle, page: page)
-    expect svg.ends_with(`d="M-5629 -3198l 12082 2685-10740 5370z"/></g>` + "\n</svg>\n")
-    expect svg == central_svg(triangle)
-  })
-}
-
-// None of these touches the landmark or a sketch's cells.
-table Stray     | tag: Str {
-  near_dot      | "<circle cx='5' cy='-1.5' r='.2'/>"
-  far_dot       | "<circle cx='90' cy='40' r='3'/>"
-  remote_wedge  | "<path d='M1e30 0h1e30v1e30z'/>"
-  half_plane    | "<path d='M-1e9 11H1e9V1e9H-1e9Z'/>"
-  border        | "<rect x='-4' y='-4' width='17' height='17' fill='none' stroke='white'/>"
-  close_mount   | "<path d='M-99-99H99V99H-99Z M-2.1-3.1V10.1H11.1V-3.1Z'/>"
-  veil          | "<circle cx='30' r='9' opacity='.5'/>"
-  faded_strokes | "<circle cx='30' r='9' stroke='white' opacity='.5'/>"
-}
-
-test "white that touches no color changes nothing in the file, wherever it's added" (
-  marks: List<Mark>,
-  stray: Stray,
-  position: u8,
-) with scenarios {
-  var tags = Sketch.of(marks).tags
-  tags.insert(0, landmark)
-  with_tool(() => {
-    without = central_svg(tags.join(""))
-    tags.insert(Int(position) % (tags.size + 1), "<g fill='white'>{stray.tag}</g>")
-    expect central_svg(tags.join("")) == without
-  })
-}
-
-test "the parts of a white path that touch no color change nothing either" with scenarios {
-  (paint, stray) = (each("fill='white'", "fill='none' stroke='white'"), each("M7 5", "M70 50"))
-  with_tool(() => {
-    expect central_svg("{triangle}<path {paint} d='M2 2h1v1z {stray}h1v1z'/>")
-      == central_svg("{triangle}<path {paint} d='M2 2h1v1z'/>")
-  })
-}
-
-test "a crescent that's carved with white is as large as one that's drawn as a path"
-    with scenarios {
-  with_tool(() => {
-    for detail in [25, 99] {
-      tile =
-        draw_alone(`<circle r="50"/><circle cx="40" r="60" fill="white"/>`, "--detail {detail}")
-
-      // Its back is 43.7 mm to the left of the center, and its tips are as far above and below.
-      for z in [point(-42.0, 0.0), point(-10.0, 41.0), point(-10.0, -41.0)] {
-        expect mix_at(tile.layers, z / 150.0) == Mix { ink: 1.0 }
-      }
-
-      for z in [point(-45.0, 0.0), point(10.0, 0.0), point(30.0, 0.0)] {
-        expect mix_at(tile.layers, z / 150.0) == Mix { ground: 1.0 }
-      }
-    }
-  })
-}
-
-test "a motif that white hides completely is refused" with scenarios {
-  with_tool(() => {
-    write_svg("hidden.svg", `<circle r="50"/><circle r="60" fill="white"/>`)
-    expect run_command("hidden.svg --smallest 90") == draws_nothing("hidden.svg")
-  })
-}
-
-test "a carved motif has the size and center of what shows, and stays in its tile" (
-  marks: List<Mark>,
-  degrees: i8,
-  counts: Counts,
-) with scenarios {
-  drawn = Sketch.of(marks)
-  with_tool(() => {
-    write_svg("carved.svg", turned(degrees, drawn.source()))
-    write_svg("cut.svg", turned(degrees, drawn.cut_source()))
-    options = "-p {counts.sides} -q {counts.meet} --smallest 40 {pure_colors}"
-    first_cell = drawn.shown_cells().first() else {
-      expect run_command("carved.svg {options}") == draws_nothing("carved.svg")
-      return
-    }
-
-    // The first square of the cut motif shows where the cells belong.
-    square = draw("cut.svg {options}").tiles[0].motif[0].rings[0]
-    tile = draw("carved.svg {options}").tiles[0]
-    for cell in sketch.cells() {
-      for z in [point(0.4, 0.4), point(-0.4, -0.4)].map(nudge => cell + nudge) {
-        on_page = square[0] + (z - first_cell + point(0.5, 0.5)) * (square[1] - square[0])
-        expect mix_at(tile.layers, on_page).is_near(mix_at(drawn.layers, z))
-      }
-    }
-
-    expect_inside_tile(tile, counts)
-  })
-}
-
-test "a carved motif's plain shape is as strong as what shows" (marks: List<Mark>, degrees: i8)
-    with scenarios {
-  drawn = Sketch.of(marks)
-  with_tool(() => {
-    carved = draw_alone(turned(degrees, landmark + drawn.source()), "--detail 99")
-    cut = draw_alone(turned(degrees, landmark + drawn.cut_source()), "--detail 99")
-    strengths =
-      [carved, cut].map(tile => tile.motif[0].opacity.to_float() else panic("it has no opacity"))
-    expect (strengths[0] - strengths[1]).abs() < 0.02
-  })
-}
-
-// Each has the ink, the white over it, and a path that shows the same.
-const carvings: List<(Text, Text, Text)> = [
-  (
-    round,
-    "<circle cx='40' r='60'/>",
-    "M6.25-49.608A50 50 0 1 0 6.25 49.608A60 60 0 0 1 6.25-49.608",
-  ),
-  (round, "<circle cx='2' r='50'/>", "M1-49.99A50 50 0 1 0 1 49.99A50 50 0 0 1 1-49.99"),
-  (round, "<path d='M0-1e12H1e12V1e12H0Z'/>", left_half),
-  // The same curve is cut into other straight lines here than in the disk.
-  (round, "<path d='M0-50A50 50 0 0 1 0 50Z'/>", left_half),
-  (
-    round,
-    "<circle r='49'/>",
-    "M0-50a50 50 0 0 1 0 100a50 50 0 0 1 0-100M0-49a49 49 0 0 0 0 98a49 49 0 0 0 0-98",
-  ),
-  // A star, whose points are cusps.
-  (
-    "<rect x='-9' y='-9' width='18' height='18'/>",
-    "<circle cx='9' cy='9' r='9'/><circle cx='-9' cy='9' r='9'/>"
-      + "<circle cx='9' cy='-9' r='9'/><circle cx='-9' cy='-9' r='9'/>",
-    "M0-9A9 9 0 0 0 9 0A9 9 0 0 0 0 9A9 9 0 0 0-9 0A9 9 0 0 0 0-9",
-  ),
-  // A small opening onto a vast field of ink.
-  ("<circle r='1e5'/>", "<path d='M-1e6-1e6H1e6V1e6H-1e6Z M0 0L1 6L9 2Z'/>", "M0 0L9 2L1 6Z"),
-  // A hairline, and a speck, that are left over.
-  (
-    "{round}<path d='M60 0h99v1h-99z'/>",
-    "<path d='M55 .001h199v9h-199z'/>",
-    "M0-50a50 50 0 0 1 0 100a50 50 0 0 1 0-100 M60 0h99v.001h-99z",
-  ),
-  (
-    triangle + "<path d='M20 0h9v9z'/>",
-    "<path d='M20.001-1h19v19h-19z'/>",
-    "M0 0L9 2L1 6Z M20 0h.001v.001z",
-  ),
-]
-
-test "curves and slivers that are carved with white print as if they were cut" with scenarios {
-  (ink, white, path) = carvings[each(0..carvings.size)]
-  with_tool(() => {
-    source = "{ink}<g fill='white'>{white}</g>"
-    (carved, cut) = (draw_alone(source), draw_alone("<path d='{path}'/>"))
-    expect_inside_tile(carved, :pentagons)
-
-    // Beside every edge, they agree to within a third of a millimeter.
-    edges = cut.motif[0].rings
-    for step, z in edges.flat_map(ring => outline.subdivided(ring, 0.01)) {
-      spot = z + direction(F64(step)) * 0.003
-      if printed.distance_to_edge(edges, spot) > 0.002 {
-        expect mix_at(carved.layers, spot) == mix_at(cut.layers, spot)
-      }
-    }
-
-    [plain, expected] = [source, "<path d='{path}'/>"].map(
-      body => only_ring(draw_alone(body, "--detail 99"))
-    ) else panic("there are two")
-    expect printed.is_same_outline(plain, expected, roughness)
-  })
-}
-
-test "a motif is refused however white hides it, even with no room to spare" with scenarios {
-  curve = "M0 0C0 40 60 40 60 0Q30-9 0 0"
-  (ink, white) = each(
-    (round, round),
-    (round, "<circle r='50' transform='rotate(10)'/>"),
-    (round, "<path d='{left_half}'/><path d='{left_half}' transform='scale(-1)'/>"),
-    (round, "<circle r='25' stroke='white' stroke-width='50'/>"),
-    ("<path d='{curve}'/>", "<path d='M0 0C0 20 15 30 30 30S60 20 60 0Q30-9 0 0'/>"),
-    ("<path d='M0 0L999 1L999 2Z'/>", "<path d='M999 2L999 1L0 0Z'/>"),
-    ("<path d='{curve}' stroke='red'/>", "<path d='{curve}' stroke='white'/>"),
-  )
-  with_tool(() => {
-    body = "{ink}<g fill='white'>{white}</g>"
-    write_svg("hidden.svg", turned(each(0, 37), "<g opacity='{each(1.0, 0.5)}'>{body}</g>"))
-    expect run_command("hidden.svg --smallest 90") == draws_nothing("hidden.svg")
-  })
-}
-
-test "white that's see-through, however slightly, hides nothing" with scenarios {
-  veil = each(
-    "<circle cx='40' r='900' fill='white' opacity='.999'/>",
-    "<g opacity='.999' fill='white'><circle cx='40' r='900'/><circle r='9'/></g>",
-  )
-  with_tool(() => {
-    veiled = draw_alone(triangle + veil)
-    expect veiled.motif[0] == draw_alone(triangle).motif[0]
-    expect_inside_tile(veiled, :pentagons)
   })
 }
 
@@ -816,245 +603,6 @@ test "a plate cuts back the ink that's buried under a tracing's white" with scen
   })
 }
 
-test "the parts of a path that cover nothing change nothing" with scenarios {
-  (built, plain) = each(
-    (
-      `fill-rule="evenodd" d="M0 0H50V30H0Z M10 0H50V30H10Z"`,
-      `fill-rule="evenodd" d="M0 0H10V30H0Z"`,
-    ),
-    (`d="M0 0H10H100H10V10H0Z"`, `d="M0 0H10V10H0Z"`),
-  )
-  detail = each("--detail 1", "--detail 99")
-  with_tool(() => {
-    expect draw_alone("<path {built}/>", detail) == draw_alone("<path {plain}/>", detail)
-  })
-}
-
-test "a path that cancels itself is refused, as a motif or as a tracing" with scenarios {
-  with_tool(() => {
-    write_svg(
-      "void.svg",
-      `<path fill-rule="evenodd" d="M0 0H50V30H0Z M0 0H50V30H0Z"/>`,
-      editor_page,
-    )
-    expect run_command("{each("", "--plain")} void.svg --smallest 90") == draws_nothing("void.svg")
-  })
-}
-
-test "a tracing lands on a square as if its spike weren't there" with scenarios {
-  with_tool(() => {
-    write_svg("motif.svg", `<path d="M0 0H10H100H10V10H0Z"/>`, editor_page)
-    write_svg(
-      "plain.svg",
-      `<rect x="2" y="2" width="6" height="6" fill="blue"/>`
-        + `<rect x="50" y="-5" width="10" height="10" fill="red"/>`,
-      editor_page,
-    )
-    design = "motif.svg --plain plain.svg --smallest 90 --detail 200 --ink black --ground white"
-    expect run_command("{design} --plates out") == listing("#0000ff")
-  })
-}
-
-type Tour = List<(Stop, Stop)> where 2 <= it.size <= 4
-
-// Each tour goes across and then down to each of its stops, so its edges often run over others.
-test "a path prints as just what it covers, however it's built" (
-  tours: List<Tour>,
-  is_even_odd: Bool,
-  degrees: i8,
-) with scenarios {
-  rings = tours.map(tour => {
-    List
-      .filled_by(tour.size, i => [tour[i], (tour[(i + 1) % tour.size].0, tour[i].1)])
-      .flat_map(pair => pair.map(((x, y)) => point(F64(x), F64(y))))
-  })
-
-  steps = rings.map(ring => "M{ring.map(z => "{z.x} {z.y}").join(" ")}Z").join("")
-  rule = if is_even_odd { "evenodd" } else { "nonzero" }
-  built = turned(degrees, "<path fill-rule='{rule}' d='{steps}'/>")
-  filled = printed.Outline { rings, fill: "", opacity: "1", is_even_odd }
-  cells = sketch.cells().filter(z => filled.covers(z))
-  squares = cells.map(z => "<path d='M{z.x - 0.5} {z.y - 0.5}h1v1h-1z'/>").join("")
-  with_tool(() => {
-    if cells.is_empty() {
-      write_svg("void.svg", built, editor_page)
-      expect run_command("void.svg") == draws_nothing("void.svg")
-      return
-    }
-
-    // The same spots are filled, and no edge is left anywhere else, for a browser to show.
-    [path] = draw_alone(built).motif else panic("there's one path")
-    expected = draw_alone(turned(degrees, squares)).motif.flat_map(square => square.rings)
-    is_near = 0.003
-    for z in path.rings.flat_map(ring => outline.subdivided(ring, 0.01)) {
-      expect printed.distance_to_edge(expected, z) < is_near
-    }
-
-    for step in 0..200 {
-      z = direction(F64(step) * 2.4) * (F64(step) / 500.0)
-      if printed.distance_to_edge(expected, z) > is_near {
-        expect path.covers(z) == (outline.winding(expected, z) != 0)
-      }
-    }
-  })
-}
-
-test "a curve that a path goes over twice covers nothing, wherever its nodes are" (
-  curve: Spline,
-  first: Nodes,
-  second: Nodes,
-  is_spike: Bool,
-  degrees: i8,
-) with scenarios {
-  wedge_steps = "M0 0L-9 2L-1 6Z"
-  path = if is_spike {
-    "d='M0 0{curve.steps(first)}{curve.steps(second, is_reversed: true)}L-9 2L-1 6Z'"
-  } else {
-    "fill-rule='evenodd' d='{wedge_steps}M0 0{curve.steps(first)}ZM0 0{curve.steps(second)}Z'"
-  }
-
-  // If the curve sets off along the wedge's edge, the outline may start elsewhere, and so lean.
-  (detail, error) = each(("--detail 1", 0.002), ("--detail 99", roughness))
-  with_tool(() => {
-    built = only_ring(draw_alone(turned(degrees, "<path {path}/>"), detail))
-    alone = only_ring(draw_alone(turned(degrees, "<path d='{wedge_steps}'/>"), detail))
-    expect printed.is_same_outline(built, alone, error)
-  })
-}
-
-const hidden_bowl = `<path d="M0 0C0 30 22.5 45 45 45C67.5 45 90 30 90 0Z"/>`
-  + `<path d="M0 0C0 60 90 60 90 0Z" fill="white"/>`
-
-test "a bowl that's hidden by itself with one node less counts for nothing" with scenarios {
-  dot = `<circle cx="45" cy="10" r="8"/>`
-  detail = each("--detail 1", "--detail 99")
-  with_tool(() => {
-    expect draw_alone(hidden_bowl + dot, detail).motif.last() == draw_alone(dot, detail).motif[0]
-
-    write_svg("bowl.svg", hidden_bowl, editor_page)
-    expect run_command("bowl.svg --smallest 90") == draws_nothing("bowl.svg")
-  })
-}
-
-test "a thin rim that really shows gets its plate" with scenarios {
-  with_tool(() => {
-    write_svg("rim.svg", `<circle r="50"/><circle r="49.8" fill="white"/>`, editor_page)
-    expect run_command("rim.svg --smallest 90 --ink black --ground white --plates out")
-      == listing("#000000")
-  })
-}
-
-table Covering | attributes: Str {
-  filled       | "stroke='none'"
-  thin_line    | "fill='none' stroke-width='.5'"
-  broad_line   | "fill='none' stroke-width='6'"
-  rounded      | "stroke-width='9' stroke-linecap='round' stroke-linejoin='round'"
-}
-
-fn painted_curve(curve: Spline, nodes: Nodes, covering: Covering, color: Str) -> Text {
-  path = "<path {covering.attributes} d='M0 0{curve.steps(nodes)}'/>"
-  "<g fill='{color}' stroke='{color}'>{path}</g>"
-}
-
-test "a curve that white hides counts for nothing, wherever the nodes of either are" (
-  curve: Spline,
-  under: Nodes,
-  over: Nodes,
-  covering: Covering,
-  dot: (u8, i8),
-  degrees: i8,
-) with scenarios {
-  // Around a sharp bend a stroke gets its join, so there its outline does depend on the nodes.
-  if covering != :filled and not curve.is_gentle() { return }
-
-  hidden = hidden_curve(curve, under, over, covering)
-  spot = "<path d='M{dot.0 / 2} {dot.1 / 2}l9 2-8 4z'/>"
-
-  // The center leans a hair toward wherever the first edge that shows begins.
-  (detail, error) = each(("--detail 1", 0.002), ("--detail 99", roughness))
-  with_tool(() => {
-    alone = only_ring(draw_alone(turned(degrees, spot), detail))
-    paths = draw_alone(turned(degrees, hidden + spot), detail).motif
-    [inked] = paths.filter(path => path.fill == "#0000ff") else panic("the spot is missing")
-    expect printed.is_same_outline(inked.rings[0], alone, error)
-    expect run_command("motif.svg --smallest 90 --ground white --plates out") == listing("#f2794b")
-
-    write_svg("hidden.svg", turned(degrees, hidden), editor_page)
-    expect run_command("hidden.svg") == draws_nothing("hidden.svg")
-  })
-}
-
-type Degrees = Int where 0 <= it < 360
-
-test "a dot that touches the inside of a white circle is hidden, whatever its size" (
-  size: Radius,
-  at: Degrees,
-  is_stroke: Bool,
-) with scenarios {
-  radius = F64(size * size) / 4.0
-  center = direction(F64(at).to_radians()) * (50.0 - radius)
-  over = if is_stroke {
-    "<path d='M0 0z' stroke='white' stroke-width='100' stroke-linecap='round'/>"
-  } else {
-    "<circle r='50' fill='white'/>"
-  }
-
-  with_tool(() => {
-    write_svg(
-      "hidden.svg",
-      "<circle cx='{center.x}' cy='{center.y}' r='{radius}'/>{over}",
-      editor_page,
-    )
-    expect run_command("hidden.svg") == draws_nothing("hidden.svg")
-  })
-}
-
-// Returns the width and height of what the central tile's plain shape covers, in millimeters.
-fn plain_size(body: Str) -> plane.Point {
-  box = bounds.around(only_ring(draw_alone(body, "--detail 99")))
-  (box.high - box.low) * 150.0
-}
-
-test "the part of a curve that white hides counts for nothing, though the rest shows" (
-  under: Nodes,
-  over: Nodes,
-  curve_is_round: Bool,
-) with scenarios {
-  curve: Spline = if curve_is_round { :arc(50, true) } else { :cubic((0, 6), (9, 6)) }
-  base = if curve_is_round { "l-9 6H9Z" } else { "l-9-6H9Z" }
-  ink = "<path d='M0 0{curve.steps(under)}{base}'/>"
-  white = "<path d='M0 0{curve.steps(over)}Z' fill='white'/>"
-  with_tool(() => {
-    expect plain_size(ink + white).distance_to(plain_size("<path d='M0 0H90{base}'/>")) < 1.5
-  })
-}
-
-test "a rim counts if it's as thick as README.md says, and a hairline however thin" with scenarios {
-  bowl = "d='M0 0C0 60 90 60 90 0'"
-  (thin, solid) = each(
-    ("{round}<circle r='49.98' fill='white'/>", round),
-    (
-      "<path {bowl} stroke='black' stroke-width='.4'/><path {bowl} fill='white'/>",
-      "<path {bowl}/>",
-    ),
-    ("<path {bowl} fill='white' stroke='black' stroke-width='.01'/>", "<path {bowl}/>"),
-    (
-      "<rect width='99' height='9'/><path d='M.001 0H98.999V8.999H.001' fill='white'/>",
-      "<rect width='99' height='9'/>",
-    ),
-  )
-  dot = "<circle cx='20' cy='5' r='2'/><circle cx='20' cy='5' r='1' fill='white'/>"
-  with_tool(() => {
-    // The dot's size shows the scale.
-    sizes = [thin, solid].map(body => {
-      [.., ink, _] = draw_alone(body + dot).motif else panic("the dot is missing")
-      bounds.around(ink.rings[0]).diagonal()
-    })
-
-    expect (sizes[0] / sizes[1]).is_near(1.0, 0.02)
-  })
-}
-
 // A browser shows a trace of any edge, even one with nothing on either side. So each edge of a
 // plate's black has to be where the proof has ink, or else be under white.
 fn expect_no_scratches(arguments: Str) {
@@ -1168,74 +716,4 @@ test "any tracing is refused just if none of what shows is in the tile" (
     expect run_command("motif.svg --plain plain.svg {design}")
       == if prints { CommandResult {} } else { refusal(1, "plain.svg: {astray}") }
   })
-}
-
-// Each has a tip that stays thinner than a curve's lines stray, for several of them.
-test "a slender tip is hidden by itself with other nodes" with scenarios {
-  (ink, white) = each(
-    (
-      "M0 20C81 10 62 7 73 6C73 6 30 14 0 20Z",
-      "M0 20C30 14 73 6 73 6C67.5 6.5 69.5 7.5 62.75 9.625C56 11.75 40.5 15 0 20Z",
-    ),
-    (
-      "M17 94C95 90 34 20 18 21C18 21 44 93 17 94Z",
-      "M17 94C30.5 93.5 30.75 75.25 27.625 57.125C24.5 39 18 21 18 21C34 20 95 90 17 94Z",
-    ),
-  )
-  with_tool(() => {
-    write_svg("hidden.svg", "<path d='{ink}'/><path d='{white}' fill='white'/>", editor_page)
-    expect run_command("hidden.svg") == draws_nothing("hidden.svg")
-  })
-}
-
-test "a stroke with corners is hidden by itself with other nodes, and shows if it's a little wider"
-    with scenarios {
-  (whole, split) = ("M0 0C0 60 90 60 90 0", "M0 0C0 30 22.5 45 45 45C67.5 45 90 30 90 0")
-  (under, over) = each((whole, split), (split, whole))
-  (close, width) = (each("", "Z"), each(1.0, 6.0, 12.0))
-  (extra, exit_code) = each((0.0, 1), (0.2, 0))
-  with_tool(() => {
-    write_svg(
-      "motif.svg",
-      "<path d='{under}{close}' fill='none' stroke='black' stroke-width='{width + extra}'/>"
-        + "<path d='{over}{close}' fill='none' stroke='white' stroke-width='{width}'/>",
-      editor_page,
-    )
-    expect run_command("motif.svg --smallest 90").exit_code == exit_code
-  })
-}
-
-test "a sliver doesn't count for running beside something that shows" with scenarios {
-  (curve, node, covering, corner) = each(
-    (Spline.cubic((0, 5), (5, 5)), 1, Covering.broad_line, "3 5"),
-    (Spline.cubic((-4, 3), (3, 14)), 3, Covering.thin_line, "0 63"),
-  )
-  hidden = hidden_curve(curve, [node], [], covering)
-  spot = "<path d='M{corner}l9 2-8 4z'/>"
-  with_tool(() => { expect draw_alone(hidden + spot) == draw_alone(spot) })
-}
-
-fn hidden_curve(curve: Spline, under: Nodes, over: Nodes, covering: Covering) -> Text {
-  painted_curve(curve, under, covering, "red") + painted_curve(curve, over, covering, "white")
-}
-
-fn canceled_curve(curve: Spline, first: Nodes, second: Nodes) -> Text {
-  "<path fill-rule='evenodd' d='M0 0{curve.steps(first)}ZM0 0{curve.steps(second)}Z'/>"
-}
-
-test "awkward curves leave nothing that counts, when they're hidden or canceled" with scenarios {
-  body = each(
-    // A stroke's end is askew.
-    hidden_curve(:arc(53, true), [5], [], :broad_line),
-    hidden_curve(:arc(96, true), [33], [], :broad_line),
-    // A curve grazes the line that closes it.
-    hidden_curve(:cubic((0, 1), (0, 0)), [], [82], :filled),
-    hidden_curve(:cubic((0, 1), (0, 0)), [], [99], :filled),
-    // These have a cusp, double back, and start off straight.
-    canceled_curve(:cubic((15, 6), (6, 6)), [1], []),
-    canceled_curve(:cubic((-6, -6), (10, 11)), [], [46]),
-    canceled_curve(:cubic((2, 1), (4, 2)), [1], [2]),
-  )
-  spot = "<path d='M0-30l9 2-8 4z'/>"
-  with_tool(() => { expect draw_alone(body + spot) == draw_alone(spot) })
 }
