@@ -45,6 +45,35 @@ test "each color that shows gets a plate, from light to dark, beside the proof" 
   })
 }
 
+test "with an odd count at a corner, all four of the usual inks and grounds can get plates"
+    with scenarios {
+  with_tool(() => {
+    expect run_command("-p 7 -q 3 --smallest 50 --plates out")
+      == listing("#f6e7c1 #f0b840 #7fd1c0 #f2794b #175066 #1d3a5f #0f3d47 #10263f")
+  })
+}
+
+test "a motif's own color gets a plate just if it shows" with scenarios {
+  eyed = "<circle r='50'/><circle r='9' fill='red'/>"
+  veiled = "<circle cx='-20' r='9' fill='red'/>"
+    + "<g opacity='.5'><circle cx='20' r='9' fill='lime'/><circle r='50'/></g>"
+  under_bend = "<circle cy='6' r='3' fill='red'/>"
+    + "<path d='M-5 0A5 5 0 0 1 5 0' fill='none' stroke='black' stroke-width='30'/>"
+  dashes = "<path d='M0 0H40M62 0H102' stroke='black' stroke-width='.1'/>"
+  (body, options, codes) = each(
+    (eyed, "--detail 91", "#ff0000 #000080"),
+    (eyed, "--detail 92", "#000080"),
+    (veiled, "", "#ff0000 #000080"),
+    (under_bend, "", "#000080"),
+    (dashes, "--detail 200 --turn 359", "#000080"),
+  )
+  with_tool(() => {
+    write_svg("motif.svg", body)
+    expect run_command("motif.svg {options} --smallest 90 --ink navy --ground white --plates out")
+      == listing(codes)
+  })
+}
+
 test "there's nothing to print if every tile is plain, and all in the paper's color"
     with scenarios {
   with_tool(() => {

@@ -218,3 +218,10 @@ test "a motif's shapes keep their order, paints and opacities in every tile" wit
     }
   })
 }
+
+test "an odd count gives only two shades if no corner is completed" with scenarios {
+  with_tool(() => {
+    tiles = draw_darts(101, 101, color_options(4, 4)).tiles
+    expect Set.of(tiles.map(tile => copy tile.ground.fill)) == Set.of(grounds[..2])
+  })
+}
