@@ -108,3 +108,9 @@ The proofs cover which tiles and colors are chosen, and when files are saved. Wo
 - A kill, a power loss or a failing disk leaves the old design or the new one, and the whole folder of plates or none.
 
 To check all that, run `stet prove --thorough` and `stet test --thorough --scripts`. The scripts in slow/ take longer, and are run by hand.
+
+## Finding your way in the code
+
+src/main.stet is the command. src/svg/ reads a drawing, picture.stet finds what shows of it, and motif.stet fits that to the central tile. tiling.stet finds the other tiles, and drawing.stet and plates.stet write the files. The rule for how thin a rim can be is in sliver.stet.
+
+A module's tests are beside it. Those that run the whole command are in src/main.tests and src/scenes/, which has a file for each subject. The models that they're checked against are model.tests, printed.tests, sketch.tests and test/census.py, which are kept apart from the code on purpose.

@@ -15,8 +15,8 @@ const roughness = 0.02
 // Nor may it stray by more than this share of its breadth, or a slender one would be flattened.
 const thinning = 0.25
 
-// Returns one outline in one paint, given the shapes and their border, which is centered
-// in the circle of radius 1.
+// Returns one outline in one paint, given the shapes and their border, which is centered in the
+// circle of radius 1.
 pub fn of(shapes: [Shape], shown: Border) -> Shape {
   points = shown.rings.flat_map(ring => outline.edge_points(ring))
   var edge = outermost(points)

@@ -9,7 +9,7 @@ import ./view { View }
 
 // Returns the shapes to draw, given the motif's view, and the scale that it got in the tile.
 pub fn placed(drawn: Artwork, of_motif: View, scale: F64, tile: CentralTile) -> List<Shape> {
-  // It's refused if it would be as a motif, and nothing after this step refuses a motif.
+  // It's refused if it would be as a motif. Finding a view is the last step that can refuse one.
   _ = View.around(Picture.of(drawn), 0.0)
 
   centered = of_motif.normalized(Picture.of(near_disk(drawn, of_motif, scale)))
