@@ -6,7 +6,7 @@ pub type Ring = List<Point>
 
 // Returns the item that follows the one at a position, where the first follows the last.
 pub fn after<T: Plain>(items: [T], at: Size) -> T {
-  items[if at + 1 == items.size { 0 } else { at + 1 }]
+  if at + 1 < items.size { items[at + 1] } else { items[0] }
 }
 
 // Goes through the start and the end of each of a ring's edges, in order.
